@@ -1,0 +1,31 @@
+// A build's dictionary gives each message number its wording and the types of its arguments.
+import ./build_id { BuildId }
+
+pub data Dictionary { build: BuildId, messages: Map<u16, Message> }
+
+// The arguments are packed in the order of `fields`. `ending` is the wording after the last one.
+pub data Message { fields: List<Field>, ending: Text }
+
+// One declared argument. `lead` is the wording that comes before it.
+pub data Field { lead: Text, name: Name, scalar: Scalar }
+
+// A width is in bytes.
+pub table Scalar | width: Size {
+  u8             | 1
+  u16            | 2
+  u32            | 4
+  u64            | 8
+  i8             | 1
+  i16            | 2
+  i32            | 4
+  i64            | 8
+}
+
+// A name can't begin with a digit, so a filter never takes one for a number.
+pub type Name = Text where is_name(it), "must be a C identifier of at most 128 characters"
+
+fn is_name(text: Str) -> Bool {
+  1 <= text.size <= 128
+    and not text[0].is_digit()
+    and text.bytes.all(c => c is 'a'..='z' | 'A'..='Z' | '0'..='9' | '_')
+}

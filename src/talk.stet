@@ -1,0 +1,62 @@
+// Handles one TCP connection. Every reply ends with a line that begins with OK or ERR.
+import cores
+import error
+import net
+import server/listener
+import server/rules
+import ./protocol { BadRequest, UploadSize }
+import ./state { database }
+import ./upload { InvalidDictionary }
+
+const max_line_size = 4_096
+
+pub const options: listener.Options = listener.Options {
+  idle_timeout: 30m,
+  request_read_timeout: 2m,
+  shutdown_timeout: 4s,
+}
+
+pub fn handle_connection(edit connection: listener.Connection) {
+  loop {
+    connection.mark_idle()  // A shutdown doesn't wait for a connection that is between requests.
+    last_line = respond(edit connection) catch e {
+      match e {
+        listener.EndReason(reason) => fail reason
+        BadRequest(:fatal(why)) => return connection.send("ERR request {why}\n")
+        InvalidDictionary(invalid) => "ERR dictionary {invalid.why}"
+        error.Error(failure) => {
+          Log.line("the store failed: {failure}")
+          "ERR down"
+        }
+      }
+    }
+
+    connection.send("{last_line}\n")
+  }
+}
+
+pub fn send_goodbye(socket: net.Conn, reason: listener.EndReason) {
+  match reason {
+    :full => _ = Net.write(socket, "ERR busy\n")
+    :too_long => _ = Net.write(socket, "ERR request that's too long\n")
+    :draining | :idle | :stopped(_) | :closed | :aborted => {}
+  }
+}
+
+// Carries out the next request, and returns the last line of its reply.
+fn respond(edit connection: listener.Connection) -> Text {
+  match protocol.parse(connection.read_line(max_line_size)) {
+    :upload(size) => receive_dictionary(edit connection, size)
+  }
+}
+
+fn receive_dictionary(edit connection: listener.Connection, size: UploadSize) -> Text {
+  source = connection.read_exact(size)
+  dictionary =
+    cores.compute(() => Frozen.of(upload.parse(source))) else fail listener.EndReason.full
+  match database.change(rules.no_caller(), (state, _) => state.add_dictionary(dictionary.value)) {
+    :stored => "OK stored {dictionary.build}"
+    :unchanged => "OK unchanged {dictionary.build}"
+    :conflict => "ERR conflict {dictionary.build} already has a different dictionary"
+  }
+}

@@ -1,0 +1,52 @@
+fn with_text(text: Str) -> Text {
+  `{"build":"AB12","messages":[{"number":7,"text":` + json.quote(text) + "}]}"
+}
+
+fn refusal(source: Str) -> Text {
+  _ = parse(source) catch e { return e.why }
+  "accepted"
+}
+
+test "a text is split into its wording and its arguments" {
+  parsed = parse(with_text(`{{Speed}} is {speed:u16} km/h at {slope:i8}°`))
+  expect parsed.build == "ab12"
+  expect parsed.messages.get(7) == Message {
+    fields: [
+      Field { lead: `{Speed} is `, name: "speed", scalar: :u16 },
+      Field { lead: " km/h at ", name: "slope", scalar: :i8 },
+    ],
+    ending: "°",
+  }
+}
+
+test "a mistake in a text is reported with its message's number" {
+  (text, why) = each(
+    (`{a:u8`, "a brace has no partner"),
+    (`a}`, "a brace has no partner"),
+    (`{a}`, `an argument is written {name:type}`),
+    (`{1st:u8}`, "an argument's name must be a C identifier"),
+    (`{a:u24}`, "the type of a is unknown"),
+    (`{a:u8} {a:u8}`, "two arguments are named a"),
+    ("one\ntwo", "the text has a control character"),
+    ("one\rtwo", "the text has a control character"),
+    ("\u{1b}[2J", "the text has a control character"),
+  )
+  expect refusal(with_text(text)) == "message 7: {why}"
+}
+
+test "a number can't have two meanings" {
+  source = `{"build":"ab","messages":[{"number":1,"text":"a"},{"number":1,"text":"b"}]}`
+  expect refusal(source) == "message 1 is declared twice"
+}
+
+test "a dictionary has to name its build, and have only known members" {
+  expect refusal(`{"build":"v1.2","messages":[]}`) == "the build must be 1 to 32 bytes in hex"
+  expect refusal(`{"messages":[]}`).contains("build")
+  expect refusal(`{"build":"ab","messages":[],"mesages":[]}`).contains("mesages")
+  expect refusal(`{"build":"ab","messages":[{"number":65536,"text":""}]}`).contains("number")
+}
+
+test "no text makes the reader panic" (pieces: List<u8>) {
+  words = ["\{", "}", "a", ":", "u8", "é", "[", "]", "2", " "]
+  _ = refusal(with_text(pieces.map(piece => words[piece % 10]).join("")))
+}
