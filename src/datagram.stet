@@ -1,0 +1,62 @@
+// Reads what a unit sends over UDP. README.md has the layout.
+import cursor
+import ./build_id { BuildId }
+
+const magic = "L1"
+const record_head_size = 3
+
+// A unit picks a new random `nonce` each time it boots.
+pub data BootId { unit: u32, nonce: u64 }
+
+// The records are numbered from `first_sequence`.
+pub data Datagram { boot: BootId, first_sequence: u32, announced: BuildId?, records: List<Record> }
+
+// A record as it was sent: a message number, the size of the arguments, and the arguments. It's
+// *torn* if the datagram ended partway through it.
+pub data Record { bytes: List<u8> }
+
+pub fn Record.message(self) -> u16? { @bytes.le16(0) }
+
+// Returns none if the record is torn.
+pub fn Record.arguments(self) -> [u8]? {
+  if declared_size(@bytes) == @bytes.size { @bytes[record_head_size..] } else { none }
+}
+
+pub fn Record.is_torn(self) -> Bool { @arguments() is none }
+
+// The size of the record that these bytes begin with, according to its head.
+fn declared_size(bytes: [u8]) -> Size? { record_head_size + Int(try bytes.get(2)) }
+
+// Returns none if the header is broken, since the records then can't be tied to a boot.
+pub fn parse(bytes: [u8]) -> Datagram? {
+  var input = cursor.new(try bytes.strip_prefix(magic))
+  read_datagram(edit input) catch _ { none }
+}
+
+fn read_datagram(edit input: cursor.Cursor) -> Datagram? {
+  boot = BootId { unit: input.le32(), nonce: input.le64() }
+  first_sequence = input.le32()
+  build_size = input.u8()
+  announced: BuildId? = if build_size == 0 {
+    none
+  } else {
+    try build_id.from_bytes(input.bytes(build_size))
+  }
+
+  Datagram { boot, first_sequence, announced, records: split_records(input.rest) }
+}
+
+fn split_records(payload: [u8]) -> List<Record> {
+  // Every byte ends up in a record, in order, and only the last record can be torn.
+  claim result.flat_map(record => record.bytes) == payload
+  claim every i in 0..result.size - 1 { not result[i].is_torn() }
+
+  var records = List<Record>(), at = 0
+  while declared_size(payload[at..]) is some(size) and size <= payload.size - at {
+    records.push(Record { bytes: payload[at..at + size] })
+    at += size
+  }
+
+  if at < payload.size { records.push(Record { bytes: payload[at..] }) }
+  records
+}
