@@ -1,10 +1,34 @@
 // The stored data, and the rules that every change to it has to follow.
 import server/saved_state
 import server/store
+import ./boot { Boot }
 import ./build_id { BuildId }
+import ./datagram { BootId, Datagram, Record }
 import ./dictionary { Dictionary }
 
-pub type State { dictionaries: store.Table<BuildId, Dictionary, store.OnDisk> = store.Table() }
+// How many different records are kept under one sequence number. A working unit sends one.
+const max_versions = 16
+
+// A record is only ever stored raw, and is decoded each time it's read. That's why it can't matter
+// when the dictionary arrives.
+pub data StoredRecord { received: Moment, record: Record }
+
+// A boot's number, a sequence number and a version.
+pub type RecordKey = (Int, Int, Int)
+
+data BootIndexes { id: store.Index<(u32, u64)> }
+
+BootIndexes is store.Indexes<Int, Boot> {
+  fn add_keys(edit self, _number: Int, row: Boot) { @id.add_unique((row.id.unit, row.id.nonce)) }
+}
+
+pub type State {
+  dictionaries: store.Table<BuildId, Dictionary, store.OnDisk> = store.Table(),
+  // Boots are numbered from 1, in the order that they are first heard from.
+  boots: store.Table<Int, Boot, store.OnDisk, BootIndexes> = store.Table(),
+  records: store.Table<RecordKey, StoredRecord, store.OnDisk> = store.Table(),
+  pub readonly boot_count: Int = 0,
+}
 
 pub State is store.Tables
 
@@ -14,6 +38,16 @@ pub State is saved_state.Stored {
   fn rules(before: State, after: State, edit tx: saved_state.Tx) {
     dictionaries_are_fixed = after.dictionaries.all_old_rows(before.dictionaries, _ => false)
     tx.guard_rule("a dictionary is never changed or removed", dictionaries_are_fixed)
+
+    records_are_fixed = after.records.all_old_rows(before.records, _ => false)
+    tx.guard_rule("a record is never changed or removed", records_are_fixed)
+
+    builds_are_kept = after.boots.all_changes(before.boots, (_, old_boot, new_boot) => {
+      was = old_boot else return true
+      new_boot is some(now) and now.id == was.id and was.build.may_become(now.build)
+    })
+
+    tx.guard_rule("a boot never moves to another build", builds_are_kept)
   }
 }
 
@@ -29,4 +63,49 @@ pub fn State.add_dictionary(edit self, dictionary: Dictionary) -> UploadOutcome 
 
   @dictionaries.insert(dictionary.build, dictionary)
   :stored
+}
+
+// ## Boots and records
+
+pub fn State.boot(self, number: Int) -> Boot? { @boots.get(number) }
+
+// Returns how many of its records were left out, for being over `max_versions`. Adding the same
+// datagram again changes nothing.
+pub fn State.add_datagram(edit self, sent: Datagram, received: Moment) -> Size {
+  number = @number_boot(sent.boot, received)
+  var row = @boots.get(number) else panic("a numbered boot has a row"), left_out = 0
+  if sent.announced is some(build) { row.build = row.build.after_announcement(build) }
+  row.sequences_sent = max(row.sequences_sent, Int(sent.first_sequence) + sent.records.size)
+
+  for index, record in sent.records {
+    sequence = Int(sent.first_sequence) + index
+    versions = @versions(number, sequence)
+    if versions.has(record) { continue }
+    if versions.any(other => boot.records_clash(record, other)) { row.build = :disputed }
+    if versions.size >= max_versions {
+      left_out += 1
+      continue
+    }
+
+    @records.insert((number, sequence, versions.size), StoredRecord { received, record })
+    row.records += 1
+    if versions.is_empty() { row.sequences_received += 1 }
+  }
+
+  @boots.put(number, row)
+  left_out
+}
+
+// Returns the boot's number, and gives it one if it's new.
+fn State.number_boot(edit self, id: BootId, now: Moment) -> Int {
+  if @boots.find(it => it.id, (id.unit, id.nonce)) is some((number, _)) { return number }
+  @boot_count += 1
+  @boots.insert(@boot_count, Boot { id, first_heard: now })
+  @boot_count
+}
+
+fn State.versions(self, number: Int, sequence: Int) -> List<Record> {
+  var found = List<Record>()
+  while @records.get((number, sequence, found.size)) is some(stored) { found.push(stored.record) }
+  found
 }

@@ -1,0 +1,80 @@
+import ./unit { packet, record }
+
+fn State.hear(edit self, bytes: [u8]) -> Size {
+  @add_datagram(datagram.parse(bytes) else panic("the header is whole"), Moment.epoch())
+}
+
+fn after_hearing(packets: [List<u8>]) -> State {
+  var state = State {}
+  for bytes in packets { expect state.hear(bytes) == 0 }
+  state
+}
+
+test "an announcement covers its own boot, and no other boot or unit" {
+  state = after_hearing([
+    packet(1, 10, 0, [], record(1)),
+    packet(1, 11, 0, [], record(1)),
+    packet(2, 10, 0, [], record(1)),
+    packet(1, 10, 1, [0xaa], []),
+  ])
+  expect state.boots.all().values().map(row => row.build)
+    == [:known("aa"), :unannounced, :unannounced]
+}
+
+test "a record that arrives again is stored once, and gaps are counted" {
+  state = after_hearing([
+    packet(1, 10, 4, [], record(4) + record(5)),
+    packet(1, 10, 0, [], record(0)),
+    packet(1, 10, 5, [], record(5) + record(6)),
+    packet(1, 10, 9, [0xaa], []),
+  ])
+  row = try state.boot(1)
+  expect row.records == 4 and row.lost_records() == 5 and row.build == :known("aa")
+  expect state.records.all().keys() == [(1, 0, 0), (1, 4, 0), (1, 5, 0), (1, 6, 0)]
+}
+
+test "two builds, or two records with one number, dispute a boot for good" {
+  first = packet(1, 10, 0, [0xaa], record(1))
+  second = each(packet(1, 10, 1, [0xbb], record(1)), packet(1, 10, 0, [], record(2)))
+  row = try after_hearing([first, second, first]).boot(1)
+  expect row.build is :disputed and row.records == 2
+}
+
+test "a torn copy of a record is kept beside it, and disputes nothing" {
+  whole = packet(1, 10, 0, [0xaa], record(1, [5, 6]))
+  torn = whole[..whole.size - 1]
+  row = try after_hearing(each<List<List<u8>>>([whole, torn], [torn, whole])).boot(1)
+  expect row.build == :known("aa") and row.records == 2 and row.lost_records() == 0
+}
+
+test "only so many different records are kept under one number" {
+  var state = State {}
+  left_out = List.filled_by(18, i => packet(1, 10, 0, [], record(u16(i)))).map(it => state.hear(it))
+  expect left_out.sum() == 2 and state.boot(1)?.records == 16
+}
+
+// ## These break each rule on purpose, which the server never does.
+
+fn is_allowed(make_edit: fn(edit State)) -> Bool {
+  var before = after_hearing([packet(1, 10, 0, [0xaa], record(1))])
+  _ = before.add_dictionary(Dictionary { build: "aa", messages: Map() })
+  var after = copy before, tx = saved_state.fake_tx("", Moment.epoch())
+  make_edit(edit after)
+  saved_state.run_rules(before, after, edit tx)
+  tx.broken_rule is none
+}
+
+test "what's stored can't be changed or removed" {
+  expect not is_allowed(state => state.dictionaries.remove("aa"))
+  expect not is_allowed(state => state.records.remove((1, 0, 0)))
+  expect not is_allowed(state => {
+    _ = state.records.update((1, 0, 0), it => it.record.bytes.push(0))
+  })
+}
+
+test "a boot's build can be disputed, but not swapped or forgotten" {
+  expect is_allowed(state => { _ = state.boots.update(1, it => it.build = :disputed) })
+  expect not is_allowed(state => { _ = state.boots.update(1, it => it.build = :known("bb")) })
+  expect not is_allowed(state => { _ = state.boots.update(1, it => it.build = :unannounced) })
+  expect not is_allowed(state => state.boots.remove(1))
+}
