@@ -1,4 +1,4 @@
-// expander --listen HOST:PORT [--data DIR]
+// expander --collect HOST:PORT --listen HOST:PORT [--data DIR]
 //
 // Collects compact log records, and expands them with each firmware build's dictionary.
 import cli
@@ -8,16 +8,19 @@ import tasks
 import server/listener
 import server/saved_state
 import server/saved_state_disk
+import ./collector { Inbox }
 import ./state { database }
 import ./talk
 
 data Options is cli.Cli {
-  listen: net.Address,  // where build machines and engineers connect, over TCP
-  data: cli.File?,      // the folder that holds dictionaries and records (data by default)
+  collect: net.Address,  // where units send their records, over UDP
+  listen: net.Address,   // where build machines and engineers connect, over TCP
+  data: cli.File?,       // the folder that holds dictionaries and records (data by default)
 }
 
-fn serve(address: net.Address) {
-  has_listened = listener.serve(
+// Returns false if it couldn't listen.
+fn serve(address: net.Address) -> Bool {
+  listener.serve(
     address.host,
     address.port,
     talk.options,
@@ -25,14 +28,18 @@ fn serve(address: net.Address) {
     connection => talk.handle_connection(edit connection),
     talk.send_goodbye,
   )
-  if not has_listened { tasks.quit(1) }
 }
 
 fn main() {
   system.private_file_modes()  // so that this machine's other users can't read what it saves
   options = cli.read<Options>("expander")
   data: Path = options.data?.path() else "data"
-  with saved_state.Store = saved_state_disk.open_in(database, data) {
-    database.upkeep().run(() => serve(options.listen))
+  with saved_state.Store = saved_state_disk.open_in(database, data), Inbox = collector.new_inbox() {
+    has_listened = database.upkeep().run(() => {
+      socket = net.listen_udp(options.collect.host, options.collect.port)
+      collector.collect_during(socket, () => serve(options.listen))
+    })
+
+    if not has_listened { tasks.quit(1) }
   }
 }

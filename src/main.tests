@@ -1,11 +1,23 @@
 // These tests run the real main on a simulated network, disk and clock.
 import json
-import server/scenarios { power_loss, set_disk_fault, start, write_bytes, write_bytes_until }
+import time
+import server/scenarios {
+  power_loss, set_disk_fault, start, write_bytes, write_bytes_until, udp_connect_to, wait,
+  send_sigterm, checkpoint,
+}
+import ./unit { packet, record }
 
 with scenarios
 
 fn with_server(scenario: fn()) {
-  scenarios.run(main, settings: ["--listen", "127.0.0.1:8090"], scenario)
+  scenarios.run(
+    main,
+    settings: ["--collect", "127.0.0.1:5140", "--listen", "127.0.0.1:8090"],
+    () => {
+      udp_connect_to("bench", 5140)
+      scenario()
+    },
+  )
 }
 
 // Sends bytes on the named connection, which stays open. Returns the reply, or as much as came.
@@ -25,6 +37,17 @@ fn upload(build: Str, texts: [Str], connection: Str = "builder") -> Text {
     List.filled_by(texts.size, i => `{"number":` + "{i + 1},\"text\":{json.quote(texts[i])}}")
   source = `{"build":` + "\"{build}\",\"messages\":[{messages.join(",")}]}"
   send(connection, "UPLOAD {source.size}\n{source}")
+}
+
+// Sends a datagram, and allows time for it to be saved.
+fn transmit(bytes: [u8]) { expect write_bytes("bench", bytes, 200ms).bytes().is_empty() }
+
+// Returns the reply's lines, without the time that they begin with.
+fn ask(request: Str, connection: Str = "engineer") -> List<Text> {
+  send(connection, "{request}\n").lines().map(line => match line.cut(' ') {
+    (first, some(rest)) if time.parse(first) is not none => copy rest
+    else => copy line
+  })
 }
 
 // ## Uploads
@@ -73,5 +96,50 @@ test "after a line that isn't a command, or a bad size, nothing more is run" {
     )
     reply = write_bytes("stranger", "{line}\nUPLOAD 0\n", 1s)
     expect reply.bytes() == "ERR request {why}\n" and reply.is_closed()
+  })
+}
+
+// ## Collecting
+
+test "boots are listed in the order that they were heard from" {
+  with_server(() => {
+    transmit(packet(7, 99, 2, [], record(1)))
+    transmit(packet(3, 50, 0, [0xaa], record(1) + record(2)))
+    transmit("GET / HTTP/1.1")
+    expect ask("BOOTS") == [
+      "unit=7 boot=1 build=unannounced records=1 lost=2",
+      "unit=3 boot=2 build=aa records=2 lost=0",
+      "OK 2",
+    ]
+    expect ask("BOOTS now") == ["ERR request BOOTS takes no arguments"]
+    expect ask("STATUS") == ["OK datagrams=3 unreadable=1 unsaved=0 dropped=0"]
+  })
+}
+
+test "records wait while the disk is full, and are saved afterward" {
+  with_server(() => {
+    set_disk_fault(:full)
+    for sequence in 0..3 { transmit(packet(7, 99, u32(sequence), [], record(1))) }
+    expect ask("BOOTS") == ["OK 0"]
+    expect ask("STATUS") == ["OK datagrams=3 unreadable=0 unsaved=3 dropped=0"]
+
+    set_disk_fault(:ok)
+    wait(5s)
+    expect ask("BOOTS") == ["unit=7 boot=1 build=unannounced records=3 lost=0", "OK 1"]
+    expect ask("STATUS") == ["OK datagrams=3 unreadable=0 unsaved=0 dropped=0"]
+  })
+}
+
+test "a shutdown saves the records that are still waiting" {
+  with_server(() => {
+    set_disk_fault(:slow(1s))
+    for sequence in 0..3 { transmit(packet(7, 99, u32(sequence), [], record(1))) }
+    since = checkpoint()
+    send_sigterm()
+    expect since.exit_codes() == [0]
+
+    set_disk_fault(:ok)
+    start([])
+    expect ask("BOOTS") == ["unit=7 boot=1 build=unannounced records=3 lost=0", "OK 1"]
   })
 }

@@ -5,10 +5,10 @@ const max_upload_size = 16 << 20
 
 pub type UploadSize = Int where 0 <= it <= max_upload_size
 
-pub type Request = upload(size: UploadSize)
+pub type Request = upload(size: UploadSize) | boots | status
 
 // The connection is closed after a `fatal` mistake, since what follows may not be commands.
-pub type BadRequest = fatal(why: Text)
+pub type BadRequest = fatal(why: Text) | minor(why: Text)
 
 pub fn parse(line: [u8]) -> Request fails BadRequest {
   text = line.utf8() else fail :fatal("that isn't a command")
@@ -17,6 +17,9 @@ pub fn parse(line: [u8]) -> Request fails BadRequest {
     ["UPLOAD", ..] => :upload(
       upload_size(words) else fail :fatal("UPLOAD takes a size of at most {max_upload_size} bytes")
     )
+    ["BOOTS"] => :boots
+    ["STATUS"] => :status
+    ["BOOTS" | "STATUS", ..] => fail :minor("{words[0]} takes no arguments")
     else => fail :fatal("that isn't a command")
   }
 }

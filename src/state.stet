@@ -67,7 +67,9 @@ pub fn State.add_dictionary(edit self, dictionary: Dictionary) -> UploadOutcome 
 
 // ## Boots and records
 
-pub fn State.boot(self, number: Int) -> Boot? { @boots.get(number) }
+pub fn State.boots_between(self, first: Int, last: Int) -> List<(Int, Boot)> {
+  @boots.all().from(first).through(last).to_list()
+}
 
 // Returns how many of its records were left out, for being over `max_versions`. Adding the same
 // datagram again changes nothing.

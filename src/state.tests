@@ -28,7 +28,7 @@ test "a record that arrives again is stored once, and gaps are counted" {
     packet(1, 10, 5, [], record(5) + record(6)),
     packet(1, 10, 9, [0xaa], []),
   ])
-  row = try state.boot(1)
+  row = try state.boots.get(1)
   expect row.records == 4 and row.lost_records() == 5 and row.build == :known("aa")
   expect state.records.all().keys() == [(1, 0, 0), (1, 4, 0), (1, 5, 0), (1, 6, 0)]
 }
@@ -36,21 +36,21 @@ test "a record that arrives again is stored once, and gaps are counted" {
 test "two builds, or two records with one number, dispute a boot for good" {
   first = packet(1, 10, 0, [0xaa], record(1))
   second = each(packet(1, 10, 1, [0xbb], record(1)), packet(1, 10, 0, [], record(2)))
-  row = try after_hearing([first, second, first]).boot(1)
+  row = try after_hearing([first, second, first]).boots.get(1)
   expect row.build is :disputed and row.records == 2
 }
 
 test "a torn copy of a record is kept beside it, and disputes nothing" {
   whole = packet(1, 10, 0, [0xaa], record(1, [5, 6]))
   torn = whole[..whole.size - 1]
-  row = try after_hearing(each<List<List<u8>>>([whole, torn], [torn, whole])).boot(1)
+  row = try after_hearing(each<List<List<u8>>>([whole, torn], [torn, whole])).boots.get(1)
   expect row.build == :known("aa") and row.records == 2 and row.lost_records() == 0
 }
 
 test "only so many different records are kept under one number" {
   var state = State {}
   left_out = List.filled_by(18, i => packet(1, 10, 0, [], record(u16(i)))).map(it => state.hear(it))
-  expect left_out.sum() == 2 and state.boot(1)?.records == 16
+  expect left_out.sum() == 2 and state.boots.get(1)?.records == 16
 }
 
 // ## These break each rule on purpose, which the server never does.

@@ -5,6 +5,7 @@ import net
 import server/listener
 import server/rules
 import ./protocol { BadRequest, UploadSize }
+import ./reports
 import ./state { database }
 import ./upload { InvalidDictionary }
 
@@ -23,6 +24,7 @@ pub fn handle_connection(edit connection: listener.Connection) {
       match e {
         listener.EndReason(reason) => fail reason
         BadRequest(:fatal(why)) => return connection.send("ERR request {why}\n")
+        BadRequest(:minor(why)) => "ERR request {why}"
         InvalidDictionary(invalid) => "ERR dictionary {invalid.why}"
         error.Error(failure) => {
           Log.line("the store failed: {failure}")
@@ -47,6 +49,8 @@ pub fn send_goodbye(socket: net.Conn, reason: listener.EndReason) {
 fn respond(edit connection: listener.Connection) -> Text {
   match protocol.parse(connection.read_line(max_line_size)) {
     :upload(size) => receive_dictionary(edit connection, size)
+    :boots => reports.list_boots(edit connection)
+    :status => reports.status()
   }
 }
 

@@ -1,0 +1,157 @@
+// Receives datagrams in one task and saves them in another, so that a slow disk doesn't leave the
+// socket unread. Units are never answered, so whatever can't be kept is counted.
+import net
+import tasks
+import server/rules
+import ./datagram { Datagram }
+import ./state { database }
+
+const max_datagram_size = 65_535
+const retry_delay = 1s
+
+// These are in bytes of memory, as `Arrival.weight` estimates them.
+const max_inbox_weight = 64 << 20
+const batch_weight = 256 << 10
+
+const inbox_changed = tasks.Notify.new()
+
+data Arrival { sent: Datagram, received: Moment }
+
+fn Arrival.weight(self) -> Int { 256 + @sent.records.sum(record => 64 + record.bytes.size) }
+
+// What has happened since the server started.
+pub data Counts {
+  datagrams: Int = 0,
+  unreadable: Int = 0,  // Datagrams with a broken header.
+  unsaved: Int = 0,     // Records that are waiting for the disk.
+  dropped: Int = 0,     // Records that there was no room for.
+}
+
+pub shared port Inbox = Arrivals {
+  add,
+  note_unreadable,
+  take_batch,
+  note_settled,
+  close,
+  is_closed,
+  counts,
+}
+
+pub type Arrivals {
+  waiting: Deque<Arrival> = Deque(),
+  weight: Int = 0,
+  totals: Counts = Counts {},
+  has_closed: Bool = false,
+}
+
+pub fn new_inbox() -> Arrivals { Arrivals {} }
+
+fn Arrivals.add(edit self, take arrival: Arrival) {
+  @totals.datagrams += 1
+  weight = arrival.weight()
+  if @weight + weight > max_inbox_weight {
+    @totals.dropped += arrival.sent.records.size
+    return
+  }
+
+  @weight += weight
+  @totals.unsaved += arrival.sent.records.size
+  @waiting.push_back(arrival)
+  inbox_changed.wake_all()
+}
+
+fn Arrivals.note_unreadable(edit self) {
+  @totals.datagrams += 1
+  @totals.unreadable += 1
+}
+
+// Returns none if there's nothing yet, and an empty batch if there never will be.
+fn Arrivals.take_batch(edit self) -> List<Arrival>? {
+  var batch = List<Arrival>(), taken = 0
+  while taken < batch_weight and @waiting.pop_front() is some(arrival) {
+    taken += arrival.weight()
+    batch.push(arrival)
+  }
+
+  @weight -= taken
+  if batch.is_empty() and not @has_closed { none } else { batch }
+}
+
+fn Arrivals.note_settled(edit self, records: Int, dropped: Int) {
+  @totals.unsaved -= records
+  @totals.dropped += dropped
+}
+
+fn Arrivals.close(edit self) {
+  @has_closed = true
+  inbox_changed.wake_all()
+}
+
+fn Arrivals.is_closed(self) -> Bool { @has_closed }
+
+fn Arrivals.counts(self) -> Counts { @totals }
+
+// Collects datagrams for as long as `work` runs, and then saves those that are still waiting.
+pub fn collect_during(socket: net.Socket, work: fn() -> Bool) -> Bool {
+  (result, _) = tasks.all(() => {
+    result = tasks.cancel_when(work, () => receive_all(socket))
+    Inbox.close()
+    result
+  }, save_all)
+
+  result
+}
+
+fn receive_all(socket: net.Socket) {
+  var bytes = List<u8>()
+  bytes.reserve(max_datagram_size + 1)
+  loop {
+    bytes.clear()
+    match Udp.receive(socket, edit bytes, max_datagram_size) {
+      :ok(_, _) => match datagram.parse(bytes) {
+        some(sent) => Inbox.add(Arrival { sent, received: Clock.now() })
+        none => Inbox.note_unreadable()
+      }
+      :refused | :timed_out => {}
+      :canceled => return
+      :closed | :malformed => {
+        Log.line("the UDP socket failed")
+        tasks.quit(1)
+      }
+    }
+  }
+}
+
+fn save_all() {
+  while inbox_changed.wait_for_item(() => Inbox.take_batch()) is :ok(batch)
+      and not batch.is_empty() {
+    records = batch.sum(arrival => arrival.sent.records.size)
+    left_out = save(batch) catch e {
+      Log.line("{records} records were dropped: {e}")
+      records
+    }
+
+    Inbox.note_settled(records, left_out)
+  }
+}
+
+// Keeps trying while the disk is full or failing. That's safe even if an attempt was saved after
+// all, since the store ignores repeats. Returns how many records the store left out.
+fn save(batch: [Arrival]) -> Int {
+  var has_logged = false
+  loop {
+    return database.change(rules.no_caller(), (state, _) => {
+      var left_out = 0
+      for arrival in batch {
+        left_out += state.add_datagram(arrival.sent, arrival.received)
+      }
+
+      left_out
+    }) catch e {
+      if e.was_rejected() or Inbox.is_closed() { fail e }
+      if not replace(edit has_logged, true) { Log.line("records can't be saved for now: {e}") }
+      if tasks.sleep(retry_delay) is not :woke { fail e }
+      continue
+    }
+  }
+}
