@@ -10,16 +10,24 @@ pub data Message { fields: List<Field>, ending: Text }
 pub data Field { lead: Text, name: Name, scalar: Scalar }
 
 // A width is in bytes.
-pub table Scalar | width: Size {
-  u8             | 1
-  u16            | 2
-  u32            | 4
-  u64            | 8
-  i8             | 1
-  i16            | 2
-  i32            | 4
-  i64            | 8
+pub table Scalar | width: Size | is_signed: Bool {
+  u8             | 1           | false
+  u16            | 2           | false
+  u32            | 4           | false
+  u64            | 8           | false
+  i8             | 1           | true
+  i16            | 2           | true
+  i32            | 4           | true
+  i64            | 8           | true
 }
+
+pub fn Scalar.value_count(self) -> i128 { i128(1) << (8 * @width) }
+
+pub fn Scalar.lowest(self) -> i128 {
+  if @is_signed { -@value_count() / 2 } else { 0 }
+}
+
+pub fn Scalar.highest(self) -> i128 { @lowest() + @value_count() - 1 }
 
 // A name can't begin with a digit, so a filter never takes one for a number.
 pub type Name = Text where is_name(it), "must be a C identifier of at most 128 characters"

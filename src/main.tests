@@ -1,5 +1,4 @@
 // These tests run the real main on a simulated network, disk and clock.
-import json
 import time
 import server/scenarios {
   power_loss, set_disk_fault, start, write_bytes, write_bytes_until, udp_connect_to, wait,
@@ -31,11 +30,8 @@ fn is_whole_reply(bytes: [u8]) -> Bool {
     and bytes.split('\n').any(line => line.starts_with("OK") or line.starts_with("ERR"))
 }
 
-// Uploads a dictionary whose messages are numbered from 1.
 fn upload(build: Str, texts: [Str], connection: Str = "builder") -> Text {
-  messages =
-    List.filled_by(texts.size, i => `{"number":` + "{i + 1},\"text\":{json.quote(texts[i])}}")
-  source = `{"build":` + "\"{build}\",\"messages\":[{messages.join(",")}]}"
+  source = unit.dictionary(build, texts)
   send(connection, "UPLOAD {source.size}\n{source}")
 }
 

@@ -1,5 +1,6 @@
-// Plays a dashboard unit, for the other tests. It follows README.md, and shares no code with the
-// server.
+// Plays a dashboard unit and its build machine, for the other tests. It follows README.md, and
+// shares no code with the server.
+import json
 
 pub fn record(message: u16, arguments: [u8] = []) -> List<u8> {
   concat([message.le_bytes(), [u8(arguments.size)], arguments])
@@ -16,4 +17,13 @@ pub fn packet(unit: u32, nonce: u64, sequence: u32, build: [u8], records: [u8]) 
     build,
     records,
   ])
+}
+
+// The messages are numbered from 1.
+pub fn dictionary(build: Str, texts: [Str]) -> Text {
+  messages = List.filled_by(
+    texts.size,
+    i => json.object().put("number", i + 1).put("text", texts[i]).finish(),
+  )
+  `{"build":` + json.quote(build) + `,"messages":[` + messages.join(",") + "]}"
 }

@@ -1,0 +1,56 @@
+// Turns a record into text, or says why it has to stay raw.
+import ./boot { Build }
+import ./datagram { Record }
+import ./dictionary { Dictionary, Name }
+import ./packing
+import ./value { Value }
+
+pub type Expansion = decoded(Decoded) | raw(Mark)
+
+pub data Decoded { text: Text, arguments: List<Argument> }
+pub data Argument { name: Name, value: Value }
+
+pub type Mark =
+  | torn             // The datagram ended partway through the record.
+  | unannounced      // The boot hasn't said which build it runs.
+  | disputed         // Two boots seem to share an id.
+  | no_dictionary    // The build's dictionary hasn't arrived.
+  | unknown_message  // The dictionary doesn't have the message's number.
+  | misfit           // The bytes don't exactly fit the message's arguments.
+
+// `loaded` may hold any builds' dictionaries. This picks among them itself, so that no mistake in a
+// caller's cache can bring the wrong one.
+pub fn expand(build: Build, loaded: [Frozen<Dictionary>], record: Record) -> Expansion {
+  // **The right dictionary.** Any text comes from a dictionary of the boot's own build.
+  claim if result is :decoded(_) {
+    any each in loaded {
+      build == :known(each.build) and identical(result, decode(each.value, record))
+    }
+  }
+
+  if record.is_torn() { return :raw(:torn) }
+  match build {
+    :unannounced => :raw(:unannounced)
+    :disputed => :raw(:disputed)
+    :known(id) => {
+      own = loaded.first_where(each => each.build == id) else return :raw(:no_dictionary)
+      decode(own.value, record)
+    }
+  }
+}
+
+fn decode(own: Dictionary, record: Record) -> Expansion {
+  (some(number), some(bytes)) = (record.message(), record.arguments()) else return :raw(:torn)
+  message = own.messages.get(number) else return :raw(:unknown_message)
+  pieces = packing.split(message.fields, bytes) else return :raw(:misfit)
+
+  var text = "", arguments = List<Argument>()
+  for index, field in message.fields {
+    argument = Argument { name: field.name, value: value.read(field, pieces[index]) }
+    text.add(field.lead)
+    text.add(argument.value.show())
+    arguments.push(argument)
+  }
+
+  :decoded(Decoded { text: text + message.ending, arguments })
+}

@@ -1,0 +1,59 @@
+import codec
+import ./unit
+import ./upload
+
+fn dictionary_of(build: Str, text: Str) -> Frozen<Dictionary> {
+  Frozen.of(upload.parse(unit.dictionary(build, [text])))
+}
+
+fn outcome(expansion: Expansion) -> Text {
+  match expansion {
+    :decoded(decoded) => decoded.text
+    :raw(mark) => "<{mark.name}>"
+  }
+}
+
+// Expands a record of a message with this text, whose arguments are given in hex.
+fn shown(text: Str, arguments: Str) -> Text {
+  bytes = codec.from_hex(arguments.replace(" ", "")) else panic("the test's hex is wrong")
+  outcome(expand(:known("aa"), [dictionary_of("aa", text)], Record {
+    bytes: unit.record(1, bytes),
+  }))
+}
+
+test "integers are read lowest byte first, over their whole range" {
+  expect shown(`Speed {speed:u16} km/h at {slope:i8}%`, "2c01 fd") == "Speed 300 km/h at -3%"
+  expect shown(`{a:u8} {b:i8} {c:i8}`, "ff 7f 80") == "255 127 -128"
+  expect shown(`{a:u16} {b:i16} {c:i16}`, "ffff ff7f 0080") == "65535 32767 -32768"
+  expect shown(`{a:u32} {b:i32}`, "ffffffff 00000080") == "4294967295 -2147483648"
+  expect shown(`{a:u64}`, "ffffffffffffffff") == "18446744073709551615"
+  expect shown(`{a:i64}`, "0000000000000080") == "-9223372036854775808"
+}
+
+test "any integer reads back as it was packed" (a: u64, b: i32, c: i16) {
+  packed = concat([a.le_bytes(), u32.wrap(b).le_bytes(), u16.wrap(c).le_bytes()])
+  expect shown(`{a:u64},{b:i32},{c:i16}`, codec.hex(packed)) == "{a},{b},{c}"
+}
+
+test "a byte too few or too many is a misfit" {
+  expect shown(`{a:u16} {b:u8}`, each("", "01", "0102", "01020304")) == "<misfit>"
+  expect shown("Ready", "00") == "<misfit>"
+  expect shown("Ready", "") == "Ready"
+}
+
+test "only the dictionary of the boot's own build is used" {
+  loaded = [dictionary_of("aa", "Door open"), dictionary_of("bb", "Brake fault")]
+  record = Record { bytes: unit.record(1) }
+  expect outcome(expand(:known("aa"), loaded, record)) == "Door open"
+  expect outcome(expand(:known("bb"), loaded, record)) == "Brake fault"
+  expect outcome(expand(:known("aabb"), loaded, record)) == "<no_dictionary>"
+  expect outcome(expand(:unannounced, loaded, record)) == "<unannounced>"
+  expect outcome(expand(:disputed, loaded, record)) == "<disputed>"
+  expect outcome(expand(:known("aa"), loaded, Record { bytes: unit.record(2) }))
+    == "<unknown_message>"
+}
+
+test "a torn record isn't decoded, even if what's left of it would fit" {
+  record = Record { bytes: unit.record(1, [5, 6])[..4] }
+  expect outcome(expand(:known("aa"), [dictionary_of("aa", `{a:u8}`)], record)) == "<torn>"
+}
