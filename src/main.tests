@@ -139,3 +139,111 @@ test "a shutdown saves the records that are still waiting" {
     expect ask("BOOTS") == ["unit=7 boot=1 build=unannounced records=3 lost=0", "OK 1"]
   })
 }
+
+// ## Reading
+
+test "records are held until both the announcement and the dictionary have come" {
+  with_server(() => {
+    transmit(packet(7, 99, 0, [], record(1, [88])))
+    expect ask("UNDECODED") == ["unit=7 boot=1 seq=0 message=1 unannounced: <58>", "OK 1"]
+
+    transmit(packet(7, 99, 1, [0xaa], []))
+    expect upload("bb", [`Fuel {level:u8}`]) == "OK stored bb"
+    expect ask("READ") == ["unit=7 boot=1 seq=0 message=1 no_dictionary: <58>", "OK 1"]
+
+    expect upload("aa", [`Speed {speed:u8}`]) == "OK stored aa"
+    expect ask("READ") == ["unit=7 boot=1 seq=0 message=1 ok: Speed 88", "OK 1"]
+    expect ask("UNDECODED") == ["OK 0"]
+  })
+}
+
+test "what can't be decoded is shown raw and marked, and spoils no other record" {
+  with_server(() => {
+    expect upload("aa", [`Speed {speed:u8}`]) == "OK stored aa"
+    transmit(packet(7, 99, 0, [0xaa], concat([record(1, [1, 2]), record(9), record(1, [3]), [1]])))
+    expect ask("READ") == [
+      "unit=7 boot=1 seq=0 message=1 misfit: <0102>",
+      "unit=7 boot=1 seq=1 message=9 unknown_message: <>",
+      "unit=7 boot=1 seq=2 message=1 ok: Speed 3",
+      "unit=7 boot=1 seq=3 message=? torn: <01>",
+      "OK 4",
+    ]
+    expect ask("UNDECODED").last() == "OK 3"
+  })
+}
+
+test "a reflashed unit's new boot doesn't inherit the old build" {
+  with_server(() => {
+    expect upload("aa", ["Door open"]) == "OK stored aa"
+    transmit(packet(7, 99, 0, [0xaa], record(1)))
+    transmit(packet(7, 100, 0, [], record(1)))
+    transmit(packet(7, 99, 1, [], record(1)))
+    expect ask("READ") == [
+      "unit=7 boot=1 seq=0 message=1 ok: Door open",
+      "unit=7 boot=1 seq=1 message=1 ok: Door open",
+      "unit=7 boot=2 seq=0 message=1 unannounced: <>",
+      "OK 3",
+    ]
+
+    transmit(packet(7, 99, 2, [0xbb], []))
+    expect ask("READ limit=1") == ["unit=7 boot=1 seq=0 message=1 disputed: <>", "OK 1"]
+  })
+}
+
+test "each boot is read with its own build, when there are more builds than a listing keeps loaded" {
+  with_server(() => {
+    for build in 10..16 {
+      expect upload("{build}", ["From {build}"]) == "OK stored {build}"
+    }
+
+    for i in 0..12 {
+      transmit(packet(7, u64(i), 0, [u8(0x10 + i % 6)], record(1)))
+    }
+
+    expect ask("READ")
+      == List.filled_by(12, i => "unit=7 boot={i + 1} seq=0 message=1 ok: From {10 + i % 6}")
+        + ["OK 12"]
+  })
+}
+
+// Returns "boot/seq" for each record that's listed.
+fn places(request: Str) -> Text {
+  found = ask(request).filter_map(line => match line.words().list() {
+    [_, boot, sequence, _, ..] =>
+      "{try boot.strip_prefix("boot=")}/{try sequence.strip_prefix("seq=")}"
+    else => none
+  })
+
+  found.join(" ")
+}
+
+test "selectors narrow a listing" {
+  with_server(() => {
+    transmit(packet(7, 1, 0, [0xaa], record(1) + record(2)))
+    transmit(packet(8, 1, 0, [0xbb], record(2)))
+    transmit(packet(7, 2, 5, [], record(1)))
+    expect places("READ unit=7") == "1/0 1/1 3/5"
+    expect places("READ boot=2") == "2/0"
+    expect places("READ build=AA") == "1/0 1/1"
+    expect places("READ message=2") == "1/1 2/0"
+    expect places("READ from=1") == "1/1 3/5"
+    expect places("UNDECODED limit=3") == "1/0 1/1 2/0"
+    for selectors in ["boot=0", "boot=4", "limit=0", "unit=8 boot=1"] {
+      expect ask("READ {selectors}") == ["OK 0"]
+    }
+
+    expect ask("READ unit='7") == ["ERR request a quote isn't closed"]
+    expect ask("READ unit") == ["ERR request unit needs a value"]
+  })
+}
+
+test "a listing of several pages has each record once, in order" {
+  with_server(() => {
+    for first in [1001, 0] {
+      transmit(packet(7, 1, u32(first), [], List.filled(1001, record(1)).flat_map(it => it)))
+    }
+
+    expect places("READ") == List.filled_by(2002, i => "1/{i}").join(" ")
+    expect places("READ from=499 limit=501") == List.filled_by(501, i => "1/{i + 499}").join(" ")
+  })
+}

@@ -1,30 +1,37 @@
 // Parses a line from a build machine or an engineer into a request. README.md lists the commands.
 import shlex
+import ./search { Search }
 
 const max_upload_size = 16 << 20
 
 pub type UploadSize = Int where 0 <= it <= max_upload_size
 
-pub type Request = upload(size: UploadSize) | boots | status
+pub type Request = upload(size: UploadSize) | records(Search) | boots | status
 
 // The connection is closed after a `fatal` mistake, since what follows may not be commands.
 pub type BadRequest = fatal(why: Text) | minor(why: Text)
 
 pub fn parse(line: [u8]) -> Request fails BadRequest {
   text = line.utf8() else fail :fatal("that isn't a command")
-  words = shlex.split(text) else fail :fatal("a quote isn't closed")
-  match words[..] {
-    ["UPLOAD", ..] => :upload(
-      upload_size(words) else fail :fatal("UPLOAD takes a size of at most {max_upload_size} bytes")
+  (command, rest) = text.trim().cut(' ')
+  arguments = (rest else "").trim()
+  match command {
+    "UPLOAD" => :upload(
+      upload_size(arguments)
+        else fail :fatal("UPLOAD takes a size of at most {max_upload_size} bytes")
     )
-    ["BOOTS"] => :boots
-    ["STATUS"] => :status
-    ["BOOTS" | "STATUS", ..] => fail :minor("{words[0]} takes no arguments")
+    "READ" => :records(parse_search(arguments, only_undecoded: false))
+    "UNDECODED" => :records(parse_search(arguments, only_undecoded: true))
+    "BOOTS" | "STATUS" if arguments != "" => fail :minor("{command} takes no arguments")
+    "BOOTS" => :boots
+    "STATUS" => :status
     else => fail :fatal("that isn't a command")
   }
 }
 
-fn upload_size(words: [Text]) -> UploadSize? {
-  [_, size] = words else return none
-  UploadSize.of(try size.parse_digits(10))
+fn upload_size(text: Str) -> UploadSize? { UploadSize.of(try text.parse_digits(10)) }
+
+fn parse_search(text: Str, only_undecoded: Bool) -> Search fails BadRequest {
+  words = shlex.split(text) else fail :minor("a quote isn't closed")
+  search.parse(words, only_undecoded) catch e { fail :minor(e.why) }
 }

@@ -53,6 +53,10 @@ pub State is saved_state.Stored {
 
 // ## Dictionaries
 
+pub fn State.dictionary(self, build: BuildId) -> Frozen<Dictionary>? {
+  Frozen.of(try @dictionaries.get(build))
+}
+
 pub type UploadOutcome = stored | unchanged | conflict
 
 // A build keeps its first dictionary, so a build machine can safely send it again.
@@ -69,6 +73,19 @@ pub fn State.add_dictionary(edit self, dictionary: Dictionary) -> UploadOutcome 
 
 pub fn State.boots_between(self, first: Int, last: Int) -> List<(Int, Boot)> {
   @boots.all().from(first).through(last).to_list()
+}
+
+// Some of a boot's records, with the boot as it was at the same moment. An earlier copy of the boot
+// wouldn't do, since these might be the very records that disputed it.
+pub data Page { boot: Boot, records: List<(RecordKey, StoredRecord)>, next: RecordKey? }
+
+// Returns none if the boot isn't wanted.
+pub fn State.page(self, start: RecordKey, size: Int, is_wanted: fn(Boot) -> Bool) -> Page? {
+  row = @boots.get(start.0) else panic("a numbered boot has a row")
+  if not is_wanted(row) { return none }
+  var records = @records.all().under(start.0).from(start).limit(size + 1).to_list()
+  next = if records.size > size { records.pop().map(it => it.0) } else { none }
+  Page { boot: row, records, next }
 }
 
 // Returns how many of its records were left out, for being over `max_versions`. Adding the same

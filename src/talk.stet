@@ -5,6 +5,7 @@ import net
 import server/listener
 import server/rules
 import ./protocol { BadRequest, UploadSize }
+import ./reading
 import ./reports
 import ./state { database }
 import ./upload { InvalidDictionary }
@@ -49,6 +50,7 @@ pub fn send_goodbye(socket: net.Conn, reason: listener.EndReason) {
 fn respond(edit connection: listener.Connection) -> Text {
   match protocol.parse(connection.read_line(max_line_size)) {
     :upload(size) => receive_dictionary(edit connection, size)
+    :records(search) => reading.list_records(edit connection, search)
     :boots => reports.list_boots(edit connection)
     :status => reports.status()
   }

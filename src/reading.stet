@@ -1,0 +1,90 @@
+// Lists the records that a search finds, and decodes them as it goes. They're read from the store a
+// page at a time, so a listing can be of any length.
+import codec
+import time
+import server/listener
+import server/store
+import ./boot { Boot, Build }
+import ./dictionary { Dictionary }
+import ./expansion { Expansion }
+import ./search { Search }
+import ./state { database, RecordKey, StoredRecord }
+
+const records_per_page = 500
+const max_loaded_dictionaries = 4
+const max_unsent_bytes = 32 << 10
+
+type Listing {
+  search: Search,
+  loaded: List<Frozen<Dictionary>> = [],  // A stored dictionary never changes, so none goes stale.
+  unsent: Text = "",
+  shown: Int = 0,
+}
+
+// Returns the reply's last line.
+pub fn list_records(edit connection: listener.Connection, search: Search) -> Text {
+  var listing = Listing { search }
+  boot_count = database.state().boot_count
+  first = max(search.boot else 1, 1)
+  last = min(search.boot else boot_count, boot_count)
+  for number in first..=last {
+    if listing.is_full() { break }
+    listing.add_boot(edit connection, number)
+  }
+
+  "OK {listing.shown}"
+}
+
+fn Listing.is_full(self) -> Bool { @search.limit == @shown }
+
+fn Listing.add_boot(edit self, edit connection: listener.Connection, number: Int) {
+  var start: RecordKey? = (number, @search.first_sequence, 0)
+  while start is some(key) and not @is_full() {
+    page = store.read_state(
+      database.state(),
+      state => state.page(key, records_per_page, row => @search.covers_boot(row)),
+    ) else return
+    @load_dictionary(page.boot.build)
+    for (record_key, stored) in page.records {
+      @add_record(page.boot, record_key, stored)
+      if @is_full() { break }
+      if @unsent.size >= max_unsent_bytes { @send(edit connection) }
+    }
+
+    @send(edit connection)
+    start = page.next
+  }
+}
+
+fn Listing.load_dictionary(edit self, build: Build) {
+  :known(id) = build else return
+  if @loaded.any(each => each.build == id) { return }
+  found = store.read_state(database.state(), state => state.dictionary(id)) else return
+  if @loaded.size >= max_loaded_dictionaries { _ = @loaded.remove(0) }
+  @loaded.push(found)
+}
+
+fn Listing.add_record(edit self, row: Boot, key: RecordKey, stored: StoredRecord) {
+  if not @search.covers_record(stored.record) { return }
+  expanded = expansion.expand(row.build, @loaded, stored.record)
+  if not @search.matches(expanded) { return }
+  @unsent.add(record_line(row, key, stored, expanded))
+  @shown += 1
+}
+
+fn Listing.send(edit self, edit connection: listener.Connection) {
+  if not @unsent.is_empty() { connection.send(replace(edit @unsent, "")) }
+}
+
+// What a unit sent comes last, after the mark, so it can't pass for any other part of the line.
+fn record_line(row: Boot, key: RecordKey, stored: StoredRecord, expanded: Expansion) -> Text {
+  (number, sequence, _) = key
+  record = stored.record
+  message = record.message().map(it => "{it}") else "?"
+  body = match expanded {
+    :decoded(decoded) => "ok: {decoded.text}"
+    :raw(mark) => "{mark.name}: <{codec.hex(record.arguments() else record.bytes)}>"
+  }
+
+  "{time.format_ms(stored.received)} unit={row.id.unit} boot={number} seq={sequence} message={message} {body}\n"
+}

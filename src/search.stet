@@ -1,0 +1,65 @@
+// Which records an engineer asked for, and how that's written in a request.
+import ./boot { Boot }
+import ./build_id { BuildId }
+import ./datagram { Record }
+import ./expansion { Expansion }
+
+pub data Search {
+  only_undecoded: Bool = false,
+  unit: u32? = none,
+  boot: Int? = none,
+  build: BuildId? = none,
+  message: u16? = none,
+  first_sequence: Int = 0,
+  limit: Int? = none,
+}
+
+pub fn Search.covers_boot(self, row: Boot) -> Bool {
+  (@unit is none or @unit == row.id.unit)
+    and (@build is none or (row.build is :known(id) and @build == id))
+}
+
+pub fn Search.covers_record(self, record: Record) -> Bool {
+  @message is none or @message == record.message()
+}
+
+pub fn Search.matches(self, expanded: Expansion) -> Bool {
+  expanded is :raw(_) or not @only_undecoded
+}
+
+pub data InvalidSearch { why: Text }
+
+fn refuse(why: Str) -> never fails InvalidSearch { fail InvalidSearch { why } }
+
+type Selector = unit | boot | build | message | from | limit
+
+// Reads words such as "unit=7" and "limit=20".
+pub fn parse(words: [Text], only_undecoded: Bool) -> Search fails InvalidSearch {
+  var search = Search { only_undecoded }, given = List<Selector>()
+  for word in words {
+    (name, text) = word.cut('=')
+    selector = Selector.from_name(name)
+      else refuse("a selector is one of {Selector.all.map(it => "{it.name}=").join(" ")}")
+    if given.has(selector) { refuse("{selector.name} is given twice") }
+    given.push(selector)
+    search.select(selector, text else refuse("{selector.name} needs a value"))
+  }
+
+  search
+}
+
+fn Search.select(edit self, selector: Selector, text: Str) {
+  match selector {
+    :unit => @unit = u32(parse_number(selector, text, u32.max_value()))
+    :boot => @boot = parse_number(selector, text)
+    :build => @build = build_id.from_text(text) else refuse("build must be 1 to 32 bytes in hex")
+    :message => @message = u16(parse_number(selector, text, u16.max_value()))
+    :from => @first_sequence = parse_number(selector, text)
+    :limit => @limit = parse_number(selector, text)
+  }
+}
+
+fn parse_number(selector: Selector, text: Str, highest: Int = Int.max_value()) -> Int {
+  if text.parse_digits(10) is some(number) and number <= highest { return number }
+  refuse("{selector.name} must be a number from 0 to {highest}")
+}

@@ -1,0 +1,26 @@
+fn parsed(line: Str) -> Search { parse(line.words().map(word => copy word), false) }
+
+fn refusal(line: Str) -> Text {
+  _ = parsed(line) catch e { return e.why }
+  "accepted"
+}
+
+test "selectors may come in any order" {
+  expect parsed("limit=5 build=AB from=9 message=65535 boot=2 unit=4294967295") == Search {
+    unit: u32.max_value(),
+    boot: 2,
+    build: "ab",
+    message: u16.max_value(),
+    first_sequence: 9,
+    limit: 5,
+  }
+}
+
+test "a selector that can't be right is refused, and doesn't just find nothing" {
+  expect refusal("speed=5") == "a selector is one of unit= boot= build= message= from= limit="
+  expect refusal("unit=1 unit=2") == "unit is given twice"
+  expect refusal("unit") == "unit needs a value"
+  expect refusal("message=65536") == "message must be a number from 0 to 65535"
+  expect refusal("unit=-1") == "unit must be a number from 0 to 4294967295"
+  expect refusal("build=abc") == "build must be 1 to 32 bytes in hex"
+}
