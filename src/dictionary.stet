@@ -1,30 +1,40 @@
 // A build's dictionary gives each message number its wording and the types of its arguments.
 import ./build_id { BuildId }
 
-pub data Dictionary { build: BuildId, messages: Map<u16, Message> }
+pub data Dictionary { build: BuildId, types: Map<Name, NamedType>, messages: Map<u16, Message> }
 
 // The arguments are packed in the order of `fields`. `ending` is the wording after the last one.
 pub data Message { fields: List<Field>, ending: Text }
 
-// One declared argument. `lead` is the wording that comes before it.
-pub data Field { lead: Text, name: Name, scalar: Scalar }
+// One declared argument. `lead` is the wording that comes before it. If its type is an enumeration
+// or a set of flags, `named` is that type's name, and `scalar` is what it's packed as.
+pub data Field { lead: Text, name: Name, scalar: Scalar, named: Name? = none }
+
+// `names` has a name for each value of an enumeration, or for each bit's position in flags.
+pub data NamedType { kind: NamedKind, scalar: Scalar, names: Map<Int, Name> }
+pub type NamedKind = enumeration | flags
 
 // A width is in bytes.
-pub table Scalar | width: Size | is_signed: Bool {
-  u8             | 1           | false
-  u16            | 2           | false
-  u32            | 4           | false
-  u64            | 8           | false
-  i8             | 1           | true
-  i16            | 2           | true
-  i32            | 4           | true
-  i64            | 8           | true
+pub table Scalar | width: Size | kind: ScalarKind {
+  u8             | 1           | :unsigned
+  u16            | 2           | :unsigned
+  u32            | 4           | :unsigned
+  u64            | 8           | :unsigned
+  i8             | 1           | :signed
+  i16            | 2           | :signed
+  i32            | 4           | :signed
+  i64            | 8           | :signed
+  f32            | 4           | :single
+  f64            | 8           | :double
+  bool           | 1           | :truth
 }
+
+pub type ScalarKind = unsigned | signed | single | double | truth
 
 pub fn Scalar.value_count(self) -> i128 { i128(1) << (8 * @width) }
 
 pub fn Scalar.lowest(self) -> i128 {
-  if @is_signed { -@value_count() / 2 } else { 0 }
+  if @kind is :signed { -@value_count() / 2 } else { 0 }
 }
 
 pub fn Scalar.highest(self) -> i128 { @lowest() + @value_count() - 1 }

@@ -46,7 +46,7 @@ fn decode(own: Dictionary, record: Record) -> Expansion {
 
   var text = "", arguments = List<Argument>()
   for index, field in message.fields {
-    argument = Argument { name: field.name, value: value.read(field, pieces[index]) }
+    argument = Argument { name: field.name, value: value.read(own, field, pieces[index]) }
     text.add(field.lead)
     text.add(argument.value.show())
     arguments.push(argument)

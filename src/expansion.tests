@@ -35,6 +35,21 @@ test "any integer reads back as it was packed" (a: u64, b: i32, c: i16) {
   expect shown(`{a:u64},{b:i32},{c:i16}`, codec.hex(packed)) == "{a},{b},{c}"
 }
 
+test "a float is shown with the fewest digits that give it back" {
+  expect shown(`{a:f32} {b:f64}`, "cdcca841 9a9999999999b9bf") == "21.1 -0.1"
+  expect shown(`{a:f32} {b:f32}`, "0000c07f 000080ff") == "NaN -Infinity"
+}
+
+test "an enumeration or a bool is shown by name, or by number if it has none" {
+  expect shown(`{a:gear} {b:gear} {c:gear}`, "ff 01 fe") == "reverse drive unknown(-2)"
+  expect shown(`{a:bool} {b:bool} {c:bool}`, "00 01 02") == "false true unknown(2)"
+}
+
+test "flags are shown from the lowest bit, and a bit with no name isn't hidden" {
+  expect shown(`{a:lamps} {b:lamps}`, "0380 0000") == "left|right|fog 0"
+  expect shown(`{a:lamps} {b:lamps}`, "4201 0400") == "right|0x140 0x4"
+}
+
 test "a byte too few or too many is a misfit" {
   expect shown(`{a:u16} {b:u8}`, each("", "01", "0102", "01020304")) == "<misfit>"
   expect shown("Ready", "00") == "<misfit>"

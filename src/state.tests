@@ -57,7 +57,7 @@ test "only so many different records are kept under one number" {
 
 fn is_allowed(make_edit: fn(edit State)) -> Bool {
   var before = after_hearing([packet(1, 10, 0, [0xaa], record(1))])
-  _ = before.add_dictionary(Dictionary { build: "aa", messages: Map() })
+  _ = before.add_dictionary(Dictionary { build: "aa", types: Map(), messages: Map() })
   var after = copy before, tx = saved_state.fake_tx("", Moment.epoch())
   make_edit(edit after)
   saved_state.run_rules(before, after, edit tx)

@@ -19,11 +19,14 @@ pub fn packet(unit: u32, nonce: u64, sequence: u32, build: [u8], records: [u8]) 
   ])
 }
 
-// The messages are numbered from 1.
+const types = `"enums":{"gear":{"base":"i8","names":{"reverse":-1,"park":0,"drive":1}}},`
+  + `"flags":{"lamps":{"base":"u16","names":{"fog":15,"left":0,"right":1}}}`
+
+// The messages are numbered from 1, and may use the types above.
 pub fn dictionary(build: Str, texts: [Str]) -> Text {
   messages = List.filled_by(
     texts.size,
     i => json.object().put("number", i + 1).put("text", texts[i]).finish(),
   )
-  `{"build":` + json.quote(build) + `,"messages":[` + messages.join(",") + "]}"
+  `{"build":` + json.quote(build) + ",{types}," + `"messages":[` + messages.join(",") + "]}"
 }

@@ -2,32 +2,79 @@
 // mistake in it is reported to the build that made it, and not found when a record needs it.
 import json { Json }
 import ./build_id
-import ./dictionary { Dictionary, Field, Message, Name, Scalar }
+import ./dictionary { Dictionary, Field, Message, Name, NamedKind, NamedType, Scalar }
 
 pub data InvalidDictionary { why: Text }
 
-data Upload is Json { build: Text, messages: List<UploadedMessage> }
+data Upload is Json {
+  build: Text,
+  enums: Map<Text, UploadedType> = Map(),
+  flags: Map<Text, UploadedType> = Map(),
+  messages: List<UploadedMessage>,
+}
+
+data UploadedType { base: Scalar, names: Map<Text, Int> }
 data UploadedMessage { number: u16, text: Text }
 
 pub fn parse(source: [u8]) -> Dictionary fails InvalidDictionary {
   upload = json.decode_strict<Upload>(source) catch e { refuse("{e}") }
   build = build_id.from_text(upload.build) else refuse("the build must be 1 to 32 bytes in hex")
 
+  var types = Map<Name, NamedType>()
+  for name, uploaded in upload.enums { add_type(edit types, name, :enumeration, uploaded) }
+  for name, uploaded in upload.flags { add_type(edit types, name, :flags, uploaded) }
+
   var messages = Map<u16, Message>()
   for UploadedMessage { number, text } in upload.messages {
     if messages.has(number) { refuse("message {number} is declared twice") }
-    messages[number] = parse_message(text) catch e { refuse("message {number}: {e.why}") }
+    messages[number] = parse_message(text, types) catch e { refuse("message {number}: {e.why}") }
   }
 
-  Dictionary { build, messages }
+  Dictionary { build, types, messages }
 }
 
 fn refuse(why: Str) -> never fails InvalidDictionary { fail InvalidDictionary { why } }
 
+fn parse_name(word: Str) -> Name {
+  Name.of(word) else refuse("a name must be a C identifier of at most 128 characters")
+}
+
+// ## Enumerations and flags
+
+fn add_type(edit types: Map<Name, NamedType>, word: Str, kind: NamedKind, uploaded: UploadedType) {
+  name = parse_name(word)
+  if types.has(name) or Scalar.from_name(name) is not none {
+    refuse("there's already a type named {name}")
+  }
+
+  types[name] = parse_type(kind, uploaded) catch e { refuse("type {name}: {e.why}") }
+}
+
+fn parse_type(kind: NamedKind, uploaded: UploadedType) -> NamedType {
+  scalar = uploaded.base
+  (lowest, highest): (i128, i128) = match (kind, scalar.kind) {
+    (:enumeration, :unsigned | :signed) => (scalar.lowest(), scalar.highest())
+    (:flags, :unsigned) => (0, 8 * scalar.width - 1)
+    else => refuse("its base can't be {scalar.name}")
+  }
+
+  var names = Map<Int, Name>()
+  for word, number in uploaded.names {
+    name = parse_name(word)
+    if not (lowest <= number <= highest) { refuse("{name} must be from {lowest} to {highest}") }
+    if names.has(number) { refuse("{number} has two names") }
+    names[number] = name
+  }
+
+  NamedType { kind, scalar, names }
+}
+
+// ## Messages
+
 const braces = ascii_set("\{}")
 
 // Reads a text such as "Speed is {speed:u16} km/h". A doubled brace stands for a plain one.
-fn parse_message(text: Str) -> Message {
+fn parse_message(text: Str, types: Map<Name, NamedType>) -> Message {
   if text.chars.any(c => c.is_unsafe_to_print() or c is '\n' | '\t') {
     refuse("the text has a control character")
   }
@@ -40,7 +87,7 @@ fn parse_message(text: Str) -> Message {
       wording.push(brace)
       rest = rest[at + 2..]
     } else if brace == '{' and rest[at + 1..].cut('}') is (declaration, some(after)) {
-      field = parse_field(replace(edit wording, ""), declaration)
+      field = parse_field(replace(edit wording, ""), declaration, types)
       if not names.add(field.name) { refuse("two arguments are named {field.name}") }
       fields.push(field)
       rest = after
@@ -52,9 +99,13 @@ fn parse_message(text: Str) -> Message {
   Message { fields, ending: wording + rest }
 }
 
-fn parse_field(take lead: Text, declaration: Str) -> Field {
+fn parse_field(take lead: Text, declaration: Str, types: Map<Name, NamedType>) -> Field {
   (word, some(type_name)) = declaration.cut(':') else refuse("an argument is written \{name:type}")
-  name = Name.of(word) else refuse("an argument's name must be a C identifier")
+  name = parse_name(word)
+  if Name.of(type_name) is some(named) and types.get(named) is some(declared) {
+    return Field { lead, name, scalar: declared.scalar, named }
+  }
+
   scalar = Scalar.from_name(type_name) else refuse("the type of {name} is unknown")
   Field { lead, name, scalar }
 }

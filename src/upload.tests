@@ -24,7 +24,7 @@ test "a mistake in a text is reported with its message's number" {
     (`{a:u8`, "a brace has no partner"),
     (`a}`, "a brace has no partner"),
     (`{a}`, `an argument is written {name:type}`),
-    (`{1st:u8}`, "an argument's name must be a C identifier"),
+    (`{1st:u8}`, "a name must be a C identifier of at most 128 characters"),
     (`{a:u24}`, "the type of a is unknown"),
     (`{a:u8} {a:u8}`, "two arguments are named a"),
     ("one\ntwo", "the text has a control character"),
@@ -44,6 +44,33 @@ test "a dictionary has to name its build, and have only known members" {
   expect refusal(`{"messages":[]}`).contains("build")
   expect refusal(`{"build":"ab","messages":[],"mesages":[]}`).contains("mesages")
   expect refusal(`{"build":"ab","messages":[{"number":65536,"text":""}]}`).contains("number")
+}
+
+test "a mistake in an enumeration or in flags is refused" {
+  (types, why) = each(
+    (`"enums":{"e":{"base":"u8","names":{"a":256}}}`, "type e: a must be from 0 to 255"),
+    (`"enums":{"e":{"base":"i8","names":{"a":-129}}}`, "type e: a must be from -128 to 127"),
+    (`"enums":{"e":{"base":"u8","names":{"a":1,"b":1}}}`, "type e: 1 has two names"),
+    (`"enums":{"e":{"base":"f32","names":{}}}`, "type e: its base can't be f32"),
+    (`"enums":{"u8":{"base":"u8","names":{}}}`, "there's already a type named u8"),
+    (`"flags":{"f":{"base":"u16","names":{"a":16}}}`, "type f: a must be from 0 to 15"),
+    (`"flags":{"f":{"base":"i8","names":{}}}`, "type f: its base can't be i8"),
+    (
+      `"flags":{"f":{"base":"u8","names":{"a\nb":0}}}`,
+      "type f: a name must be a C identifier of at most 128 characters",
+    ),
+    (
+      `"enums":{"t":{"base":"u8","names":{}}},"flags":{"t":{"base":"u8","names":{}}}`,
+      "there's already a type named t",
+    ),
+  )
+  expect refusal(`{"build":"ab","messages":[],` + types + "}") == why
+}
+
+test "a refusal is one line, whatever the upload has in it" {
+  source =
+    each(`{"x\nOK":1}`, `{"enums":{"x\nOK":1}}`, `{"enums":{"e":{"base":"x\nOK"}}}`, "\n\u{1b}")
+  expect refusal(source).bytes.all(byte => byte >= ' ')
 }
 
 test "no text makes the reader panic" (pieces: List<u8>) {

@@ -1,9 +1,30 @@
 // An argument's value: how it's read from its bytes, and how it's shown.
-import ./dictionary { Field, Scalar }
+import ./dictionary { Dictionary, Field, Name, NamedType, Scalar }
 
-pub type Value = integer(i128)
+pub type Value =
+  | integer(i128)
+  | single(F32)
+  | double(F64)
+  | choice(number: i128, name: Name?)                  // An enumeration or a bool.
+  | flags(bits: u64, names: List<Name>, unnamed: u64)  // `unnamed` is the bits with no name.
 
-pub fn read(field: Field, bytes: [u8]) -> Value { :integer(read_integer(field.scalar, bytes)) }
+// ## Reading
+
+// `own` is the dictionary that declares the field.
+pub fn read(own: Dictionary, field: Field, bytes: [u8]) -> Value {
+  bits = read_bits(bytes)
+  if field.named is some(name) {
+    named = own.types.get(name) else panic("an upload has every type that it uses")
+    return read_named(named, bits)
+  }
+
+  match field.scalar.kind {
+    :unsigned | :signed => :integer(to_integer(field.scalar, bits))
+    :single => :single(F32.from_bits(u32(bits)))
+    :double => :double(F64.from_bits(bits))
+    :truth => :choice(bits, truth_name(bits))
+  }
+}
 
 // The lowest byte comes first.
 fn read_bits(bytes: [u8]) -> u64 {
@@ -14,13 +35,51 @@ fn read_bits(bytes: [u8]) -> u64 {
   bits
 }
 
-fn read_integer(scalar: Scalar, bytes: [u8]) -> i128 {
-  number = i128(read_bits(bytes))
-  if number > scalar.highest() { number - scalar.value_count() } else { number }
+fn to_integer(scalar: Scalar, bits: u64) -> i128 {
+  if bits > scalar.highest() { i128(bits) - scalar.value_count() } else { bits }
 }
+
+table truth_name(bits: u64) -> Name? {
+  0    => "false"
+  1    => "true"
+  else => none
+}
+
+fn read_named(named: NamedType, bits: u64) -> Value {
+  match named.kind {
+    :enumeration => {
+      number = to_integer(named.scalar, bits)
+      :choice(number, if Int.of(number) is some(key) { named.names.get(key) } else { none })
+    }
+    :flags => {
+      var names = List<Name>(), unnamed = bits
+      for bit in 0..8 * named.scalar.width {
+        mask = u64(1) << bit
+        if (bits & mask) != 0 and named.names.get(bit) is some(name) {
+          names.push(name)
+          unnamed &= ~mask
+        }
+      }
+
+      :flags(bits, names, unnamed)
+    }
+  }
+}
+
+// ## Showing
 
 pub fn Value.show(self) -> Text {
   match self {
     :integer(number) => "{number}"
+    :single(number) => "{number}"
+    :double(number) => "{number}"
+    :choice(_, some(name)) => name
+    :choice(number, none) => "unknown({number})"
+    :flags(0, _, _) => "0"
+    :flags(_, names, unnamed) => {
+      var parts: List<Text> = names.map(name => "{name}")
+      if unnamed != 0 { parts.push("0x{unnamed.hex(1)}") }
+      parts.join("|")
+    }
   }
 }
