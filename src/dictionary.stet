@@ -8,7 +8,11 @@ pub data Message { fields: List<Field>, ending: Text }
 
 // One declared argument. `lead` is the wording that comes before it. If its type is an enumeration
 // or a set of flags, `named` is that type's name, and `scalar` is what it's packed as.
-pub data Field { lead: Text, name: Name, scalar: Scalar, named: Name? = none }
+pub data Field { lead: Text, name: Name, scalar: Scalar, named: Name? = none, count: Count = :one }
+
+// How many items a field has. A `counted` array begins with a byte that says.
+pub type Count = one | fixed(ArraySize) | counted
+pub type ArraySize = Int where 1 <= it <= 255
 
 // `names` has a name for each value of an enumeration, or for each bit's position in flags.
 pub data NamedType { kind: NamedKind, scalar: Scalar, names: Map<Int, Name> }
@@ -27,9 +31,10 @@ pub table Scalar | width: Size | kind: ScalarKind {
   f32            | 4           | :single
   f64            | 8           | :double
   bool           | 1           | :truth
+  char           | 1           | :character
 }
 
-pub type ScalarKind = unsigned | signed | single | double | truth
+pub type ScalarKind = unsigned | signed | single | double | truth | character
 
 pub fn Scalar.value_count(self) -> i128 { i128(1) << (8 * @width) }
 

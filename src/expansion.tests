@@ -50,6 +50,26 @@ test "flags are shown from the lowest bit, and a bit with no name isn't hidden" 
   expect shown(`{a:lamps} {b:lamps}`, "4201 0400") == "right|0x140 0x4"
 }
 
+test "an array has a fixed size, or begins with its count" {
+  expect shown(`{a:i16[2]} {b:u8}`, "ffff 0200 07") == "[-1, 2] 7"
+  expect shown(`{a:gear[]} {b:lamps[]} {c:u32[]}`, "02 00ff 01 0300 00")
+    == "[park, reverse] [left|right] []"
+  expect shown(`{a:u16[2]}`, each("0100", "010002", "0100020003")) == "<misfit>"
+  expect shown(`{a:u16[]}`, each("", "01", "0101", "00ff", "020100", "ff0100")) == "<misfit>"
+}
+
+test "an array of char is text, and a fixed one may be padded with zeros" {
+  expect shown(`{a:char[]}/{b:char[4]}/{c:char}`, "03 c2b043 61620000 7a") == "°C/ab/z"
+  expect shown(`{a:char[]}/{b:char[3]}/{c:char[2]}`, "02 6100 610062 0000") == `a\x00/a\x00b/`
+}
+
+test "whatever a unit sends, the text is printable" (bytes: List<u8>) {
+  sent = bytes.first_items(254)
+  text = shown(`{a:char[]}`, codec.hex(concat([[u8(sent.size)], sent])))
+  expect text != "<misfit>" or sent == "<misfit>"
+  expect text.chars.all(c => not (Int(c) is 0..=0x1f | 0x7f..=0x9f))
+}
+
 test "a byte too few or too many is a misfit" {
   expect shown(`{a:u16} {b:u8}`, each("", "01", "0102", "01020304")) == "<misfit>"
   expect shown("Ready", "00") == "<misfit>"

@@ -2,7 +2,11 @@
 // mistake in it is reported to the build that made it, and not found when a record needs it.
 import json { Json }
 import ./build_id
-import ./dictionary { Dictionary, Field, Message, Name, NamedKind, NamedType, Scalar }
+import ./dictionary {
+  ArraySize, Count, Dictionary, Field, Message, Name, NamedKind, NamedType, Scalar,
+}
+
+const max_text_size = 4_096
 
 pub data InvalidDictionary { why: Text }
 
@@ -75,9 +79,8 @@ const braces = ascii_set("\{}")
 
 // Reads a text such as "Speed is {speed:u16} km/h". A doubled brace stands for a plain one.
 fn parse_message(text: Str, types: Map<Name, NamedType>) -> Message {
-  if text.chars.any(c => c.is_unsafe_to_print() or c is '\n' | '\t') {
-    refuse("the text has a control character")
-  }
+  if text.size > max_text_size { refuse("the text is over {max_text_size} bytes") }
+  if text.chars.any(c => c.is_unsafe_to_print()) { refuse("the text has a control character") }
 
   var fields = List<Field>(), names = Set<Text>(), wording = "", rest = text
   while rest.find_in(braces) is some(at) {
@@ -100,12 +103,21 @@ fn parse_message(text: Str, types: Map<Name, NamedType>) -> Message {
 }
 
 fn parse_field(take lead: Text, declaration: Str, types: Map<Name, NamedType>) -> Field {
-  (word, some(type_name)) = declaration.cut(':') else refuse("an argument is written \{name:type}")
+  (word, some(type_text)) = declaration.cut(':') else refuse("an argument is written \{name:type}")
   name = parse_name(word)
+  (type_name, after_bracket) = type_text.cut('[')
+  count =
+    parse_count(after_bracket) else refuse("the size of {name} must be [] or from [1] to [255]")
   if Name.of(type_name) is some(named) and types.get(named) is some(declared) {
-    return Field { lead, name, scalar: declared.scalar, named }
+    return Field { lead, name, scalar: declared.scalar, named, count }
   }
 
   scalar = Scalar.from_name(type_name) else refuse("the type of {name} is unknown")
-  Field { lead, name, scalar }
+  Field { lead, name, scalar, count }
+}
+
+fn parse_count(after_bracket: Str?) -> Count? {
+  rest = after_bracket else return :one
+  digits = try rest.strip_suffix("]")
+  if digits.is_empty() { :counted } else { :fixed(try ArraySize.of(try digits.parse_digits(10))) }
 }

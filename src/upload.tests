@@ -26,12 +26,20 @@ test "a mistake in a text is reported with its message's number" {
     (`{a}`, `an argument is written {name:type}`),
     (`{1st:u8}`, "a name must be a C identifier of at most 128 characters"),
     (`{a:u24}`, "the type of a is unknown"),
+    (`{a:u8[0]}`, "the size of a must be [] or from [1] to [255]"),
+    (`{a:u8[256]}`, "the size of a must be [] or from [1] to [255]"),
+    (`{a:u8[2][2]}`, "the size of a must be [] or from [1] to [255]"),
     (`{a:u8} {a:u8}`, "two arguments are named a"),
     ("one\ntwo", "the text has a control character"),
     ("one\rtwo", "the text has a control character"),
     ("\u{1b}[2J", "the text has a control character"),
   )
   expect refusal(with_text(text)) == "message 7: {why}"
+}
+
+test "a text has a generous limit" {
+  expect refusal(with_text("a".repeat(4096))) == "accepted"
+  expect refusal(with_text("a".repeat(4097))) == "message 7: the text is over 4096 bytes"
 }
 
 test "a number can't have two meanings" {

@@ -1,5 +1,6 @@
 // An argument's value: how it's read from its bytes, and how it's shown.
 import ./dictionary { Dictionary, Field, Name, NamedType, Scalar }
+import ./printable
 
 pub type Value =
   | integer(i128)
@@ -7,11 +8,29 @@ pub type Value =
   | double(F64)
   | choice(number: i128, name: Name?)                  // An enumeration or a bool.
   | flags(bits: u64, names: List<Name>, unnamed: u64)  // `unnamed` is the bits with no name.
+  | text(List<u8>)
+  | array(List<Value>)
 
 // ## Reading
 
 // `own` is the dictionary that declares the field.
 pub fn read(own: Dictionary, field: Field, bytes: [u8]) -> Value {
+  is_text = field.scalar is :char
+  match field.count {
+    :one => read_item(own, field, bytes)
+    :fixed(_) if is_text => :text(without_padding(bytes))
+    :counted if is_text => :text(bytes)
+    :fixed(_) | :counted =>
+      :array(bytes.chunks(field.scalar.width).map(item => read_item(own, field, item)))
+  }
+}
+
+fn without_padding(bytes: [u8]) -> [u8] {
+  last = bytes.find_last_where(byte => byte != 0) else return []
+  bytes[..last + 1]
+}
+
+fn read_item(own: Dictionary, field: Field, bytes: [u8]) -> Value {
   bits = read_bits(bytes)
   if field.named is some(name) {
     named = own.types.get(name) else panic("an upload has every type that it uses")
@@ -23,6 +42,7 @@ pub fn read(own: Dictionary, field: Field, bytes: [u8]) -> Value {
     :single => :single(F32.from_bits(u32(bits)))
     :double => :double(F64.from_bits(bits))
     :truth => :choice(bits, truth_name(bits))
+    :character => :text(bytes)
   }
 }
 
@@ -81,5 +101,7 @@ pub fn Value.show(self) -> Text {
       if unnamed != 0 { parts.push("0x{unnamed.hex(1)}") }
       parts.join("|")
     }
+    :text(bytes) => printable.escape(bytes)
+    :array(items) => "[{items.map(item => item.show()).join(", ")}]"
   }
 }
