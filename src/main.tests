@@ -247,3 +247,17 @@ test "a listing of several pages has each record once, in order" {
     expect places("READ from=499 limit=501") == List.filled_by(501, i => "1/{i + 499}").join(" ")
   })
 }
+
+test "a filter finds records by their values, and says how many it couldn't look into" {
+  with_server(() => {
+    expect upload("aa", [`{speed:u8} km/h in {gear:gear}`, `Tester {who:char[]}`]) == "OK stored aa"
+    records = [record(1, [90, 1]), record(1, [9, 255]), record(1, [1]), record(2, "\u{3}A B")]
+    transmit(packet(7, 1, 0, [0xaa], records.flat_map(it => it)))
+    expect ask("READ WHERE speed > 5 AND gear = reverse")
+      == ["unit=7 boot=1 seq=1 message=1 ok: 9 km/h in reverse", "OK 1 undecoded=1"]
+    expect ask(`READ message=2 WHERE who = "A B"`)
+      == ["unit=7 boot=1 seq=3 message=2 ok: Tester A B", "OK 1 undecoded=0"]
+    expect ask("UNDECODED WHERE speed > 5")
+      == ["ERR request an undecoded record has no values to test"]
+  })
+}

@@ -19,6 +19,7 @@ type Listing {
   loaded: List<Frozen<Dictionary>> = [],  // A stored dictionary never changes, so none goes stale.
   unsent: Text = "",
   shown: Int = 0,
+  unsearchable: Int = 0,
 }
 
 // Returns the reply's last line.
@@ -32,7 +33,8 @@ pub fn list_records(edit connection: listener.Connection, search: Search) -> Tex
     listing.add_boot(edit connection, number)
   }
 
-  "OK {listing.shown}"
+  if search.conditions.is_empty() { return "OK {listing.shown}" }
+  "OK {listing.shown} undecoded={listing.unsearchable}"
 }
 
 fn Listing.is_full(self) -> Bool { @search.limit == @shown }
@@ -67,9 +69,14 @@ fn Listing.load_dictionary(edit self, build: Build) {
 fn Listing.add_record(edit self, row: Boot, key: RecordKey, stored: StoredRecord) {
   if not @search.covers_record(stored.record) { return }
   expanded = expansion.expand(row.build, @loaded, stored.record)
-  if not @search.matches(expanded) { return }
-  @unsent.add(record_line(row, key, stored, expanded))
-  @shown += 1
+  match @search.judge(expanded) {
+    :wanted => {
+      @unsent.add(record_line(row, key, stored, expanded))
+      @shown += 1
+    }
+    :unsearchable => @unsearchable += 1
+    :unwanted => {}
+  }
 }
 
 fn Listing.send(edit self, edit connection: listener.Connection) {

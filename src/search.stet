@@ -1,6 +1,7 @@
 // Which records an engineer asked for, and how that's written in a request.
 import ./boot { Boot }
 import ./build_id { BuildId }
+import ./condition { Condition }
 import ./datagram { Record }
 import ./expansion { Expansion }
 
@@ -12,6 +13,7 @@ pub data Search {
   message: u16? = none,
   first_sequence: Int = 0,
   limit: Int? = none,
+  conditions: List<Condition> = [],
 }
 
 pub fn Search.covers_boot(self, row: Boot) -> Bool {
@@ -23,8 +25,19 @@ pub fn Search.covers_record(self, record: Record) -> Bool {
   @message is none or @message == record.message()
 }
 
-pub fn Search.matches(self, expanded: Expansion) -> Bool {
-  expanded is :raw(_) or not @only_undecoded
+// A raw record has no values, so nobody can say whether it meets a condition.
+pub type Verdict = wanted | unwanted | unsearchable
+
+pub fn Search.judge(self, expanded: Expansion) -> Verdict {
+  match expanded {
+    :raw(_) => if @conditions.is_empty() { :wanted } else { :unsearchable }
+    :decoded(_) if @only_undecoded => :unwanted
+    :decoded(decoded) => if @conditions.all(it => it.holds(decoded.arguments)) {
+      :wanted
+    } else {
+      :unwanted
+    }
+  }
 }
 
 pub data InvalidSearch { why: Text }
@@ -33,10 +46,16 @@ fn refuse(why: Str) -> never fails InvalidSearch { fail InvalidSearch { why } }
 
 type Selector = unit | boot | build | message | from | limit
 
-// Reads words such as "unit=7" and "limit=20".
+// Reads the words of a search such as "unit=7 limit=20 WHERE speed > 100 AND gear = drive".
 pub fn parse(words: [Text], only_undecoded: Bool) -> Search fails InvalidSearch {
   var search = Search { only_undecoded }, given = List<Selector>()
-  for word in words {
+  for at, word in words {
+    if word == "WHERE" {
+      if only_undecoded { refuse("an undecoded record has no values to test") }
+      search.conditions = parse_conditions(words[at + 1..])
+      break
+    }
+
     (name, text) = word.cut('=')
     selector = Selector.from_name(name)
       else refuse("a selector is one of {Selector.all.map(it => "{it.name}=").join(" ")}")
@@ -46,6 +65,18 @@ pub fn parse(words: [Text], only_undecoded: Bool) -> Search fails InvalidSearch 
   }
 
   search
+}
+
+fn parse_conditions(words: [Text]) -> List<Condition> {
+  var conditions = List<Condition>(), rest = words
+  while rest is [subject, symbol, word, ..] {
+    conditions.push(condition.parse(subject, symbol, word) catch e { refuse(e.why) })
+    if rest.size == 3 { return conditions }
+    if rest[3] != "AND" { break }
+    rest = rest[4..]
+  }
+
+  refuse("conditions are written as in WHERE speed > 100 AND gear = drive")
 }
 
 fn Search.select(edit self, selector: Selector, text: Str) {

@@ -24,3 +24,12 @@ test "a selector that can't be right is refused, and doesn't just find nothing" 
   expect refusal("unit=-1") == "unit must be a number from 0 to 4294967295"
   expect refusal("build=abc") == "build must be 1 to 32 bytes in hex"
 }
+
+test "a condition that can't be read is refused" {
+  expect refusal(
+    each("WHERE", "WHERE a>1", "WHERE a > 1 AND", "WHERE a > 1 OR b > 1", "WHERE a > 1 limit=2")
+  ) == "conditions are written as in WHERE speed > 100 AND gear = drive"
+  expect refusal("WHERE a[x] = 1") == "a condition begins with a name, as in speed or cells[0]"
+  expect refusal("WHERE a == 1") == "an operator is one of = != < <= > >= has"
+  expect refusal("WHERE gear > park") == "> needs a number"
+}

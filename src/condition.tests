@@ -1,0 +1,70 @@
+fn passes(found: Value, line: Str) -> Bool {
+  [subject, symbol, word] = line.words().list()[..] else panic("a condition has three words")
+  parse(subject, symbol, word).holds([Argument { name: "x", value: found }])
+}
+
+// Checks conditions that should hold, and ones that shouldn't.
+fn check(found: Value, yes: [Str], no: [Str]) {
+  expect yes.filter(line => not passes(found, line)) == []
+  expect no.filter(line => passes(found, line)) == []
+}
+
+test "integers compare as numbers do" (a: Int, b: Int) {
+  found = Value.integer(a)
+  expect passes(found, "x = {b}") == (a == b) and passes(found, "x != {b}") == (a != b)
+  expect passes(found, "x < {b}") == (a < b) and passes(found, "x <= {b}") == (a <= b)
+  expect passes(found, "x > {b}") == (a > b) and passes(found, "x >= {b}") == (a >= b)
+  check(found, ["x = {a}", "x <= {a}", "x >= {a}"], ["x < {a}", "x > {a}", "x != {a}"])
+}
+
+test "an integer is exact in all 64 bits, and may be compared with hex or a fraction" {
+  check(
+    :integer(u64.max_value()),
+    ["x = 0xffffffffffffffff", "x > 18446744073709551614"],
+    ["x = 18446744073709551614", "x = -1"],
+  )
+  check(:integer(2), ["x > 1.5", "x = 2.0", "x = 0x2"], ["x > 2.5", "x = two", "x = 0x"])
+}
+
+test "a float equals the number that's shown for it" {
+  check(:single(21.1), ["x = 21.1", "x >= 21.1", "x > 21"], ["x > 21.1", "x < 21.1"])
+  check(:double(-0.1), ["x = -0.1", "x < 0"], ["x != -0.1"])
+  check(:single(F32.nan()), ["x = NaN", "x != 0"], ["x < 0", "x >= 0", "x = 0"])
+  check(:double(F64.infinity()), ["x = Infinity", "x > 1e308"], ["x = NaN"])
+}
+
+test "an enumeration is matched by name or by number" {
+  check(
+    :choice(-1, "reverse"),
+    ["x = reverse", "x = -1", "x != park", "x < 0"],
+    ["x = park", "x != reverse"],
+  )
+  check(:choice(9, none), ["x = 9", "x != park"], ["x = park"])
+}
+
+test "flags are matched in any order, by name or by mask" {
+  check(
+    :flags(3, ["left", "right"], 0),
+    ["x has left", "x has right|left", "x = right|left", "x = 3", "x has 0x2"],
+    ["x has fog", "x has left|fog", "x = left", "x has 0x6", "x has lef"],
+  )
+  check(:flags(5, ["left"], 4), ["x has left", "x has 4", "x != left"], ["x = left"])
+  check(:flags(0, [], 0), ["x = 0"], ["x has left"])
+}
+
+test "text is matched whole or in part, and never as a number" {
+  check(:text("007"), ["x = 007", "x has 07", "x != 7"], ["x = 7", "x > 1", "x has 70"])
+}
+
+test "an array passes if any item does, and an index picks one" {
+  check(
+    :array([:integer(5), :integer(9)]),
+    ["x has 9", "x > 8", "x < 6", "x != 7", "x[0] = 5", "x[1] != 5"],
+    ["x has 7", "x > 9", "x != 5", "x[0] = 9", "x[2] != 0"],
+  )
+  check(:array([]), ["x != 0"], ["x = 0", "x[0] = 0"])
+}
+
+test "a condition on an argument that isn't there is false" {
+  check(:integer(1), [], ["y = 1", "y != 1", "x[0] = 1"])
+}
