@@ -157,6 +157,18 @@ test "records are held until both the announcement and the dictionary have come"
   })
 }
 
+test "a build is wanted until its dictionary comes" {
+  with_server(() => {
+    transmit(packet(7, 1, 0, [0xbb], record(1)))
+    transmit(packet(8, 1, 0, [0xaa], []))
+    transmit(packet(9, 1, 0, [0xbb], record(1) + record(1)))
+    transmit(packet(9, 2, 0, [], record(1)))
+    expect ask("WANTED") == ["build=bb boots=2 records=3", "build=aa boots=1 records=0", "OK 2"]
+    expect upload("bb", []) == "OK stored bb"
+    expect ask("WANTED") == ["build=aa boots=1 records=0", "OK 1"]
+  })
+}
+
 test "what can't be decoded is shown raw and marked, and spoils no other record" {
   with_server(() => {
     expect upload("aa", [`Speed {speed:u8}`]) == "OK stored aa"

@@ -6,7 +6,7 @@ const max_upload_size = 16 << 20
 
 pub type UploadSize = Int where 0 <= it <= max_upload_size
 
-pub type Request = upload(size: UploadSize) | records(Search) | boots | status
+pub type Request = upload(size: UploadSize) | records(Search) | boots | wanted | status
 
 // The connection is closed after a `fatal` mistake, since what follows may not be commands.
 pub type BadRequest = fatal(why: Text) | minor(why: Text)
@@ -22,8 +22,9 @@ pub fn parse(line: [u8]) -> Request fails BadRequest {
     )
     "READ" => :records(parse_search(arguments, only_undecoded: false))
     "UNDECODED" => :records(parse_search(arguments, only_undecoded: true))
-    "BOOTS" | "STATUS" if arguments != "" => fail :minor("{command} takes no arguments")
+    "BOOTS" | "WANTED" | "STATUS" if arguments != "" => fail :minor("{command} takes no arguments")
     "BOOTS" => :boots
+    "WANTED" => :wanted
     "STATUS" => :status
     else => fail :fatal("that isn't a command")
   }

@@ -4,6 +4,7 @@ import time
 import server/listener
 import server/store
 import ./boot { Boot }
+import ./build_id { BuildId }
 import ./collector { Inbox }
 import ./state { database }
 
@@ -42,6 +43,27 @@ fn boot_line(number: Int, row: Boot) -> Text {
 
   "{time.format_ms(row.first_heard)} unit={row.id.unit} boot={number} build={build} "
     + "records={row.records} lost={row.lost_records()}"
+}
+
+data Usage { boots: Int = 0, records: Int = 0 }
+
+// Lists the builds that boots have announced, but that have no dictionary.
+pub fn list_wanted_dictionaries(edit connection: listener.Connection) -> Text {
+  var announced = Map<BuildId, Usage>(), count = 0
+  each_boot((_, row) => {
+    :known(build) = row.build else return
+    edit usage = announced.get_or_insert(build, Usage {})
+    usage.boots += 1
+    usage.records += row.records
+  })
+
+  for build, usage in announced {
+    if store.read_state(database.state(), state => state.has_dictionary(build)) { continue }
+    connection.send("build={build} boots={usage.boots} records={usage.records}\n")
+    count += 1
+  }
+
+  "OK {count}"
 }
 
 pub fn status() -> Text {

@@ -57,6 +57,8 @@ pub fn State.dictionary(self, build: BuildId) -> Frozen<Dictionary>? {
   Frozen.of(try @dictionaries.get(build))
 }
 
+pub fn State.has_dictionary(self, build: BuildId) -> Bool { @dictionaries.has(build) }
+
 pub type UploadOutcome = stored | unchanged | conflict
 
 // A build keeps its first dictionary, so a build machine can safely send it again.

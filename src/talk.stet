@@ -52,6 +52,7 @@ fn respond(edit connection: listener.Connection) -> Text {
     :upload(size) => receive_dictionary(edit connection, size)
     :records(search) => reading.list_records(edit connection, search)
     :boots => reports.list_boots(edit connection)
+    :wanted => reports.list_wanted_dictionaries(edit connection)
     :status => reports.status()
   }
 }
