@@ -273,3 +273,137 @@ test "a filter finds records by their values, and says how many it couldn't look
       == ["ERR request an undecoded record has no values to test"]
   })
 }
+
+// ## Order, races and failures
+
+// Few units, builds and numbers, so that events often overlap, repeat and contradict each other.
+type Choice = Int where 0 <= it <= 1
+type Slot = Int where 0 <= it <= 3
+
+data Sent { unit: Choice, nonce: Choice, sequence: Slot, build: Choice?, size: Slot }
+type History = List<Sent> where it.size <= 8
+
+fn Sent.bytes(self) -> List<u8> {
+  build: List<u8> = if @build is some(choice) { [u8(0xa0 + choice)] } else { [] }
+  packet(u32(@unit), u64(@nonce), u32(@sequence), build, record(1, List.filled(@size, u8(1))))
+}
+
+fn Sent.has_same_boot(self, other: Sent) -> Bool { @unit == other.unit and @nonce == other.nonce }
+
+// What README.md says that a record is shown as, once both dictionaries are in.
+fn expected_body(history: [Sent], sent: Sent) -> Text {
+  own = history.filter(other => other.has_same_boot(sent))
+  builds = Set.of(own.filter_map(other => other.build)).keys()
+  clashes = own.any(a => own.any(b => a.sequence == b.sequence and a.size != b.size))
+  raw = "<{"01".repeat(sent.size)}>"
+  if builds.size > 1 or clashes { return "disputed: {raw}" }
+  match (builds.first(), sent.size) {
+    (none, _) => "unannounced: {raw}"
+    (some(0), 1) => "ok: Old 1"
+    (some(1), 2) => "ok: New 257"
+    else => "misfit: {raw}"
+  }
+}
+
+fn expected_listing(history: [Sent]) -> List<Text> {
+  var lines = List<Text>(), boots = List<Sent>()
+  for sent in history {
+    if not boots.any(seen => seen.has_same_boot(sent)) { boots.push(sent) }
+  }
+
+  for index, first in boots {
+    for sent in history.filter(it => it.has_same_boot(first)).sorted_by(it => it.sequence) {
+      _ = lines.push_unique(
+        "unit={sent.unit} boot={index + 1} seq={sent.sequence} message=1 {expected_body(history, sent)}"
+      )
+    }
+  }
+
+  lines + ["OK {lines.size}"]
+}
+
+test "the text depends only on what was sent, and not on when the dictionaries came" (
+  history: History,
+  old_at: u8,
+  new_at: u8,
+) {
+  set_time_limit(120s)
+  with_server(() => {
+    for step in 0..=history.size {
+      if step == old_at % (history.size + 1) {
+        expect upload("a0", [`Old {x:u8}`]) == "OK stored a0"
+      }
+
+      if step == new_at % (history.size + 1) {
+        expect upload("a1", [`New {x:u16}`]) == "OK stored a1"
+      }
+
+      if history.get(step) is some(sent) { transmit(sent.bytes()) }
+      _ = ask("READ")  // Reading early mustn't fix anything's text.
+    }
+
+    expect ask("READ") == expected_listing(history)
+  })
+}
+
+test "a unit, a build machine and an engineer can all act at once" {
+  with_server(() => {
+    (_, _, early) = simulate(
+      only: [],
+      () => tasks.all(
+        () => transmit(packet(7, 1, 0, [0xaa], record(1, [5]))),
+        () => { expect upload("aa", [`Speed {x:u8}`]) == "OK stored aa" },
+        () => ask("READ"),
+      ),
+    )
+    held = "unit=7 boot=1 seq=0 message=1 no_dictionary: <05>"
+    decoded = "unit=7 boot=1 seq=0 message=1 ok: Speed 5"
+    expect early == ["OK 0"] or early == [held, "OK 1"] or early == [decoded, "OK 1"]
+    expect ask("READ") == [decoded, "OK 1"]
+  })
+}
+
+test "a listing that's under way doesn't decode the records that dispute its boot" {
+  with_server(() => {
+    expect upload("aa", ["Old ".repeat(1000)]) == "OK stored aa"
+    transmit(packet(7, 1, 0, [0xaa], List.filled(600, record(1)).flat_map(it => it)))
+
+    // The server has to wait for this reader, long before the end of the first page.
+    _ = write_bytes("slow", "READ\n", 0s)
+    wait(1s)
+    transmit(packet(7, 1, 600, [0xbb], record(1)))
+    rest =
+      write_bytes_until("slow", [], 10s, so_far => so_far.bytes().ends_with("OK 601\n")).bytes()
+    expect rest.contains("seq=499 message=1 ok: Old")
+    expect rest.ends_with("seq=600 message=1 disputed: <>\nOK 601\n")
+  })
+}
+
+// This runs many times, with a crash, a power loss or a bad disk at each write in turn.
+test "whatever fails, what was confirmed or shown is kept, and a repeat isn't shown twice" {
+  set_time_limit(120s)
+  with_server(() => {
+    bytes = packet(7, 1, 0, [0xaa], record(1, [5]) + record(1, [6]))
+    (reply, seen) = simulate(() => {
+      reply = upload("aa", [`Speed {x:u8}`])
+      transmit(bytes)
+      (reply, places("READ"))
+    })
+
+    wait(5s)
+    power_loss()
+    start([])
+
+    kept = ask("READ", "later")
+    expect kept.last() == "OK 2" or (kept == ["OK 0"] and seen == "")
+    again = upload("aa", [`Speed {x:u8}`], "later")
+    expect again == "OK unchanged aa" or (again == "OK stored aa" and reply != "OK stored aa")
+
+    transmit(bytes)
+    expect ask("READ", "later") == [
+      "unit=7 boot=1 seq=0 message=1 ok: Speed 5",
+      "unit=7 boot=1 seq=1 message=1 ok: Speed 6",
+      "OK 2",
+    ]
+  })
+}
