@@ -19,6 +19,9 @@ pub fn Record.message(self) -> u16? { @bytes.le16(0) }
 
 // Returns none if the record is torn.
 pub fn Record.arguments(self) -> [u8]? {
+  claim (result is not none) == (@bytes.size >= 3 and @bytes.size == 3 + @bytes[2])
+  claim if result is some(arguments) { arguments == @bytes[3..] }
+
   if declared_size(@bytes) == @bytes.size { @bytes[record_head_size..] } else { none }
 }
 
@@ -29,6 +32,8 @@ fn declared_size(bytes: [u8]) -> Size? { record_head_size + Int(try bytes.get(2)
 
 // Returns none if the header is broken, since the records then can't be tied to a boot.
 pub fn parse(bytes: [u8]) -> Datagram? {
+  claim never panics  // This runs outside any request, where a panic would end the server.
+
   var input = cursor.new(try bytes.strip_prefix(magic))
   read_datagram(edit input) catch _ { none }
 }

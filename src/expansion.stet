@@ -28,18 +28,40 @@ pub fn expand(build: Build, loaded: [Frozen<Dictionary>], record: Record) -> Exp
     }
   }
 
+  // Nothing is held back once the build is known and its dictionary is there.
+  claim if loaded.any(each => build == :known(each.build)) {
+    any each in loaded {
+      build == :known(each.build) and identical(result, decode(each.value, record))
+    }
+  }
+
+  if build is :known(id) and loaded.first_where(each => each.build == id) is some(own) {
+    return decode(own.value, record)
+  }
+
   if record.is_torn() { return :raw(:torn) }
   match build {
     :unannounced => :raw(:unannounced)
     :disputed => :raw(:disputed)
-    :known(id) => {
-      own = loaded.first_where(each => each.build == id) else return :raw(:no_dictionary)
-      decode(own.value, record)
-    }
+    :known(_) => :raw(:no_dictionary)
   }
 }
 
 fn decode(own: Dictionary, record: Record) -> Expansion {
+  // **An exact fit.** A whole record of a known message is decoded if its bytes fit, and is marked
+  // as a misfit if they don't. No other record is decoded.
+  claim match (record.message(), record.arguments()) {
+    (some(number), some(bytes)) => match own.messages.get(number) {
+      some(message) => if packing.fits(message.fields, bytes) {
+        result is :decoded(_)
+      } else {
+        result is :raw(:misfit)
+      }
+      none => result is :raw(:unknown_message)
+    }
+    else => result is :raw(:torn)
+  }
+
   (some(number), some(bytes)) = (record.message(), record.arguments()) else return :raw(:torn)
   message = own.messages.get(number) else return :raw(:unknown_message)
   pieces = packing.split(message.fields, bytes) else return :raw(:misfit)

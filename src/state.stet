@@ -37,17 +37,22 @@ pub const database = saved_state.Database<State>.new()
 pub State is saved_state.Stored {
   fn rules(before: State, after: State, edit tx: saved_state.Tx) {
     dictionaries_are_fixed = after.dictionaries.all_old_rows(before.dictionaries, _ => false)
-    tx.guard_rule("a dictionary is never changed or removed", dictionaries_are_fixed)
+    kept_dictionaries_are_fixed =
+      tx.keeps_rule("a dictionary is never changed or removed", dictionaries_are_fixed)
+    proved require kept_dictionaries_are_fixed
 
     records_are_fixed = after.records.all_old_rows(before.records, _ => false)
-    tx.guard_rule("a record is never changed or removed", records_are_fixed)
+    kept_records_are_fixed =
+      tx.keeps_rule("a record is never changed or removed", records_are_fixed)
+    proved require kept_records_are_fixed
 
     builds_are_kept = after.boots.all_changes(before.boots, (_, old_boot, new_boot) => {
       was = old_boot else return true
       new_boot is some(now) and now.id == was.id and was.build.may_become(now.build)
     })
 
-    tx.guard_rule("a boot never moves to another build", builds_are_kept)
+    kept_builds_are_kept = tx.keeps_rule("a boot never moves to another build", builds_are_kept)
+    proved require kept_builds_are_kept
   }
 }
 
@@ -63,6 +68,11 @@ pub type UploadOutcome = stored | unchanged | conflict
 
 // A build keeps its first dictionary, so a build machine can safely send it again.
 pub fn State.add_dictionary(edit self, dictionary: Dictionary) -> UploadOutcome {
+  // It's filed under its own build, and an upload touches no boot and no record.
+  claim if result is not :conflict { @dictionaries.row(dictionary.build) == dictionary }
+  claim @dictionaries.differs_only_at(old @dictionaries, dictionary.build)
+  claim identical(self, State { ..old self, dictionaries: @dictionaries })
+
   if @dictionaries.get(dictionary.build) is some(first) {
     return if first == dictionary { :unchanged } else { :conflict }
   }
