@@ -11,6 +11,7 @@ import ./state { database }
 import ./upload { InvalidDictionary }
 
 const max_line_size = 4_096
+const memory_per_uploaded_byte = 16  // Measured with the largest dictionary.
 
 pub const options: listener.Options = listener.Options {
   idle_timeout: 30m,
@@ -59,6 +60,7 @@ fn respond(edit connection: listener.Connection) -> Text {
 
 fn receive_dictionary(edit connection: listener.Connection, size: UploadSize) -> Text {
   source = connection.read_exact(size)
+  connection.reserve_memory(memory_per_uploaded_byte * size)
   dictionary =
     cores.compute(() => Frozen.of(upload.parse(source))) else fail listener.EndReason.full
   match database.change(rules.no_caller(), (state, _) => state.add_dictionary(dictionary.value)) {

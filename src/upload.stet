@@ -8,6 +8,9 @@ import ./dictionary {
 
 const max_text_size = 4_096
 
+// No datagram is read while a dictionary is saved or loaded, and this keeps that pause short.
+const max_arguments = 250_000
+
 pub data InvalidDictionary { why: Text }
 
 data Upload is Json {
@@ -28,10 +31,13 @@ pub fn parse(source: [u8]) -> Dictionary fails InvalidDictionary {
   for name, uploaded in upload.enums { add_type(edit types, name, :enumeration, uploaded) }
   for name, uploaded in upload.flags { add_type(edit types, name, :flags, uploaded) }
 
-  var messages = Map<u16, Message>()
+  var messages = Map<u16, Message>(), arguments = 0
   for UploadedMessage { number, text } in upload.messages {
     if messages.has(number) { refuse("message {number} is declared twice") }
-    messages[number] = parse_message(text, types) catch e { refuse("message {number}: {e.why}") }
+    message = parse_message(text, types) catch e { refuse("message {number}: {e.why}") }
+    arguments += message.fields.size
+    if arguments > max_arguments { refuse("there are over {max_arguments} arguments in all") }
+    messages[number] = message
   }
 
   Dictionary { build, types, messages }

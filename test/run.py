@@ -1,0 +1,74 @@
+#!/usr/bin/env python3
+"""Runs the built server on real sockets, with the largest inputs, many clients and a kill."""
+import string
+from concurrent.futures import ThreadPoolExecutor
+
+from peers import Client, Server, record
+
+MAX_UPLOAD = 16 << 20
+MAX_PAYLOAD = 65507 - 19 - 32  # UDP's limit, less the header and the longest build id.
+BUILD = bytes(range(32))
+
+
+def text_of(line):
+    return line.split(" ", 5)[5]
+
+
+def with_arguments(build, total):
+    def text(count):
+        return "".join(f"{{{name}:u8}}" for name in string.ascii_letters[:count])
+
+    texts = [text(50)] * (total // 50) + [text(total % 50)]
+    return {"build": build, "messages": [{"number": n, "text": t} for n, t in enumerate(texts)]}
+
+
+def check_largest_inputs(server, client):
+    most = MAX_PAYLOAD // 3
+    server.transmit(1, 1, 0, BUILD, b"".join(record(n) for n in range(most)))
+    client.wait_until_saved(1)
+    server.transmit(1, 1, most, BUILD, record(65535, bytes(range(255))))
+    client.wait_until_saved(2)
+    assert client.ask("WANTED") == [f"build={BUILD.hex()} boots=1 records={most + 1}", "OK 1"]
+    assert client.ask("UNDECODED")[-1] == f"OK {most + 1}"
+
+    messages = [{"number": n, "text": f"Event {n}".ljust(220, ".")} for n in range(65535)]
+    messages.append({"number": 65535, "text": "{all:u8[255]}"})
+    largest = {"build": BUILD.hex(), "messages": messages}
+    assert client.upload(largest, pad_to=MAX_UPLOAD) == f"OK stored {BUILD.hex()}"
+    expected = [f"ok: {m['text']}" for m in messages[:most]] + [f"ok: {list(range(255))}"]
+    assert [text_of(line) for line in client.ask("READ")[:-1]] == expected
+    assert client.ask("READ WHERE all[254] = 254")[-1] == "OK 1 undecoded=0"
+
+    assert client.upload(with_arguments("aa", 250_000)) == "OK stored aa"
+    refusal = "ERR dictionary there are over 250000 arguments in all"
+    assert client.upload(with_arguments("bb", 250_001)) == refusal
+
+
+def check_many_boots(server, client):
+    for nonce in range(2500):
+        server.transmit(2, nonce, 0, bytes([nonce % 20]), record(1, bytes([nonce % 256])))
+        if nonce % 50 == 49:
+            client.wait_until_saved(2 + nonce + 1)  # so that the socket's buffer can't overflow
+    assert client.ask("BOOTS")[-1] == "OK 2501"
+
+    def upload_and_read(build):
+        own = Client()
+        messages = [{"number": 1, "text": f"Build {build} got {{x:u8}}"}]
+        assert own.upload({"build": f"{build:02x}", "messages": messages}).startswith("OK stored")
+        return [text_of(line) for line in own.ask(f"READ build={build:02x}")[:-1]]
+
+    with ThreadPoolExecutor(20) as pool:
+        for build, texts in enumerate(pool.map(upload_and_read, range(20))):
+            assert texts == [f"ok: Build {build} got {n % 256}" for n in range(build, 2500, 20)]
+
+
+with Server() as server:
+    client = Client()
+    check_largest_inputs(server, client)
+    check_many_boots(server, client)
+    before_kill = client.ask("READ")
+
+with Server() as server:
+    assert Client().ask("READ") == before_kill
+    server.process.terminate()
+    assert server.process.wait(30) == 0
