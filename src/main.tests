@@ -140,6 +140,17 @@ test "a shutdown saves the records that are still waiting" {
   })
 }
 
+test "a shutdown doesn't wait for a disk that stays full, and logs what it dropped" {
+  with_server(() => {
+    set_disk_fault(:full)
+    transmit(packet(7, 99, 0, [], record(1) + record(1)))
+    since = checkpoint()
+    send_sigterm()
+    expect since.exit_codes() == [0] and checkpoint().at - since.at < 5000
+    expect scenarios.server_log(0).any(line => line.contains("2 records were dropped"))
+  })
+}
+
 // ## Reading
 
 test "records are held until both the announcement and the dictionary have come" {
