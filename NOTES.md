@@ -14,3 +14,16 @@ SPEC.md is a brief, so the formats and commands in README.md are this program's 
 4. A record that I've been shown is never lost or changed, and a datagram that arrives twice doesn't show twice.
 5. Once my upload is confirmed, that build's dictionary is never lost or changed.
 6. Nothing that a unit sends can pass for another line of the log, or put control characters on my terminal.
+
+## Other rules
+- A dispute makes all of a boot's records raw again, even those that were shown as text.
+- Records that differ are all kept under their sequence number, up to 16. More count as dropped.
+- A record is listed once it's on disk. Until then it waits in 64 MiB of memory, which outlasts a full disk and is saved at a shutdown, but is lost in a crash. What doesn't fit counts as dropped.
+- `lost` counts the sequence numbers that never came, below the highest that the boot is known to have reached.
+- A value with no name still fits. An enumeration or a bool shows it as `unknown(7)`, and flags show their unnamed bits in hex. No flags at all is `0`.
+- In a text argument, a byte that isn't printable UTF-8 is shown as `\xNN`, and a backslash is doubled. Zeros at the end of a fixed `char` array are padding, and aren't shown.
+- A condition is false for a record that has no such argument, even with `!=`. Enumerations and flags can be compared by name or by number, but `<` and its like take only a number. An integer may be in hex, as in `0x1f`.
+- An upload counts as a repeat if it declares the same things, whatever its spacing or the order of its messages. A build's id may be in either case.
+- An upload may have 16 MiB and 250,000 arguments. A message's text may have 4,096 bytes and no control characters. A name is a C identifier of up to 128 characters, and a fixed array has 1 to 255 items.
+- A request's line may have 4,096 bytes. The connection is closed after a longer one, an unknown command, a bad upload size or 30 idle minutes.
+- `ERR down` means that the store failed. A listing is then incomplete, and an upload may or may not have been saved, so send it again.
