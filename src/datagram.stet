@@ -34,6 +34,12 @@ fn declared_size(bytes: [u8]) -> Size? { record_head_size + Int(try bytes.get(2)
 pub fn parse(bytes: [u8]) -> Datagram? {
   claim never panics  // This runs outside any request, where a panic would end the server.
 
+  // The records hold all that follows the header, whose 19th byte is the size of the build's id.
+  claim if result is some(sent) {
+    sent.records.flat_map(record => record.bytes) == bytes[19 + Int(bytes[18])..]
+      and every i in 0..sent.records.size - 1 { not sent.records[i].is_torn() }
+  }
+
   var input = cursor.new(try bytes.strip_prefix(magic))
   read_datagram(edit input) catch _ { none }
 }
