@@ -17,7 +17,7 @@ SPEC.md is a brief, so the formats and commands in README.md are this program's 
 
 ## Other rules
 - A dispute makes all of a boot's records raw again, even those that were shown as text.
-- Records that differ are all kept under their sequence number, up to 16. More count as dropped.
+- Records that differ are all kept under their sequence number, up to 16. More count as dropped, except that the first whole record is kept however many torn ones came before it.
 - A record is listed once it's on disk. Until then it waits in 64 MiB of memory, which outlasts a full disk and is saved at a shutdown, but is lost in a crash. What doesn't fit counts as dropped.
 - `lost` counts the sequence numbers that never came, below the highest that the boot is known to have reached.
 - A value with no name still fits. An enumeration or a bool shows it as `unknown(7)`, and flags show their unnamed bits in hex. No flags at all is `0`.

@@ -113,7 +113,7 @@ pub fn State.add_datagram(edit self, sent: Datagram, received: Moment) -> Size {
     versions = @versions(number, sequence)
     if versions.has(record) { continue }
     if versions.any(other => boot.records_clash(record, other)) { row.build = :disputed }
-    if versions.size >= max_versions {
+    if not has_room(versions, record) {
       left_out += 1
       continue
     }
@@ -125,6 +125,12 @@ pub fn State.add_datagram(edit self, sent: Datagram, received: Moment) -> Size {
 
   @boots.put(number, row)
   left_out
+}
+
+// The first whole record is kept even past the limit. It's the one that can be decoded, and without
+// it a different whole record wouldn't be seen to clash.
+fn has_room(versions: [Record], record: Record) -> Bool {
+  versions.size < max_versions or (not record.is_torn() and versions.all(it => it.is_torn()))
 }
 
 // Returns the boot's number, and gives it one if it's new.

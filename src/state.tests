@@ -53,6 +53,17 @@ test "only so many different records are kept under one number" {
   expect left_out.sum() == 2 and state.boots.get(1)?.records == 16
 }
 
+test "torn copies can't crowd out a whole record, or hide that two boots share an id" {
+  whole = packet(1, 10, 0, [0xaa], record(1, List.filled(20, u8(5))))
+  var state = after_hearing(List.filled_by(16, i => copy whole[..whole.size - 1 - i]))
+  expect state.hear(whole[..whole.size - 17]) == 1
+  expect state.hear(whole) == 0 and state.hear(whole) == 0
+  expect state.boots.get(1)?.records == 17 and state.boots.get(1)?.build == :known("aa")
+
+  expect state.hear(packet(1, 10, 0, [], record(2))) == 1
+  expect state.boots.get(1)?.records == 17 and state.boots.get(1)?.build == :disputed
+}
+
 // ## These break each rule on purpose, which the server never does.
 
 fn is_allowed(make_edit: fn(edit State)) -> Bool {
