@@ -1,7 +1,9 @@
 // The stored data, and the rules that every change to it has to follow.
+part state_terms
+
 import server/saved_state
 import server/store
-import ./boot { Boot }
+import ./boot { Boot, Build }
 import ./build_id { BuildId }
 import ./datagram { BootId, Datagram, Record }
 import ./dictionary { Dictionary }
@@ -15,6 +17,8 @@ pub data StoredRecord { received: Moment, record: Record }
 
 // A boot's number, a sequence number and a version.
 pub type RecordKey = (Int, Int, Int)
+
+type Records = store.Table<RecordKey, StoredRecord, store.OnDisk>
 
 data BootIndexes { id: store.Index<(u32, u64)> }
 
@@ -53,8 +57,14 @@ pub State is saved_state.Stored {
 
     kept_builds_are_kept = tx.keeps_rule("a boot never moves to another build", builds_are_kept)
     proved require kept_builds_are_kept
+
+    if not tx.skips_proof {
+      proved require if before.is_valid() { after.is_valid() }
+    }
   }
 }
+
+pub proof fn new_state_is_valid() { claim State {}.is_valid() }
 
 // ## Dictionaries
 
@@ -100,31 +110,160 @@ pub fn State.page(self, start: RecordKey, size: Int, is_wanted: fn(Boot) -> Bool
   Page { boot: row, records, next }
 }
 
-// Returns how many of its records were left out, for being over `max_versions`. Adding the same
-// datagram again changes nothing.
+// Returns how many of its records were left out, for lack of room under their sequence numbers.
 pub fn State.add_datagram(edit self, sent: Datagram, received: Moment) -> Size {
+  spec was_valid = (old self).is_valid()
+  claim if was_valid { @is_valid() }
+
+  // Each record is stored under its own boot and sequence number, and any announcement counts.
+  claim if was_valid { @has_heard(sent) }
+
+  // It changes no other boot, makes up no record, and gives a boot no build but the announced one.
+  claim if was_valid { @adds_only(old self, sent) }
+  claim identical(@dictionaries, old @dictionaries)
+
+  // The same datagram again changes nothing.
+  claim if was_valid and (old self).has_heard(sent) and @has_unique_ids() {
+    @has_same_rows(old self)
+  }
+
   number = @number_boot(sent.boot, received)
-  var row = @boots.get(number) else panic("a numbered boot has a row"), left_out = 0
+  var row = @boots.get(number) else panic("a numbered boot has a row")
+  if row.id != sent.boot { panic("the index finds a boot by its own id") }
+  left_out = add_to_boot(edit @records, edit row, number, sent, received)
+  @boots.put(number, row)
+  left_out
+}
+
+// `row` is the boot with this number. Returns how many records were left out.
+fn add_to_boot(
+  edit records: Records,
+  edit row: Boot,
+  number: Int,
+  sent: Datagram,
+  received: Moment,
+) -> Size {
+  spec was_tidy = has_tidy_versions(old records)
+  spec had_no_clash = (old row).build is :disputed or has_no_clash(old records, number)
+  claim row.id == old row.id and row.sequences_sent >= old row.sequences_sent
+  claim (old row).build.may_become(row.build)
+  claim keeps_rows(old records, records)
+  claim every key: RecordKey {
+    if (old records).row(key) is none and records.row(key) is some(stored) {
+      key.0 == number and carries(sent, key.1, stored.record)
+    }
+  }
+
+  claim if was_tidy {
+    has_tidy_versions(records) and takes_in(records, number, row, sent)
+  }
+
+  claim if was_tidy {
+    accounts_for(sent, old records, number, old row.build, row.build)
+  }
+
+  claim if was_tidy and had_no_clash { row.build is :disputed or has_no_clash(records, number) }
+  claim if was_tidy and takes_in(old records, number, old row, sent) {
+    identical(records, old records) and row == old row
+  }
+
   if sent.announced is some(build) { row.build = row.build.after_announcement(build) }
   row.sequences_sent = max(row.sequences_sent, Int(sent.first_sequence) + sent.records.size)
 
+  spec announced = row
+  var left_out = 0
   for index, record in sent.records {
-    sequence = Int(sent.first_sequence) + index
-    versions = @versions(number, sequence)
-    if versions.has(record) { continue }
-    if versions.any(other => boot.records_clash(record, other)) { row.build = :disputed }
-    if not has_room(versions, record) {
-      left_out += 1
-      continue
+    invariant row.id == announced.id and row.sequences_sent == announced.sequences_sent
+    invariant row.build == announced.build or row.build is :disputed
+    invariant keeps_rows(old records, records)
+    invariant every key: RecordKey {
+      if (old records).row(key) is none and records.row(key) is some(stored) {
+        key.0 == number
+          and key.1 < sent.first_sequence + index
+          and carries(sent, key.1, stored.record)
+      }
     }
 
-    @records.insert((number, sequence, versions.size), StoredRecord { received, record })
-    row.records += 1
-    if versions.is_empty() { row.sequences_received += 1 }
+    invariant if was_tidy { has_tidy_versions(records) }
+    invariant if was_tidy {
+      every i in 0..index {
+        is_settled(records, number, sent.first_sequence + i, sent.records[i], row.build)
+      }
+    }
+
+    invariant if was_tidy {
+      accounts_for(sent, old records, number, old row.build, row.build)
+    }
+
+    invariant if was_tidy and had_no_clash {
+      row.build is :disputed or has_no_clash(records, number)
+    }
+
+    invariant if was_tidy and takes_in(old records, number, old row, sent) {
+      identical(records, old records) and row == old row
+    }
+
+    sequence = Int(sent.first_sequence) + index
+    if not add_record(edit records, edit row, number, sequence, record, received) { left_out += 1 }
   }
 
-  @boots.put(number, row)
   left_out
+}
+
+// Returns false if the record was left out.
+fn add_record(
+  edit records: Records,
+  edit row: Boot,
+  number: Int,
+  sequence: Int,
+  record: Record,
+  received: Moment,
+) -> Bool {
+  spec was_tidy = has_tidy_versions(old records)
+  claim row.id == old row.id and row.sequences_sent == old row.sequences_sent
+  claim keeps_rows(old records, records)
+  claim every key: RecordKey {
+    if (old records).row(key) is none and records.row(key) is some(stored) {
+      key.0 == number and key.1 == sequence and stored.record == record
+    }
+  }
+
+  claim row.build == old row.build
+    or (row.build is :disputed and clashes(old records, number, sequence, record))
+  claim if was_tidy {
+    has_tidy_versions(records) and is_settled(records, number, sequence, record, row.build)
+  }
+
+  claim if was_tidy { result == holds(records, number, sequence, record) }
+  claim if was_tidy and has_no_clash(old records, number) {
+    row.build is :disputed or has_no_clash(records, number)
+  }
+
+  claim if was_tidy and is_settled(old records, number, sequence, record, old row.build) {
+    identical(records, old records) and row == old row
+  }
+
+  versions = versions_of(records, number, sequence)
+  if versions.has(record) { return true }
+  if versions.any(other => boot.records_clash(record, other)) { row.build = :disputed }
+  if not has_room(versions, record) { return false }
+
+  records.insert((number, sequence, versions.size), StoredRecord { received, record })
+  row.records += 1
+  if versions.is_empty() { row.sequences_received += 1 }
+  true
+}
+
+fn versions_of(records: Records, number: Int, sequence: Int) -> List<Record> {
+  claim every version, record in result {
+    records.row((number, sequence, version))?.record == record
+  }
+
+  claim records.row((number, sequence, result.size)) is none
+
+  var found = List<Record>()
+  while records.get((number, sequence, found.size)) is some(stored) { found.push(stored.record) }
+  found
 }
 
 // The first whole record is kept even past the limit. It's the one that can be decoded, and without
@@ -139,10 +278,4 @@ fn State.number_boot(edit self, id: BootId, now: Moment) -> Int {
   @boot_count += 1
   @boots.insert(@boot_count, Boot { id, first_heard: now })
   @boot_count
-}
-
-fn State.versions(self, number: Int, sequence: Int) -> List<Record> {
-  var found = List<Record>()
-  while @records.get((number, sequence, found.size)) is some(stored) { found.push(stored.record) }
-  found
 }
