@@ -33,20 +33,3 @@ pub fn records_clash(a: Record, b: Record) -> Bool {
 pub fn Build.may_become(self, next: Build) -> Bool {
   self is :unannounced or next == self or next is :disputed
 }
-
-spec fn after_announcements(announced: [BuildId]) -> Build {
-  last = announced.last() else return :unannounced
-  after_announcements(announced[..announced.size - 1]).after_announcement(last)
-}
-
-// A boot's build is known exactly when it was announced and no other was. So the order of the
-// announcements doesn't matter, and nor do repeats.
-pub proof fn known_means_unanimous(announced: [BuildId], build: BuildId) {
-  claim (after_announcements(announced) is :unannounced) == (announced.size == 0)
-  claim (after_announcements(announced) == :known(build))
-    == (announced.size > 0 and every each in announced { each == build })
-
-  if announced.size > 0 {
-    known_means_unanimous(announced[..announced.size - 1], build)
-  }
-}

@@ -1,5 +1,5 @@
 // The stored data, and the rules that every change to it has to follow.
-part state_terms
+part state_terms, history
 
 import server/saved_state
 import server/store
@@ -78,10 +78,17 @@ pub type UploadOutcome = stored | unchanged | conflict
 
 // A build keeps its first dictionary, so a build machine can safely send it again.
 pub fn State.add_dictionary(edit self, dictionary: Dictionary) -> UploadOutcome {
+  // A build's first dictionary is accepted, and after that only the same one.
+  claim result == match (old @dictionaries).row(dictionary.build) {
+    none => UploadOutcome.stored
+    some(first) => if first == dictionary { :unchanged } else { :conflict }
+  }
+
   // It's filed under its own build, and an upload touches no boot and no record.
   claim if result is not :conflict { @dictionaries.row(dictionary.build) == dictionary }
   claim @dictionaries.differs_only_at(old @dictionaries, dictionary.build)
   claim identical(self, State { ..old self, dictionaries: @dictionaries })
+  claim every history: List<Datagram> { @reflects(history) == (old self).reflects(history) }
 
   if @dictionaries.get(dictionary.build) is some(first) {
     return if first == dictionary { :unchanged } else { :conflict }
@@ -125,6 +132,13 @@ pub fn State.add_datagram(edit self, sent: Datagram, received: Moment) -> Size {
   // The same datagram again changes nothing.
   claim if was_valid and (old self).has_heard(sent) and @has_unique_ids() {
     @has_same_rows(old self)
+  }
+
+  // So the store goes on reflecting all that it has heard. See history.stet for what follows.
+  claim every history: List<Datagram> {
+    if was_valid and (old self).reflects(history) { @reflects(history + [sent]) }
+  } by {
+    reflects_one_more(old self, self, history, sent)
   }
 
   number = @number_boot(sent.boot, received)
