@@ -8,9 +8,27 @@ import tasks
 import server/listener
 import server/saved_state
 import server/saved_state_disk
+import server/store
 import ./collector { Inbox }
-import ./state { database }
+import ./state { database, State }
 import ./talk
+
+// The store's rules can't see a datagram, so they'd let an unannounced boot take any build. These
+// leave only the two functions whose claims say just what they store, and the library's own upkeep.
+claim never uses store.Table.put except [
+  State.add_datagram,
+  saved_state.Database.attend,
+  saved_state.Store,
+]
+
+claim never uses store.Table.insert except [
+  State.add_datagram,
+  State.add_dictionary,
+  saved_state.Database.attend,
+  saved_state.Store,
+]
+
+claim never uses store.Table.update except [saved_state.Database.attend, saved_state.Store]
 
 data Options is cli.Cli {
   collect: net.Address,  // where units send their records, over UDP
