@@ -14,7 +14,13 @@ fn is_build_id(text: Str) -> Bool {
 
 pub fn from_text(hex: Str) -> BuildId? { BuildId.of(hex.lower_ascii()) }
 
-pub fn from_bytes(bytes: [u8]) -> BuildId? { BuildId.of(codec.hex(bytes)) }
+pub fn from_bytes(bytes: [u8]) -> BuildId? {
+  claim (result is not none) == (1 <= bytes.size <= 32)
+  claim if result is some(id) { codec.from_hex(id) == bytes }
+
+  proof codec.hex_digits_match_bytes(bytes)
+  BuildId.of(codec.hex(bytes))
+}
 
 expect from_text("A1b2") == from_bytes([0xa1, 0xb2]) and from_text("A1b2") == "a1b2"
 expect from_text(each("", "abc", "xy", "ab".repeat(33))) is none

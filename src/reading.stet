@@ -8,7 +8,7 @@ import ./boot { Boot, Build }
 import ./dictionary { Dictionary }
 import ./expansion { Expansion }
 import ./search { Search }
-import ./state { database, RecordKey, StoredRecord }
+import ./state { database, Page, RecordKey, StoredRecord }
 
 const records_per_page = 500
 const max_loaded_dictionaries = 4
@@ -46,16 +46,25 @@ fn Listing.add_boot(edit self, edit connection: listener.Connection, number: Int
       database.state(),
       state => state.page(key, records_per_page, row => @search.covers_boot(row)),
     ) else return
-    @load_dictionary(page.boot.build)
-    for (record_key, stored) in page.records {
-      @add_record(page.boot, record_key, stored)
-      if @is_full() { break }
-      if @unsent.size >= max_unsent_bytes { @send(edit connection) }
-    }
-
-    @send(edit connection)
+    @add_page(edit connection, page)
     start = page.next
   }
+}
+
+fn Listing.add_page(edit self, edit connection: listener.Connection, page: Page) {
+  // A record is expanded with the build of the boot that was read along with it.
+  claim before expansion.expand(build, _, record) {
+    build == page.boot.build and any (_, stored) in page.records { stored.record == record }
+  }
+
+  @load_dictionary(page.boot.build)
+  for (key, stored) in page.records {
+    @add_record(page.boot, key, stored)
+    if @is_full() { break }
+    if @unsent.size >= max_unsent_bytes { @send(edit connection) }
+  }
+
+  @send(edit connection)
 }
 
 fn Listing.load_dictionary(edit self, build: Build) {

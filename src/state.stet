@@ -69,6 +69,8 @@ pub proof fn new_state_is_valid() { claim State {}.is_valid() }
 // ## Dictionaries
 
 pub fn State.dictionary(self, build: BuildId) -> Frozen<Dictionary>? {
+  claim identical(result?.value, @dictionaries.row(build))
+
   Frozen.of(try @dictionaries.get(build))
 }
 
@@ -110,6 +112,17 @@ pub data Page { boot: Boot, records: List<(RecordKey, StoredRecord)>, next: Reco
 
 // Returns none if the boot isn't wanted.
 pub fn State.page(self, start: RecordKey, size: Int, is_wanted: fn(Boot) -> Bool) -> Page? {
+  // A page has only its own boot's records, each under its own key.
+  claim if result is some(page) {
+    @boots.row(start.0) == page.boot
+      and every (key, stored) in page.records { key.0 == start.0 and @records.row(key) == stored }
+  }
+
+  // They're in order, so it has none twice.
+  claim if result is some(page) {
+    every i in 1..page.records.size { page.records[i - 1].0 < page.records[i].0 }
+  }
+
   row = @boots.get(start.0) else panic("a numbered boot has a row")
   if not is_wanted(row) { return none }
   var records = @records.all().under(start.0).from(start).limit(size + 1).to_list()

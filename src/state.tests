@@ -64,6 +64,25 @@ test "torn copies can't crowd out a whole record, or hide that two boots share a
   expect state.boots.get(1)?.records == 17 and state.boots.get(1)?.build == :disputed
 }
 
+test "pages of any size have each of a boot's records once, even if they end between versions" {
+  state = after_hearing(
+    List.filled_by(
+      9,
+      i => packet(1, u64(i % 3), u32(i % 2), [], record(u16(i)) + record(0) + record(u16(i))),
+    )
+  )
+  (number, first, size) = (each(1..=3), each(0..=4), each(1..=9))
+  var listed = List<RecordKey>(), start: RecordKey? = (number, first, 0)
+  while start is some(key) {
+    page = try state.page(key, size, _ => true)
+    expect page.records.size <= size
+    listed += page.records.map(it => it.0)
+    start = page.next
+  }
+
+  expect listed == state.records.all().keys().filter(key => key.0 == number and key.1 >= first)
+}
+
 // ## These break each rule on purpose, which the server never does.
 
 fn is_allowed(make_edit: fn(edit State)) -> Bool {
