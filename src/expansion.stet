@@ -62,6 +62,19 @@ fn decode(own: Dictionary, record: Record) -> Expansion {
     else => result is :raw(:torn)
   }
 
+  // **Its own bytes.** Each argument has its declared name, and is read from its own piece.
+  claim if result is :decoded(decoded) {
+    record.message() is some(number)
+      and own.messages.get(number) is some(message)
+      and record.arguments() is some(bytes)
+      and packing.split(message.fields, bytes) is some(pieces)
+      and decoded.arguments.size == message.fields.size
+      and every i, field in message.fields {
+        decoded.arguments[i].name == field.name
+          and identical(decoded.arguments[i].value, value.read(own, field, pieces[i]))
+      }
+  }
+
   (some(number), some(bytes)) = (record.message(), record.arguments()) else return :raw(:torn)
   message = own.messages.get(number) else return :raw(:unknown_message)
   pieces = packing.split(message.fields, bytes) else return :raw(:misfit)

@@ -31,6 +31,15 @@ fn without_padding(bytes: [u8]) -> [u8] {
 }
 
 fn read_item(own: Dictionary, field: Field, bytes: [u8]) -> Value {
+  // A plain integer is its bytes, lowest first, and in two's complement if it's signed.
+  claim if field.named is none and bytes.size == field.scalar.width {
+    match field.scalar.kind {
+      :unsigned => result is :integer(number) and number == little_endian(bytes)
+      :signed => result is :integer(number) and number == signed(bytes)
+      else => true
+    }
+  }
+
   bits = read_bits(bytes)
   if field.named is some(name) {
     named = own.types.get(name) else panic("an upload has every type that it uses")
@@ -46,9 +55,14 @@ fn read_item(own: Dictionary, field: Field, bytes: [u8]) -> Value {
   }
 }
 
-// The lowest byte comes first.
+spec fn signed(bytes: [u8]) -> Int {
+  is_negative = bytes.last() is some(top) and top >= 0x80
+  little_endian(bytes) - if is_negative { 1 << (8 * bytes.size) } else { 0 }
+}
+
 fn read_bits(bytes: [u8]) -> u64 {
   require bytes.size <= 8
+  claim result == little_endian(bytes)
 
   var bits = u64(0)
   for index, byte in bytes { bits |= u64(byte) << (8 * index) }
