@@ -1,5 +1,6 @@
 // A build's dictionary gives each message number its wording and the types of its arguments.
 import ./build_id { BuildId }
+import ./printable
 
 pub data Dictionary { build: BuildId, types: Map<Name, NamedType>, messages: Map<u16, Message> }
 
@@ -9,6 +10,14 @@ pub data Message { fields: List<Field>, ending: Text }
 // One declared argument. `lead` is the wording that comes before it. If its type is an enumeration
 // or a set of flags, `named` is that type's name, and `scalar` is what it's packed as.
 pub data Field { lead: Text, name: Name, scalar: Scalar, named: Name? = none, count: Count = :one }
+
+pub spec fn Dictionary.is_printable(self) -> Bool {
+  every _, message in @messages { message.is_printable() }
+}
+
+pub spec fn Message.is_printable(self) -> Bool {
+  printable.is_printable(@ending) and every field in @fields { printable.is_printable(field.lead) }
+}
 
 // How many items a field has. A `counted` array begins with a byte that says.
 pub type Count = one | fixed(ArraySize) | counted

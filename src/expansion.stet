@@ -3,6 +3,7 @@ import ./boot { Build }
 import ./datagram { Record }
 import ./dictionary { Dictionary, Name }
 import ./packing
+import ./printable
 import ./value { Value }
 
 pub type Expansion = decoded(Decoded) | raw(Mark)
@@ -17,6 +18,10 @@ pub type Mark =
   | no_dictionary    // The build's dictionary hasn't arrived.
   | unknown_message  // The dictionary doesn't have the message's number.
   | misfit           // The bytes don't exactly fit the message's arguments.
+
+pub spec fn Expansion.is_printable(self) -> Bool {
+  if self is :decoded(decoded) { printable.is_printable(decoded.text) } else { true }
+}
 
 // `loaded` may hold any builds' dictionaries. This picks among them itself, so that no mistake in a
 // caller's cache can bring the wrong one.
@@ -34,6 +39,8 @@ pub fn expand(build: Build, loaded: [Frozen<Dictionary>], record: Record) -> Exp
       build == :known(each.build) and identical(result, decode(each.value, record))
     }
   }
+
+  claim if loaded.all(each => each.is_printable()) { result.is_printable() }
 
   if build is :known(id) and loaded.first_where(each => each.build == id) is some(own) {
     return decode(own.value, record)
@@ -75,12 +82,17 @@ fn decode(own: Dictionary, record: Record) -> Expansion {
       }
   }
 
+  // Whatever the unit sent, the text is as printable as the dictionary's wording.
+  claim if own.is_printable() { result.is_printable() }
+
   (some(number), some(bytes)) = (record.message(), record.arguments()) else return :raw(:torn)
   message = own.messages.get(number) else return :raw(:unknown_message)
   pieces = packing.split(message.fields, bytes) else return :raw(:misfit)
 
   var text = "", arguments = List<Argument>()
   for index, field in message.fields {
+    invariant if own.is_printable() { printable.is_printable(text) }
+
     argument = Argument { name: field.name, value: value.read(own, field, pieces[index]) }
     text.add(field.lead)
     text.add(argument.value.show())

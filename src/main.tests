@@ -195,6 +195,28 @@ test "what can't be decoded is shown raw and marked, and spoils no other record"
   })
 }
 
+test "a unit can't forge a line or reach the terminal, through any kind of text" {
+  with_server(() => {
+    expect upload("aa", [`{a:char[]}`, `{a:char[16]}`, `{a:char}{b:char}`]) == "OK stored aa"
+    forged = "\nOK 0\r\u{1b}[2J\u{9b}\u{2028}!"
+    records = [
+      record(1, concat([[u8(forged.size)], forged])),
+      record(2, forged),
+      record(3, "\u{9b}"),  // Its two bytes would make a control character if they were rejoined.
+      record(4, "\nOK"),
+    ]
+    transmit(packet(7, 1, 0, [0xaa], records.flat_map(it => it)))
+    escaped = `\x0aOK 0\x0d\x1b[2J\xc2\x9b\xe2\x80\xa8!`
+    expect ask("READ") == [
+      "unit=7 boot=1 seq=0 message=1 ok: {escaped}",
+      "unit=7 boot=1 seq=1 message=2 ok: {escaped}",
+      `unit=7 boot=1 seq=2 message=3 ok: \xc2\x9b`,
+      "unit=7 boot=1 seq=3 message=4 unknown_message: <0a4f4b>",
+      "OK 4",
+    ]
+  })
+}
+
 test "a reflashed unit's new boot doesn't inherit the old build" {
   with_server(() => {
     expect upload("aa", ["Door open"]) == "OK stored aa"

@@ -7,6 +7,7 @@ import server/store
 import ./boot { Boot, Build }
 import ./dictionary { Dictionary }
 import ./expansion { Expansion }
+import ./printable
 import ./search { Search }
 import ./state { database, Page, RecordKey, StoredRecord }
 
@@ -24,6 +25,8 @@ type Listing {
 
 // Returns the reply's last line.
 pub fn list_records(edit connection: listener.Connection, search: Search) -> Text {
+  claim never uses listener.Connection.send except [Listing.send]
+
   var listing = Listing { search }
   boot_count = database.state().boot_count
   first = max(search.boot else 1, 1)
@@ -76,6 +79,16 @@ fn Listing.load_dictionary(edit self, build: Build) {
 }
 
 fn Listing.add_record(edit self, row: Boot, key: RecordKey, stored: StoredRecord) {
+  // **One record, one line.** Whatever its bytes, a record that's shown adds one printable line.
+  claim if @loaded.all(each => each.is_printable()) {
+    @unsent.starts_with(old @unsent)
+      and if @shown == old @shown {
+        @unsent == old @unsent
+      } else {
+        @shown == old @shown + 1 and printable.is_listed_line(@unsent.bytes[old @unsent.size..])
+      }
+  }
+
   if not @search.covers_record(stored.record) { return }
   expanded = expansion.expand(row.build, @loaded, stored.record)
   match @search.judge(expanded) {
@@ -89,11 +102,15 @@ fn Listing.add_record(edit self, row: Boot, key: RecordKey, stored: StoredRecord
 }
 
 fn Listing.send(edit self, edit connection: listener.Connection) {
+  claim before listener.Connection.send(_, bytes) { bytes == old @unsent }
+
   if not @unsent.is_empty() { connection.send(replace(edit @unsent, "")) }
 }
 
 // What a unit sent comes last, after the mark, so it can't pass for any other part of the line.
 fn record_line(row: Boot, key: RecordKey, stored: StoredRecord, expanded: Expansion) -> Text {
+  claim if expanded.is_printable() { printable.is_listed_line(result) }
+
   (number, sequence, _) = key
   record = stored.record
   message = record.message().map(it => "{it}") else "?"
@@ -102,5 +119,13 @@ fn record_line(row: Boot, key: RecordKey, stored: StoredRecord, expanded: Expans
     :raw(mark) => "{mark.name}: <{codec.hex(record.arguments() else record.bytes)}>"
   }
 
-  "{time.format_ms(stored.received)} unit={row.id.unit} boot={number} seq={sequence} message={message} {body}\n"
+  received = time.format_ms(stored.received)
+  spec head = "{received} unit={row.id.unit} boot={number} seq={sequence} message={message} "
+  prove printable.is_printable(head)
+  prove if expanded.is_printable() { printable.is_printable(body) }
+  prove if expanded.is_printable() { printable.is_listed_line(head + body + "\n") } by {
+    printable.line(head + body)
+  }
+
+  "{received} unit={row.id.unit} boot={number} seq={sequence} message={message} {body}\n"
 }

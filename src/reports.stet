@@ -6,6 +6,7 @@ import server/store
 import ./boot { Boot }
 import ./build_id { BuildId }
 import ./collector { Inbox }
+import ./printable
 import ./state { database }
 
 const boots_per_read = 1_000
@@ -25,9 +26,11 @@ fn each_boot<E>(visit: fn(Int, Boot) fails E) {
 }
 
 pub fn list_boots(edit connection: listener.Connection) -> Text {
+  claim before listener.Connection.send(_, bytes) { printable.is_listed_line(bytes) }
+
   var count = 0
   each_boot((number, row) => {
-    connection.send("{boot_line(number, row)}\n")
+    connection.send(boot_line(number, row))
     count += 1
   })
 
@@ -35,6 +38,8 @@ pub fn list_boots(edit connection: listener.Connection) -> Text {
 }
 
 fn boot_line(number: Int, row: Boot) -> Text {
+  claim printable.is_listed_line(result)
+
   build: Str = match row.build {
     :known(id) => id
     :unannounced => "unannounced"
@@ -42,13 +47,15 @@ fn boot_line(number: Int, row: Boot) -> Text {
   }
 
   "{time.format_ms(row.first_heard)} unit={row.id.unit} boot={number} build={build} "
-    + "records={row.records} lost={row.lost_records()}"
+    + "records={row.records} lost={row.lost_records()}\n"
 }
 
 data Usage { boots: Int = 0, records: Int = 0 }
 
 // Lists the builds that boots have announced, but that have no dictionary.
 pub fn list_wanted_dictionaries(edit connection: listener.Connection) -> Text {
+  claim before listener.Connection.send(_, bytes) { printable.is_listed_line(bytes) }
+
   var announced = Map<BuildId, Usage>(), count = 0
   each_boot((_, row) => {
     :known(build) = row.build else return
@@ -59,11 +66,17 @@ pub fn list_wanted_dictionaries(edit connection: listener.Connection) -> Text {
 
   for build, usage in announced {
     if store.read_state(database.state(), state => state.has_dictionary(build)) { continue }
-    connection.send("build={build} boots={usage.boots} records={usage.records}\n")
+    connection.send(wanted_line(build, usage))
     count += 1
   }
 
   "OK {count}"
+}
+
+fn wanted_line(build: BuildId, usage: Usage) -> Text {
+  claim printable.is_listed_line(result)
+
+  "build={build} boots={usage.boots} records={usage.records}\n"
 }
 
 pub fn status() -> Text {

@@ -62,6 +62,9 @@ spec fn State.is_valid(self) -> Bool {
       if @records.row(key) is not none { 1 <= key.0 <= @boot_count }
     })
     and has_tidy_versions(@records)
+    and (every build: BuildId {
+      if @dictionaries.row(build) is some(row) { row.is_printable() }
+    })
     and every number: Int {
       if @boots.row(number) is some(row) {
         row.build is :disputed or has_no_clash(@records, number)

@@ -63,6 +63,9 @@ fn receive_dictionary(edit connection: listener.Connection, size: UploadSize) ->
   connection.reserve_memory(memory_per_uploaded_byte * size)
   dictionary =
     cores.compute(() => Frozen.of(upload.parse(source))) else fail listener.EndReason.full
+
+  // A valid state needs this, and the closure can't see it unaided.
+  prove dictionary.is_printable()
   match database.change(rules.no_caller(), (state, _) => state.add_dictionary(dictionary.value)) {
     :stored => "OK stored {dictionary.build}"
     :unchanged => "OK unchanged {dictionary.build}"

@@ -2,6 +2,7 @@
 // mistake in it is reported to the build that made it, and not found when a record needs it.
 import json { Json }
 import ./build_id
+import ./printable
 import ./dictionary {
   ArraySize, Count, Dictionary, Field, Message, Name, NamedKind, NamedType, Scalar,
 }
@@ -24,6 +25,8 @@ data UploadedType { base: Scalar, names: Map<Text, Int> }
 data UploadedMessage { number: u16, text: Text }
 
 pub fn parse(source: [u8]) -> Dictionary fails InvalidDictionary {
+  claim if succeeds { result.is_printable() }
+
   upload = json.decode_strict<Upload>(source) catch e { refuse("{e}") }
   build = build_id.from_text(upload.build) else refuse("the build must be 1 to 32 bytes in hex")
 
@@ -85,20 +88,30 @@ const braces = ascii_set("\{}")
 
 // Reads a text such as "Speed is {speed:u16} km/h". A doubled brace stands for a plain one.
 fn parse_message(text: Str, types: Map<Name, NamedType>) -> Message {
+  claim if succeeds { result.is_printable() }
+
   if text.size > max_text_size { refuse("the text is over {max_text_size} bytes") }
   if text.chars.any(c => c.is_unsafe_to_print()) { refuse("the text has a control character") }
 
   var fields = List<Field>(), names = Set<Text>(), wording = "", rest = text
+  proof printable.safe_chars(text)
   while rest.find_in(braces) is some(at) {
+    invariant printable.is_printable(rest) and printable.is_printable(wording)
+    invariant every field in fields { printable.is_printable(field.lead) }
+
     brace = rest[at]
+    proof printable.cut_in_two(rest, at)
+    proof printable.cut_in_two(rest, at + 1)
     wording.add(rest[..at])
     if rest.get(at + 1) == brace {
       wording.push(brace)
+      proof printable.cut_in_two(rest, at + 2)
       rest = rest[at + 2..]
     } else if brace == '{' and rest[at + 1..].cut('}') is (declaration, some(after)) {
       field = parse_field(replace(edit wording, ""), declaration, types)
       if not names.add(field.name) { refuse("two arguments are named {field.name}") }
       fields.push(field)
+      proof printable.cut_in_two(rest, rest.size - after.size)
       rest = after
     } else {
       refuse("a brace has no partner")

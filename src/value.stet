@@ -103,19 +103,27 @@ fn read_named(named: NamedType, bits: u64) -> Value {
 // ## Showing
 
 pub fn Value.show(self) -> Text {
+  claim printable.is_printable(result)
+
   match self {
     :integer(number) => "{number}"
-    :single(number) => "{number}"
-    :double(number) => "{number}"
+    // A float has nothing to escape, but std doesn't say so to a proof.
+    :single(number) => printable.escape("{number}")
+    :double(number) => printable.escape("{number}")
     :choice(_, some(name)) => name
     :choice(number, none) => "unknown({number})"
     :flags(0, _, _) => "0"
     :flags(_, names, unnamed) => {
       var parts: List<Text> = names.map(name => "{name}")
       if unnamed != 0 { parts.push("0x{unnamed.hex(1)}") }
+      proof printable.all_joined(parts, "|")
       parts.join("|")
     }
     :text(bytes) => printable.escape(bytes)
-    :array(items) => "[{items.map(item => item.show()).join(", ")}]"
+    :array(items) => {
+      parts = items.map(item => item.show())
+      proof printable.all_joined(parts, ", ")
+      "[{parts.join(", ")}]"
+    }
   }
 }
