@@ -1,4 +1,6 @@
 import codec
+import random
+import ./firmware
 import ./unit
 import ./upload
 
@@ -74,6 +76,26 @@ test "a byte too few or too many is a misfit" {
   expect shown(`{a:u16} {b:u8}`, each("", "01", "0102", "01020304")) == "<misfit>"
   expect shown("Ready", "00") == "<misfit>"
   expect shown("Ready", "") == "Ready"
+}
+
+test "a record of any mix of types reads as a plain model says, even if another build made it" (
+  seed: u64,
+) {
+  var rng = random.new(seed)
+  builds = [firmware.make(edit rng, 0xa0), firmware.make(edit rng, 0xa1)]
+  loaded = builds.map(each => Frozen.of(upload.parse(each.dictionary())))
+  for _ in 0..10 {
+    bytes = builds[0].make_record(edit rng)
+    for own in builds {
+      expected = match own.read(bytes) {
+        :ok(text, _) => text
+        :misfit => "<misfit>"
+        :unknown_message => "<unknown_message>"
+      }
+
+      expect outcome(expand(:known(own.name()), loaded, Record { bytes })) == expected
+    }
+  }
 }
 
 test "only the dictionary of the boot's own build is used" {
