@@ -1,9 +1,11 @@
 // These tests run the real main on a simulated network, disk and clock.
+import random
 import time
 import server/scenarios {
   power_loss, set_disk_fault, start, write_bytes, write_bytes_until, udp_connect_to, wait,
-  send_sigterm, checkpoint,
+  send_sigterm, checkpoint, kill,
 }
+import ./bench
 import ./unit { packet, record }
 
 with scenarios
@@ -376,6 +378,49 @@ test "the text depends only on what was sent, and not on when the dictionaries c
     }
 
     expect ask("READ") == expected_listing(history)
+  })
+}
+
+fn carry_out(event: bench.Event) {
+  match event {
+    :send(sent) => transmit(sent.bytes())
+    :upload(build) => {
+      source = build.dictionary()
+      expect send(build.name(), "UPLOAD {source.size}\n{source}") == "OK stored {build.name()}"
+    }
+    :restart(ending) => {
+      match ending {
+        :crash => kill()
+        :power_cut => power_loss()
+        :shutdown => send_sigterm()
+      }
+
+      start([])
+    }
+  }
+}
+
+test "through late uploads, damage and restarts, every listing agrees with a plain model" (
+  seed: u64,
+) {
+  set_time_limit(120s)
+  with_server(() => {
+    var rng = random.new(seed), model = bench.new_model()
+    for step, event in bench.make_events(edit rng) {
+      engineer = "engineer{step}"  // A restart ends the earlier connections.
+      carry_out(event)
+      model.note(event)
+      expect ask("READ", engineer) == model.read()
+
+      filter = bench.make_filter(edit rng)
+      match rng.below(4) {
+        0 => { expect ask("BOOTS", engineer) == model.list_boots() }
+        1 => { expect ask("UNDECODED", engineer) == model.undecoded() }
+        else => {
+          expect ask(filter.request(), engineer) == model.filtered(filter)
+        }
+      }
+    }
   })
 }
 

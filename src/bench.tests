@@ -1,0 +1,226 @@
+// Makes up a day on the benches, and says plainly what README.md has an engineer see of it. It
+// shares no code with the server.
+import codec
+import random { Rng }
+import ./firmware { Firmware, Item, pick }
+import ./unit
+
+const build_count = 5  // One more than a listing keeps loaded.
+const log_size = 6
+
+pub data Sent {
+  unit: u32,
+  nonce: u64,
+  first: Int,
+  build: Firmware?,
+  records: List<List<u8>>,  // The last may be cut short.
+}
+
+pub fn Sent.bytes(self) -> List<u8> {
+  build: List<u8> = if @build is some(announced) { [announced.id] } else { [] }
+  unit.packet(@unit, @nonce, u32(@first), build, @records.flat_map(it => it))
+}
+
+pub type Ending = crash | power_cut | shutdown
+pub type Event = send(Sent) | upload(Firmware) | restart(Ending)
+
+// ## Making up events
+
+data Boot { unit: u32, nonce: u64, build: Firmware, log: List<List<u8>> }
+
+// Every build is uploaded once, at any point among the datagrams and restarts.
+pub fn make_events(edit rng: Rng) -> List<Event> {
+  builds = List.filled_by(build_count, i => firmware.make(edit rng, u8(0xa0 + i)))
+  boots = List.filled_by(6, i => {
+    build = builds[i % build_count]
+    log = List.filled_by(log_size, _ => build.make_record(edit rng))
+    Boot { unit: u32(i % 2), nonce: u64(i / 2), build, log }
+  })
+
+  var events = builds.map(build => Event.upload(build))
+  for _ in 0..2 { events.push(:restart(pick(edit rng, Ending.all))) }
+  for _ in 0..20 {
+    sent = make_datagram(edit rng, pick(edit rng, boots), pick(edit rng, builds))
+    if rng.below(5) == 0 { events.push(:send(sent)) }
+    events.push(:send(sent))
+  }
+
+  rng.shuffle(edit events)
+  events
+}
+
+// It has some of the boot's log. Now and then it's torn, or comes from a boot of the `other` build
+// that picked the same id.
+fn make_datagram(edit rng: Rng, boot: Boot, other: Firmware) -> Sent {
+  first = rng.below(log_size)
+  var sent = Sent {
+    unit: boot.unit,
+    nonce: boot.nonce,
+    first,
+    build: if rng.below(3) == 0 { none } else { boot.build },
+    records: boot.log[first..].first_items(rng.below(5)),
+  }
+
+  match rng.below(30) {
+    0 => sent.build = other
+    1 => sent.records = [other.make_record(edit rng)]
+    2..=7 => if sent.records.pop() is some(last) {
+      sent.records.push(last[..1 + rng.below(last.size - 1)])
+    }
+    else => {}
+  }
+
+  sent
+}
+
+pub data Filter { argument: Int, test: Test }
+pub type Test = above(Int) | equal(Text) | unequal(Text) | has(Text)
+
+pub fn make_filter(edit rng: Rng) -> Filter {
+  tests: List<Test> = [
+    :above(0),
+    :above(200),
+    :equal("park"),
+    :equal("true"),
+    :unequal("drive"),
+    :has("left"),
+  ]
+  Filter { argument: rng.below(2), test: pick(edit rng, tests) }
+}
+
+pub fn Filter.request(self) -> Text {
+  "READ WHERE x{@argument} " + match @test {
+    :above(limit) => "> {limit}"
+    :equal(word) => "= {word}"
+    :unequal(word) => "!= {word}"
+    :has(word) => "has {word}"
+  }
+}
+
+fn Filter.passes(self, arguments: [List<Item>]) -> Bool {
+  items = arguments.get(@argument) else return false
+  match @test {
+    :above(limit) => items.any(item => item.number is some(number) and number > F64(limit))
+    :equal(word) => items.any(item => item.shown == word)
+    :unequal(word) => items.all(item => item.shown != word)
+    :has(word) => items.any(item => item.shown.split('|').has(word))
+  }
+}
+
+// ## What an engineer sees
+
+// Uploads are kept apart from datagrams, so no answer here can depend on when one came.
+pub type Model { sent: List<Sent> = [], uploaded: Set<u8> = Set() }
+
+pub fn new_model() -> Model { Model {} }
+
+pub fn Model.note(edit self, event: Event) {
+  match event {
+    :send(sent) => @sent.push(sent)
+    :upload(build) => _ = @uploaded.add(build.id)
+    :restart(_) => {}
+  }
+}
+
+// All the datagrams of one boot. `label` is how its lines begin.
+data Heard { label: Text, datagrams: List<Sent> }
+
+fn Model.boots(self) -> List<Heard> {
+  ids = Set.of(@sent.map(it => (it.unit, it.nonce))).keys()
+  List.filled_by(ids.size, i => Heard {
+    label: "unit={ids[i].0} boot={i + 1}",
+    datagrams: @sent.filter(it => (it.unit, it.nonce) == ids[i]),
+  })
+}
+
+fn Heard.records(self) -> List<(Int, List<u8>)> {
+  var found = List<(Int, List<u8>)>()
+  for sent in @datagrams {
+    for index, record in sent.records { _ = found.push_unique((sent.first + index, record)) }
+  }
+
+  found.sorted_by(it => it.0)
+}
+
+fn is_whole(record: [u8]) -> Bool { record.size >= 3 and record.size == 3 + Int(record[2]) }
+
+fn Heard.builds(self) -> List<Firmware> { @datagrams.filter_map(it => it.build) }
+
+fn Heard.is_disputed(self) -> Bool {
+  whole = @records().filter(it => is_whole(it.1))
+  Set.of(@builds().map(it => it.id)).size > 1 or Set.of(whole.map(it => it.0)).size < whole.size
+}
+
+// `arguments` is none if the record is raw.
+data Line { text: Text, arguments: List<List<Item>>? = none }
+
+fn Model.lines(self) -> List<Line> {
+  @boots().flat_map(boot => boot.records().map(((sequence, record)) => {
+    message: Text = if record.size < 2 { "?" } else { "{Int(record[0]) + 256 * Int(record[1])}" }
+    body = @body(boot, record)
+    Line { ..body, text: "{boot.label} seq={sequence} message={message} {body.text}" }
+  }))
+}
+
+fn Model.body(self, boot: Heard, record: [u8]) -> Line {
+  if not is_whole(record) { return raw("torn", record) }
+  if boot.is_disputed() { return raw("disputed", record[3..]) }
+  builds = boot.builds()
+  build = builds.first() else return raw("unannounced", record[3..])
+  if not @uploaded.has(build.id) { return raw("no_dictionary", record[3..]) }
+  match build.read(record) {
+    :ok(text, arguments) => Line { text: "ok: {text}", arguments }
+    :misfit => raw("misfit", record[3..])
+    :unknown_message => raw("unknown_message", record[3..])
+  }
+}
+
+fn raw(mark: Str, bytes: [u8]) -> Line { Line { text: "{mark}: <{codec.hex(bytes)}>" } }
+
+fn reply(lines: [Text], note: Str = "") -> List<Text> { lines + ["OK {lines.size}{note}"] }
+
+pub fn Model.read(self) -> List<Text> { reply(@lines().map(it => it.text)) }
+
+pub fn Model.undecoded(self) -> List<Text> {
+  reply(@lines().filter(it => it.arguments is none).map(it => it.text))
+}
+
+pub fn Model.filtered(self, filter: Filter) -> List<Text> {
+  lines = @lines()
+  found = lines.filter(it => it.arguments is some(arguments) and filter.passes(arguments))
+  reply(found.map(it => it.text), " undecoded={lines.count(it => it.arguments is none)}")
+}
+
+pub fn Model.list_boots(self) -> List<Text> {
+  reply(@boots().map(boot => {
+    build: Text = if boot.is_disputed() {
+      "disputed"
+    } else {
+      boot.builds().first()?.name() else "unannounced"
+    }
+
+    reached = boot.datagrams.map(it => it.first + it.records.size).max() else 0
+    lost = reached - Set.of(boot.records().map(it => it.0)).size
+    "{boot.label} build={build} records={boot.records().size} lost={lost}"
+  }))
+}
+
+// Otherwise a change to the odds above could leave the server's test with little to look at.
+test "a few days have every mark, every kind of value, and filters that find something" {
+  var seen = "", finds = 0
+  for seed in 0..8 {
+    var rng = random.new(u64(seed)), model = new_model()
+    for event in make_events(edit rng) {
+      model.note(event)
+      seen.add(model.read().join("\n"))
+      if model.filtered(make_filter(edit rng)).size > 1 { finds += 1 }
+    }
+  }
+
+  marks = [
+    "ok:", "torn:", "disputed:", "unannounced:", "no_dictionary:", "misfit:", "unknown_message:",
+  ]
+  values = ["park", "unknown(", "left|", "true", "[]", ", ", `\x0a`]
+  expect marks.all(mark => seen.contains(mark)) and values.all(value => seen.contains(value))
+  expect finds >= 50
+}
