@@ -85,6 +85,30 @@ test "an upload that can't be saved isn't confirmed" {
   })
 }
 
+test "a repeat isn't confirmed while the first upload is still on its way to the disk" {
+  with_server(() => {
+    source = unit.dictionary("aa", ["Door open"])
+    set_disk_fault(:slow(3s))
+    for builder in ["first", "second"] {
+      expect write_bytes(builder, "UPLOAD {source.size}\n{source}", 1s).bytes().is_empty()
+    }
+
+    expect send("second", "") == "OK unchanged aa"
+    power_loss()
+    set_disk_fault(:ok)
+    start([])
+    expect upload("aa", ["Door open"], "later") == "OK unchanged aa"
+  })
+}
+
+test "a request's line may have 4,096 bytes, and no more" {
+  with_server(() => {
+    expect ask("READ".pad_end(4096)) == ["OK 0"]
+    reply = write_bytes("engineer", "READ".pad_end(4097) + "\nSTATUS\n", 1s)
+    expect reply.bytes() == "ERR request that's too long\n" and reply.is_closed()
+  })
+}
+
 test "after a line that isn't a command, or a bad size, nothing more is run" {
   with_server(() => {
     (line, why) = each(
@@ -125,6 +149,25 @@ test "records wait while the disk is full, and are saved afterward" {
     wait(5s)
     expect ask("BOOTS") == ["unit=7 boot=1 build=unannounced records=3 lost=0", "OK 1"]
     expect ask("STATUS") == ["OK datagrams=3 unreadable=0 unsaved=0 dropped=0"]
+  })
+}
+
+test "a record isn't shown until it's on disk, and a repeat meanwhile isn't shown twice" {
+  with_server(() => {
+    set_disk_fault(:slow(3s))
+    for _ in 0..2 { transmit(packet(7, 99, 0, [], record(1))) }
+    expect ask("READ") == ["OK 0"]
+
+    wait(10s)
+    shown = send("engineer", "READ\n")
+    expect shown.ends_with("Z unit=7 boot=1 seq=0 message=1 unannounced: <>\nOK 1")
+
+    // Even the time that it arrived stays the same.
+    power_loss()
+    set_disk_fault(:ok)
+    start([])
+    transmit(packet(7, 99, 0, [], record(1)))
+    expect send("later", "READ\n") == shown
   })
 }
 

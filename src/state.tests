@@ -102,6 +102,16 @@ test "what's stored can't be changed or removed" {
   })
 }
 
+// The claims about a boot's build and about repeats take the index's word for this.
+test "two boots can't have one id" {
+  state = after_hearing([packet(1, 10, 0, [], [])])
+  twin = try state.boots.get(1)
+  expect state.boots.has_conflict(2, twin)
+  for id in [BootId { unit: 2, nonce: 10 }, BootId { unit: 1, nonce: 10 + (1 << 63) }] {
+    expect not state.boots.has_conflict(2, Boot { ..twin, id })
+  }
+}
+
 test "a boot's build can be disputed, but not swapped or forgotten" {
   expect is_allowed(state => { _ = state.boots.update(1, it => it.build = :disputed) })
   expect not is_allowed(state => { _ = state.boots.update(1, it => it.build = :known("bb")) })
