@@ -102,14 +102,20 @@ fn read_named(named: NamedType, bits: u64) -> Value {
 
 // ## Showing
 
+// A proof doesn't know which characters std writes a float with, so this tests them.
+fn checked_float(take text: Text) -> Text {
+  require text.bytes.all(byte => ' ' <= byte <= '~')
+
+  text
+}
+
 pub fn Value.show(self) -> Text {
   claim printable.is_printable(result)
 
   match self {
     :integer(number) => "{number}"
-    // A float has nothing to escape, but std doesn't say so to a proof.
-    :single(number) => printable.escape("{number}")
-    :double(number) => printable.escape("{number}")
+    :single(number) => checked_float("{number}")
+    :double(number) => checked_float("{number}")
     :choice(_, some(name)) => name
     :choice(number, none) => "unknown({number})"
     :flags(0, _, _) => "0"
