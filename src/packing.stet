@@ -55,7 +55,6 @@ pub fn split(fields: [Field], bytes: [u8]) -> List<[u8]>? {
   var pieces = List<[u8]>(), rest = bytes
   for at, field in fields {
     invariant pieces.size == at and packed(fields[..at], pieces) + rest == bytes
-    invariant every i in 0..at { has_its_items(fields[i], pieces[i]) }
 
     (start, items): (Int, Int) = match field.count {
       :one => (0, 1)

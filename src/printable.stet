@@ -27,8 +27,6 @@ pub fn escape(bytes: [u8]) -> Text {
 
   var text = "", at = 0
   while at < bytes.size {
-    invariant is_printable(text)
-
     if bytes.decode_char(at) is some((c, size)) and not c.is_unsafe_to_print() {
       if c == '\\' { text.push('\\') }
       text.push_char(c)

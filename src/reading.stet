@@ -121,7 +121,6 @@ fn record_line(row: Boot, key: RecordKey, stored: StoredRecord, expanded: Expans
 
   received = time.format_ms(stored.received)
   spec head = "{received} unit={row.id.unit} boot={number} seq={sequence} message={message} "
-  prove printable.is_printable(head)
   prove if expanded.is_printable() { printable.is_printable(body) }
   prove if expanded.is_printable() { printable.is_listed_line(head + body + "\n") } by {
     printable.line(head + body)

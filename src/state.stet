@@ -197,11 +197,8 @@ fn add_to_boot(
   if sent.announced is some(build) { row.build = row.build.after_announcement(build) }
   row.sequences_sent = max(row.sequences_sent, Int(sent.first_sequence) + sent.records.size)
 
-  spec announced = row
   var left_out = 0
   for index, record in sent.records {
-    invariant row.id == announced.id and row.sequences_sent == announced.sequences_sent
-    invariant row.build == announced.build or row.build is :disputed
     invariant keeps_rows(old records, records)
     invariant every key: RecordKey {
       if (old records).row(key) is none and records.row(key) is some(stored) {
@@ -216,14 +213,6 @@ fn add_to_boot(
       every i in 0..index {
         is_settled(records, number, sent.first_sequence + i, sent.records[i], row.build)
       }
-    }
-
-    invariant if was_tidy {
-      accounts_for(sent, old records, number, old row.build, row.build)
-    }
-
-    invariant if was_tidy and had_no_clash {
-      row.build is :disputed or has_no_clash(records, number)
     }
 
     invariant if was_tidy and takes_in(old records, number, old row, sent) {

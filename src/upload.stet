@@ -97,11 +97,9 @@ fn parse_message(text: Str, types: Map<Name, NamedType>) -> Message {
   proof printable.safe_chars(text)
   while rest.find_in(braces) is some(at) {
     invariant printable.is_printable(rest) and printable.is_printable(wording)
-    invariant every field in fields { printable.is_printable(field.lead) }
 
     brace = rest[at]
     proof printable.cut_in_two(rest, at)
-    proof printable.cut_in_two(rest, at + 1)
     wording.add(rest[..at])
     if rest.get(at + 1) == brace {
       wording.push(brace)

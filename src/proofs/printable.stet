@@ -9,6 +9,8 @@ pub proof fn ascii(text: [u8]) {
 pub proof fn joined(a: [u8], b: [u8]) {
   about is_printable(a + b)
   claim if is_printable(a) and is_printable(b) { is_printable(a + b) }
+
+  // No character can form across the join, since `a` ends with a whole one.
   if is_printable(a) and is_printable(b) { utf8_chars_join(a, b) }
 }
 
