@@ -82,19 +82,48 @@ A raw record shows its arguments in hex, after one of these marks:
 | `torn` | The datagram ended partway through it. The hex is all that came, from the message number on |
 
 ## What's proved
-- Any text is decoded with a dictionary that names the boot's own build.
-- Announcements leave a boot's build known exactly when there's at least one and they all agree, in whatever order they came. A stored boot never moves to another build, and a dispute is final.
+The numbers are those of the rules in NOTES.md. The proofs about the store take its library's word for what a table does. Those about datagrams start from a valid store, which a new one is and every change is proved to leave. Nothing checks that of a data folder when it's opened.
+
+**1. The right dictionary**
+- A datagram is accepted exactly when its header is good, and gives the unit, boot, sequence number and build that were written in it. No datagram can crash the parser.
+- After any datagrams in any order, a boot is disputed exactly when it announced two builds or sent two different whole records under one sequence number. Otherwise its build is known exactly when it was announced. A stored boot never moves to another build, and a dispute is final.
+- A datagram changes only its own boot. The compiler refuses other code that would put, insert or update a boot or a record.
+- A page of a listing has only its own boot's records, and each is expanded with that boot's build. Any text is decoded with a dictionary that names that build.
+- Only tested: the inbox between the parser and the store, and that a listing asks for the right pages and labels their lines rightly.
+
+**2. A late upload**
+- Storing a dictionary touches no boot and no record, and storing a datagram touches no dictionary. A boot's build follows from the datagrams alone, and so do its whole records unless it's disputed.
+- Only tested: that a listing loads the dictionary, and so that the text is the same whenever that was uploaded.
+
+**3. An exact fit**
+- Every byte after a good header ends up in a record. Only the last record can be torn, and only by being too short.
 - Given its build's dictionary, a whole record of a known message is decoded if its bytes exactly fit the arguments, and is marked as a misfit if they don't.
-- No change to the store alters or removes a record or a dictionary, and storing a dictionary touches no record and no boot. These take the store library's word for what its tables do.
-- No datagram can crash the parser. Every byte after a good header ends up in a record, and only the last record can be torn.
-- Escaping a unit's text leaves no ASCII control character in it.
+- Each argument is read from its own bytes: they have its declared size, and packing them all again gives back what the unit sent. The bytes of a plain integer are read as the number that they stand for.
+- Only tested: each type's width, how an array is divided into items, the other types' values, and how values and wording are put together.
+
+**4. Records are kept, once each**
+- Each record of a datagram is stored under its own boot and sequence number, unless 16 others are there. Even then a whole record is left out only if its boot is disputed. Nothing is stored that wasn't sent.
+- No record is stored twice under its number, the same datagram again changes nothing, and no change alters or removes a record.
+- Only tested: that a listing misses no record and repeats none between pages, and that what was shown survives a crash, a power failure or a full disk.
+
+**5. Dictionaries are kept**
+- A build's first dictionary is stored. A later one is a repeat if it's the same and a conflict if it isn't, and no change alters or removes a dictionary.
+- Only tested: that `OK` waits for the disk, and what survives a failure.
+
+**6. One record, one line**
+- Whatever its bytes, a record that's shown adds exactly one line to a listing, if its dictionary's wording is printable. Only such dictionaries are accepted and stored. That a listing's dictionaries are the stored ones is only tested.
+- That line, and each that `BOOTS` or `WANTED` lists, can't begin with `OK` or `ERR`. It has no control character, line or paragraph separator, or mark that overrides or isolates the direction of text.
+- Only tested: that escaping keeps the rest of a text, that it covers the other direction marks, and a reply's last line.
+
+## What's checked as it runs
+- No two boots have one id. The store's index refuses such a change, and a proof can't see into it. What's said above of a boot's build, of its whole records and of a repeated datagram relies on this.
+- The index finds a boot that has the id that was asked for.
+- A float is written in printable ASCII.
 
 ## What's only tested
-- That the text is the same whenever the dictionary is uploaded, against a plain model with generated histories.
-- That records and announcements are filed under the right boot, that repeats are dropped, and that a listing fetches the right boot and dictionary for each record.
-- Reading headers and dictionaries, each type's width, the values and wording that come out, selectors and conditions.
-- That every text argument is escaped, and that escaping covers the other unprintable characters.
-- That confirmed uploads and records that were shown survive a crash, a power failure or a full disk.
+Besides what's named above:
+- Reading a dictionary's JSON, selectors, conditions, limits and the counts in `BOOTS`, `WANTED` and `STATUS`.
+- Whole days on the benches, against a plain model in src/bench.tests. They have generated dictionaries of every type, late uploads, torn and repeated datagrams, disputes, filters and restarts.
 - The largest inputs and many clients at once, on the built server.
 
 On one core it saved 20,000 datagrams a second of ten records each without loss, and searched over a million records a second. The largest dictionary takes half a second and 220 MB to upload, and adds a tenth of a second to a listing that needs it.
