@@ -1,5 +1,6 @@
 #!/usr/bin/env python3
-"""Checks that the built server goes on collecting while engineers search."""
+"""Checks that the built server loses no datagram, whichever long request it's busy with."""
+import itertools
 import struct
 import threading
 from concurrent.futures import ThreadPoolExecutor
@@ -7,34 +8,63 @@ from concurrent.futures import ThreadPoolExecutor
 from peers import Client, Server, record
 
 BUILD = b"\xaa"
-STORED, BURSTS = 20, 60
+BURSTS = 40
 BURST_SIZE = 200  # Two bursts fit in the smallest buffer that Linux gives the socket by default.
 
+MESSAGES = [{"number": n, "text": f"Cells of pack {n} at {{cells:f32[48]}} V"} for n in range(2000)]
+new_builds = itertools.count()
 
-def search_until(stop):
-    engineer = Client()
+
+def upload(client):
+    return client.upload({"build": f"{next(new_builds):08x}", "messages": MESSAGES})
+
+
+def asking(request):
+    return lambda client: client.ask(request)[-1]
+
+
+JOBS = {
+    "a search": asking("READ unit=1 WHERE cells > 5"),
+    "a listing": asking("READ unit=1"),
+    "UNDECODED": asking("UNDECODED unit=1"),
+    "BOOTS": asking("BOOTS"),
+    "WANTED": asking("WANTED"),
+    "an upload": upload,
+}
+
+
+def repeat_until(stop, job):
+    client = Client()
     while not stop.is_set():
-        assert engineer.ask("READ unit=1 WHERE cells > 5") == ["OK 0 undecoded=0"]
+        assert job(client).startswith("OK")
+
+
+def send_bursts(server, client, unit):
+    for sequence in range(BURSTS * BURST_SIZE):
+        server.transmit(unit, sequence // 10, sequence % 10, BUILD, record(0))
+        if (sequence + 1) % BURST_SIZE == 0:
+            client.ask("STATUS")  # The server sets the pace, so a slow machine loses no more.
 
 
 with Server() as server, ThreadPoolExecutor(2) as pool:
     client = Client()
-    messages = [{"number": 1, "text": "Cells at {cells:f32[48]} V"}]
-    assert client.upload({"build": BUILD.hex(), "messages": messages}) == "OK stored aa"
-    for n in range(STORED):
-        server.transmit(1, 1, 250 * n, BUILD, record(1, struct.pack("<f", 3.7) * 48) * 250)
-        client.wait_until_saved(n + 1)
+    assert client.upload({"build": BUILD.hex(), "messages": MESSAGES}) == "OK stored aa"
+    sent = 0
+    for first in range(0, 5000, 250):
+        server.transmit(1, 1, first, BUILD, record(1, struct.pack("<f", 3.7) * 48) * 250)
+        sent += 1
+        client.wait_until_saved(sent)
 
-    stop = threading.Event()
-    searches = [pool.submit(search_until, stop) for _ in range(2)]
-    try:
-        for sequence in range(BURSTS * BURST_SIZE):
-            server.transmit(2, 1, sequence, BUILD, record(2))
-            if (sequence + 1) % BURST_SIZE == 0:
-                client.ask("STATUS")  # The server sets the pace, so a slow machine loses no more.
-    finally:
-        stop.set()
+    for unit, (name, job) in enumerate(JOBS.items(), start=2):
+        print("during", name, flush=True)
+        stop = threading.Event()
+        workers = [pool.submit(repeat_until, stop, job) for _ in range(2)]
+        try:
+            send_bursts(server, client, unit)
+        finally:
+            stop.set()
 
-    for search in searches:
-        search.result()
-    client.wait_until_saved(STORED + BURSTS * BURST_SIZE)
+        for worker in workers:
+            worker.result()
+        sent += BURSTS * BURST_SIZE
+        client.wait_until_saved(sent)
