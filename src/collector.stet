@@ -9,6 +9,11 @@ import ./state { database }
 const max_datagram_size = 65_535
 const retry_delay = 1s
 
+// A full socket holds about this many bytes, with the overhead for each datagram. Stopping there
+// keeps a flood from taking the whole core.
+const max_backlog_size = 2 << 20
+const socket_overhead = 256
+
 // These are in bytes of memory, as `Arrival.weight` estimates them.
 const max_inbox_weight = 64 << 20
 const batch_weight = 256 << 10
@@ -108,9 +113,9 @@ fn receive_all(socket: net.Socket) {
   loop {
     bytes.clear()
     match Udp.receive(socket, edit bytes, max_datagram_size) {
-      :ok(_, _) => match datagram.parse(bytes) {
-        some(sent) => Inbox.add(Arrival { sent, received: Clock.now() })
-        none => Inbox.note_unreadable()
+      :ok(_, _) => {
+        take_in(bytes)
+        receive_backlog(socket, edit bytes)
       }
       :refused | :timed_out => {}
       :canceled => return
@@ -119,6 +124,25 @@ fn receive_all(socket: net.Socket) {
         tasks.quit(1)
       }
     }
+  }
+}
+
+// Empties the socket without waiting. A wait gives every listing a turn, and more datagrams can
+// come in that time than a run of waits would take.
+fn receive_backlog(socket: net.Socket, edit bytes: List<u8>) {
+  var room = max_backlog_size
+  while room > 0 {
+    bytes.clear()
+    :ok(size, _) = Udp.receive_now(socket, edit bytes, max_datagram_size) else return
+    take_in(bytes)
+    room -= size + socket_overhead
+  }
+}
+
+fn take_in(bytes: [u8]) {
+  match datagram.parse(bytes) {
+    some(sent) => Inbox.add(Arrival { sent, received: Clock.now() })
+    none => Inbox.note_unreadable()
   }
 }
 
