@@ -1,0 +1,32 @@
+#!/usr/bin/env python3
+"""Checks that a listing isn't slow when the benches run several builds side by side."""
+import time
+
+from peers import Client, Server, record
+
+BUILDS, BOOTS = 6, 1200
+
+
+def timed(client, request):
+    start = time.monotonic()
+    lines = client.ask(request)[:-1]
+    return lines, time.monotonic() - start
+
+
+with Server() as server:
+    client = Client()
+    for build in range(BUILDS):
+        texts = [f"Build {build} has {{a:u8}} and {{b:u8}} in module {n}" for n in range(10_000)]
+        messages = [{"number": n, "text": text} for n, text in enumerate(texts)]
+        assert client.upload({"build": f"{build:02x}", "messages": messages}).startswith("OK")
+
+    for nonce in range(BOOTS):
+        server.transmit(1, nonce, 0, bytes([nonce % BUILDS]), record(1, b"\1\2"))
+        if nonce % 50 == 49:
+            client.wait_until_saved(nonce + 1)  # so that the socket's buffer can't overflow
+
+    apart = sum(timed(client, f"READ build={build:02x}")[1] for build in range(BUILDS))
+    lines, together = timed(client, "READ")
+    expected = [f"Build {n % BUILDS} has 1 and 2 in module 1" for n in range(BOOTS)]
+    assert [line.split("ok: ")[1] for line in lines] == expected
+    assert together < 10 * apart + 1, f"{together:.2f} s, but {apart:.2f} s one build at a time"
