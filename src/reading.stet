@@ -5,19 +5,18 @@ import time
 import server/listener
 import server/store
 import ./boot { Boot, Build }
-import ./dictionary { Dictionary }
 import ./expansion { Expansion }
 import ./printable
 import ./search { Search }
+import ./shelf { Shelf }
 import ./state { database, Page, RecordKey, StoredRecord }
 
 const records_per_page = 500
-const max_loaded_dictionaries = 4
 const max_unsent_bytes = 32 << 10
 
 type Listing {
   search: Search,
-  loaded: List<Frozen<Dictionary>> = [],  // A stored dictionary never changes, so none goes stale.
+  shelf: Shelf = shelf.new(),
   unsent: Text = "",
   shown: Int = 0,
   unsearchable: Int = 0,
@@ -72,15 +71,12 @@ fn Listing.add_page(edit self, edit connection: listener.Connection, page: Page)
 
 fn Listing.load_dictionary(edit self, build: Build) {
   :known(id) = build else return
-  if @loaded.any(each => each.build == id) { return }
-  found = store.read_state(database.state(), state => state.dictionary(id)) else return
-  if @loaded.size >= max_loaded_dictionaries { _ = @loaded.remove(0) }
-  @loaded.push(found)
+  @shelf.stock(id, () => store.read_state(database.state(), state => state.dictionary(id)))
 }
 
 fn Listing.add_record(edit self, row: Boot, key: RecordKey, stored: StoredRecord) {
   // **One record, one line.** Whatever its bytes, a record that's shown adds one printable line.
-  claim if @loaded.all(each => each.is_printable()) {
+  claim if @shelf.loaded.all(each => each.is_printable()) {
     @unsent.starts_with(old @unsent)
       and if @shown == old @shown {
         @unsent == old @unsent
@@ -90,7 +86,7 @@ fn Listing.add_record(edit self, row: Boot, key: RecordKey, stored: StoredRecord
   }
 
   if not @search.covers_record(stored.record) { return }
-  expanded = expansion.expand(row.build, @loaded, stored.record)
+  expanded = expansion.expand(row.build, @shelf.loaded, stored.record)
   match @search.judge(expanded) {
     :wanted => {
       @unsent.add(record_line(row, key, stored, expanded))
