@@ -5,7 +5,7 @@ import random { Rng }
 import ./firmware { Firmware, Item, pick }
 import ./unit
 
-const build_count = 5  // One more than a listing keeps loaded.
+const build_count = 5  // One more than a listing has room for at first.
 const log_size = 6
 
 pub data Sent {

@@ -280,7 +280,7 @@ test "a reflashed unit's new boot doesn't inherit the old build" {
   })
 }
 
-test "each boot is read with its own build, when there are more builds than a listing keeps loaded" {
+test "each boot is read with its own build, when a listing has to put dictionaries away" {
   with_server(() => {
     for build in 10..16 {
       expect upload("{build}", ["From {build}"]) == "OK stored {build}"

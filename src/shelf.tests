@@ -1,4 +1,5 @@
 import random
+import runtime
 
 // Stocks each of these builds in turn, and returns how many times it had to load one.
 fn Shelf.visit(edit self, builds: [Int]) -> Int {
@@ -33,4 +34,10 @@ test "in any order of boots, a listing makes at most twice as many loads as it h
 test "builds that follow one another don't pile up" {
   var shelf = new()
   expect shelf.visit(List.filled_by(200, i => i / 2)) == 100 and shelf.loaded.size == 4
+}
+
+test "when memory is short, a listing loads dictionaries again and doesn't hold more" {
+  var shelf = new()
+  runtime.simulate_memory_shortage(true)
+  expect shelf.visit(List.filled_by(50, i => i % 5)) == 50 and shelf.loaded.size == 4
 }
