@@ -352,6 +352,25 @@ test "a filter finds records by their values, and says how many it couldn't look
   })
 }
 
+test "a value that's copied from a listing finds its record" {
+  with_server(() => {
+    (declared, bytes, shown): (Str, List<u8>, Str) = each<(Str, List<u8>, Str)>(
+      (`{x:gear}`, [7], "unknown(7)"),
+      (`{x:lamps}`, [9, 0], "left|0x8"),
+      (`{x:char[4]}`, copy "ok\r\n".bytes, `ok\x0d\x0a`),
+      (`{x:char[2]}`, [0xb0, 'C'], `\xb0C`),
+      (`{x:char[3]}`, copy `a\b`.bytes, `a\\b`),
+    )
+    expect upload("aa", [declared]) == "OK stored aa"
+    transmit(packet(7, 1, 0, [0xaa], record(1, bytes)))
+    line = "unit=7 boot=1 seq=0 message=1 ok: {shown}"
+    expect ask("READ") == [line, "OK 1"]
+    expect ask("READ WHERE x = '{shown}'") == [line, "OK 1 undecoded=0"]
+    expect ask("READ WHERE x has '{shown}'") == [line, "OK 1 undecoded=0"]
+    expect ask("READ WHERE x != '{shown}'") == ["OK 0 undecoded=0"]
+  })
+}
+
 // ## Order, races and failures
 
 // Few units, builds and numbers, so that events often overlap, repeat and contradict each other.
