@@ -1,3 +1,9 @@
+import random { Rng }
+import ./dictionary { Dictionary, Field, Scalar }
+import ./firmware { pick }
+import ./unit
+import ./upload
+
 fn passes(found: Value, line: Str) -> Bool {
   [subject, symbol, word] = line.words().list()[..] else panic("a condition has three words")
   parse(subject, symbol, word).holds([Argument { name: "x", value: found }])
@@ -67,4 +73,35 @@ test "an array passes if any item does, and an index picks one" {
 
 test "a condition on an argument that isn't there is false" {
   check(:integer(1), [], ["y = 1", "y != 1", "x[0] = 1"])
+}
+
+// ## Values as they're shown
+
+// These can make up an escape, a character of two bytes, a NaN and an infinity.
+const awkward_bytes: List<u8> = [0, 0, 1, 2, 9, '\n', '\\', 'x', '0', 'a', 0x7f, 0x80, 0xc2, 0xff]
+
+fn draw_value(edit rng: Rng, own: Dictionary, field: Field) -> Value {
+  items = if field.count is :one { 1 } else { rng.below(6) }
+  bytes = List.filled_by(items * field.scalar.width, _ => pick(edit rng, awkward_bytes))
+  value.read(own, field, bytes)
+}
+
+test "a value of any type equals what's shown for it, and not what's shown for another" (
+  seed: u64,
+) {
+  var rng = random.new(seed)
+  types = Scalar.all.map(it => "{it.name}") + ["gear", "lamps", "char[]", "char[5]"]
+  texts = types.map(it => "\{x:{it}}")
+  own = upload.parse(unit.dictionary("aa", texts.map(it => it[..])))
+  for _, message in own.messages {
+    values = List.filled_by(8, _ => draw_value(edit rng, own, message.fields[0]))
+    for found in values {
+      arguments = [Argument { name: "x", value: found }]
+      expect parse("x", "has", found.show()).holds(arguments)
+      for word in values.map(other => other.show()) {
+        expect parse("x", "=", word).holds(arguments) == (word == found.show())
+        expect parse("x", "!=", word).holds(arguments) == (word != found.show())
+      }
+    }
+  }
 }
