@@ -1,6 +1,7 @@
 // A test of one of a record's arguments, such as `speed > 100` or `lamps has fog`.
 import ./dictionary { Name }
 import ./expansion { Argument }
+import ./printable
 import ./value { Value }
 
 // `index` picks one item of an array.
@@ -17,7 +18,17 @@ pub table Operator | symbol: Str | needs_number: Bool {
 }
 
 // One name may have different types in different messages, so this keeps each way to read the word.
-pub data Operand { word: Text, integer: i128?, single: F32?, double: F64? }
+pub data Operand {
+  word: Text,
+  text: List<u8>,
+  flags: List<Flag>,
+  integer: i128?,
+  single: F32?,
+  double: F64?,
+}
+
+// One part of a word such as left|0x8.
+pub type Flag = name(Text) | mask(u64)
 
 // ## Parsing
 
@@ -48,7 +59,19 @@ fn parse_subject(subject: Str) -> (Name, Int?)? {
 fn parse_operand(word: Str) -> Operand {
   integer = parse_integer(word)
   decimal = integer.map(it => "{it}") else copy word
-  Operand { word, integer, single: decimal.to_f32(), double: decimal.to_float() }
+  Operand {
+    word,
+    text: printable.unescape(word),
+    flags: word.split('|').map(part => parse_flag(part)),
+    integer,
+    single: decimal.to_f32(),
+    double: decimal.to_float(),
+  }
+}
+
+fn parse_flag(word: Str) -> Flag {
+  if parse_integer(word) is some(number) and u64.of(number) is some(mask) { return :mask(mask) }
+  :name(word)
 }
 
 fn parse_integer(word: Str) -> i128? {
@@ -88,10 +111,9 @@ fn Condition.holds_of(self, found: Value) -> Bool {
 
 fn is_equal(found: Value, operand: Operand) -> Bool {
   match found {
-    :text(bytes) => bytes == operand.word.bytes
-    :choice(_, some(name)) if name == operand.word => true
-    :flags(_, names, 0) if Set.of(names.map(name => "{name}")) == Set.of(flag_names(operand)) =>
-      true
+    :text(bytes) => bytes == operand.text
+    :choice(_, _) if operand.word == found.show() => true
+    :flags(bits, names, unnamed) if operand.mask_among(names, bits & ~unnamed) == bits => true
     :single(number) if not number.is_finite() => operand.word == found.show()
     :double(number) if not number.is_finite() => operand.word == found.show()
     else => compare(found, operand) is some(:same)
@@ -100,16 +122,33 @@ fn is_equal(found: Value, operand: Operand) -> Bool {
 
 fn has(found: Value, operand: Operand) -> Bool {
   match found {
-    :text(bytes) => bytes.contains(operand.word)
-    :flags(bits, names, _) => match operand.integer {
-      some(number) => u64.of(number) is some(mask) and (bits & mask) == mask
-      none => flag_names(operand).all(wanted => names.any(name => name == wanted))
-    }
+    :text(bytes) => bytes.contains(operand.text)
+    :flags(bits, names, unnamed) =>
+      operand.mask_among(names, bits & ~unnamed) is some(mask) and (bits & mask) == mask
     else => is_equal(found, operand)
   }
 }
 
-fn flag_names(operand: Operand) -> List<Text> { operand.word.split('|').map(name => copy name) }
+// The bits that the operand stands for, or none if it has a name that isn't among `names`. Those
+// are the names of `named_bits`, from the lowest up.
+fn Operand.mask_among(self, names: [Name], named_bits: u64) -> u64? {
+  var mask = u64(0)
+  for flag in @flags {
+    mask |= match flag {
+      :mask(bits) => bits
+      :name(name) => nth_bit(named_bits, try names.find_where(it => it == name))
+    }
+  }
+
+  mask
+}
+
+// Keeps just one of the bits that are set, counting from the lowest.
+fn nth_bit(bits: u64, n: Int) -> u64 {
+  var rest = bits
+  for _ in 0..n { rest &= rest - 1 }
+  rest & ~(rest - 1)
+}
 
 type Order = below | same | above
 

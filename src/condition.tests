@@ -55,6 +55,11 @@ test "flags are matched in any order, by name or by mask" {
     ["x has fog", "x has left|fog", "x = left", "x has 0x6", "x has lef"],
   )
   check(:flags(5, ["left"], 4), ["x has left", "x has 4", "x != left"], ["x = left"])
+  check(
+    :flags(0xb, ["left", "right"], 8),
+    ["x = 8|right|left", "x = right|0x9", "x has right|8"],
+    ["x = left|8", "x = left|right|0xc", "x has left|4"],
+  )
   check(:flags(0, [], 0), ["x = 0"], ["x has left"])
 }
 

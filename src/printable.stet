@@ -1,6 +1,8 @@
 // Keeps what a unit sends from breaking a line, or acting on a terminal.
 part proofs/printable
 
+import codec
+
 // These are the control characters of ASCII and Latin-1, the line and paragraph separators, and the
 // marks that override or isolate the direction of text.
 spec fn is_control(code: Int) -> Bool {
@@ -41,7 +43,26 @@ pub fn escape(bytes: [u8]) -> Text {
   text
 }
 
+// Undoes `escape`. A backslash that begins no escape stands for itself.
+pub fn unescape(text: [u8]) -> List<u8> {
+  var bytes = List<u8>(), rest = text
+  while rest.first() is some(first) {
+    if rest is ['\\', 'x', high, low, ..] and codec.from_hex([high, low]) is some(byte) {
+      bytes.append(byte)
+      rest = rest[4..]
+    } else {
+      bytes.push(first)
+      rest = rest.strip_prefix(`\\`) else rest[1..]
+    }
+  }
+
+  bytes
+}
+
 expect escape("21°C \\ ok") == `21°C \\ ok`
 expect escape("a\r\n\t\u{1b}\u{7f}") == `a\x0d\x0a\x09\x1b\x7f`
 expect escape("\u{85}\u{202e}\u{2028}") == `\xc2\x85\xe2\x80\xae\xe2\x80\xa8`
 expect escape([0xff, 'a', 0xc3]) == `\xffa\xc3`
+expect unescape(`\x0A\\x0a`) == "\n\\x0a" and unescape(`C:\log\xyz\x0`) == `C:\log\xyz\x0`
+
+test "escaping loses nothing" (bytes: List<u8>) { expect unescape(escape(bytes)) == bytes }
