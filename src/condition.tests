@@ -32,6 +32,16 @@ test "an integer is exact in all 64 bits, and may be compared with hex or a frac
   check(:integer(2), ["x > 1.5", "x = 2.0", "x = 0x2"], ["x > 2.5", "x = two", "x = 0x"])
 }
 
+test "hex may have a sign, capitals and leading zeros" {
+  check(:integer(-16), ["x = -0x10"], ["x != -0x10"])
+  check(:integer(31), ["x = 0X1F", "x = 0x0000000000000001f"], ["x != 0X1F"])
+}
+
+test "an f32 is less than a number that's too large for one" {
+  check(:single(21.5), ["x < 1e39", "x > -1e39"], ["x >= 1e39"])
+  check(:single(F32.infinity()), ["x > 1e39"], ["x = 1e39"])
+}
+
 test "a float equals the number that's shown for it" {
   check(:single(21.1), ["x = 21.1", "x >= 21.1", "x > 21"], ["x > 21.1", "x < 21.1"])
   check(:double(-0.1), ["x = -0.1", "x < 0"], ["x != -0.1"])
