@@ -120,3 +120,42 @@ test "a value of any type equals what's shown for it, and not what's shown for a
     }
   }
 }
+
+// ## Numbers, however they're written
+
+fn spellings(number: Int) -> List<Text> {
+  sign = if number < 0 { "-" } else { "+" }
+  hex = u64(i128(number).abs()).hex(1)
+  ["{number}", "{sign}0x{hex}", "{sign}0X{hex.upper_ascii()}", "{sign}0x{"0".repeat(40)}{hex}"]
+}
+
+fn numeric_values(number: i16) -> List<Value> {
+  values: List<Value> = [
+    :integer(number),
+    :choice(number, none),
+    :single(F32(number)),
+    :double(F64(number)),
+  ]
+
+  if u64.of(number) is some(bits) { values + [:flags(bits, [], bits)] } else { values }
+}
+
+fn check_order(found: Value, word: Str, is_below: Bool, is_above: Bool) {
+  is_same = not is_below and not is_above
+  expect passes(found, "x = {word}") == is_same and passes(found, "x != {word}") == not is_same
+  expect passes(found, "x < {word}") == is_below and passes(found, "x >= {word}") == not is_below
+  expect passes(found, "x > {word}") == is_above and passes(found, "x <= {word}") == not is_above
+}
+
+test "every type of number compares rightly with any spelling, of any size" (a: i16, b: Int) {
+  for found in numeric_values(a) {
+    for other in [Int(a), b] {
+      for word in spellings(other) { check_order(found, word, a < other, a > other) }
+    }
+
+    for large in ["1e19", "1e38", "1e39", "1e308", "0x10000000000000000"] {
+      check_order(found, large, is_below: true, is_above: false)
+      check_order(found, "-{large}", is_below: false, is_above: true)
+    }
+  }
+}
