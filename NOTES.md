@@ -22,7 +22,7 @@ SPEC.md is a brief, so the formats and commands in README.md are this program's 
 - `lost` counts the sequence numbers that never came, below the highest that the boot is known to have reached.
 - A value with no name still fits. An enumeration or a bool shows it as `unknown(7)`, and flags show their unnamed bits in hex. No flags at all is `0`.
 - In a text argument, a byte that isn't printable UTF-8 is shown as `\xNN`, and a backslash is doubled. Zeros at the end of a fixed `char` array are padding, and aren't shown.
-- A condition is false for a record that has no such argument, even with `!=`. Enumerations and flags can be compared by name or by number, but `<` and its like take only a number. An integer may be in hex, as in `0x1f`.
+- A condition is false for a record that has no such argument, even with `!=`. Enumerations and flags can be compared by name or by number, but `<` and its like take only a number. An integer may be in hex, as in `0x1f` or `-0x10`.
 - A condition takes a value as a listing shows it, such as `unknown(7)`, `left|0x8` or `'ok\x0d\x0a'`. So in a text, `\\` is one backslash and `\xNN` is one byte. Any other backslash stands for itself. An array is compared item by item, and never as a whole.
 - An upload counts as a repeat if it declares the same things, whatever its spacing or the order of its messages. A build's id may be in either case.
 - An upload may have 16 MiB and 250,000 arguments. A message's text may have 4,096 bytes and no control characters. A name is a C identifier of up to 128 characters, and a fixed array has 1 to 255 items.

@@ -23,7 +23,7 @@ pub data Operand {
   text: List<u8>,
   flags: List<Flag>,
   integer: i128?,
-  single: F32?,
+  single: F64?,  // The nearest f32, or the number itself if it's too large for one.
   double: F64?,
 }
 
@@ -59,13 +59,14 @@ fn parse_subject(subject: Str) -> (Name, Int?)? {
 fn parse_operand(word: Str) -> Operand {
   integer = parse_integer(word)
   decimal = integer.map(it => "{it}") else copy word
+  double = decimal.to_float()
   Operand {
     word,
     text: printable.unescape(word),
     flags: word.split('|').map(part => parse_flag(part)),
     integer,
-    single: decimal.to_f32(),
-    double: decimal.to_float(),
+    single: decimal.to_f32().map(it => F64(it)) else double,
+    double,
   }
 }
 
@@ -75,11 +76,16 @@ fn parse_flag(word: Str) -> Flag {
 }
 
 fn parse_integer(word: Str) -> i128? {
-  hex = word.strip_prefix("0x") else return i128.parse(word) catch _ { none }
-  if hex.is_empty() or hex.size > 16 { return none }
+  unsigned = word.strip_prefix("-") else word.trim_prefix("+")
+  hex = (unsigned.strip_prefix("0x") else unsigned.strip_prefix("0X"))
+    else return i128.parse(word) catch _ { none }
+  if hex.is_empty() { return none }
   var number = i128(0)
-  for digit in hex.bytes { number = number * 16 + try digit.to_digit(16) }
-  number
+  for digit in hex.bytes {
+    number = (try number.checked_mul(16)) + try digit.to_digit(16)
+  }
+
+  if word.starts_with("-") { -number } else { number }
 }
 
 // ## Testing
