@@ -85,3 +85,8 @@ test "no text makes the reader panic" (pieces: List<u8>) {
   words = ["\{", "}", "a", ":", "u8", "é", "[", "]", "2", " "]
   _ = refusal(with_text(pieces.map(piece => words[piece % 10]).join("")))
 }
+
+test "an enumeration can name the highest u64" {
+  types = `"enums":{"e":{"base":"u64","names":{"invalid":18446744073709551615}}}`
+  expect refusal(`{"build":"ab","messages":[],` + types + "}") == "accepted"
+}
