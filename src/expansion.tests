@@ -47,6 +47,33 @@ test "an enumeration or a bool is shown by name, or by number if it has none" {
   expect shown(`{a:bool} {b:bool} {c:bool}`, "00 01 02") == "false true unknown(2)"
 }
 
+test "an enumeration of any base can name just the values that the base has" (bits: u64) {
+  for width in [1, 2, 4, 8] {
+    count = i128(1) << (8 * width)
+    for (base, lowest) in [("u{8 * width}", i128(0)), ("i{8 * width}", -count / 2)] {
+      for number in [lowest, lowest + count - 1, lowest + bits % count] {
+        own = try naming(base, number)
+        expect shown_by(own, width, number) == "named"
+        other = lowest + (number - lowest + count / 2) % count
+        expect shown_by(own, width, other) == "unknown({other})"
+      }
+
+      expect naming(base, lowest - 1) is none and naming(base, lowest + count) is none
+    }
+  }
+}
+
+// A dictionary whose one enumeration has a name for this number, or none if that's refused.
+fn naming(base: Str, number: i128) -> Dictionary? {
+  source = `{"build":"aa","messages":[{"number":1,"text":"{x:e}"}],"enums":{"e":`
+    + "\{\"base\":\"{base}\",\"names\":\{\"named\":{number}}}}}"
+  upload.parse(source) catch _ { none }
+}
+
+fn shown_by(own: Dictionary, width: Int, number: i128) -> Text {
+  outcome(decode(own, Record { bytes: unit.record(1, u64.wrap(number).le_bytes()[..width]) }))
+}
+
 test "flags are shown from the lowest bit, and a bit with no name isn't hidden" {
   expect shown(`{a:lamps} {b:lamps}`, "0380 0000") == "left|right|fog 0"
   expect shown(`{a:lamps} {b:lamps}`, "4201 0400") == "right|0x140 0x4"
