@@ -23,9 +23,14 @@ pub spec fn Message.is_printable(self) -> Bool {
 pub type Count = one | fixed(ArraySize) | counted
 pub type ArraySize = Int where 1 <= it <= 255
 
-// `names` has a name for each value of an enumeration, or for each bit's position in flags.
+// `names` has a name for each value of an enumeration, or for each bit's position in flags, under
+// its `name_key`.
 pub data NamedType { kind: NamedKind, scalar: Scalar, names: Map<Int, Name> }
 pub type NamedKind = enumeration | flags
+
+// The upper half of a u64 doesn't fit in an Int, and takes the negative keys that it has no use
+// for.
+pub fn name_key(number: i128) -> Int { Int.wrap(number) }
 
 // A width is in bytes.
 pub table Scalar | width: Size | kind: ScalarKind {

@@ -21,7 +21,8 @@ data Upload is Json {
   messages: List<UploadedMessage>,
 }
 
-data UploadedType { base: Scalar, names: Map<Text, Int> }
+// Its numbers are read later, since their range depends on the base.
+data UploadedType { base: Scalar, names: Map<Text, json.RawJson> }
 data UploadedMessage { number: u16, text: Text }
 
 pub fn parse(source: [u8]) -> Dictionary fails InvalidDictionary {
@@ -72,11 +73,13 @@ fn parse_type(kind: NamedKind, uploaded: UploadedType) -> NamedType {
   }
 
   var names = Map<Int, Name>()
-  for word, number in uploaded.names {
+  for word, written in uploaded.names {
     name = parse_name(word)
+    number = i128.parse(written.text()) catch _ { refuse("{name} must be an integer") }
     if not (lowest <= number <= highest) { refuse("{name} must be from {lowest} to {highest}") }
-    if names.has(number) { refuse("{number} has two names") }
-    names[number] = name
+    key = dictionary.name_key(number)
+    if names.has(key) { refuse("{number} has two names") }
+    names[key] = name
   }
 
   NamedType { kind, scalar, names }

@@ -59,6 +59,8 @@ test "a mistake in an enumeration or in flags is refused" {
     (`"enums":{"e":{"base":"u8","names":{"a":256}}}`, "type e: a must be from 0 to 255"),
     (`"enums":{"e":{"base":"i8","names":{"a":-129}}}`, "type e: a must be from -128 to 127"),
     (`"enums":{"e":{"base":"u8","names":{"a":1,"b":1}}}`, "type e: 1 has two names"),
+    (`"enums":{"e":{"base":"u8","names":{"a":"1"}}}`, "type e: a must be an integer"),
+    (`"enums":{"e":{"base":"u8","names":{"a":1.5}}}`, "type e: a must be an integer"),
     (`"enums":{"e":{"base":"f32","names":{}}}`, "type e: its base can't be f32"),
     (`"enums":{"u8":{"base":"u8","names":{}}}`, "there's already a type named u8"),
     (`"flags":{"f":{"base":"u16","names":{"a":16}}}`, "type f: a must be from 0 to 15"),
@@ -87,6 +89,6 @@ test "no text makes the reader panic" (pieces: List<u8>) {
 }
 
 test "an enumeration can name the highest u64" {
-  types = `"enums":{"e":{"base":"u64","names":{"invalid":18446744073709551615}}}`
+  types = `"enums":{"e":{"base":"u64","names":{"invalid": 18446744073709551615 }}}`
   expect refusal(`{"build":"ab","messages":[],` + types + "}") == "accepted"
 }

@@ -83,7 +83,7 @@ fn read_named(named: NamedType, bits: u64) -> Value {
   match named.kind {
     :enumeration => {
       number = to_integer(named.scalar, bits)
-      :choice(number, if Int.of(number) is some(key) { named.names.get(key) } else { none })
+      :choice(number, named.names.get(dictionary.name_key(number)))
     }
     :flags => {
       var names = List<Name>(), unnamed = bits
