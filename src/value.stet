@@ -15,6 +15,8 @@ pub type Value =
 
 // `own` is the dictionary that declares the field.
 pub fn read(own: Dictionary, field: Field, bytes: [u8]) -> Value {
+  claim if field.count is :one { reads_integer(field, bytes, result) }
+
   is_text = field.scalar is :char
   match field.count {
     :one => read_item(own, field, bytes)
@@ -31,14 +33,7 @@ fn without_padding(bytes: [u8]) -> [u8] {
 }
 
 fn read_item(own: Dictionary, field: Field, bytes: [u8]) -> Value {
-  // A plain integer is its bytes, lowest first, and in two's complement if it's signed.
-  claim if field.named is none and bytes.size == field.scalar.width {
-    match field.scalar.kind {
-      :unsigned => result is :integer(number) and number == little_endian(bytes)
-      :signed => result is :integer(number) and number == signed(bytes)
-      else => true
-    }
-  }
+  claim reads_integer(field, bytes, result)
 
   bits = read_bits(bytes)
   if field.named is some(name) {
@@ -52,6 +47,16 @@ fn read_item(own: Dictionary, field: Field, bytes: [u8]) -> Value {
     :double => :double(F64.from_bits(bits))
     :truth => :choice(bits, truth_name(bits))
     :character => :text(bytes)
+  }
+}
+
+// A plain integer is its bytes, lowest first, and in two's complement if it's signed.
+spec fn reads_integer(field: Field, bytes: [u8], found: Value) -> Bool {
+  if field.named is not none or bytes.size != field.scalar.width { return true }
+  match field.scalar.kind {
+    :unsigned => found is :integer(number) and number == little_endian(bytes)
+    :signed => found is :integer(number) and number == signed(bytes)
+    else => true
   }
 }
 
