@@ -2,9 +2,10 @@
 
 ## Open questions
 SPEC.md is a brief, so the formats and commands in README.md are this program's own. These choices are the ones most worth the owner's look.
-- **Can a unit pick a random number at each boot?** The server tells boots apart by a 64-bit id that the unit picks, and learns the build from an announcement that the unit repeats. A boot counter won't do, since reflashing may reset it. The server notices a reused id when the two boots announce different builds or send different records under one sequence number, and not before.
-- **Should anyone be able to settle a disputed boot, or replace a wrong dictionary?** Nobody can, because either could put another build's words on a record. The raw bytes stay readable.
+- **Can a unit pick a random number at each boot?** The server tells boots apart by a 64-bit id that the unit picks, and learns the build from an announcement that the unit repeats. A boot counter won't do, since reflashing may reset it. The server notices a reused id when the two boots announce different builds or send different records under one sequence number, and not before. So if a reflashed unit reuses its id, its announcement is lost and its records don't clash, they're shown in the old build's words, against rule 1. Putting the build in every datagram would close that, at the cost of its bytes.
+- **Should anyone be able to settle a disputed boot, or replace a wrong dictionary?** Nobody can, because either could put another build's words on a record. The raw bytes stay readable. But one corrupted record can leave a whole boot raw for good, and so can one wrong upload for a whole build.
 - **Who may upload and read?** The spec names no accounts, so anyone who can reach the TCP port may do both, and anyone who can reach the UDP port may speak for any unit.
+- **Should a filter with a misspelled name be refused?** It isn't, since names differ between builds. So `spede > 1` and `gear = prak` find nothing, and `gear != prak` finds every gear, with no warning.
 - **How long are records kept?** The spec gives no time, so nothing is ever removed.
 
 ## Rules that must always hold
@@ -18,7 +19,9 @@ SPEC.md is a brief, so the formats and commands in README.md are this program's 
 ## Other rules
 - A dispute makes all of a boot's records raw again, even those that were shown as text.
 - Records that differ are all kept under their sequence number, up to 16. More count as dropped, except that the first whole record is kept however many torn ones came before it.
-- A record is listed once it's on disk. Until then it waits in 64 MiB of memory, which outlasts a full disk and is saved at a shutdown, but is lost in a crash. What doesn't fit counts as dropped.
+- A record is listed once it's on disk. Until then it waits in 64 MiB of memory, which outlasts a full disk and is saved at a shutdown, but is lost in a crash. What doesn't fit counts as dropped. A shutdown takes as long as that saving does.
+- Requests share a core with collecting, so they slow the saving. Datagrams that overflow the system's socket buffer count only in their boot's `lost`, and not in `STATUS`.
+- A listing keeps the dictionaries of builds that ran side by side in memory. If the server is short of memory, it loads them again for each boot, which is much slower.
 - `lost` counts the sequence numbers that never came, below the highest that the boot is known to have reached.
 - A value with no name still fits. An enumeration or a bool shows it as `unknown(7)`, and flags show their unnamed bits in hex. No flags at all is `0`.
 - In a text argument, a byte that isn't printable UTF-8 is shown as `\xNN`, and a backslash is doubled. Zeros at the end of a fixed `char` array are padding, and aren't shown.
@@ -26,5 +29,5 @@ SPEC.md is a brief, so the formats and commands in README.md are this program's 
 - A condition takes a value as a listing shows it, such as `unknown(7)`, `left|0x8` or `'ok\x0d\x0a'`. So in a text, `\\` is one backslash and `\xNN` is one byte. Any other backslash stands for itself. An array is compared item by item, and never as a whole.
 - An upload counts as a repeat if it declares the same things, whatever its spacing or the order of its messages. A build's id may be in either case.
 - An upload may have 16 MiB and 250,000 arguments. A message's text may have 4,096 bytes and no control characters. A name is a C identifier of up to 128 characters, and a fixed array has 1 to 255 items.
-- A request's line may have 4,096 bytes. The connection is closed after a longer one, an unknown command, a bad upload size or 30 idle minutes.
+- A request's line may have 4,096 bytes. The connection is closed after a longer one, an unknown command, a bad upload size or 30 idle minutes. It's also closed if a request takes 2 minutes to arrive, or a reply goes unread for a minute.
 - `ERR down` means that the store failed. A listing is then incomplete, and an upload may or may not have been saved, so send it again.

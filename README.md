@@ -68,7 +68,7 @@ A request is one line. A reply is any number of lines, and then one that begins 
 
 The selectors are `unit=`, `boot=`, `build=`, `message=`, `from=` (a sequence number) and `limit=`.
 
-A condition is three words, such as `gear = reverse`, and `AND` joins several. Quote a value as in a shell. The operators are `=`, `!=`, `<`, `<=`, `>`, `>=`, and `has` for flags or part of a text. An array passes if any item does, or for `!=` if none is equal, and `cells[0]` picks one item. `undecoded=` on the last line counts the raw records that the conditions couldn't look into.
+A condition is three words, such as `gear = reverse`, and `AND` joins several. Write a value as a listing shows it, and quote it as in a shell. The operators are `=`, `!=`, `<`, `<=`, `>`, `>=`, and `has` for flags or part of a text. An array passes if any item does, or for `!=` if none is equal, and `cells[0]` picks one item. `undecoded=` on the last line counts the raw records that the conditions couldn't look into.
 
 A raw record shows its arguments in hex, after one of these marks:
 
@@ -98,13 +98,13 @@ The numbers are those of the rules in NOTES.md. The proofs about the store take 
 **3. An exact fit**
 - Every byte after a good header ends up in a record. Only the last record can be torn, and only by being too short.
 - Given its build's dictionary, a whole record of a known message is decoded if its bytes exactly fit the arguments, and is marked as a misfit if they don't.
-- Each argument is read from its own bytes: they have its declared size, and packing them all again gives back what the unit sent. The bytes of a plain integer are read as the number that they stand for.
-- Only tested: each type's width, how an array is divided into items, the other types' values, and how values and wording are put together.
+- Each argument is read from its own bytes: they have its declared size, and packing them all again gives back what the unit sent. An integer that isn't in an array is read as the number that its bytes stand for.
+- Only tested: each type's width and sign, an array's items, the other types' values, and how values and wording are put together.
 
 **4. Records are kept, once each**
-- Each record of a datagram is stored under its own boot and sequence number, unless 16 others are there. Even then a whole record is left out only if its boot is disputed. Nothing is stored that wasn't sent.
+- Once a datagram reaches the store, each of its records is stored under its own boot and sequence number, unless 16 others are there. Even then a whole record is left out only if its boot is disputed. Nothing is stored that wasn't sent.
 - No record is stored twice under its number, the same datagram again changes nothing, and no change alters or removes a record.
-- Only tested: that a listing misses no record and repeats none between pages, and that what was shown survives a crash, a power failure or a full disk.
+- Only tested: that a datagram gets from the socket to the store, that a listing misses no record and repeats none between pages, and that what was shown survives a crash, a power failure or a full disk.
 
 **5. Dictionaries are kept**
 - A build's first dictionary is stored. A later one is a repeat if it's the same and a conflict if it isn't, and no change alters or removes a dictionary.
@@ -124,6 +124,6 @@ The numbers are those of the rules in NOTES.md. The proofs about the store take 
 Besides what's named above:
 - Reading a dictionary's JSON, selectors, conditions, limits and the counts in `BOOTS`, `WANTED` and `STATUS`.
 - Whole days on the benches, against a plain model in src/bench.tests. They have generated dictionaries of every type, late uploads, torn and repeated datagrams, disputes, filters and restarts.
-- The largest inputs and many clients at once, on the built server.
+- The largest inputs, many clients at once, collecting during long requests and builds that run side by side, on the built server.
 
-On one core it saved 20,000 datagrams a second of ten records each without loss, and searched over a million records a second. The largest dictionary takes half a second and 220 MB to upload, and adds a tenth of a second to a listing that needs it.
+On one core it saved 20,000 datagrams a second of ten records each without loss, and searched over a million records a second. It can't keep up both at once for long. The largest dictionaries take up to a second and 330 MB to upload, and add up to a fifth of a second each time that a listing loads one.
