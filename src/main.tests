@@ -371,6 +371,15 @@ test "a value that's copied from a listing finds its record" {
   })
 }
 
+test "a negative zero keeps its sign, and a filter takes it for zero" {
+  with_server(() => {
+    expect upload("aa", [`{a:f32} {b:f64}`]) == "OK stored aa"
+    transmit(packet(7, 1, 0, [0xaa], record(1, [0, 0, 0, 0x80, 0, 0, 0, 0, 0, 0, 0, 0x80])))
+    expect ask("READ WHERE a = 0 AND b = 0")
+      == ["unit=7 boot=1 seq=0 message=1 ok: -0 -0", "OK 1 undecoded=0"]
+  })
+}
+
 // ## Order, races and failures
 
 // Few units, builds and numbers, so that events often overlap, repeat and contradict each other.
