@@ -42,6 +42,32 @@ test "a float is shown with the fewest digits that give it back" {
   expect shown(`{a:f32} {b:f32}`, "0000c07f 000080ff") == "NaN -Infinity"
 }
 
+// Either sign, with the least, the greatest and any other exponent and fraction. So there are
+// zeros, subnormals, infinities and NaNs among them.
+fn float_patterns(width: Int, fraction_bits: Int, drawn: u64) -> List<u64> {
+  sign = u64(1) << (8 * width - 1)
+  fraction = (u64(1) << fraction_bits) - 1
+  exponent = (sign - 1) & ~fraction
+  exponents = [0, exponent & drawn, exponent]
+  fractions = [0, 1, fraction & drawn, fraction]
+  magnitudes = exponents.flat_map(high => fractions.map(low => high | low))
+  magnitudes + magnitudes.map(it => it | sign)
+}
+
+test "a float's text gives back the very bits that were sent, unless it's a NaN" (drawn: u64) {
+  for bits in float_patterns(4, 23, drawn) {
+    text = shown(`{a:f32}`, codec.hex(u32(bits).le_bytes()))
+    read_back = text.to_f32() else F32(try text.bytes.to_inf_or_nan())
+    expect read_back.bits() == F32.from_bits(u32(bits)).bits()
+  }
+
+  for bits in float_patterns(8, 52, drawn) {
+    text = shown(`{a:f64}`, codec.hex(bits.le_bytes()))
+    read_back = text.to_float() else try text.bytes.to_inf_or_nan()
+    expect read_back.bits() == F64.from_bits(bits).bits()
+  }
+}
+
 test "an enumeration or a bool is shown by name, or by number if it has none" {
   expect shown(`{a:gear} {b:gear} {c:gear}`, "ff 01 fe") == "reverse drive unknown(-2)"
   expect shown(`{a:bool} {b:bool} {c:bool}`, "00 01 02") == "false true unknown(2)"
