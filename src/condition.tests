@@ -49,6 +49,14 @@ test "a float equals the number that's shown for it" {
   check(:double(F64.infinity()), ["x = Infinity", "x > 1e308"], ["x = NaN"])
 }
 
+test "the two zeros are equal, and neither is below the other" {
+  zeros: List<Value> = [:single(0.0), :single(-0.0), :double(0.0), :double(-0.0)]
+  expect zeros.map(it => it.show()) == ["0", "-0", "0", "-0"]
+  for found in zeros {
+    check_order(found, each("0", "-0", "0.0", "-0.0"), is_below: false, is_above: false)
+  }
+}
+
 test "an enumeration is matched by name or by number" {
   check(
     :choice(-1, "reverse"),
@@ -114,8 +122,11 @@ test "a value of any type equals what's shown for it, and not what's shown for a
       arguments = [Argument { name: "x", value: found }]
       expect parse("x", "has", found.show()).holds(arguments)
       for word in values.map(other => other.show()) {
-        expect parse("x", "=", word).holds(arguments) == (word == found.show())
-        expect parse("x", "!=", word).holds(arguments) == (word != found.show())
+        are_zeros =
+          found is :single(_) | :double(_) and [word, found.show()].all(it => it is "0" | "-0")
+        is_same = word == found.show() or are_zeros
+        expect parse("x", "=", word).holds(arguments) == is_same
+        expect parse("x", "!=", word).holds(arguments) == not is_same
       }
     }
   }

@@ -177,12 +177,12 @@ fn Firmware.item(self, kind: Kind, bytes: [u8]) -> Item {
 
   if kind is :f32 {
     float = F32.from_bits(u32(number))
-    return Item { shown: "{float}", number: F64(float) }
+    return Item { shown: if number == 0x8000_0000 { "-0" } else { "{float}" }, number: F64(float) }
   }
 
   if kind is :f64 {
     float = F64.from_bits(u64(number))
-    return Item { shown: "{float}", number: float }
+    return Item { shown: if number == i128(1) << 63 { "-0" } else { "{float}" }, number: float }
   }
 
   shown: Text = match kind {

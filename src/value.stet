@@ -114,11 +114,16 @@ fn checked_float(take text: Text) -> Text {
   text
 }
 
+// Std writes both zeros as 0.
+fn is_negative_zero(number: F64) -> Bool { number.bits() == 1 << 63 }
+
 pub fn Value.show(self) -> Text {
   claim printable.is_printable(result)
 
   match self {
     :integer(number) => "{number}"
+    :single(number) if is_negative_zero(number) => "-0"
+    :double(number) if is_negative_zero(number) => "-0"
     :single(number) => checked_float("{number}")
     :double(number) => checked_float("{number}")
     :choice(_, some(name)) => name
