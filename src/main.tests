@@ -380,6 +380,91 @@ test "a negative zero keeps its sign, and a filter takes it for zero" {
   })
 }
 
+// ## Filters that fit no message
+
+fn transmit_demo() {
+  records = [
+    record(1, "WVWZZZ1KZ6W000001"),
+    record(2, [4, 0, 0xff, 3]),
+    record(2, [112, 0, 1, 4]),
+    record(3, [3, 0x7e, 0x0e, 0x72, 0x0e, 0x6d, 0x10, 0, 0, 0xac, 0x41]),
+    record(2, [88, 0]),
+  ]
+  transmit(packet(7, 1, 0, [0xa1, 0xb2, 0xc3, 0xd4], records.flat_map(it => it)))
+}
+
+const demo_dictionary: [u8] = embed "../demo/dictionary.json"
+
+fn upload_demo() {
+  source = demo_dictionary.utf8_lossy()
+  expect send("builder", "UPLOAD {source.size}\n{source}") == "OK stored a1b2c3d4"
+}
+
+const speeding: List<Text> = [
+  "unit=7 boot=1 seq=2 message=2 ok: 112 km/h in drive, lamps fog",
+  "OK 1 undecoded=1",
+]
+
+test "a mistyped filter is refused, once there's a dictionary to check it against" {
+  with_server(() => {
+    transmit_demo()
+    expect ask("READ WHERE spede > 100") == ["OK 0 undecoded=5"]
+
+    upload_demo()
+    for selectors in ["", "limit=0", "from=99"] {
+      expect ask("READ {selectors} WHERE spede > 100")
+        == ["ERR condition 1 the name spede is unknown"]
+    }
+
+    expect ask("READ WHERE speed > 100") == speeding
+    for (filter, why) in [
+      ("gear != prak", "the value doesn't suit gear"),
+      ("lamps has left|fgo", "the value doesn't suit lamps"),
+      ("speed = 112km", "the value doesn't suit speed"),
+      ("vin > 5", "the operator doesn't suit vin"),
+      ("speed[0] = 4", "the index doesn't suit speed"),
+    ] {
+      expect ask("READ WHERE {filter}") == ["ERR condition 1 {why}"]
+    }
+
+    for filter in [
+      "gear = park", "gear = unknown(7)", "lamps has left|0x8", "speed > 70000", "vin has XYZ",
+      "cells[9] > 0",
+    ] {
+      expect ask("READ WHERE {filter}") == ["OK 0 undecoded=1"]
+    }
+
+    expect ask("READ WHERE speed > 100 AND heat > 20")
+      == ["ERR condition 2 heat is in no message that fits the earlier conditions"]
+    expect ask("READ message=3 WHERE speed > 100") == ["ERR condition 1 the name speed is unknown"]
+    expect ask("READ message=9 WHERE speed > 100") == ["OK 0 undecoded=0"]
+    expect ask("READ WHERE gear > prak") == ["ERR request > needs a number"]
+  })
+}
+
+test "after a build renames an argument, each name fits just the boots that have it" {
+  with_server(() => {
+    transmit_demo()
+    upload_demo()
+    transmit(packet(8, 1, 0, [0xb2], record(1, [0x82, 0, 0, 0, 0, 0x80, 0, 0, 0, 0])))
+    expect ask("READ unit=8 WHERE velocity > 100") == ["OK 0 undecoded=1"]
+    expect ask("READ WHERE velocity > 100") == [
+      "ERR condition 1 the name velocity is unknown, but 1 boot has no dictionary to check against",
+    ]
+
+    expect upload("b2", [`{velocity:u16} km/h, trim {trim:f32[2]}`]) == "OK stored b2"
+    line = "unit=8 boot=2 seq=0 message=1 ok: 130 km/h, trim [-0, 0]"
+    expect ask("READ WHERE velocity > 100") == [line, "OK 1 undecoded=1"]
+    expect ask("READ unit=8 WHERE speed > 100") == ["ERR condition 1 the name speed is unknown"]
+    expect ask("READ WHERE speed > 100") == speeding
+
+    expect ask("READ unit=8 WHERE trim[0] = 0") == [line, "OK 1 undecoded=0"]
+    expect ask("READ unit=8 WHERE trim[1] = -0") == [line, "OK 1 undecoded=0"]
+    expect ask("READ unit=8 WHERE trim < 0") == ["OK 0 undecoded=0"]
+    expect ask("READ unit=8 WHERE trim[2] = 0") == ["ERR condition 1 the index doesn't suit trim"]
+  })
+}
+
 // ## Order, races and failures
 
 // Few units, builds and numbers, so that events often overlap, repeat and contradict each other.
