@@ -2,7 +2,7 @@
 // shares no code with the server.
 import codec
 import random { Rng }
-import ./firmware { Firmware, Item, pick }
+import ./firmware { Argument, Declared, Firmware, pick }
 import ./unit
 
 const build_count = 5  // One more than a listing has room for at first.
@@ -73,23 +73,63 @@ fn make_datagram(edit rng: Rng, boot: Boot, other: Firmware) -> Sent {
   sent
 }
 
-pub data Filter { argument: Int, test: Test }
+// ## Filters
+
+pub data Filter { selector: Selector, conditions: List<Condition> }
+pub type Selector = everything | unit(u32) | boot(Int) | build(u8) | message(Int) | no_records
+pub data Condition { argument: Int, index: Int?, test: Test }
 pub type Test = above(Int) | equal(Text) | unequal(Text) | has(Text)
 
-pub fn make_filter(edit rng: Rng) -> Filter {
+// It takes a few to find something, since many are refused.
+pub fn make_filters(edit rng: Rng) -> List<Filter> { List.filled_by(3, _ => make_filter(edit rng)) }
+
+fn make_filter(edit rng: Rng) -> Filter {
+  selectors: List<Selector> = [
+    :unit(u32(rng.below(2))),
+    :boot(1 + rng.below(6)),
+    :build(u8(0xa0 + rng.below(build_count))),
+    :message(rng.below(4)),
+    :no_records,
+  ]
+  Filter {
+    selector: if rng.below(3) == 0 { pick(edit rng, selectors) } else { :everything },
+    conditions: List.filled_by(pick(edit rng, [1, 1, 1, 1, 2, 3]), _ => make_condition(edit rng)),
+  }
+}
+
+fn make_condition(edit rng: Rng) -> Condition {
   tests: List<Test> = [
     :above(0),
     :above(200),
     :equal("park"),
     :equal("true"),
     :unequal("drive"),
+    :unequal("prak"),
     :has("left"),
   ]
-  Filter { argument: rng.below(2), test: pick(edit rng, tests) }
+  Condition {
+    argument: pick(edit rng, [0, 0, 0, 1, 1, 2]),
+    index: if rng.below(6) == 0 { rng.below(4) } else { none },
+    test: pick(edit rng, tests),
+  }
 }
 
 pub fn Filter.request(self) -> Text {
-  "READ WHERE x{@argument} " + match @test {
+  selector: Text = match @selector {
+    :everything => ""
+    :unit(number) => "unit={number}"
+    :boot(number) => "boot={number}"
+    :build(id) => "build={id.hex(2)}"
+    :message(number) => "message={number}"
+    :no_records => "limit=0"
+  }
+
+  "READ {selector} WHERE {@conditions.map(it => it.written()).join(" AND ")}"
+}
+
+fn Condition.written(self) -> Text {
+  brackets = @index.map(it => "[{it}]") else ""
+  "x{@argument}{brackets} " + match @test {
     :above(limit) => "> {limit}"
     :equal(word) => "= {word}"
     :unequal(word) => "!= {word}"
@@ -97,14 +137,57 @@ pub fn Filter.request(self) -> Text {
   }
 }
 
-fn Filter.passes(self, arguments: [List<Item>]) -> Bool {
-  items = arguments.get(@argument) else return false
+fn Condition.passes(self, arguments: [Argument]) -> Bool {
+  argument = arguments.get(@argument) else return false
+  var items = argument.items[..]
+  if @index is some(at) {
+    if not argument.declared.has_index(at) { return false }
+    items = items.slice(at, at + 1) else return false
+  }
+
   match @test {
     :above(limit) => items.any(item => item.number is some(number) and number > F64(limit))
     :equal(word) => items.any(item => item.shown == word)
     :unequal(word) => items.all(item => item.shown != word)
     :has(word) => items.any(item => item.shown.split('|').has(word))
   }
+}
+
+// Returns the part of the condition that's wrong for this message, if any is.
+fn Condition.fault(self, message: [Declared]) -> Str? {
+  declared = message.get(@argument) else return "name"
+  if @index is some(at) and not declared.has_index(at) { return "index" }
+  match @test {
+    :above(_) => if declared.is_text() { "operator" } else { none }
+    :equal(word) | :unequal(word) | :has(word) => if declared.is_text() or declared.has_name(word) {
+      none
+    } else {
+      "value"
+    }
+  }
+}
+
+// Returns the number of the condition that's refused, and why.
+fn Filter.refusal(self, candidates: [List<Declared>]) -> Text? {
+  var left = copy candidates
+  for at, condition in @conditions {
+    faults = left.filter_map(message => condition.fault(message))
+    left.retain(message => condition.fault(message) is none)
+    if faults.is_empty() or not left.is_empty() { continue }
+
+    name = "x{condition.argument}"
+    if ["value", "operator", "index"].first_where(it => faults.has(it)) is some(part) {
+      return "{at + 1} the {part} doesn't suit {name}"
+    }
+
+    if candidates.any(message => condition.argument < message.size) {
+      return "{at + 1} {name} is in no message that fits the earlier conditions"
+    }
+
+    return "{at + 1} the name {name} is unknown"
+  }
+
+  none
 }
 
 // ## What an engineer sees
@@ -122,13 +205,17 @@ pub fn Model.note(edit self, event: Event) {
   }
 }
 
-// All the datagrams of one boot. `label` is how its lines begin.
-data Heard { label: Text, datagrams: List<Sent> }
+// All the datagrams of one boot.
+data Heard { unit: u32, number: Int, datagrams: List<Sent> }
+
+// How its lines begin.
+fn Heard.label(self) -> Text { "unit={@unit} boot={@number}" }
 
 fn Model.boots(self) -> List<Heard> {
   ids = Set.of(@sent.map(it => (it.unit, it.nonce))).keys()
   List.filled_by(ids.size, i => Heard {
-    label: "unit={ids[i].0} boot={i + 1}",
+    unit: ids[i].0,
+    number: i + 1,
     datagrams: @sent.filter(it => (it.unit, it.nonce) == ids[i]),
   })
 }
@@ -151,14 +238,29 @@ fn Heard.is_disputed(self) -> Bool {
   Set.of(@builds().map(it => it.id)).size > 1 or Set.of(whole.map(it => it.0)).size < whole.size
 }
 
-// `arguments` is none if the record is raw.
-data Line { text: Text, arguments: List<List<Item>>? = none }
+fn Heard.known_build(self) -> Firmware? {
+  if @is_disputed() { none } else { @builds().get(0) }
+}
 
-fn Model.lines(self) -> List<Line> {
-  @boots().flat_map(boot => boot.records().map(((sequence, record)) => {
+fn Model.chosen_boots(self, selector: Selector) -> List<Heard> {
+  @boots().filter(boot => match selector {
+    :unit(number) => boot.unit == number
+    :boot(number) => boot.number == number
+    :build(id) => boot.known_build()?.id == id
+    :everything | :message(_) | :no_records => true
+  })
+}
+
+// `arguments` is none if the record is raw.
+data Line { text: Text, arguments: List<Argument>? = none }
+
+fn Model.lines(self, selector: Selector = :everything) -> List<Line> {
+  if selector is :no_records { return [] }
+  @chosen_boots(selector).flat_map(boot => boot.records().filter_map(((sequence, record)) => {
     message: Text = if record.size < 2 { "?" } else { "{Int(record[0]) + 256 * Int(record[1])}" }
+    if selector is :message(number) and message != "{number}" { return none }
     body = @body(boot, record)
-    Line { ..body, text: "{boot.label} seq={sequence} message={message} {body.text}" }
+    Line { ..body, text: "{boot.label()} seq={sequence} message={message} {body.text}" }
   }))
 }
 
@@ -186,8 +288,28 @@ pub fn Model.undecoded(self) -> List<Text> {
 }
 
 pub fn Model.filtered(self, filter: Filter) -> List<Text> {
-  lines = @lines()
-  found = lines.filter(it => it.arguments is some(arguments) and filter.passes(arguments))
+  boots = @chosen_boots(filter.selector)
+  builds = boots.filter_map(it => it.known_build()).filter(it => @uploaded.has(it.id))
+  candidates = builds.flat_map(build => match filter.selector {
+    :message(number) => copy (build.messages.slice(number, number + 1) else [])
+    else => copy build.messages
+  })
+
+  if filter.refusal(candidates) is some(why) {
+    return [
+      "ERR condition {why}" + match boots.size - builds.size {
+        0 => ""
+        1 => ", but 1 boot has no dictionary to check against"
+        else => ", but {boots.size - builds.size} boots have no dictionary to check against"
+      },
+    ]
+  }
+
+  lines = @lines(filter.selector)
+  found = lines.filter(line => {
+    line.arguments is some(arguments) and filter.conditions.all(it => it.passes(arguments))
+  })
+
   reply(found.map(it => it.text), " undecoded={lines.count(it => it.arguments is none)}")
 }
 
@@ -201,19 +323,22 @@ pub fn Model.list_boots(self) -> List<Text> {
 
     reached = boot.datagrams.map(it => it.first + it.records.size).max() else 0
     lost = reached - Set.of(boot.records().map(it => it.0)).size
-    "{boot.label} build={build} records={boot.records().size} lost={lost}"
+    "{boot.label()} build={build} records={boot.records().size} lost={lost}"
   }))
 }
 
 // Otherwise a change to the odds above could leave the server's test with little to look at.
-test "a few days have every mark, every kind of value, and filters that find something" {
+test "a few days have every mark, kind of value and refusal, and filters that find something" {
   var seen = "", finds = 0
   for seed in 0..8 {
     var rng = random.new(u64(seed)), model = new_model()
     for event in make_events(edit rng) {
       model.note(event)
       seen.add(model.read().join("\n"))
-      if model.filtered(make_filter(edit rng)).size > 1 { finds += 1 }
+      for filter in make_filters(edit rng) {
+        answer = model.filtered(filter)
+        if answer.size > 1 { finds += 1 } else { seen.add(answer[0]) }
+      }
     }
   }
 
@@ -222,5 +347,10 @@ test "a few days have every mark, every kind of value, and filters that find som
   ]
   values = ["park", "unknown(", "left|", "true", "[]", ", ", `\x0a`]
   expect marks.all(mark => seen.contains(mark)) and values.all(value => seen.contains(value))
+  refusals = [
+    "is unknown", "the index", "the operator", "the value", "earlier conditions", "condition 3",
+    "1 boot has", "2 boots have",
+  ]
+  expect refusals.filter(refusal => not seen.contains(refusal)) == []
   expect finds >= 50
 }

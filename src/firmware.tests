@@ -22,13 +22,32 @@ table Kind | width: Int | is_signed: Bool {
 }
 
 type Shape = single | fixed(Int) | counted
-data Declared { kind: Kind, shape: Shape }
+pub type Declared { kind: Kind, shape: Shape }
+
+pub fn Declared.is_text(self) -> Bool { @kind is :char }
+
+pub fn Declared.has_index(self, index: Int) -> Bool {
+  match @shape {
+    :single => false
+    :fixed(count) => index < count and not @is_text()
+    :counted => not @is_text()
+  }
+}
+
+pub fn Declared.has_name(self, word: Str) -> Bool {
+  match @kind {
+    :bool => word is "false" | "true"
+    :gear => word is "reverse" | "park" | "drive"
+    :lamps => word is "left" | "right" | "fog"
+    else => false
+  }
+}
 
 // Every build uses the same message numbers and type names, each with a meaning of its own.
 // Messages are numbered from 0, and their arguments are named x0, x1 and so on.
 pub type Firmware {
   pub id: u8,
-  messages: List<List<Declared>>,
+  pub messages: List<List<Declared>>,
   gears: List<Text>,
   lamps: List<Text>,
 }
@@ -127,13 +146,14 @@ pub fn Firmware.make_record(self, edit rng: Rng) -> List<u8> {
 
 // A whole text is one item, and so is each part of any other array.
 pub data Item { shown: Text, number: F64? = none }
-pub type Reading = ok(text: Text, arguments: List<List<Item>>) | misfit | unknown_message
+pub data Argument { declared: Declared, items: List<Item> }
+pub type Reading = ok(text: Text, arguments: List<Argument>) | misfit | unknown_message
 
 // The record has to be whole.
 pub fn Firmware.read(self, record: [u8]) -> Reading {
   number = Int(record[0]) + 256 * Int(record[1])
   message = @messages.get(number) else return :unknown_message
-  var rest = record[3..], shown = List<Text>(), arguments = List<List<Item>>()
+  var rest = record[3..], shown = List<Text>(), arguments = List<Argument>()
   for declared in message {
     count = match declared.shape {
       :single => 1
@@ -151,7 +171,7 @@ pub fn Firmware.read(self, record: [u8]) -> Reading {
     shown.push(
       if declared.shape is :single or declared.kind is :char { joined } else { "[{joined}]" }
     )
-    arguments.push(items)
+    arguments.push(Argument { declared, items })
   }
 
   if rest.is_empty() { :ok(@wording(number, shown), arguments) } else { :misfit }

@@ -568,11 +568,10 @@ test "through late uploads, damage and restarts, every listing agrees with a pla
       model.note(event)
       expect ask("READ", engineer) == model.read()
 
-      filter = bench.make_filter(edit rng)
       match rng.below(4) {
         0 => { expect ask("BOOTS", engineer) == model.list_boots() }
         1 => { expect ask("UNDECODED", engineer) == model.undecoded() }
-        else => {
+        else => for filter in bench.make_filters(edit rng) {
           expect ask(filter.request(), engineer) == model.filtered(filter)
         }
       }
