@@ -5,7 +5,6 @@ SPEC.md is a brief, so the formats and commands in README.md are this program's 
 - **Can a unit pick a random number at each boot?** The server tells boots apart by a 64-bit id that the unit picks, and learns the build from an announcement that the unit repeats. A boot counter won't do, since reflashing may reset it. The server notices a reused id when the two boots announce different builds or send different records under one sequence number, and not before. So if a reflashed unit reuses its id, its announcement is lost and its records don't clash, they're shown in the old build's words, against rule 1. Putting the build in every datagram would close that, at the cost of its bytes.
 - **Should anyone be able to settle a disputed boot, or replace a wrong dictionary?** Nobody can, because either could put another build's words on a record. The raw bytes stay readable. But one corrupted record can leave a whole boot raw for good, and so can one wrong upload for a whole build.
 - **Who may upload and read?** The spec names no accounts, so anyone who can reach the TCP port may do both, and anyone who can reach the UDP port may speak for any unit.
-- **Should a filter with a misspelled name be refused?** It isn't, since names differ between builds. So `spede > 1` and `gear = prak` find nothing, and `gear != prak` finds every gear, with no warning.
 - **How long are records kept?** The spec gives no time, so nothing is ever removed.
 
 ## Rules that must always hold
@@ -15,6 +14,8 @@ SPEC.md is a brief, so the formats and commands in README.md are this program's 
 4. A record that I've been shown is never lost or changed, and a datagram that arrives twice doesn't show twice.
 5. Once my upload is confirmed, that build's dictionary is never lost or changed.
 6. Nothing that a unit sends can pass for another line of the log, or put control characters on my terminal.
+7. If a filter with no `!=` would find a record, it's never refused as fitting no message.
+8. Whether my filter is refused doesn't depend on the order in which the dictionaries and the records arrived.
 
 ## Other rules
 - A dispute makes all of a boot's records raw again, even those that were shown as text.
@@ -28,6 +29,8 @@ SPEC.md is a brief, so the formats and commands in README.md are this program's 
 - In a text argument, a byte that isn't printable UTF-8 is shown as `\xNN`, and a backslash is doubled. Zeros at the end of a fixed `char` array are padding, and aren't shown.
 - A condition is false for a record that has no such argument, even with `!=`. Enumerations and flags can be compared by name or by number, but `<` and its like take only a number. An integer may be in hex, as in `0x1f` or `-0x10`.
 - A condition takes a value as a listing shows it, such as `unknown(7)`, `left|0x8` or `'ok\x0d\x0a'`. So in a text, `\\` is one backslash and `\xNN` is one byte. Any other backslash stands for itself. An array is compared item by item, and never as a whole.
+- A refusal's reason is about the candidate that came closest. Of those that fit the earlier conditions, a wrong value is told before a wrong operator, that before a wrong index, and that before a missing name.
+- A boot that's unannounced or disputed has no dictionary to check a filter against, just like one whose dictionary hasn't arrived. A dictionary gives no candidates until a chosen boot runs its build.
 - An upload counts as a repeat if it declares the same things, whatever its spacing or the order of its messages. A build's id may be in either case.
 - An upload may have 16 MiB and 250,000 arguments. A message's text may have 4,096 bytes and no control characters. A name is a C identifier of up to 128 characters, and a fixed array has 1 to 255 items.
 - A request's line may have 4,096 bytes. The connection is closed after a longer one, an unknown command, a bad upload size or 30 idle minutes. It's also closed if a request takes 2 minutes to arrive, or a reply goes unread for a minute.

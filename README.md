@@ -23,6 +23,8 @@ In another terminal, where each record's line also begins with the time that it 
     $ demo/ask.py 'READ WHERE speed > 100 AND lamps has fog'
     unit=7 boot=1 seq=2 message=2 ok: 112 km/h in drive, lamps fog
     OK 1 undecoded=1
+    $ demo/ask.py 'READ WHERE spede > 100'
+    ERR condition 1 the name spede is unknown
 
 There's no sign-in or encryption, so keep both ports on the benches' own network.
 
@@ -69,6 +71,18 @@ A request is one line. A reply is any number of lines, and then one that begins 
 The selectors are `unit=`, `boot=`, `build=`, `message=`, `from=` (a sequence number) and `limit=`.
 
 A condition is three words, such as `gear = reverse`, and `AND` joins several. Write a value as a listing shows it, and quote it as in a shell. The operators are `=`, `!=`, `<`, `<=`, `>`, `>=`, and `has` for flags or part of a text. An array passes if any item does, or for `!=` if none is equal, and `cells[0]` picks one item. `undecoded=` on the last line counts the raw records that the conditions couldn't look into.
+
+A filter that fits no message is refused. Its candidates are the messages in the dictionaries of the boots that `unit=`, `boot=` and `build=` choose, logged or not, and with `message=` just those of that number. A condition fits a message that has an argument of its name, if the index and the value suit that argument. An index needs an array other than text, and has to be below its size if that's fixed.
+
+| An argument or item that's | Takes |
+|-|-|
+| Text or `char` | Any value, but not `<`, `<=`, `>` or `>=` |
+| An integer | Any number, even one outside its range |
+| A float | Any number, `NaN`, `Infinity` or `-Infinity` |
+| An enumeration or a bool | Any number, one of its own names, or `unknown(N)` for an integer N |
+| Flags | Numbers and its own names, joined by `\|` |
+
+If there are candidates and none fits all the conditions, the whole reply is `ERR condition N` and a reason, and the connection stays open. N counts from 1, and is the first condition that no candidate fits along with those before it. The reason names the argument and says what's wrong. If some of the chosen boots have no dictionary, it says how many, since the filter may be right for them.
 
 A raw record shows its arguments in hex, after one of these marks:
 
@@ -123,6 +137,7 @@ The numbers are those of the rules in NOTES.md. The proofs about the store take 
 ## What's only tested
 Besides what's named above:
 - Reading a dictionary's JSON, selectors, conditions, limits and the counts in `BOOTS`, `WANTED` and `STATUS`.
+- Rules 7 and 8, and which filters are refused and why.
 - Whole days on the benches, against a plain model in src/bench.tests. They have generated dictionaries of every type, late uploads, torn and repeated datagrams, disputes, filters and restarts.
 - The largest inputs, many clients at once, collecting during long requests and builds that run side by side, on the built server.
 

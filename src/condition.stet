@@ -1,5 +1,5 @@
 // A test of one of a record's arguments, such as `speed > 100` or `lamps has fog`.
-import ./dictionary { Name }
+import ./dictionary { Dictionary, Field, Name }
 import ./expansion { Argument }
 import ./printable
 import ./value { Value }
@@ -76,9 +76,7 @@ fn parse_flag(word: Str) -> Flag {
 }
 
 fn parse_integer(word: Str) -> i128? {
-  unsigned = word.strip_prefix("-") else word.trim_prefix("+")
-  hex = (unsigned.strip_prefix("0x") else unsigned.strip_prefix("0X"))
-    else return i128.parse(word) catch _ { none }
+  hex = hex_digits(word) else return i128.parse(word) catch _ { none }
   if hex.is_empty() { return none }
   var number = i128(0)
   for digit in hex.bytes {
@@ -86,6 +84,70 @@ fn parse_integer(word: Str) -> i128? {
   }
 
   if word.starts_with("-") { -number } else { number }
+}
+
+fn without_sign(word: Str) -> Str { word.strip_prefix("-") else word.trim_prefix("+") }
+
+fn hex_digits(word: Str) -> Str? {
+  unsigned = without_sign(word)
+  unsigned.strip_prefix("0x") else unsigned.strip_prefix("0X")
+}
+
+// ## Fitting a declared argument
+
+// The part of a condition that a message can't take. A later one is a closer miss.
+pub type Mismatch = name | index | operator | value
+
+// `has_name` says whether one of `own`'s enumerations or sets of flags has a word among its names.
+pub fn Condition.mismatch(
+  self,
+  own: Dictionary,
+  field: Field,
+  has_name: fn(Name, Str) -> Bool,
+) -> Mismatch? {
+  if @index is some(index) and not has_item(field, index) { return :index }
+  if field.scalar is :char and @operator.needs_number { return :operator }
+  if suits(@operand.word, own, field, has_name) { none } else { :value }
+}
+
+fn has_item(field: Field, index: Int) -> Bool {
+  field.scalar is not :char and match field.count {
+    :one => false
+    :fixed(size) => index < size
+    :counted => true
+  }
+}
+
+fn suits(word: Str, own: Dictionary, field: Field, has_name: fn(Name, Str) -> Bool) -> Bool {
+  if is_number(word) { return true }
+  if field.named is some(named) {
+    return match own.named_type(named).kind {
+      :enumeration => has_name(named, word) or is_unnamed_value(word)
+      :flags => word.split('|').all(part => is_number(part) or has_name(named, part))
+    }
+  }
+
+  match field.scalar.kind {
+    :unsigned | :signed => false
+    :single | :double => word is "NaN" | "Infinity" | "-Infinity"
+    :truth => word is "false" | "true" or is_unnamed_value(word)
+    :character => true
+  }
+}
+
+fn is_unnamed_value(word: Str) -> Bool {
+  word.strip_prefix("unknown(")?.strip_suffix(")") is some(number) and is_integer(number)
+}
+
+// These two go by the spelling alone, so a number may be too large for any type.
+fn is_number(word: Str) -> Bool {
+  _ = word.parse_float() catch e { return e is :too_large or is_integer(word) }
+  true
+}
+
+fn is_integer(word: Str) -> Bool {
+  (digits, radix) = if hex_digits(word) is some(hex) { (hex, 16) } else { (without_sign(word), 10) }
+  not digits.is_empty() and digits.bytes.all(digit => digit.to_digit(radix) is not none)
 }
 
 // ## Testing

@@ -28,6 +28,10 @@ pub type ArraySize = Int where 1 <= it <= 255
 pub data NamedType { kind: NamedKind, scalar: Scalar, names: Map<Int, Name> }
 pub type NamedKind = enumeration | flags
 
+pub fn Dictionary.named_type(self, name: Name) -> read NamedType {
+  @types.get(name) else panic("an upload has every type that it uses")
+}
+
 // The upper half of a u64 doesn't fit in an Int, and takes the negative keys that it has no use
 // for.
 pub fn name_key(number: i128) -> Int { Int.wrap(number) }

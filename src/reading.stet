@@ -1,12 +1,17 @@
 // Lists the records that a search finds, and decodes them as it goes. They're read from the store a
 // page at a time, so a listing can be of any length.
 import codec
+import tasks
 import time
 import server/listener
 import server/store
 import ./boot { Boot, Build }
+import ./build_id { BuildId }
+import ./candidates { Candidates }
+import ./dictionary { Dictionary }
 import ./expansion { Expansion }
 import ./printable
+import ./reports
 import ./search { Search }
 import ./shelf { Shelf }
 import ./state { database, Page, RecordKey, StoredRecord }
@@ -16,6 +21,9 @@ const max_unsent_bytes = 32 << 10
 
 type Listing {
   search: Search,
+  first_boot: Int,
+  last_boot: Int,
+  candidates: Candidates,
   shelf: Shelf = shelf.new(),
   unsent: Text = "",
   shown: Int = 0,
@@ -26,17 +34,54 @@ type Listing {
 pub fn list_records(edit connection: listener.Connection, search: Search) -> Text {
   claim never uses listener.Connection.send except [Listing.send]
 
-  var listing = Listing { search }
   boot_count = database.state().boot_count
-  first = max(search.boot else 1, 1)
-  last = min(search.boot else boot_count, boot_count)
-  for number in first..=last {
+  var listing = Listing {
+    search,
+    first_boot: max(search.boot else 1, 1),
+    last_boot: min(search.boot else boot_count, boot_count),
+    candidates: candidates.new(search),
+  }
+
+  listing.check_filter()
+  for number in listing.first_boot..=listing.last_boot {
     if listing.is_full() { break }
     listing.add_boot(edit connection, number)
   }
 
   if search.conditions.is_empty() { return "OK {listing.shown}" }
   "OK {listing.shown} undecoded={listing.unsearchable}"
+}
+
+// Fails if the chosen boots have candidates, and none of them fits the conditions.
+fn Listing.check_filter(edit self) {
+  if @candidates.has_fit { return }
+  var has_dictionary = Map<BuildId, Bool>(), unchecked_boots = 0
+  for first in @first_boot..=@last_boot by reports.boots_per_read {
+    for (_, row) in reports.read_boots(first, @last_boot) {
+      if not @search.covers_boot(row) { continue }
+      is_checked =
+        row.build is :known(id) and has_dictionary.get_or_insert_by(id, () => @check_build(id))
+      if @candidates.has_fit { return }
+      if not is_checked { unchecked_boots += 1 }
+    }
+  }
+
+  if @candidates.refusal(unchecked_boots) is some(refusal) { fail refusal }
+}
+
+// Returns false if the build has no dictionary.
+fn Listing.check_build(edit self, build: BuildId) -> Bool {
+  own = read_dictionary(build) else return false
+  @candidates.add(own.value, let_others_run)
+  true
+}
+
+fn let_others_run() {
+  if not tasks.yield_now() { fail listener.EndReason.aborted }
+}
+
+fn read_dictionary(build: BuildId) -> Frozen<Dictionary>? {
+  store.read_state(database.state(), state => state.dictionary(build))
 }
 
 fn Listing.is_full(self) -> Bool { @search.limit == @shown }
@@ -71,7 +116,7 @@ fn Listing.add_page(edit self, edit connection: listener.Connection, page: Page)
 
 fn Listing.load_dictionary(edit self, build: Build) {
   :known(id) = build else return
-  @shelf.stock(id, () => store.read_state(database.state(), state => state.dictionary(id)))
+  @shelf.stock(id, () => read_dictionary(id))
 }
 
 fn Listing.add_record(edit self, row: Boot, key: RecordKey, stored: StoredRecord) {

@@ -9,19 +9,19 @@ import ./collector { Inbox }
 import ./printable
 import ./state { database }
 
-const boots_per_read = 1_000
+pub const boots_per_read = 1_000
+
+// Returns as many of the boots from `first` to `last` as one read takes.
+pub fn read_boots(first: Int, last: Int) -> List<(Int, Boot)> {
+  through = min(first + boots_per_read - 1, last)
+  store.read_state(database.state(), state => state.boots_between(first, through))
+}
 
 // Calls `visit` for each boot that the server had heard from when this began, oldest first.
 fn each_boot<E>(visit: fn(Int, Boot) fails E) {
   last = database.state().boot_count
   for first in 1..=last by boots_per_read {
-    through = min(first + boots_per_read - 1, last)
-    for (number, row) in store.read_state(
-      database.state(),
-      state => state.boots_between(first, through),
-    ) {
-      visit(number, row)
-    }
+    for (number, row) in read_boots(first, last) { visit(number, row) }
   }
 }
 

@@ -4,6 +4,7 @@ import error
 import net
 import server/listener
 import server/rules
+import ./candidates { UnfitCondition }
 import ./protocol { BadRequest, UploadSize }
 import ./reading
 import ./reports
@@ -28,6 +29,7 @@ pub fn handle_connection(edit connection: listener.Connection) {
         BadRequest(:fatal(why)) => return connection.send("ERR request {why}\n")
         BadRequest(:minor(why)) => "ERR request {why}"
         InvalidDictionary(invalid) => "ERR dictionary {invalid.why}"
+        UnfitCondition(unfit) => "ERR condition {unfit.number} {unfit.why}"
         error.Error(failure) => {
           Log.line("the store failed: {failure}")
           "ERR down"

@@ -36,10 +36,7 @@ fn read_item(own: Dictionary, field: Field, bytes: [u8]) -> Value {
   claim reads_integer(field, bytes, result)
 
   bits = read_bits(bytes)
-  if field.named is some(name) {
-    named = own.types.get(name) else panic("an upload has every type that it uses")
-    return read_named(named, bits)
-  }
+  if field.named is some(name) { return read_named(own.named_type(name), bits) }
 
   match field.scalar.kind {
     :unsigned | :signed => :integer(to_integer(field.scalar, bits))

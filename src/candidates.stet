@@ -1,0 +1,89 @@
+// Checks a search's conditions against the messages that it could find, so that a mistyped one is
+// refused and doesn't read as "it never happened".
+import ./condition { Condition, Mismatch }
+import ./dictionary { Dictionary, Message, Name }
+import ./search { Search }
+
+// Only the closest miss is kept, so the order in which dictionaries are added doesn't matter.
+pub type Candidates {
+  conditions: List<Condition>,
+  message: u16?,
+  pub readonly has_fit: Bool,  // One message fits all the conditions, or there are none.
+  closest: Miss? = none,
+  unknown_names: Set<Name>,
+}
+
+// A message fits the conditions before the one at this position, and not that one.
+data Miss { at: Int, mismatch: Mismatch }
+
+fn Miss.closeness(self) -> (Int, Int) { (@at, Int(@mismatch)) }
+
+pub fn new(search: Search) -> Candidates {
+  Candidates {
+    conditions: search.conditions,
+    message: search.message,
+    has_fit: search.conditions.is_empty(),
+    unknown_names: Set.of(search.conditions.map(it => it.name)),
+  }
+}
+
+// It calls `pause` between messages, since a long filter and a large dictionary can take seconds.
+pub fn Candidates.add<E>(edit self, own: Dictionary, pause: fn() fails E) {
+  var names = Map<Name, Set<Text>>()
+  for number, message in own.messages {
+    if @message is not none and @message != number { continue }
+    miss = first_miss(@conditions, own, message, edit names) else {
+      @has_fit = true
+      return
+    }
+
+    if miss.closeness() >= (@closest else miss).closeness() { @closest = miss }
+    for field in message.fields { @unknown_names.swap_remove(field.name) }
+    pause()
+  }
+}
+
+// `names` has the names in each enumeration or set of flags that has been looked into so far.
+fn first_miss(
+  conditions: [Condition],
+  own: Dictionary,
+  message: Message,
+  edit names: Map<Name, Set<Text>>,
+) -> Miss? {
+  for at, condition in conditions {
+    field = message.fields.first_where(it => it.name == condition.name)
+      else return Miss { at, mismatch: :name }
+    mismatch = condition.mismatch(own, field, (type_name, word) => {
+      names
+        .get_or_insert_by(type_name, () => Set.of(own.named_type(type_name).names.values()))
+        .has(word)
+    }) else continue
+
+    return Miss { at, mismatch }
+  }
+
+  none
+}
+
+// `number` counts the conditions from 1.
+pub data UnfitCondition { number: Int, why: Text }
+
+// Returns none if there's no candidate, or if one fits.
+pub fn Candidates.refusal(self, boots_without_dictionary: Int) -> UnfitCondition? {
+  if @has_fit { return none }
+  miss = try @closest
+  name = @conditions[miss.at].name
+  why = match miss.mismatch {
+    :name if @unknown_names.has(name) => "the name {name} is unknown"
+    :name => "{name} is in no message that fits the earlier conditions"
+    :index | :operator | :value => "the {miss.mismatch.name} doesn't suit {name}"
+  }
+
+  doubt: Text = match boots_without_dictionary {
+    0 => ""
+    1 => ", but 1 boot has no dictionary to check against"
+    else => ", but {boots_without_dictionary} boots have no dictionary to check against"
+  }
+
+  UnfitCondition { number: miss.at + 1, why: why + doubt }
+}
