@@ -30,6 +30,7 @@ SPEC.md is a brief, so the formats and commands in README.md are this program's 
 - A condition is false for a record that has no such argument, even with `!=`. Enumerations and flags can be compared by name or by number, but `<` and its like take only a number. An integer may be in hex, as in `0x1f` or `-0x10`.
 - A condition takes a value as a listing shows it, such as `unknown(7)`, `left|0x8` or `'ok\x0d\x0a'`. So in a text, `\\` is one backslash and `\xNN` is one byte. Any other backslash stands for itself. An array is compared item by item, and never as a whole.
 - A refusal's reason is about the candidate that came closest. Of those that fit the earlier conditions, a wrong value is told before a wrong operator, that before a wrong index, and that before a missing name.
+- A refusal comes before any record is read if the chosen boots have at most three dictionaries, or with `limit=0`. Otherwise it may take as long as the search would have. A dictionary that arrives during a search may still get it refused, if nothing has been listed.
 - A boot that's unannounced or disputed has no dictionary to check a filter against, just like one whose dictionary hasn't arrived. A dictionary gives no candidates until a chosen boot runs its build.
 - An upload counts as a repeat if it declares the same things, whatever its spacing or the order of its messages. A build's id may be in either case.
 - An upload may have 16 MiB and 250,000 arguments. A message's text may have 4,096 bytes and no control characters. A name is a C identifier of up to 128 characters, and a fixed array has 1 to 255 items.

@@ -1,5 +1,6 @@
 // Checks a search's conditions against the messages that it could find, so that a mistyped one is
 // refused and doesn't read as "it never happened".
+import ./build_id { BuildId }
 import ./condition { Condition, Mismatch }
 import ./dictionary { Dictionary, Message, Name }
 import ./search { Search }
@@ -8,6 +9,7 @@ import ./search { Search }
 pub type Candidates {
   conditions: List<Condition>,
   message: u16?,
+  pub readonly builds: Set<BuildId> = Set(),
   pub readonly has_fit: Bool,  // One message fits all the conditions, or there are none.
   closest: Miss? = none,
   unknown_names: Set<Name>,
@@ -29,6 +31,7 @@ pub fn new(search: Search) -> Candidates {
 
 // It calls `pause` between messages, since a long filter and a large dictionary can take seconds.
 pub fn Candidates.add<E>(edit self, own: Dictionary, pause: fn() fails E) {
+  if @has_fit or not @builds.add(own.build) { return }
   var names = Map<Name, Set<Text>>()
   for number, message in own.messages {
     if @message is not none and @message != number { continue }

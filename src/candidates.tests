@@ -20,7 +20,9 @@ fn verdict(search: Search, dictionaries: [Dictionary]) -> Text {
   candidates.refusal(0).map(it => "{it.number} {it.why}") else "fits"
 }
 
-fn dictionary_of(texts: [Str]) -> Dictionary { upload.parse(unit.dictionary("aa", texts)) }
+fn dictionary_of(texts: [Str], build: Str = "aa") -> Dictionary {
+  upload.parse(unit.dictionary(build, texts))
+}
 
 fn verdict_on(type_name: Str, filter: Str) -> Text {
   verdict(search_of(filter), [dictionary_of(["\{x:{type_name}}"])])
@@ -86,9 +88,8 @@ test "a name is taken only by the type that has it, in the build that has it" {
 }
 
 test "a refusal tells of the message that came closest, in any order of builds" {
-  var builds = [`{a:u8}{b:char}`, `{a:u8}{b:u8}{c:u8[2]}`, `{a:char}{c:u8}{d:u8}`, "Ready"].map(
-    text => dictionary_of([text])
-  )
+  texts = [`{a:u8}{b:char}`, `{a:u8}{b:u8}{c:u8[2]}`, `{a:char}{c:u8}{d:u8}`, "Ready"]
+  var builds = List.filled_by(texts.size, i => dictionary_of([texts[i]], "a{i}"))
   var rng = random.new(u64(each(0..10)))
   rng.shuffle(edit builds)
   for (filter, expected) in [

@@ -465,6 +465,51 @@ test "after a build renames an argument, each name fits just the boots that have
   })
 }
 
+test "with more builds than a listing holds, a filter is refused whole or not at all" {
+  with_server(() => {
+    padding = ".".repeat(4000)  // So that a listing begins to send partway through a page.
+    for build in 10..20 {
+      expect upload("{build}", [`{x:gear}` + padding]) == "OK stored {build}"
+      transmit(
+        packet(
+          7,
+          u64(build),
+          0,
+          [u8(6 + build)],
+          List.filled(10, record(1, [0])).flat_map(it => it),
+        )
+      )
+    }
+
+    transmit(packet(8, 1, 0, [0xbb], []))
+    transmit(packet(8, 2, 0, [0xbb], []))
+    doubt = "but 2 boots have no dictionary to check against"
+    for filter in ["WHERE x != left", "WHERE x = left", "limit=1 WHERE x != left"] {
+      expect ask("READ {filter}") == ["ERR condition 1 the value doesn't suit x, {doubt}"]
+    }
+
+    // Only the last boots' build fits, and they've logged nothing.
+    expect upload("bb", [`{x:lamps}`]) == "OK stored bb"
+    expect ask("READ WHERE x != left") == ask("READ").first_items(100) + ["OK 100 undecoded=0"]
+    expect ask("READ WHERE x = left") == ["OK 0 undecoded=0"]
+    expect ask("READ limit=0 WHERE x = left") == ["OK 0 undecoded=0"]
+  })
+}
+
+test "a dictionary that comes during a search can't make a mistyped filter look answered" {
+  with_server(() => {
+    transmit(packet(7, 1, 0, [0xaa], record(1, [5])))
+    (_, reply) = simulate(
+      only: [],
+      () => tasks.all(
+        () => { expect upload("aa", [`Speed {speed:u8}`]) == "OK stored aa" },
+        () => ask("READ WHERE spede > 1"),
+      ),
+    )
+    expect reply == ["OK 0 undecoded=1"] or reply == ["ERR condition 1 the name spede is unknown"]
+  })
+}
+
 // ## Order, races and failures
 
 // Few units, builds and numbers, so that events often overlap, repeat and contradict each other.

@@ -42,18 +42,22 @@ pub fn list_records(edit connection: listener.Connection, search: Search) -> Tex
     candidates: candidates.new(search),
   }
 
-  listing.check_filter()
+  listing.check_filter(may_put_off: true)
   for number in listing.first_boot..=listing.last_boot {
     if listing.is_full() { break }
     listing.add_boot(edit connection, number)
   }
 
+  listing.check_filter(may_put_off: false)
   if search.conditions.is_empty() { return "OK {listing.shown}" }
   "OK {listing.shown} undecoded={listing.unsearchable}"
 }
 
 // Fails if the chosen boots have candidates, and none of them fits the conditions.
-fn Listing.check_filter(edit self) {
+//
+// Once the shelf is full, each dictionary that this loads has to be loaded again for its records.
+// So with `may_put_off` it stops there, and the listing checks the others as it comes to them.
+fn Listing.check_filter(edit self, may_put_off: Bool) {
   if @candidates.has_fit { return }
   var has_dictionary = Map<BuildId, Bool>(), unchecked_boots = 0
   for first in @first_boot..=@last_boot by reports.boots_per_read {
@@ -61,7 +65,7 @@ fn Listing.check_filter(edit self) {
       if not @search.covers_boot(row) { continue }
       is_checked =
         row.build is :known(id) and has_dictionary.get_or_insert_by(id, () => @check_build(id))
-      if @candidates.has_fit { return }
+      if @candidates.has_fit or (may_put_off and @shelf.is_full()) { return }
       if not is_checked { unchecked_boots += 1 }
     }
   }
@@ -71,8 +75,10 @@ fn Listing.check_filter(edit self) {
 
 // Returns false if the build has no dictionary.
 fn Listing.check_build(edit self, build: BuildId) -> Bool {
+  if @candidates.builds.has(build) { return true }
   own = read_dictionary(build) else return false
   @candidates.add(own.value, let_others_run)
+  if not @shelf.is_full() { @shelf.stock(build, () => own) }
   true
 }
 
@@ -117,6 +123,8 @@ fn Listing.add_page(edit self, edit connection: listener.Connection, page: Page)
 fn Listing.load_dictionary(edit self, build: Build) {
   :known(id) = build else return
   @shelf.stock(id, () => read_dictionary(id))
+  own = @shelf.loaded.first_where(each => each.build == id) else return
+  @candidates.add(own.value, let_others_run)
 }
 
 fn Listing.add_record(edit self, row: Boot, key: RecordKey, stored: StoredRecord) {
@@ -145,7 +153,14 @@ fn Listing.add_record(edit self, row: Boot, key: RecordKey, stored: StoredRecord
 fn Listing.send(edit self, edit connection: listener.Connection) {
   claim before listener.Connection.send(_, bytes) { bytes == old @unsent }
 
-  if not @unsent.is_empty() { connection.send(replace(edit @unsent, "")) }
+  // A refusal can't come after a record, even if the check was put off.
+  claim before listener.Connection.send(_, _) {
+    Listing.check_filter(may_put_off: false) returned _
+  }
+
+  if @unsent.is_empty() { return }
+  @check_filter(may_put_off: false)
+  connection.send(replace(edit @unsent, ""))
 }
 
 // What a unit sent comes last, after the mark, so it can't pass for any other part of the line.

@@ -13,6 +13,9 @@ pub type Shelf {
 
 pub fn new() -> Shelf { Shelf {} }
 
+// Another dictionary would push one off.
+pub fn Shelf.is_full(self) -> Bool { @loaded.size >= @room }
+
 // Afterward it has this build's dictionary, unless `load` finds none.
 pub fn Shelf.stock<E>(edit self, build: BuildId, load: fn() -> Frozen<Dictionary>? fails E) {
   if @loaded.find_where(each => each.build == build) is some(at) {
