@@ -16,15 +16,20 @@ new_builds = itertools.count()
 
 
 def upload(client):
-    return client.upload({"build": f"{next(new_builds):08x}", "messages": MESSAGES})
+    reply = client.upload({"build": f"{next(new_builds):08x}", "messages": MESSAGES})
+    assert reply.startswith("OK")
 
 
-def asking(request):
-    return lambda client: client.ask(request)[-1]
+def asking(request, expected="OK"):
+    def job(client):
+        assert client.ask(request)[-1].startswith(expected)
+
+    return job
 
 
 JOBS = {
     "a search": asking("READ unit=1 WHERE cells > 5"),
+    "a refusal": asking(f"READ unit=1 WHERE {'cells > 5 AND ' * 280}x > 5", "ERR condition 281"),
     "a listing": asking("READ unit=1"),
     "UNDECODED": asking("UNDECODED unit=1"),
     "BOOTS": asking("BOOTS"),
@@ -36,7 +41,7 @@ JOBS = {
 def repeat_until(stop, job):
     client = Client()
     while not stop.is_set():
-        assert job(client).startswith("OK")
+        job(client)
 
 
 def send_bursts(server, client, unit):

@@ -38,10 +38,18 @@ def check_largest_inputs(server, client):
     expected = [f"ok: {m['text']}" for m in messages[:most]] + [f"ok: {list(range(255))}"]
     assert [text_of(line) for line in client.ask("READ")[:-1]] == expected
     assert client.ask("READ WHERE all[254] = 254")[-1] == "OK 1 undecoded=0"
+    assert client.ask("READ WHERE all[255] = 0") == ["ERR condition 1 the index doesn't suit all"]
 
     assert client.upload(with_arguments("aa", 250_000)) == "OK stored aa"
     refusal = "ERR dictionary there are over 250000 arguments in all"
     assert client.upload(with_arguments("bb", 250_001)) == refusal
+
+
+def check_longest_filter(server, client):
+    server.transmit(3, 1, 0, b"\xaa", record(0, bytes(50)))
+    client.wait_until_saved(2503)
+    request = "READ unit=3 WHERE " + "X > 0 AND " * 407 + "Y > 0"
+    assert client.ask(request.ljust(4096)) == ["ERR condition 408 the name Y is unknown"]
 
 
 def check_many_boots(server, client):
@@ -66,6 +74,7 @@ with Server() as server:
     client = Client()
     check_largest_inputs(server, client)
     check_many_boots(server, client)
+    check_longest_filter(server, client)
     before_kill = client.ask("READ")
 
 with Server() as server:
