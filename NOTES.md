@@ -1,11 +1,7 @@
 # Notes
 
 ## Open questions
-SPEC.md is a brief, so the formats and commands in README.md are this program's own. These choices are the ones most worth the owner's look.
-- **Can a unit pick a random number at each boot?** The server tells boots apart by a 64-bit id that the unit picks, and learns the build from an announcement that the unit repeats. A boot counter won't do, since reflashing may reset it. The server notices a reused id when the two boots announce different builds or send different records under one sequence number, and not before. So if a reflashed unit reuses its id, its announcement is lost and its records don't clash, they're shown in the old build's words, against rule 1. Putting the build in every datagram would close that, at the cost of its bytes.
-- **Should anyone be able to settle a disputed boot, or replace a wrong dictionary?** Nobody can, because either could put another build's words on a record. The raw bytes stay readable. But one corrupted record can leave a whole boot raw for good, and so can one wrong upload for a whole build.
-- **Who may upload and read?** The spec names no accounts, so anyone who can reach the TCP port may do both, and anyone who can reach the UDP port may speak for any unit.
-- **How long are records kept?** The spec gives no time, so nothing is ever removed.
+- **Should a value that fits, but that no record can equal, be refused too?** It isn't, since any number fits, and so does `unknown(N)` for any integer N. But `unknown(N)` equals only what a listing shows, so `gear = unknown(0x7)` doesn't find `unknown(7)`, and `gear = unknown(0)` doesn't find `park`. Nor does `lamps has left|1.5` find anything. Each answers `OK 0`, with no warning.
 
 ## Rules that must always hold
 1. My record is never decoded with another build's dictionary. If the server can't be sure of the build, I get the raw bytes.
@@ -20,7 +16,7 @@ SPEC.md is a brief, so the formats and commands in README.md are this program's 
 ## Other rules
 - A dispute makes all of a boot's records raw again, even those that were shown as text.
 - Records that differ are all kept under their sequence number, up to 16. More count as dropped, except that the first whole record is kept however many torn ones came before it.
-- A record is listed once it's on disk. Until then it waits in 64 MiB of memory, which outlasts a full disk and is saved at a shutdown, but is lost in a crash. What doesn't fit counts as dropped. A shutdown takes as long as that saving does.
+- A record is listed once it's on disk. Until then it waits in 64 MiB of memory, which outlasts a full disk and is saved at a shutdown, but is lost in a crash. What doesn't fit counts as dropped.
 - Requests share a core with collecting, so they slow the saving. Datagrams that overflow the system's socket buffer count only in their boot's `lost`, and not in `STATUS`.
 - A listing keeps the dictionaries of builds that ran side by side in memory. If the server is short of memory, it loads them again for each boot, which is much slower.
 - `lost` counts the sequence numbers that never came, below the highest that the boot is known to have reached.

@@ -26,8 +26,6 @@ In another terminal, where each record's line also begins with the time that it 
     $ demo/ask.py 'READ WHERE spede > 100'
     ERR condition 1 the name spede is unknown
 
-There's no sign-in or encryption, so keep both ports on the benches' own network.
-
 ## What a unit sends
 Numbers are little-endian. The server never answers a datagram.
 
@@ -95,6 +93,14 @@ A raw record shows its arguments in hex, after one of these marks:
 | `misfit` | It has too few or too many bytes for its arguments |
 | `torn` | The datagram ended partway through it. The hex is all that came, from the message number on |
 
+## Limits
+- A unit must pick a new random number at each boot. One that can't be trusted to must announce its build in every datagram, or its records may get an earlier boot's words.
+- A dispute is final, and a dictionary is never replaced. A wrong upload is mended by a new build with a new id.
+- There's no sign-in or encryption, so keep both ports on the benches' own network. Anyone who can reach them may upload, read and speak for any unit.
+- Nothing is ever removed.
+- A message that's too large for any record is still accepted, so that the build's other messages can be read.
+- A shutdown takes as long as it takes to save the records that are still waiting.
+
 ## What's proved
 The numbers are those of the rules in NOTES.md. The proofs about the store take its library's word for what a table does. Those about datagrams start from a valid store, which a new one is and every change is proved to leave. Nothing checks that of a data folder when it's opened.
 
@@ -137,7 +143,7 @@ The numbers are those of the rules in NOTES.md. The proofs about the store take 
 ## What's only tested
 Besides what's named above:
 - Reading a dictionary's JSON, selectors, conditions, limits and the counts in `BOOTS`, `WANTED` and `STATUS`.
-- Rules 7 and 8, and which filters are refused and why.
+- Rules 7 and 8, which filters are refused and why, and a zero's sign.
 - Whole days on the benches, against a plain model in src/bench.tests. They have generated dictionaries of every type, late uploads, torn and repeated datagrams, disputes, filters and restarts.
 - The largest inputs, many clients at once, collecting during long requests and builds that run side by side, on the built server.
 

@@ -68,6 +68,14 @@ test "a dictionary with a mistake isn't stored" {
   })
 }
 
+test "a message that's too large for any record doesn't keep the others from being read" {
+  with_server(() => {
+    expect upload("aa", [`{a:u64[255]}`, "Door open"]) == "OK stored aa"
+    transmit(packet(7, 1, 0, [0xaa], record(2)))
+    expect ask("READ") == ["unit=7 boot=1 seq=0 message=2 ok: Door open", "OK 1"]
+  })
+}
+
 test "of two different uploads for one build at once, just one is stored" {
   with_server(() => {
     replies = simulate(only: [], () => tasks.map_index(2, i => upload("aa", ["Text {i}"], "b{i}")))
