@@ -1,7 +1,7 @@
 # Notes
 
 ## Open questions
-- **Should a value that fits, but that no record can equal, be refused too?** It isn't, since any number fits, and so does `unknown(N)` for any integer N. But `unknown(N)` equals only what a listing shows, so `gear = unknown(0x7)` doesn't find `unknown(7)`, and `gear = unknown(0)` doesn't find `park`. Nor does `lamps has left|1.5` find anything. Each answers `OK 0`, with no warning.
+None.
 
 ## Rules that must always hold
 1. My record is never decoded with another build's dictionary. If the server can't be sure of the build, I get the raw bytes.
@@ -12,6 +12,9 @@
 6. Nothing that a unit sends can pass for another line of the log, or put control characters on my terminal.
 7. If a filter with no `!=` would find a record, it's never refused as fitting no message.
 8. Whether my filter is refused doesn't depend on the order in which the dictionaries and the records arrived.
+9. Whatever order datagrams and dictionaries arrive in, a watch that I keep reading, however far behind, misses none of its records that READ would list, and shows none twice as text.
+10. Without `limit=` or `last=`, TIMELINE has exactly READ's lines, also for records that were saved before there was a TIMELINE.
+11. With 2,000,000 records stored, `TIMELINE last=20` or a span of 1,000 records takes under a tenth of a whole search's time, and twenty watches keep up with 10,000 records a second.
 
 ## Other rules
 - A dispute makes all of a boot's records raw again, even those that were shown as text.
@@ -28,7 +31,13 @@
 - A refusal's reason is about the candidate that came closest. Of those that fit the earlier conditions, a wrong value is told before a wrong operator, that before a wrong index, and that before a missing name.
 - A refusal comes before any record is read if the chosen boots have at most three dictionaries, or with `limit=0`. Otherwise it may take as long as the search would have. A dictionary that arrives during a search may still get it refused, if nothing has been listed.
 - A boot that's unannounced or disputed has no dictionary to check a filter against, just like one whose dictionary hasn't arrived. A dictionary gives no candidates until a chosen boot runs its build.
+- A time in `since=` or `until=` is spelled as a listing spells it, so an offset or a finer fraction is refused. An age counts back from the request's millisecond, and may be of any size.
+- Listed times follow the server's clock. If that's set back, TIMELINE still goes by them, and a watch still shows each record as it's saved.
+- A watch that's behind shows a record as READ lists it by then. So it may skip the raw line of a record whose dictionary has come, and it never decodes one whose boot has since been disputed.
+- A watch sends no `disputed` line for a boot that was already disputed when it first showed it. Its `undecoded=` counts all of its selected records in a disputed boot, even those that it showed as text.
+- A watch's filter is judged by the dictionaries that are there when it's checked, so rules 7 and 8 are about that moment. Its refusal counts the chosen boots with no dictionary, as READ's does.
+- The line that ends a watch may be of any length.
 - An upload counts as a repeat if it declares the same things, whatever its spacing or the order of its messages. A build's id may be in either case.
 - An upload may have 16 MiB and 250,000 arguments. A message's text may have 4,096 bytes and no control characters. A name is a C identifier of up to 128 characters, and a fixed array has 1 to 255 items.
-- A request's line may have 4,096 bytes. The connection is closed after a longer one, an unknown command, a bad upload size or 30 idle minutes. It's also closed if a request takes 2 minutes to arrive, or a reply goes unread for a minute.
+- A request's line may have 4,096 bytes. The connection is closed after a longer one, an unknown command, a bad upload size or 30 idle minutes outside a watch. It's also closed if a request takes 2 minutes to arrive, or a reply goes unread for a minute.
 - `ERR down` means that the store failed. A listing is then incomplete, and an upload may or may not have been saved, so send it again.
