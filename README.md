@@ -66,7 +66,9 @@ A request is one line. A reply is any number of lines, and then one that begins 
 | `WANTED` | The builds that were announced but have no dictionary |
 | `STATUS` | Since the start: datagrams, those with an unreadable header, and records that are still unsaved or were dropped for lack of room |
 
-The selectors are `unit=`, `boot=`, `build=`, `message=`, `from=` (a sequence number) and `limit=`.
+The selectors are `unit=` (one, or a list such as `7,8`), `boot=`, `build=`, `message=`, `from=` (a sequence number), `since=`, `until=` and `limit=`.
+
+`since=` and `until=` go by a record's listed time. `since=` includes its moment, and `until=` doesn't. Each takes a time as it's listed, with or without milliseconds, or an age such as `90s`, `5m`, `2h` or `1d`. Like `from=`, they narrow `undecoded=` and play no part in refusing a filter.
 
 A condition is three words, such as `gear = reverse`, and `AND` joins several. Write a value as a listing shows it, and quote it as in a shell. The operators are `=`, `!=`, `<`, `<=`, `>`, `>=`, and `has` for flags or part of a text. An array passes if any item does, or for `!=` if none is equal, and `cells[0]` picks one item. `undecoded=` on the last line counts the raw records that the conditions couldn't look into.
 
@@ -99,6 +101,7 @@ A raw record shows its arguments in hex, after one of these marks:
 - There's no sign-in or encryption, so keep both ports on the benches' own network. Anyone who can reach them may upload, read and speak for any unit.
 - Nothing is ever removed.
 - A message that's too large for any record is still accepted, so that the build's other messages can be read.
+- A value that fits but that no record can equal isn't refused. `gear = unknown(0x7)` doesn't find `unknown(7)`, `gear = unknown(0)` doesn't find `park`, and `lamps has left|1.5` finds nothing. Each answers `OK 0`.
 - A shutdown takes as long as it takes to save the records that are still waiting.
 
 ## What's proved

@@ -7,7 +7,11 @@ import ./unit
 import ./upload
 
 fn search_of(filter: Str) -> Search {
-  search.parse("WHERE {filter}".words().map(word => copy word), only_undecoded: false)
+  search.parse(
+    "WHERE {filter}".words().map(word => copy word),
+    only_undecoded: false,
+    Moment.epoch(),
+  )
 }
 
 // Returns "fits", or the refusal's number and reason.

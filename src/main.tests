@@ -321,6 +321,7 @@ test "selectors narrow a listing" {
     transmit(packet(8, 1, 0, [0xbb], record(2)))
     transmit(packet(7, 2, 5, [], record(1)))
     expect places("READ unit=7") == "1/0 1/1 3/5"
+    expect places("READ unit=8,9,7,8") == "1/0 1/1 2/0 3/5"
     expect places("READ boot=2") == "2/0"
     expect places("READ build=AA") == "1/0 1/1"
     expect places("READ message=2") == "1/1 2/0"
@@ -332,6 +333,29 @@ test "selectors narrow a listing" {
 
     expect ask("READ unit='7") == ["ERR request a quote isn't closed"]
     expect ask("READ unit") == ["ERR request unit needs a value"]
+  })
+}
+
+// The time that's listed for the first record that the request finds.
+fn time_of(request: Str) -> Text { copy send("engineer", "{request}\n").cut(' ').0 }
+
+test "a span has its first moment and not its last, and plays no part in a refusal" {
+  with_server(() => {
+    expect upload("aa", [`{x:u8}`]) == "OK stored aa"
+    transmit(packet(7, 1, 2, [0xaa], record(1)))
+    wait(2m)
+    transmit(packet(8, 1, 0, [0xaa], record(1, [5]) + record(1)))
+    transmit(packet(7, 1, 0, [], record(1, [5])))
+
+    middle = time_of("READ unit=8")
+    expect places("READ since={middle}") == "1/0 2/0 2/1"
+    expect places("READ until={middle}") == "1/2"
+    expect places("READ since={middle} until={time_of("READ")}") == "2/0 2/1"
+    expect places("READ since=1m from=1") == "2/1"
+    expect places("UNDECODED since=1h until=1m") == "1/2"
+    expect ask("READ since=1m until=1h") == ["OK 0"]
+    expect ask("READ since=1m WHERE x > 5") == ["OK 0 undecoded=1"]
+    expect ask("READ until=1h WHERE y > 5") == ["ERR condition 1 the name y is unknown"]
   })
 }
 

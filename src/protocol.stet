@@ -11,7 +11,7 @@ pub type Request = upload(size: UploadSize) | records(Search) | boots | wanted |
 // The connection is closed after a `fatal` mistake, since what follows may not be commands.
 pub type BadRequest = fatal(why: Text) | minor(why: Text)
 
-pub fn parse(line: [u8]) -> Request fails BadRequest {
+pub fn parse(line: [u8], now: Moment) -> Request fails BadRequest {
   text = line.utf8() else fail :fatal("that isn't a command")
   (command, rest) = text.trim().cut(' ')
   arguments = (rest else "").trim()
@@ -20,8 +20,8 @@ pub fn parse(line: [u8]) -> Request fails BadRequest {
       upload_size(arguments)
         else fail :fatal("UPLOAD takes a size of at most {max_upload_size} bytes")
     )
-    "READ" => :records(parse_search(arguments, only_undecoded: false))
-    "UNDECODED" => :records(parse_search(arguments, only_undecoded: true))
+    "READ" => :records(parse_search(arguments, only_undecoded: false, now))
+    "UNDECODED" => :records(parse_search(arguments, only_undecoded: true, now))
     "BOOTS" | "WANTED" | "STATUS" if arguments != "" => fail :minor("{command} takes no arguments")
     "BOOTS" => :boots
     "WANTED" => :wanted
@@ -32,7 +32,7 @@ pub fn parse(line: [u8]) -> Request fails BadRequest {
 
 fn upload_size(text: Str) -> UploadSize? { UploadSize.of(try text.parse_digits(10)) }
 
-fn parse_search(text: Str, only_undecoded: Bool) -> Search fails BadRequest {
+fn parse_search(text: Str, only_undecoded: Bool, now: Moment) -> Search fails BadRequest {
   words = shlex.split(text) else fail :minor("a quote isn't closed")
-  search.parse(words, only_undecoded) catch e { fail :minor(e.why) }
+  search.parse(words, only_undecoded, now) catch e { fail :minor(e.why) }
 }

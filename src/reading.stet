@@ -138,7 +138,7 @@ fn Listing.add_record(edit self, row: Boot, key: RecordKey, stored: StoredRecord
       }
   }
 
-  if not @search.covers_record(stored.record) { return }
+  if not @search.covers_record(stored.received, stored.record) { return }
   expanded = expansion.expand(row.build, @shelf.loaded, stored.record)
   match @search.judge(expanded) {
     :wanted => {

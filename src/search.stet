@@ -4,25 +4,27 @@ import ./build_id { BuildId }
 import ./condition { Condition }
 import ./datagram { Record }
 import ./expansion { Expansion }
+import ./span { Span }
 
 pub data Search {
   only_undecoded: Bool = false,
-  unit: u32? = none,
+  units: Set<u32> = Set(),  // It's empty if any unit will do.
   boot: Int? = none,
   build: BuildId? = none,
   message: u16? = none,
   first_sequence: Int = 0,
+  span: Span = span.always,
   limit: Int? = none,
   conditions: List<Condition> = [],
 }
 
 pub fn Search.covers_boot(self, row: Boot) -> Bool {
-  (@unit is none or @unit == row.id.unit)
+  (@units.is_empty() or @units.has(row.id.unit))
     and (@build is none or (row.build is :known(id) and @build == id))
 }
 
-pub fn Search.covers_record(self, record: Record) -> Bool {
-  @message is none or @message == record.message()
+pub fn Search.covers_record(self, received: Moment, record: Record) -> Bool {
+  @span.has(received.ms()) and (@message is none or @message == record.message())
 }
 
 // A raw record has no values, so nobody can say whether it meets a condition.
@@ -44,10 +46,10 @@ pub data InvalidSearch { why: Text }
 
 fn refuse(why: Str) -> never fails InvalidSearch { fail InvalidSearch { why } }
 
-type Selector = unit | boot | build | message | from | limit
+type Selector = unit | boot | build | message | from | since | until | limit
 
 // Reads the words of a search such as "unit=7 limit=20 WHERE speed > 100 AND gear = drive".
-pub fn parse(words: [Text], only_undecoded: Bool) -> Search fails InvalidSearch {
+pub fn parse(words: [Text], only_undecoded: Bool, now: Moment) -> Search fails InvalidSearch {
   var search = Search { only_undecoded }, given = List<Selector>()
   for at, word in words {
     if word == "WHERE" {
@@ -61,7 +63,7 @@ pub fn parse(words: [Text], only_undecoded: Bool) -> Search fails InvalidSearch 
       else refuse("a selector is one of {Selector.all.map(it => "{it.name}=").join(" ")}")
     if given.has(selector) { refuse("{selector.name} is given twice") }
     given.push(selector)
-    search.select(selector, text else refuse("{selector.name} needs a value"))
+    search.select(selector, text else refuse("{selector.name} needs a value"), now)
   }
 
   search
@@ -79,13 +81,17 @@ fn parse_conditions(words: [Text]) -> List<Condition> {
   refuse("conditions are written as in WHERE speed > 100 AND gear = drive")
 }
 
-fn Search.select(edit self, selector: Selector, text: Str) {
+fn Search.select(edit self, selector: Selector, text: Str, now: Moment) {
   match selector {
-    :unit => @unit = u32(parse_number(selector, text, u32.max_value()))
+    :unit => for item in text.split(',') {
+      @units.add(u32(parse_number(selector, item, u32.max_value())))
+    }
     :boot => @boot = parse_number(selector, text)
     :build => @build = build_id.from_text(text) else refuse("build must be 1 to 32 bytes in hex")
     :message => @message = u16(parse_number(selector, text, u16.max_value()))
     :from => @first_sequence = parse_number(selector, text)
+    :since => @span.since = parse_time(selector, text, now)
+    :until => @span.until = parse_time(selector, text, now)
     :limit => @limit = parse_number(selector, text)
   }
 }
@@ -93,4 +99,10 @@ fn Search.select(edit self, selector: Selector, text: Str) {
 fn parse_number(selector: Selector, text: Str, highest: Int = Int.max_value()) -> Int {
   if text.parse_digits(10) is some(number) and number <= highest { return number }
   refuse("{selector.name} must be a number from 0 to {highest}")
+}
+
+fn parse_time(selector: Selector, text: Str, now: Moment) -> Int {
+  span.parse_time(text, now) else refuse(
+    "{selector.name} must be a time as it's listed, or an age such as 90s, 5m, 2h or 1d"
+  )
 }

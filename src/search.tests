@@ -1,4 +1,8 @@
-fn parsed(line: Str) -> Search { parse(line.words().map(word => copy word), false) }
+import ./span { Span }
+
+const now = Moment.from_seconds(100)
+
+fn parsed(line: Str) -> Search { parse(line.words().map(word => copy word), false, now) }
 
 fn refusal(line: Str) -> Text {
   _ = parsed(line) catch e { return e.why }
@@ -6,22 +10,28 @@ fn refusal(line: Str) -> Text {
 }
 
 test "selectors may come in any order" {
-  expect parsed("limit=5 build=AB from=9 message=65535 boot=2 unit=4294967295") == Search {
-    unit: u32.max_value(),
-    boot: 2,
-    build: "ab",
-    message: u16.max_value(),
-    first_sequence: 9,
-    limit: 5,
-  }
+  expect parsed("limit=5 until=1s build=AB from=9 message=65535 boot=2 unit=4294967295,7 since=1m")
+    == Search {
+      units: Set.of([u32.max_value(), 7]),
+      boot: 2,
+      build: "ab",
+      message: u16.max_value(),
+      first_sequence: 9,
+      span: Span { since: 40_000, until: 99_000 },
+      limit: 5,
+    }
 }
 
 test "a selector that can't be right is refused, and doesn't just find nothing" {
-  expect refusal("speed=5") == "a selector is one of unit= boot= build= message= from= limit="
+  expect refusal("speed=5")
+    == "a selector is one of unit= boot= build= message= from= since= until= limit="
   expect refusal("unit=1 unit=2") == "unit is given twice"
   expect refusal("unit") == "unit needs a value"
   expect refusal("message=65536") == "message must be a number from 0 to 65535"
-  expect refusal("unit=-1") == "unit must be a number from 0 to 4294967295"
+  expect refusal(each("unit=-1", "unit=", "unit=7,", "unit=,7", "unit=7,,8", "unit=7,4294967296"))
+    == "unit must be a number from 0 to 4294967295"
+  expect refusal("until=5")
+    == "until must be a time as it's listed, or an age such as 90s, 5m, 2h or 1d"
   expect refusal("build=abc") == "build must be 1 to 32 bytes in hex"
 }
 

@@ -51,7 +51,8 @@ pub fn send_goodbye(socket: net.Conn, reason: listener.EndReason) {
 
 // Carries out the next request, and returns the last line of its reply.
 fn respond(edit connection: listener.Connection) -> Text {
-  match protocol.parse(connection.read_line(max_line_size)) {
+  line = connection.read_line(max_line_size)
+  match protocol.parse(line, Clock.now()) {
     :upload(size) => receive_dictionary(edit connection, size)
     :records(search) => reading.list_records(edit connection, search)
     :boots => reports.list_boots(edit connection)
