@@ -3,8 +3,8 @@
 import net
 import tasks
 import server/rules
-import ./datagram { Datagram }
-import ./state { database }
+import ./datagram
+import ./state { Arrival, database }
 
 const max_datagram_size = 65_535
 const retry_delay = 1s
@@ -14,15 +14,15 @@ const retry_delay = 1s
 const max_backlog_size = 2 << 20
 const socket_overhead = 256
 
-// These are in bytes of memory, as `Arrival.weight` estimates them.
+// These are in bytes of memory, as `weight_of` estimates them.
 const max_inbox_weight = 64 << 20
 const batch_weight = 256 << 10
 
 const inbox_changed = tasks.Notify.new()
 
-data Arrival { sent: Datagram, received: Moment }
-
-fn Arrival.weight(self) -> Int { 256 + @sent.records.sum(record => 64 + record.bytes.size) }
+fn weight_of(arrival: Arrival) -> Int {
+  256 + arrival.sent.records.sum(record => 64 + record.bytes.size)
+}
 
 // What has happened since the server started.
 pub data Counts {
@@ -53,7 +53,7 @@ pub fn new_inbox() -> Arrivals { Arrivals {} }
 
 fn Arrivals.add(edit self, take arrival: Arrival) {
   @totals.datagrams += 1
-  weight = arrival.weight()
+  weight = weight_of(arrival)
   if @weight + weight > max_inbox_weight {
     @totals.dropped += arrival.sent.records.size
     return
@@ -74,7 +74,7 @@ fn Arrivals.note_unreadable(edit self) {
 fn Arrivals.take_batch(edit self) -> List<Arrival>? {
   var batch = List<Arrival>(), taken = 0
   while taken < batch_weight and @waiting.pop_front() is some(arrival) {
-    taken += arrival.weight()
+    taken += weight_of(arrival)
     batch.push(arrival)
   }
 
@@ -164,14 +164,7 @@ fn save_all() {
 fn save(batch: [Arrival]) -> Int {
   var has_logged = false
   loop {
-    return database.change(rules.no_caller(), (state, _) => {
-      var left_out = 0
-      for arrival in batch {
-        left_out += state.add_datagram(arrival.sent, arrival.received)
-      }
-
-      left_out
-    }) catch e {
+    return database.change(rules.no_caller(), (state, _) => state.add_batch(batch)) catch e {
       if e.was_rejected() or Inbox.is_closed() { fail e }
       if not replace(edit has_logged, true) { Log.line("records can't be saved for now: {e}") }
       if tasks.sleep(retry_delay) is not :woke { fail e }

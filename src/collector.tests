@@ -1,4 +1,4 @@
-import ./datagram { BootId, Record }
+import ./datagram { BootId, Datagram, Record }
 
 test "a full inbox counts what it drops, and has room again once a batch is taken" {
   records = List.filled(250, Record { bytes: List.filled(258, u8(255)) })

@@ -9,6 +9,7 @@ import server/listener
 import server/saved_state
 import server/saved_state_disk
 import server/store
+import ./chronicle { Chronicle }
 import ./collector { Inbox }
 import ./state { database, State }
 import ./talk
@@ -24,6 +25,7 @@ claim never uses store.Table.put except [
 claim never uses store.Table.insert except [
   State.add_datagram,
   State.add_dictionary,
+  Chronicle.add,  // It can reach only its own tables.
   saved_state.Database.attend,
   saved_state.Store,
 ]

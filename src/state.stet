@@ -5,6 +5,7 @@ import server/saved_state
 import server/store
 import ./boot { Boot, Build }
 import ./build_id { BuildId }
+import ./chronicle { Chronicle, News }
 import ./datagram { BootId, Datagram, Record }
 import ./dictionary { Dictionary }
 
@@ -32,6 +33,7 @@ pub type State {
   boots: store.Table<Int, Boot, store.OnDisk, BootIndexes> = store.Table(),
   records: store.Table<RecordKey, StoredRecord, store.OnDisk> = store.Table(),
   pub readonly boot_count: Int = 0,
+  pub readonly chronicle: Chronicle = chronicle.new(),
 }
 
 pub State is store.Tables
@@ -130,8 +132,21 @@ pub fn State.page(self, start: RecordKey, size: Int, is_wanted: fn(Boot) -> Bool
   Page { boot: row, records, next }
 }
 
-// Returns how many of its records were left out, for lack of room under their sequence numbers.
-pub fn State.add_datagram(edit self, sent: Datagram, received: Moment) -> Size {
+pub data Arrival { sent: Datagram, received: Moment }
+
+// Returns how many records were left out, for lack of room under their sequence numbers.
+pub fn State.add_batch(edit self, batch: [Arrival]) -> Int {
+  var news = News {}, left_out = 0
+  for arrival in batch {
+    left_out += @add_datagram(arrival.sent, arrival.received, edit news)
+  }
+
+  @chronicle.add(news)
+  left_out
+}
+
+// Returns how many of its records were left out.
+fn State.add_datagram(edit self, sent: Datagram, received: Moment, edit news: News) -> Size {
   spec was_valid = (old self).is_valid()
   claim if was_valid { @is_valid() }
 
@@ -157,7 +172,7 @@ pub fn State.add_datagram(edit self, sent: Datagram, received: Moment) -> Size {
   number = @number_boot(sent.boot, received)
   var row = @boots.get(number) else panic("a numbered boot has a row")
   if row.id != sent.boot { panic("the index finds a boot by its own id") }
-  left_out = add_to_boot(edit @records, edit row, number, sent, received)
+  left_out = add_to_boot(edit @records, edit row, number, sent, received, edit news)
   @boots.put(number, row)
   left_out
 }
@@ -169,6 +184,7 @@ fn add_to_boot(
   number: Int,
   sent: Datagram,
   received: Moment,
+  edit news: News,
 ) -> Size {
   spec was_tidy = has_tidy_versions(old records)
   spec had_no_clash = (old row).build is :disputed or has_no_clash(old records, number)
@@ -220,7 +236,9 @@ fn add_to_boot(
     }
 
     sequence = Int(sent.first_sequence) + index
-    if not add_record(edit records, edit row, number, sequence, record, received) { left_out += 1 }
+    if not add_record(edit records, edit row, number, sequence, record, received, edit news) {
+      left_out += 1
+    }
   }
 
   left_out
@@ -234,6 +252,7 @@ fn add_record(
   sequence: Int,
   record: Record,
   received: Moment,
+  edit news: News,
 ) -> Bool {
   spec was_tidy = has_tidy_versions(old records)
   claim row.id == old row.id and row.sequences_sent == old row.sequences_sent
@@ -264,7 +283,9 @@ fn add_record(
   if versions.any(other => boot.records_clash(record, other)) { row.build = :disputed }
   if not has_room(versions, record) { return false }
 
-  records.insert((number, sequence, versions.size), StoredRecord { received, record })
+  place = (number, sequence, versions.size)
+  records.insert(place, StoredRecord { received, record })
+  news.add_record(place, received)
   row.records += 1
   if versions.is_empty() { row.sequences_received += 1 }
   true

@@ -1,8 +1,13 @@
+import random
+import ./chronicle { Direction }
+import ./span { Span }
 import ./unit { packet, record }
 
-fn State.hear(edit self, bytes: [u8]) -> Size {
-  @add_datagram(datagram.parse(bytes) else panic("the header is whole"), Moment.epoch())
+fn arrival(bytes: [u8], received: Moment = Moment.epoch()) -> Arrival {
+  Arrival { sent: datagram.parse(bytes) else panic("the header is whole"), received }
 }
+
+fn State.hear(edit self, bytes: [u8]) -> Int { @add_batch([arrival(bytes)]) }
 
 fn after_hearing(packets: [List<u8>]) -> State {
   var state = State {}
@@ -81,6 +86,53 @@ test "pages of any size have each of a boot's records once, even if they end bet
   }
 
   expect listed == state.records.all().keys().filter(key => key.0 == number and key.1 >= first)
+}
+
+// ## The chronicle
+
+// Its datagrams repeat and clash, many share a millisecond, and the clock goes both ways.
+fn make_busy_state(edit rng: random.Rng) -> State {
+  var state = State {}
+  for _ in 0..rng.below(8) {
+    _ = state.add_batch(List.filled_by(rng.below(5), _ => {
+      records = List.filled_by(rng.below(4), _ => record(u16(rng.below(2)))).flat_map(it => it)
+      bytes = packet(1, u64(rng.below(3)), u32(rng.below(6)), [], records)
+      arrival(bytes, Moment.epoch() + 300us * rng.below(20))
+    }))
+  }
+
+  state
+}
+
+fn State.walk(self, within: Span, direction: Direction, size: Int) -> List<(Int, RecordKey)> {
+  var found = List<(Int, RecordKey)>(), rest: Span? = within
+  while rest is some(left) {
+    stretch = @chronicle.stretch(left, direction, size)
+    found += stretch.entries.map(it => (it.time, it.key))
+    rest = stretch.rest
+  }
+
+  found
+}
+
+fn State.in_time_order(self) -> List<(Int, RecordKey)> {
+  @records.all().to_list().map(((key, stored)) => (Int(stored.received.ms()), key)).sorted()
+}
+
+test "stretches of any size have each of a span's records once, in order from either end" (
+  seed: u64,
+) {
+  var rng = random.new(seed)
+  state = make_busy_state(edit rng)
+  (since, until, size) = (rng.below(4), rng.below(9), 1 + rng.below(6))
+  expected = state.in_time_order().filter(it => since <= it.0 < until)
+  expect state.walk(Span { since, until }, :oldest_first, size) == expected
+  expect state.walk(Span { since, until }, :newest_first, size) == expected.reversed()
+}
+
+test "a datagram that comes again adds nothing to the chronicle" {
+  bytes = packet(1, 10, 0, [0xaa], record(1))
+  expect after_hearing([bytes, bytes]).chronicle.save_count == 1
 }
 
 // ## These break each rule on purpose, which the server never does.
