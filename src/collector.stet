@@ -18,6 +18,8 @@ const socket_overhead = 256
 const max_inbox_weight = 64 << 20
 const batch_weight = 256 << 10
 
+const old_records_per_change = 10_000
+
 const inbox_changed = tasks.Notify.new()
 
 fn weight_of(arrival: Arrival) -> Int {
@@ -98,6 +100,7 @@ fn Arrivals.counts(self) -> Counts { @totals }
 
 // Collects datagrams for as long as `work` runs, and then saves those that are still waiting.
 pub fn collect_during(socket: net.Socket, work: fn() -> Bool) -> Bool {
+  finish_chronicle()
   (result, _) = tasks.all(() => {
     result = tasks.cancel_when(work, () => receive_all(socket))
     Inbox.close()
@@ -105,6 +108,16 @@ pub fn collect_during(socket: net.Socket, work: fn() -> Bool) -> Bool {
   }, save_all)
 
   result
+}
+
+// It has work to do only at a folder's first start, and goes on from where it was after a crash.
+fn finish_chronicle() {
+  while database.state().first_unentered is not none {
+    database.change(
+      rules.no_caller(),
+      (state, _) => state.enter_old_records(old_records_per_change),
+    )
+  }
 }
 
 fn receive_all(socket: net.Socket) {

@@ -34,6 +34,8 @@ pub type State {
   records: store.Table<RecordKey, StoredRecord, store.OnDisk> = store.Table(),
   pub readonly boot_count: Int = 0,
   pub readonly chronicle: Chronicle = chronicle.new(),
+  // A folder may be older than the chronicle. Its records from this key on have yet to be entered.
+  pub readonly first_unentered: RecordKey? = (1, 0, 0),
 }
 
 pub State is store.Tables
@@ -130,6 +132,15 @@ pub fn State.page(self, start: RecordKey, size: Int, is_wanted: fn(Boot) -> Bool
   var records = @records.all().under(start.0).from(start).limit(size + 1).to_list()
   next = if records.size > size { records.pop().map(it => it.0) } else { none }
   Page { boot: row, records, next }
+}
+
+// This has to be finished before any datagram is added, or its records would be entered twice.
+pub fn State.enter_old_records(edit self, size: Int) {
+  start = @first_unentered else return
+  var records = @records.all().from(start).limit(size + 1).to_list(), news = News {}
+  @first_unentered = if records.size > size { records.pop().map(it => it.0) } else { none }
+  for (key, stored) in records { news.add_record(key, stored.received) }
+  @chronicle.add(news)
 }
 
 pub data Arrival { sent: Datagram, received: Moment }

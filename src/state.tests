@@ -130,6 +130,15 @@ test "stretches of any size have each of a span's records once, in order from ei
   expect state.walk(Span { since, until }, :newest_first, size) == expected.reversed()
 }
 
+test "records from before the chronicle are entered once each, in steps of any size" (seed: u64) {
+  var rng = random.new(seed)
+  var state = State { ..make_busy_state(edit rng), chronicle: chronicle.new() }
+  while state.first_unentered is not none { state.enter_old_records(1 + rng.below(5)) }
+  _ = state.hear(packet(2, 1, 0, [], record(1)))
+  state.enter_old_records(5)
+  expect state.walk(span.always, :oldest_first, 3) == state.in_time_order()
+}
+
 test "a datagram that comes again adds nothing to the chronicle" {
   bytes = packet(1, 10, 0, [0xaa], record(1))
   expect after_hearing([bytes, bytes]).chronicle.save_count == 1
