@@ -61,6 +61,7 @@ A request is one line. A reply is any number of lines, and then one that begins 
 |-|-|
 | `UPLOAD size` | Followed by that many bytes of JSON. Answers `OK stored` once it's on disk, `OK unchanged` for a repeat, `ERR conflict` if the build has a different dictionary, or `ERR dictionary` and the mistake |
 | `READ [selectors] [WHERE conditions]` | Records, by boot and then by sequence number |
+| `TIMELINE [selectors] [WHERE conditions]` | The same lines in order of listed time, with ties in READ's order |
 | `UNDECODED [selectors]` | Just the records that are still raw |
 | `BOOTS` | Each boot, numbered in the order that they were first heard from, with its build and how many records it has and has lost |
 | `WANTED` | The builds that were announced but have no dictionary |

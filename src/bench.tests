@@ -114,7 +114,10 @@ fn make_condition(edit rng: Rng) -> Condition {
   }
 }
 
-pub fn Filter.request(self) -> Text {
+pub type Order = by_boot | by_time
+
+pub fn Filter.request(self, order: Order = :by_boot) -> Text {
+  command = if order is :by_boot { "READ" } else { "TIMELINE" }
   selector: Text = match @selector {
     :everything => ""
     :unit(number) => "unit={number}"
@@ -124,7 +127,7 @@ pub fn Filter.request(self) -> Text {
     :no_records => "limit=0"
   }
 
-  "READ {selector} WHERE {@conditions.map(it => it.written()).join(" AND ")}"
+  "{command} {selector} WHERE {@conditions.map(it => it.written()).join(" AND ")}"
 }
 
 fn Condition.written(self) -> Text {
@@ -252,16 +255,33 @@ fn Model.chosen_boots(self, selector: Selector) -> List<Heard> {
 }
 
 // `arguments` is none if the record is raw.
-data Line { text: Text, arguments: List<Argument>? = none }
+data Line { text: Text, arguments: List<Argument>? = none, arrived: Int = 0 }
 
-fn Model.lines(self, selector: Selector = :everything) -> List<Line> {
+// Counts the datagrams that came before this record first did. No two come in one millisecond.
+fn Model.arrival(self, boot: Heard, sequence: Int, record: [u8]) -> Int {
+  own = boot.datagrams[0]
+  @sent.find_where(it => {
+    (it.unit, it.nonce) == (own.unit, own.nonce)
+      and it.records.get(sequence - it.first) is some(sent)
+      and sent == record
+  }) else panic("it was sent")
+}
+
+fn Model.lines(self, selector: Selector = :everything, order: Order = :by_boot) -> List<Line> {
   if selector is :no_records { return [] }
-  @chosen_boots(selector).flat_map(boot => boot.records().filter_map(((sequence, record)) => {
-    message: Text = if record.size < 2 { "?" } else { "{Int(record[0]) + 256 * Int(record[1])}" }
-    if selector is :message(number) and message != "{number}" { return none }
-    body = @body(boot, record)
-    Line { ..body, text: "{boot.label()} seq={sequence} message={message} {body.text}" }
-  }))
+  lines = @chosen_boots(selector)
+    .flat_map(boot => boot.records().filter_map(((sequence, record)) => {
+      message: Text = if record.size < 2 { "?" } else { "{Int(record[0]) + 256 * Int(record[1])}" }
+      if selector is :message(number) and message != "{number}" { return none }
+      body = @body(boot, record)
+      Line {
+        ..body,
+        text: "{boot.label()} seq={sequence} message={message} {body.text}",
+        arrived: @arrival(boot, sequence, record),
+      }
+    }))
+
+  if order is :by_boot { lines } else { lines.sorted_by(it => it.arrived) }
 }
 
 fn Model.body(self, boot: Heard, record: [u8]) -> Line {
@@ -281,13 +301,15 @@ fn raw(mark: Str, bytes: [u8]) -> Line { Line { text: "{mark}: <{codec.hex(bytes
 
 fn reply(lines: [Text], note: Str = "") -> List<Text> { lines + ["OK {lines.size}{note}"] }
 
-pub fn Model.read(self) -> List<Text> { reply(@lines().map(it => it.text)) }
+pub fn Model.read(self, order: Order = :by_boot) -> List<Text> {
+  reply(@lines(order: order).map(it => it.text))
+}
 
 pub fn Model.undecoded(self) -> List<Text> {
   reply(@lines().filter(it => it.arguments is none).map(it => it.text))
 }
 
-pub fn Model.filtered(self, filter: Filter) -> List<Text> {
+pub fn Model.filtered(self, filter: Filter, order: Order = :by_boot) -> List<Text> {
   boots = @chosen_boots(filter.selector)
   builds = boots.filter_map(it => it.known_build()).filter(it => @uploaded.has(it.id))
   candidates = builds.flat_map(build => match filter.selector {
@@ -305,7 +327,7 @@ pub fn Model.filtered(self, filter: Filter) -> List<Text> {
     ]
   }
 
-  lines = @lines(filter.selector)
+  lines = @lines(filter.selector, order)
   found = lines.filter(line => {
     line.arguments is some(arguments) and filter.conditions.all(it => it.passes(arguments))
   })

@@ -7,11 +7,7 @@ import ./unit
 import ./upload
 
 fn search_of(filter: Str) -> Search {
-  search.parse(
-    "WHERE {filter}".words().map(word => copy word),
-    only_undecoded: false,
-    Moment.epoch(),
-  )
+  search.parse("WHERE {filter}".words().map(word => copy word), :read, Moment.epoch())
 }
 
 // Returns "fits", or the refusal's number and reason.

@@ -3,7 +3,7 @@ import random
 import time
 import server/scenarios {
   power_loss, set_disk_fault, start, write_bytes, write_bytes_until, udp_connect_to, wait,
-  send_sigterm, checkpoint, kill,
+  send_sigterm, checkpoint, kill, move_clock,
 }
 import ./bench
 import ./unit { packet, record }
@@ -542,6 +542,51 @@ test "a dictionary that comes during a search can't make a mistyped filter look 
   })
 }
 
+// ## Timelines
+
+fn repeated(count: Int, one: [u8]) -> List<u8> { List.filled(count, copy one).flat_map(it => it) }
+
+test "a timeline goes by listed time, even if the clock is set back, and takes READ's selectors" {
+  with_server(() => {
+    transmit(packet(7, 1, 1, [0xaa], record(1)))
+    transmit(packet(8, 1, 0, [0xbb], record(2) + record(1)))
+    transmit(packet(7, 1, 0, [], record(2)))
+    move_clock(-1h)
+    transmit(packet(9, 1, 0, [], record(1)))
+    move_clock(1h)
+    for (selectors, expected) in [
+      ("", "3/0 1/1 2/0 2/1 1/0"),
+      ("limit=3", "3/0 1/1 2/0"),
+      ("limit=0", ""),
+      ("unit=7,9", "3/0 1/1 1/0"),
+      ("boot=1", "1/1 1/0"),
+      ("boot=4", ""),
+      ("build=bb", "2/0 2/1"),
+      ("message=2", "2/0 1/0"),
+      ("from=1", "1/1 2/1"),
+      ("since=1m", "1/1 2/0 2/1 1/0"),
+      ("until={time_of("READ unit=8")}", "3/0 1/1"),
+      ("since=1m until=1h", ""),
+    ] {
+      expect places("TIMELINE {selectors}") == expected
+    }
+  })
+}
+
+test "records with one listed time are in READ's order, however many there are" {
+  with_server(() => {
+    for number in [7, 8] { transmit(packet(u32(number), 1, 0, [], [])) }
+    starts: List<(u32, u32)> = [(8, 0), (7, 1001), (7, 0)]
+    _ = tasks.map(starts, ((number, first)) => {
+      write_bytes("bench", packet(number, 1, first, [], repeated(1001, record(1))), 0s)
+    })
+
+    wait(1s)
+    expect time_of("READ unit=7") == time_of("READ unit=8")
+    expect ask("TIMELINE") == ask("READ") and ask("READ").last() == "OK 3003"
+  })
+}
+
 // ## Order, races and failures
 
 // Few units, builds and numbers, so that events often overlap, repeat and contradict each other.
@@ -644,12 +689,15 @@ test "through late uploads, damage and restarts, every listing agrees with a pla
       carry_out(event)
       model.note(event)
       expect ask("READ", engineer) == model.read()
+      expect ask("TIMELINE", engineer) == model.read(:by_time)
 
       match rng.below(4) {
         0 => { expect ask("BOOTS", engineer) == model.list_boots() }
         1 => { expect ask("UNDECODED", engineer) == model.undecoded() }
         else => for filter in bench.make_filters(edit rng) {
-          expect ask(filter.request(), engineer) == model.filtered(filter)
+          for order in bench.Order.all {
+            expect ask(filter.request(order), engineer) == model.filtered(filter, order)
+          }
         }
       }
     }
@@ -706,6 +754,7 @@ test "whatever fails, what was confirmed or shown is kept, and a repeat isn't sh
 
     kept = ask("READ", "later")
     expect kept.last() == "OK 2" or (kept == ["OK 0"] and seen == "")
+    expect ask("TIMELINE", "later") == kept
     again = upload("aa", [`Speed {x:u8}`], "later")
     expect again == "OK unchanged aa" or (again == "OK stored aa" and reply != "OK stored aa")
 

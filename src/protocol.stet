@@ -1,6 +1,6 @@
 // Parses a line from a build machine or an engineer into a request. README.md lists the commands.
 import shlex
-import ./search { Search }
+import ./search { Command, Search }
 
 const max_upload_size = 16 << 20
 
@@ -20,8 +20,9 @@ pub fn parse(line: [u8], now: Moment) -> Request fails BadRequest {
       upload_size(arguments)
         else fail :fatal("UPLOAD takes a size of at most {max_upload_size} bytes")
     )
-    "READ" => :records(parse_search(arguments, only_undecoded: false, now))
-    "UNDECODED" => :records(parse_search(arguments, only_undecoded: true, now))
+    "READ" => :records(parse_search(arguments, :read, now))
+    "UNDECODED" => :records(parse_search(arguments, :undecoded, now))
+    "TIMELINE" => :records(parse_search(arguments, :timeline, now))
     "BOOTS" | "WANTED" | "STATUS" if arguments != "" => fail :minor("{command} takes no arguments")
     "BOOTS" => :boots
     "WANTED" => :wanted
@@ -32,7 +33,7 @@ pub fn parse(line: [u8], now: Moment) -> Request fails BadRequest {
 
 fn upload_size(text: Str) -> UploadSize? { UploadSize.of(try text.parse_digits(10)) }
 
-fn parse_search(text: Str, only_undecoded: Bool, now: Moment) -> Search fails BadRequest {
+fn parse_search(text: Str, command: Command, now: Moment) -> Search fails BadRequest {
   words = shlex.split(text) else fail :minor("a quote isn't closed")
-  search.parse(words, only_undecoded, now) catch e { fail :minor(e.why) }
+  search.parse(words, command, now) catch e { fail :minor(e.why) }
 }

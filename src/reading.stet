@@ -8,13 +8,15 @@ import server/store
 import ./boot { Boot, Build }
 import ./build_id { BuildId }
 import ./candidates { Candidates }
+import ./chronicle { Entry }
 import ./dictionary { Dictionary }
 import ./expansion { Expansion }
 import ./printable
 import ./reports
 import ./search { Search }
 import ./shelf { Shelf }
-import ./state { database, Page, RecordKey, StoredRecord }
+import ./state { database, Page, RecordKey, Selection, StoredRecord }
+import ./timeline
 
 const records_per_page = 500
 const max_unsent_bytes = 32 << 10
@@ -23,8 +25,10 @@ type Listing {
   search: Search,
   first_boot: Int,
   last_boot: Int,
+  last_save: Int,
   candidates: Candidates,
   shelf: Shelf = shelf.new(),
+  lacking: Set<BuildId> = Set(),  // The builds that a timeline has found no dictionary for.
   unsent: Text = "",
   shown: Int = 0,
   unsearchable: Int = 0,
@@ -34,18 +38,19 @@ type Listing {
 pub fn list_records(edit connection: listener.Connection, search: Search) -> Text {
   claim never uses listener.Connection.send except [Listing.send]
 
-  boot_count = database.state().boot_count
+  (boot_count, last_save) = (database.state().boot_count, database.state().chronicle.save_count)
   var listing = Listing {
     search,
     first_boot: max(search.boot else 1, 1),
     last_boot: min(search.boot else boot_count, boot_count),
+    last_save,
     candidates: candidates.new(search),
   }
 
   listing.check_filter(may_put_off: true)
-  for number in listing.first_boot..=listing.last_boot {
-    if listing.is_full() { break }
-    listing.add_boot(edit connection, number)
+  match search.command {
+    :read | :undecoded => listing.add_by_boot(edit connection)
+    :timeline => listing.add_by_time(edit connection)
   }
 
   listing.check_filter(may_put_off: false)
@@ -92,6 +97,15 @@ fn read_dictionary(build: BuildId) -> Frozen<Dictionary>? {
 
 fn Listing.is_full(self) -> Bool { @search.limit == @shown }
 
+// ## In order of boot
+
+fn Listing.add_by_boot(edit self, edit connection: listener.Connection) {
+  for number in @first_boot..=@last_boot {
+    if @is_full() { break }
+    @add_boot(edit connection, number)
+  }
+}
+
 fn Listing.add_boot(edit self, edit connection: listener.Connection, number: Int) {
   var start: RecordKey? = (number, @search.first_sequence, 0)
   while start is some(key) and not @is_full() {
@@ -110,7 +124,7 @@ fn Listing.add_page(edit self, edit connection: listener.Connection, page: Page)
     build == page.boot.build and any (_, stored) in page.records { stored.record == record }
   }
 
-  @load_dictionary(page.boot.build)
+  if page.boot.build is :known(id) { _ = @load_dictionary(id) }
   for (key, stored) in page.records {
     @add_record(page.boot, key, stored)
     if @is_full() { break }
@@ -120,11 +134,52 @@ fn Listing.add_page(edit self, edit connection: listener.Connection, page: Page)
   @send(edit connection)
 }
 
-fn Listing.load_dictionary(edit self, build: Build) {
-  :known(id) = build else return
-  @shelf.stock(id, () => read_dictionary(id))
-  own = @shelf.loaded.first_where(each => each.build == id) else return
+// ## In order of time
+
+fn Listing.add_by_time(edit self, edit connection: listener.Connection) {
+  var walk = timeline.walk(@search.span, :oldest_first)
+  while not @is_full() and walk.next_page() is some(entries) {
+    @add_selection(edit connection, @look_up(entries))
+  }
+}
+
+// Later saves are left out, or a listing that's read slowly might never end.
+fn Listing.covers(self, entry: Entry) -> Bool {
+  (number, sequence, _) = entry.key
+  entry.save <= @last_save
+    and @first_boot <= number <= @last_boot
+    and sequence >= @search.first_sequence
+}
+
+fn Listing.look_up(self, entries: [Entry]) -> Selection {
+  timeline.look_up(entries.filter(entry => @covers(entry)), row => @search.covers_boot(row))
+}
+
+fn Listing.add_selection(edit self, edit connection: listener.Connection, selection: Selection) {
+  for (entry, stored) in selection.records {
+    row = selection.boot_of(entry)
+    @load_unless_lacking(row.build)
+    @add_record(row, entry.key, stored)
+    if @is_full() { break }
+    if @unsent.size >= max_unsent_bytes { @send(edit connection) }
+  }
+
+  @send(edit connection)
+}
+
+// Boots may take turns with each record, which is too often to ask the store again.
+fn Listing.load_unless_lacking(edit self, build: Build) {
+  if build is :known(id) and not @lacking.has(id) and not @load_dictionary(id) { @lacking.add(id) }
+}
+
+// ## Each record
+
+// Returns false if the build has no dictionary.
+fn Listing.load_dictionary(edit self, build: BuildId) -> Bool {
+  @shelf.stock(build, () => read_dictionary(build))
+  own = @shelf.loaded.first_where(each => each.build == build) else return false
   @candidates.add(own.value, let_others_run)
+  true
 }
 
 fn Listing.add_record(edit self, row: Boot, key: RecordKey, stored: StoredRecord) {

@@ -6,8 +6,10 @@ import ./datagram { Record }
 import ./expansion { Expansion }
 import ./span { Span }
 
+pub type Command = read | undecoded | timeline
+
 pub data Search {
-  only_undecoded: Bool = false,
+  command: Command = :read,
   units: Set<u32> = Set(),  // It's empty if any unit will do.
   boot: Int? = none,
   build: BuildId? = none,
@@ -33,7 +35,7 @@ pub type Verdict = wanted | unwanted | unsearchable
 pub fn Search.judge(self, expanded: Expansion) -> Verdict {
   match expanded {
     :raw(_) => if @conditions.is_empty() { :wanted } else { :unsearchable }
-    :decoded(_) if @only_undecoded => :unwanted
+    :decoded(_) if @command is :undecoded => :unwanted
     :decoded(decoded) => if @conditions.all(it => it.holds(decoded.arguments)) {
       :wanted
     } else {
@@ -49,11 +51,11 @@ fn refuse(why: Str) -> never fails InvalidSearch { fail InvalidSearch { why } }
 type Selector = unit | boot | build | message | from | since | until | limit
 
 // Reads the words of a search such as "unit=7 limit=20 WHERE speed > 100 AND gear = drive".
-pub fn parse(words: [Text], only_undecoded: Bool, now: Moment) -> Search fails InvalidSearch {
-  var search = Search { only_undecoded }, given = List<Selector>()
+pub fn parse(words: [Text], command: Command, now: Moment) -> Search fails InvalidSearch {
+  var search = Search { command }, given = List<Selector>()
   for at, word in words {
     if word == "WHERE" {
-      if only_undecoded { refuse("an undecoded record has no values to test") }
+      if command is :undecoded { refuse("an undecoded record has no values to test") }
       search.conditions = parse_conditions(words[at + 1..])
       break
     }

@@ -2,7 +2,7 @@ import ./span { Span }
 
 const now = Moment.from_seconds(100)
 
-fn parsed(line: Str) -> Search { parse(line.words().map(word => copy word), false, now) }
+fn parsed(line: Str) -> Search { parse(line.words().map(word => copy word), :read, now) }
 
 fn refusal(line: Str) -> Text {
   _ = parsed(line) catch e { return e.why }

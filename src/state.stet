@@ -5,7 +5,7 @@ import server/saved_state
 import server/store
 import ./boot { Boot, Build }
 import ./build_id { BuildId }
-import ./chronicle { Chronicle, News }
+import ./chronicle { Chronicle, Entry, News }
 import ./datagram { BootId, Datagram, Record }
 import ./dictionary { Dictionary }
 
@@ -132,6 +132,35 @@ pub fn State.page(self, start: RecordKey, size: Int, is_wanted: fn(Boot) -> Bool
   var records = @records.all().under(start.0).from(start).limit(size + 1).to_list()
   next = if records.size > size { records.pop().map(it => it.0) } else { none }
   Page { boot: row, records, next }
+}
+
+// Records of any boots. As in a page, the boots are as they were at the same moment.
+pub data Selection { boots: Map<Int, Boot>, records: List<(Entry, StoredRecord)> }
+
+pub fn Selection.boot_of(self, entry: Entry) -> read Boot {
+  @boots.get(entry.key.0) else panic("a selection has its records' boots")
+}
+
+// Keeps the entries' order, and leaves out those whose boot isn't wanted.
+pub fn State.look_up(self, entries: [Entry], is_wanted: fn(Boot) -> Bool) -> Selection {
+  var found = Selection { boots: Map(), records: [] }, unwanted = Set<Int>()
+  for entry in entries {
+    number = entry.key.0
+    if unwanted.has(number) { continue }
+    if not found.boots.has(number) {
+      row = @boots.get(number) else panic("a numbered boot has a row")
+      if not is_wanted(row) {
+        unwanted.add(number)
+        continue
+      }
+
+      found.boots[number] = row
+    }
+
+    found.records.push((entry, @records.get(entry.key) else panic("an entry has a record")))
+  }
+
+  found
 }
 
 // This has to be finished before any datagram is added, or its records would be entered twice.
