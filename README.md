@@ -69,6 +69,8 @@ A request is one line. A reply is any number of lines, and then one that begins 
 
 The selectors are `unit=` (one, or a list such as `7,8`), `boot=`, `build=`, `message=`, `from=` (a sequence number), `since=`, `until=` and `limit=`.
 
+`limit=N` keeps the first N lines. TIMELINE can take `last=N` in its place, which keeps the last N, still oldest first. If N is reached, `undecoded=` counts only the raw records that were passed on the way from that end.
+
 `since=` and `until=` go by a record's listed time. `since=` includes its moment, and `until=` doesn't. Each takes a time as it's listed, with or without milliseconds, or an age such as `90s`, `5m`, `2h` or `1d`. Like `from=`, they narrow `undecoded=` and play no part in refusing a filter.
 
 A condition is three words, such as `gear = reverse`, and `AND` joins several. Write a value as a listing shows it, and quote it as in a shell. The operators are `=`, `!=`, `<`, `<=`, `>`, `>=`, and `has` for flags or part of a text. An array passes if any item does, or for `!=` if none is equal, and `cells[0]` picks one item. `undecoded=` on the last line counts the raw records that the conditions couldn't look into.

@@ -114,10 +114,21 @@ fn make_condition(edit rng: Rng) -> Condition {
   }
 }
 
-pub type Order = by_boot | by_time
+// The last two are timelines that keep just so many lines.
+pub type Order = by_boot | by_time | first(Int) | last(Int)
+
+pub fn make_order(edit rng: Rng) -> Order {
+  pick(edit rng, [Order.by_time, :first(1 + rng.below(3)), :last(rng.below(4))])
+}
 
 pub fn Filter.request(self, order: Order = :by_boot) -> Text {
-  command = if order is :by_boot { "READ" } else { "TIMELINE" }
+  command: Text = match order {
+    :by_boot => "READ"
+    :first(count) if @selector is not :no_records => "TIMELINE limit={count}"
+    :last(count) if @selector is not :no_records => "TIMELINE last={count}"
+    else => "TIMELINE"
+  }
+
   selector: Text = match @selector {
     :everything => ""
     :unit(number) => "unit={number}"
@@ -327,12 +338,26 @@ pub fn Model.filtered(self, filter: Filter, order: Order = :by_boot) -> List<Tex
     ]
   }
 
-  lines = @lines(filter.selector, order)
-  found = lines.filter(line => {
-    line.arguments is some(arguments) and filter.conditions.all(it => it.passes(arguments))
-  })
+  var lines = @lines(filter.selector, order)
+  match order {
+    :first(count) => while filter.found(lines.first_items(max(lines.size - 1, 0))).size >= count {
+      _ = lines.pop()
+    }
+    :last(count) => while not lines.is_empty() and filter.found(lines[1..]).size >= count {
+      _ = lines.remove(0)
+    }
+    :by_boot | :by_time => {}
+  }
 
-  reply(found.map(it => it.text), " undecoded={lines.count(it => it.arguments is none)}")
+  reply(filter.found(lines), " undecoded={lines.count(it => it.arguments is none)}")
+}
+
+fn Filter.found(self, lines: [Line]) -> List<Text> {
+  lines
+    .filter(line => {
+      line.arguments is some(arguments) and @conditions.all(it => it.passes(arguments))
+    })
+    .map(it => it.text)
 }
 
 pub fn Model.list_boots(self) -> List<Text> {

@@ -558,6 +558,10 @@ test "a timeline goes by listed time, even if the clock is set back, and takes R
       ("", "3/0 1/1 2/0 2/1 1/0"),
       ("limit=3", "3/0 1/1 2/0"),
       ("limit=0", ""),
+      ("last=2", "2/1 1/0"),
+      ("last=0", ""),
+      ("last=9 unit=7", "1/1 1/0"),
+      ("last=1 until=1m", "3/0"),
       ("unit=7,9", "3/0 1/1 1/0"),
       ("boot=1", "1/1 1/0"),
       ("boot=4", ""),
@@ -584,6 +588,7 @@ test "records with one listed time are in READ's order, however many there are" 
     wait(1s)
     expect time_of("READ unit=7") == time_of("READ unit=8")
     expect ask("TIMELINE") == ask("READ") and ask("READ").last() == "OK 3003"
+    expect ask("TIMELINE last=2500") == ask("READ")[503..3003] + ["OK 2500"]
   })
 }
 
@@ -695,7 +700,7 @@ test "through late uploads, damage and restarts, every listing agrees with a pla
         0 => { expect ask("BOOTS", engineer) == model.list_boots() }
         1 => { expect ask("UNDECODED", engineer) == model.undecoded() }
         else => for filter in bench.make_filters(edit rng) {
-          for order in bench.Order.all {
+          for order in [:by_boot, bench.make_order(edit rng)] {
             expect ask(filter.request(order), engineer) == model.filtered(filter, order)
           }
         }

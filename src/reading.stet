@@ -50,6 +50,7 @@ pub fn list_records(edit connection: listener.Connection, search: Search) -> Tex
   listing.check_filter(may_put_off: true)
   match search.command {
     :read | :undecoded => listing.add_by_boot(edit connection)
+    :timeline if search.last is some(count) => listing.add_last(edit connection, count)
     :timeline => listing.add_by_time(edit connection)
   }
 
@@ -141,6 +142,37 @@ fn Listing.add_by_time(edit self, edit connection: listener.Connection) {
   while not @is_full() and walk.next_page() is some(entries) {
     @add_selection(edit connection, @look_up(entries))
   }
+}
+
+// It finds them all before it writes one, since their lines could take far more memory.
+fn Listing.add_last(edit self, edit connection: listener.Connection, count: Int) {
+  found = @find_last(count)
+  for entries in found.chunks(timeline.entries_per_page) {
+    @add_selection(edit connection, @look_up(entries))
+  }
+}
+
+// Returns them oldest first, and counts the raw records that it passes.
+fn Listing.find_last(edit self, count: Int) -> List<Entry> {
+  var walk = timeline.walk(@search.span, :newest_first), found = List<Entry>()
+  while found.size < count and walk.next_page() is some(entries) {
+    selection = @look_up(entries)
+    for (entry, stored) in selection.records {
+      if not @search.covers_record(stored.received, stored.record) { continue }
+      build = selection.boot_of(entry).build
+      @load_unless_lacking(build)
+      match @search.judge(expansion.expand(build, @shelf.loaded, stored.record)) {
+        :wanted => found.push(entry)
+        :unsearchable => @unsearchable += 1
+        :unwanted => {}
+      }
+
+      if found.size == count { break }
+    }
+  }
+
+  found.reverse()
+  found
 }
 
 // Later saves are left out, or a listing that's read slowly might never end.

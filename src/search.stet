@@ -17,6 +17,7 @@ pub data Search {
   first_sequence: Int = 0,
   span: Span = span.always,
   limit: Int? = none,
+  last: Int? = none,
   conditions: List<Condition> = [],
 }
 
@@ -48,11 +49,18 @@ pub data InvalidSearch { why: Text }
 
 fn refuse(why: Str) -> never fails InvalidSearch { fail InvalidSearch { why } }
 
-type Selector = unit | boot | build | message | from | since | until | limit
+type Selector = unit | boot | build | message | from | since | until | limit | last
+
+table Command.takes(self, selector: Selector) -> Bool {
+  :timeline           | _     => true
+  :read or :undecoded | :last => false
+  :read or :undecoded | _     => true
+}
 
 // Reads the words of a search such as "unit=7 limit=20 WHERE speed > 100 AND gear = drive".
 pub fn parse(words: [Text], command: Command, now: Moment) -> Search fails InvalidSearch {
   var search = Search { command }, given = List<Selector>()
+  selectors = Selector.all.filter(it => command.takes(it))
   for at, word in words {
     if word == "WHERE" {
       if command is :undecoded { refuse("an undecoded record has no values to test") }
@@ -61,13 +69,14 @@ pub fn parse(words: [Text], command: Command, now: Moment) -> Search fails Inval
     }
 
     (name, text) = word.cut('=')
-    selector = Selector.from_name(name)
-      else refuse("a selector is one of {Selector.all.map(it => "{it.name}=").join(" ")}")
+    selector = selectors.first_where(it => it.name == name)
+      else refuse("a selector is one of {selectors.map(it => "{it.name}=").join(" ")}")
     if given.has(selector) { refuse("{selector.name} is given twice") }
     given.push(selector)
     search.select(selector, text else refuse("{selector.name} needs a value"), now)
   }
 
+  if given.has(:limit) and given.has(:last) { refuse("limit and last can't both be given") }
   search
 }
 
@@ -95,6 +104,7 @@ fn Search.select(edit self, selector: Selector, text: Str, now: Moment) {
     :since => @span.since = parse_time(selector, text, now)
     :until => @span.until = parse_time(selector, text, now)
     :limit => @limit = parse_number(selector, text)
+    :last => @last = parse_number(selector, text)
   }
 }
 

@@ -2,10 +2,12 @@ import ./span { Span }
 
 const now = Moment.from_seconds(100)
 
-fn parsed(line: Str) -> Search { parse(line.words().map(word => copy word), :read, now) }
+fn parsed(line: Str, command: Command = :read) -> Search {
+  parse(line.words().map(word => copy word), command, now)
+}
 
-fn refusal(line: Str) -> Text {
-  _ = parsed(line) catch e { return e.why }
+fn refusal(line: Str, command: Command = :read) -> Text {
+  _ = parsed(line, command) catch e { return e.why }
   "accepted"
 }
 
@@ -33,6 +35,14 @@ test "a selector that can't be right is refused, and doesn't just find nothing" 
   expect refusal("until=5")
     == "until must be a time as it's listed, or an age such as 90s, 5m, 2h or 1d"
   expect refusal("build=abc") == "build must be 1 to 32 bytes in hex"
+}
+
+test "only a timeline takes last, and not with a limit" {
+  expect parsed("last=5", :timeline).last == 5
+  expect refusal("last=5", each(:read, :undecoded))
+    == "a selector is one of unit= boot= build= message= from= since= until= limit="
+  expect refusal(each("last=1 limit=1", "limit=0 last=0 WHERE a > 1"), :timeline)
+    == "limit and last can't both be given"
 }
 
 test "a condition that can't be read is refused" {

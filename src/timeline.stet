@@ -5,7 +5,7 @@ import ./chronicle { Direction, Entry }
 import ./span { Span }
 import ./state { database, Selection }
 
-const entries_per_page = 500
+pub const entries_per_page = 500
 
 pub type Walk { rest: Span?, direction: Direction, pages: Deque<List<Entry>> = Deque() }
 
