@@ -336,6 +336,8 @@ test "selectors narrow a listing" {
   })
 }
 
+fn repeated(count: Int, one: [u8]) -> List<u8> { List.filled(count, copy one).flat_map(it => it) }
+
 // The time that's listed for the first record that the request finds.
 fn time_of(request: Str) -> Text { copy send("engineer", "{request}\n").cut(' ').0 }
 
@@ -356,6 +358,20 @@ test "a span has its first moment and not its last, and plays no part in a refus
     expect ask("READ since=1m until=1h") == ["OK 0"]
     expect ask("READ since=1m WHERE x > 5") == ["OK 0 undecoded=1"]
     expect ask("READ until=1h WHERE y > 5") == ["ERR condition 1 the name y is unknown"]
+  })
+}
+
+test "a span has each of its records once, among versions, gaps and records that came late" {
+  with_server(() => {
+    transmit(packet(7, 1, 10, [], repeated(1200, record(1))))
+    wait(2m)
+    transmit(packet(7, 1, 1210, [], repeated(600, record(1))))
+    for sequence in [1000, 0, 499, 500, 9] { transmit(packet(7, 1, u32(sequence), [], [1])) }
+    newest = List.filled_by(600, i => "1/{1210 + i}").join(" ")
+    expect places("READ since=1m") == "1/0 1/9 1/499 1/500 1/1000 {newest}"
+    expect places("READ since=1m from=500 limit=3") == "1/500 1/1000 1/1210"
+    expect places("READ until=1m") == List.filled_by(1200, i => "1/{10 + i}").join(" ")
+    expect ask("READ since=1h") == ask("READ")
   })
 }
 
@@ -544,8 +560,6 @@ test "a dictionary that comes during a search can't make a mistyped filter look 
 
 // ## Timelines
 
-fn repeated(count: Int, one: [u8]) -> List<u8> { List.filled(count, copy one).flat_map(it => it) }
-
 test "a timeline goes by listed time, even if the clock is set back, and takes READ's selectors" {
   with_server(() => {
     transmit(packet(7, 1, 1, [0xaa], record(1)))
@@ -694,6 +708,7 @@ test "through late uploads, damage and restarts, every listing agrees with a pla
       carry_out(event)
       model.note(event)
       expect ask("READ", engineer) == model.read()
+      expect ask("READ since=1d", engineer) == model.read()
       expect ask("TIMELINE", engineer) == model.read(:by_time)
 
       match rng.below(4) {

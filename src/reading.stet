@@ -15,6 +15,7 @@ import ./printable
 import ./reports
 import ./search { Search }
 import ./shelf { Shelf }
+import ./span
 import ./state { database, Page, RecordKey, Selection, StoredRecord }
 import ./timeline
 
@@ -98,21 +99,55 @@ fn read_dictionary(build: BuildId) -> Frozen<Dictionary>? {
 
 fn Listing.is_full(self) -> Bool { @search.limit == @shown }
 
+// Later saves are left out, or a listing that's read slowly might never end.
+fn Listing.covers(self, entry: Entry) -> Bool {
+  (number, sequence, _) = entry.key
+  entry.save <= @last_save
+    and @first_boot <= number <= @last_boot
+    and sequence >= @search.first_sequence
+}
+
 // ## In order of boot
 
+// A boot's records from one sequence number through another.
+data Run { number: Int, first: Int, last: Int = Int.max_value() }
+
 fn Listing.add_by_boot(edit self, edit connection: listener.Connection) {
+  if @search.span != span.always {
+    for run in @runs_in_span() { @add_run(edit connection, run) }
+    return
+  }
+
   for number in @first_boot..=@last_boot {
     if @is_full() { break }
-    @add_boot(edit connection, number)
+    @add_run(edit connection, Run { number, first: @search.first_sequence })
   }
 }
 
-fn Listing.add_boot(edit self, edit connection: listener.Connection, number: Int) {
-  var start: RecordKey? = (number, @search.first_sequence, 0)
+// Returns runs that hold all of the span's records, in order. Each stays within a page's worth of
+// sequence numbers, so a record that came late doesn't bring in the rest of its boot.
+fn Listing.runs_in_span(self) -> List<Run> {
+  var walk = timeline.walk(@search.span, :oldest_first), runs = Map<(Int, Int), Run>()
+  while not @is_full() and walk.next_page() is some(entries) {
+    for entry in entries {
+      if not @covers(entry) { continue }
+      (number, sequence, _) = entry.key
+      alone = Run { number, first: sequence, last: sequence }
+      edit run = runs.get_or_insert((number, sequence / records_per_page), alone)
+      run.first = min(run.first, sequence)
+      run.last = max(run.last, sequence)
+    }
+  }
+
+  runs.values().sorted_by(run => (run.number, run.first))
+}
+
+fn Listing.add_run(edit self, edit connection: listener.Connection, run: Run) {
+  var start: RecordKey? = (run.number, run.first, 0)
   while start is some(key) and not @is_full() {
     page = store.read_state(
       database.state(),
-      state => state.page(key, records_per_page, row => @search.covers_boot(row)),
+      state => state.page(key, records_per_page, row => @search.covers_boot(row), run.last),
     ) else return
     @add_page(edit connection, page)
     start = page.next
@@ -173,14 +208,6 @@ fn Listing.find_last(edit self, count: Int) -> List<Entry> {
 
   found.reverse()
   found
-}
-
-// Later saves are left out, or a listing that's read slowly might never end.
-fn Listing.covers(self, entry: Entry) -> Bool {
-  (number, sequence, _) = entry.key
-  entry.save <= @last_save
-    and @first_boot <= number <= @last_boot
-    and sequence >= @search.first_sequence
 }
 
 fn Listing.look_up(self, entries: [Entry]) -> Selection {

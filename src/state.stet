@@ -115,7 +115,13 @@ pub fn State.boots_between(self, first: Int, last: Int) -> List<(Int, Boot)> {
 pub data Page { boot: Boot, records: List<(RecordKey, StoredRecord)>, next: RecordKey? }
 
 // Returns none if the boot isn't wanted.
-pub fn State.page(self, start: RecordKey, size: Int, is_wanted: fn(Boot) -> Bool) -> Page? {
+pub fn State.page(
+  self,
+  start: RecordKey,
+  size: Int,
+  is_wanted: fn(Boot) -> Bool,
+  last_sequence: Int = Int.max_value(),
+) -> Page? {
   // A page has only its own boot's records, each under its own key.
   claim if result is some(page) {
     @boots.row(start.0) == page.boot
@@ -129,7 +135,12 @@ pub fn State.page(self, start: RecordKey, size: Int, is_wanted: fn(Boot) -> Bool
 
   row = @boots.get(start.0) else panic("a numbered boot has a row")
   if not is_wanted(row) { return none }
-  var records = @records.all().under(start.0).from(start).limit(size + 1).to_list()
+  var records = @records.all()
+    .under(start.0)
+    .from(start)
+    .through((start.0, last_sequence))
+    .limit(size + 1)
+    .to_list()
   next = if records.size > size { records.pop().map(it => it.0) } else { none }
   Page { boot: row, records, next }
 }
