@@ -63,6 +63,7 @@ A request is one line. A reply is any number of lines, and then one that begins 
 | `READ [selectors] [WHERE conditions]` | Records, by boot and then by sequence number |
 | `TIMELINE [selectors] [WHERE conditions]` | The same lines in order of listed time, with ties in READ's order |
 | `UNDECODED [selectors]` | Just the records that are still raw |
+| `WATCH [selectors] [WHERE conditions]` | Records as they're saved, until the client sends a line. See [Watching](#watching) |
 | `BOOTS` | Each boot, numbered in the order that they were first heard from, with its build and how many records it has and has lost |
 | `WANTED` | The builds that were announced but have no dictionary |
 | `STATUS` | Since the start: datagrams, those with an unreadable header, and records that are still unsaved or were dropped for lack of room |
@@ -97,6 +98,11 @@ A raw record shows its arguments in hex, after one of these marks:
 | `unknown_message` | The dictionary doesn't have its number |
 | `misfit` | It has too few or too many bytes for its arguments |
 | `torn` | The datagram ended partway through it. The hex is all that came, from the message number on |
+
+## Watching
+`WATCH` takes `unit=`, `boot=`, `build=`, `message=`, `since=` and conditions. With `since=`, it first lists what TIMELINE would. Then it sends the line `watching`, and stays open. Its records are those saved after it began, from new boots too, and with `since=`, all from that time on.
+- Any line from the client ends it, and isn't run as a request. What's ready is shown first. The last line is `OK` and the number of record lines sent. The connection then takes requests again.
+- A quiet watch is never closed as idle, and a shutdown closes it without waiting. A minute unread still closes it.
 
 ## Limits
 - A unit must pick a new random number at each boot. One that can't be trusted to must announce its build in every datagram, or its records may get an earlier boot's words.

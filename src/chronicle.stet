@@ -1,18 +1,21 @@
-// Says which records have each listed time. An index on the records would too, but it made saving
-// almost half as slow again. This has one row for all that a save adds in one millisecond.
+// Says which records have each listed time, and what each save added. An index on the records would
+// slow the saving by a third, so this has one row for all that a save adds in a millisecond.
 import server/store
 import ./span { Span }
 import ./state { RecordKey }
 
 pub type Chronicle {
   // The key is a listed time and a save's number. Saves are numbered from 1.
-  rows: store.Table<(Int, Int), Row, store.OnDisk> = store.Table(),
+  by_time: store.Table<(Int, Int), Row, store.OnDisk> = store.Table(),
+  by_save: store.Table<Int, Save, store.OnDisk> = store.Table(),
   pub readonly save_count: Int = 0,
 }
 
 pub Chronicle is store.Tables { may edit }
 
 data Row { keys: List<RecordKey> }
+
+pub data Save { times: List<Int> }
 
 pub fn new() -> Chronicle { Chronicle {} }
 
@@ -26,10 +29,15 @@ pub fn News.add_record(edit self, key: RecordKey, received: Moment) {
 pub fn Chronicle.add(edit self, news: News) {
   if news.keys_by_time.is_empty() { return }
   @save_count += 1
-  for time, keys in news.keys_by_time { @rows.insert((time, @save_count), Row { keys }) }
+  @by_save.insert(@save_count, Save { times: news.keys_by_time.keys() })
+  for time, keys in news.keys_by_time { @by_time.insert((time, @save_count), Row { keys }) }
 }
 
 // ## Reading
+
+pub fn Chronicle.saves(self, first: Int, last: Int) -> List<Save> {
+  @by_save.all().from(first).through(last).values()
+}
 
 pub data Entry { time: Int, key: RecordKey, save: Int }
 
@@ -42,7 +50,7 @@ pub data Stretch { entries: List<Entry>, rest: Span? }
 // a millisecond, since a later save's record may come first there.
 pub fn Chronicle.stretch(self, span: Span, direction: Direction, size: Int) -> Stretch {
   var entries = List<Entry>(), rest: Span? = none
-  var rows = @rows.all().from(span.since).before(span.until)
+  var rows = @by_time.all().from(span.since).before(span.until)
   if direction is :newest_first { rows = rows.reversed() }
   for row in take rows {
     (time, save) = row.key()

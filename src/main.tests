@@ -42,7 +42,11 @@ fn transmit(bytes: [u8]) { expect write_bytes("bench", bytes, 200ms).bytes().is_
 
 // Returns the reply's lines, without the time that they begin with.
 fn ask(request: Str, connection: Str = "engineer") -> List<Text> {
-  send(connection, "{request}\n").lines().map(line => match line.cut(' ') {
+  without_times(send(connection, "{request}\n"))
+}
+
+fn without_times(reply: Str) -> List<Text> {
+  reply.lines().map(line => match line.cut(' ') {
     (first, some(rest)) if time.parse(first) is not none => copy rest
     else => copy line
   })
@@ -603,6 +607,109 @@ test "records with one listed time are in READ's order, however many there are" 
     expect time_of("READ unit=7") == time_of("READ unit=8")
     expect ask("TIMELINE") == ask("READ") and ask("READ").last() == "OK 3003"
     expect ask("TIMELINE last=2500") == ask("READ")[503..3003] + ["OK 2500"]
+  })
+}
+
+// ## Watches
+
+// Sends bytes on a watch's connection, and returns all that comes within a second.
+fn listen(connection: Str, bytes: Str = "") -> Text {
+  write_bytes_until(connection, bytes, 1s, _ => false).bytes().utf8_lossy()
+}
+
+fn news(connection: Str) -> List<Text> { without_times(listen(connection)) }
+
+fn watch(connection: Str, words: Str = "") -> List<Text> {
+  without_times(listen(connection, "WATCH {words}\n"))
+}
+
+fn unannounced(unit: Int, boot: Int, sequence: Int) -> Text {
+  "unit={unit} boot={boot} seq={sequence} message=1 unannounced: <>"
+}
+
+test "a watch shows what's saved after it began, once, until any line ends it" {
+  with_server(() => {
+    transmit(packet(7, 1, 0, [], record(1)))
+    expect watch("all") == ["watching"] and watch("some", "unit=7 boot=3 message=1") == ["watching"]
+    for _ in 0..2 {
+      transmit(packet(8, 1, 0, [], record(1)))
+      transmit(packet(7, 1, 0, [], record(1) + record(1)))
+    }
+
+    expect news("all") == [unannounced(8, 2, 0), unannounced(7, 1, 1)]
+    transmit(packet(7, 2, 0, [], record(2) + record(1)))
+    expect ask(each("", "BOOTS", "\u{ff}'", "x".repeat(10_000)), "some")
+      == [unannounced(7, 3, 1), "OK 1"]
+    expect ask("READ boot=2", "some") == [unannounced(8, 2, 0), "OK 1"]
+  })
+}
+
+test "part of a line doesn't end a watch or hold it up, and what follows the line is a request" {
+  with_server(() => {
+    expect listen("watch", "WATCH\nsto") == "watching\n"
+    wait(5m)
+    transmit(packet(7, 1, 0, [], record(1)))
+    expect news("watch") == [unannounced(7, 1, 0)]
+    expect listen("watch", "p\r\nWATCH\n\nWANTED\n") == "OK 1\nwatching\nOK 0\nOK 0\n"
+  })
+}
+
+test "with since, a watch has every record from that time on, and no earlier one" {
+  with_server(() => {
+    transmit(packet(7, 1, 0, [], record(1)))
+    wait(2m)
+    transmit(packet(8, 1, 0, [], record(1)))
+    transmit(packet(7, 1, 1, [], record(1)))
+    expect watch("since", "since=1m") == [unannounced(8, 2, 0), unannounced(7, 1, 1), "watching"]
+    expect watch("plain") == ["watching"]
+
+    move_clock(-1h)
+    transmit(packet(7, 1, 2, [], record(1)))
+    move_clock(1h)
+    transmit(packet(7, 1, 3, [], record(1)))
+    expect ask("", "since") == [unannounced(7, 1, 3), "OK 3"]
+    expect ask("", "plain") == [unannounced(7, 1, 2), unannounced(7, 1, 3), "OK 2"]
+  })
+}
+
+test "a watch shows a record only once it's on disk, even one that arrived before it began" {
+  with_server(() => {
+    set_disk_fault(:full)
+    transmit(packet(7, 1, 0, [], record(1)))
+    expect watch("watch") == ["watching"] and news("watch") == []
+    set_disk_fault(:ok)
+    wait(2s)
+    expect news("watch") == [unannounced(7, 1, 0)]
+  })
+}
+
+test "a quiet watch stays open, but its connection can go idle once it has ended" {
+  with_server(() => {
+    expect watch("watch") == ["watching"]
+    wait(2h)
+    transmit(packet(7, 1, 0, [], record(1)))
+    expect ask("", "watch") == [unannounced(7, 1, 0), "OK 1"]
+    wait(31m)
+    expect write_bytes("watch", [], 1s).is_closed()
+  })
+}
+
+test "a watch that goes unread for a minute is closed" {
+  with_server(() => {
+    expect watch("watch") == ["watching"]
+    transmit(packet(7, 1, 0, [], repeated(3000, record(1))))
+    wait(70s)
+    expect write_bytes_until("watch", [], 5s, _ => false).is_closed()
+  })
+}
+
+test "a shutdown doesn't wait for a watch, whether it's quiet or unread" {
+  with_server(() => {
+    expect watch("watch") == ["watching"]
+    transmit(packet(7, 1, 0, [], repeated(each(0, 10, 3000), record(1))))
+    since = checkpoint()
+    send_sigterm()
+    expect since.exit_codes() == [0] and checkpoint().at - since.at < 500
   })
 }
 

@@ -6,7 +6,13 @@ const max_upload_size = 16 << 20
 
 pub type UploadSize = Int where 0 <= it <= max_upload_size
 
-pub type Request = upload(size: UploadSize) | records(Search) | boots | wanted | status
+pub type Request =
+  | upload(size: UploadSize)
+  | records(Search)
+  | watch(Search)
+  | boots
+  | wanted
+  | status
 
 // The connection is closed after a `fatal` mistake, since what follows may not be commands.
 pub type BadRequest = fatal(why: Text) | minor(why: Text)
@@ -23,6 +29,7 @@ pub fn parse(line: [u8], now: Moment) -> Request fails BadRequest {
     "READ" => :records(parse_search(arguments, :read, now))
     "UNDECODED" => :records(parse_search(arguments, :undecoded, now))
     "TIMELINE" => :records(parse_search(arguments, :timeline, now))
+    "WATCH" => :watch(parse_search(arguments, :watch, now))
     "BOOTS" | "WANTED" | "STATUS" if arguments != "" => fail :minor("{command} takes no arguments")
     "BOOTS" => :boots
     "WANTED" => :wanted

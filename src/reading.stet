@@ -20,7 +20,7 @@ import ./state { database, Page, RecordKey, Selection, StoredRecord }
 import ./timeline
 
 const records_per_page = 500
-const max_unsent_bytes = 32 << 10
+pub const max_unsent_bytes = 32 << 10
 
 type Listing {
   search: Search,
@@ -49,10 +49,10 @@ pub fn list_records(edit connection: listener.Connection, search: Search) -> Tex
   }
 
   listing.check_filter(may_put_off: true)
-  match search.command {
-    :read | :undecoded => listing.add_by_boot(edit connection)
-    :timeline if search.last is some(count) => listing.add_last(edit connection, count)
-    :timeline => listing.add_by_time(edit connection)
+  match (search.command, search.last) {
+    (:timeline, some(count)) => listing.add_last(edit connection, count)
+    (:timeline, none) => listing.add_by_time(edit connection)
+    else => listing.add_by_boot(edit connection)
   }
 
   listing.check_filter(may_put_off: false)
@@ -93,7 +93,7 @@ fn let_others_run() {
   if not tasks.yield_now() { fail listener.EndReason.aborted }
 }
 
-fn read_dictionary(build: BuildId) -> Frozen<Dictionary>? {
+pub fn read_dictionary(build: BuildId) -> Frozen<Dictionary>? {
   store.read_state(database.state(), state => state.dictionary(build))
 }
 
@@ -278,7 +278,7 @@ fn Listing.send(edit self, edit connection: listener.Connection) {
 }
 
 // What a unit sent comes last, after the mark, so it can't pass for any other part of the line.
-fn record_line(row: Boot, key: RecordKey, stored: StoredRecord, expanded: Expansion) -> Text {
+pub fn record_line(row: Boot, key: RecordKey, stored: StoredRecord, expanded: Expansion) -> Text {
   claim if expanded.is_printable() { printable.is_listed_line(result) }
 
   (number, sequence, _) = key

@@ -6,7 +6,7 @@ import ./datagram { Record }
 import ./expansion { Expansion }
 import ./span { Span }
 
-pub type Command = read | undecoded | timeline
+pub type Command = read | undecoded | timeline | watch
 
 pub data Search {
   command: Command = :read,
@@ -55,6 +55,8 @@ table Command.takes(self, selector: Selector) -> Bool {
   :timeline           | _     => true
   :read or :undecoded | :last => false
   :read or :undecoded | _     => true
+  :watch              | :unit or :boot or :build or :message or :since => true
+  :watch              | _     => false
 }
 
 // Reads the words of a search such as "unit=7 limit=20 WHERE speed > 100 AND gear = drive".

@@ -45,6 +45,11 @@ test "only a timeline takes last, and not with a limit" {
     == "limit and last can't both be given"
 }
 
+test "a watch takes no selector that would end it" {
+  expect refusal(each("from=1", "until=1s", "limit=1", "last=1"), :watch)
+    == "a selector is one of unit= boot= build= message= since="
+}
+
 test "a condition that can't be read is refused" {
   expect refusal(
     each("WHERE", "WHERE a>1", "WHERE a > 1 AND", "WHERE a > 1 OR b > 1", "WHERE a > 1 limit=2")

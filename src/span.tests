@@ -27,3 +27,18 @@ test "an age is a whole number and a unit" {
 test "an age of any size reaches back before every record" {
   expect parse_time("9".repeat(each(9, 18, 19, 400)) + "d", now) is some(listed) and listed < 0
 }
+
+test "times in any order are each in just one span, and no span is far from them" (
+  added: List<u8>,
+) {
+  var times = no_times()
+  for listed in added { times.add(listed) }
+  spans = times.spans()
+  expect spans.map(it => it.since).is_sorted()
+  for listed in -20..280 {
+    count = spans.count(it => it.has(listed))
+    expect count <= 1
+    if added.any(it => it == listed) { expect count == 1 }
+    if added.all(it => (Int(it) - listed).abs() > 10) { expect count == 0 }
+  }
+}

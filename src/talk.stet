@@ -10,6 +10,7 @@ import ./reading
 import ./reports
 import ./state { database }
 import ./upload { InvalidDictionary }
+import ./watching
 
 const max_line_size = 4_096
 const memory_per_uploaded_byte = 16  // Measured with the largest dictionary.
@@ -55,6 +56,7 @@ fn respond(edit connection: listener.Connection) -> Text {
   match protocol.parse(line, Clock.now()) {
     :upload(size) => receive_dictionary(edit connection, size)
     :records(search) => reading.list_records(edit connection, search)
+    :watch(search) => watching.watch_records(edit connection, search)
     :boots => reports.list_boots(edit connection)
     :wanted => reports.list_wanted_dictionaries(edit connection)
     :status => reports.status()
