@@ -101,6 +101,9 @@ A raw record shows its arguments in hex, after one of these marks:
 
 ## Watching
 `WATCH` takes `unit=`, `boot=`, `build=`, `message=`, `since=` and conditions. With `since=`, it first lists what TIMELINE would. Then it sends the line `watching`, and stays open. Its records are those saved after it began, from new boots too, and with `since=`, all from that time on.
+- Each is shown within a second of when READ with the same words would list it, even if that takes a late announcement or upload. Those that become ready together come in TIMELINE's order.
+- One that's shown as `unannounced` or `no_dictionary` is shown once more when its dictionary can be used. Nothing else is repeated.
+- If a boot that it has shown becomes disputed, it sends `disputed unit=U boot=B` once, before any more of that boot's records.
 - Any line from the client ends it, and isn't run as a request. What's ready is shown first. The last line is `OK` and the number of record lines sent. The connection then takes requests again.
 - A quiet watch is never closed as idle, and a shutdown closes it without waiting. A minute unread still closes it.
 

@@ -15,21 +15,22 @@ pub Chronicle is store.Tables { may edit }
 
 data Row { keys: List<RecordKey> }
 
-pub data Save { times: List<Int> }
+// `boots` has those whose build it changed, by an announcement or a dispute.
+pub data Save { times: List<Int>, boots: List<Int> }
 
 pub fn new() -> Chronicle { Chronicle {} }
 
 // What one save adds.
-pub data News { keys_by_time: Map<Int, List<RecordKey>> = Map() }
+pub data News { keys_by_time: Map<Int, List<RecordKey>> = Map(), boots: List<Int> = [] }
 
 pub fn News.add_record(edit self, key: RecordKey, received: Moment) {
   @keys_by_time.get_or_insert(received.ms(), []).push(key)
 }
 
 pub fn Chronicle.add(edit self, news: News) {
-  if news.keys_by_time.is_empty() { return }
+  if news.keys_by_time.is_empty() and news.boots.is_empty() { return }
   @save_count += 1
-  @by_save.insert(@save_count, Save { times: news.keys_by_time.keys() })
+  @by_save.insert(@save_count, Save { times: news.keys_by_time.keys(), boots: news.boots })
   for time, keys in news.keys_by_time { @by_time.insert((time, @save_count), Row { keys }) }
 }
 

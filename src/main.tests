@@ -683,6 +683,78 @@ test "a watch shows a record only once it's on disk, even one that arrived befor
   })
 }
 
+test "an upload shows each held record once more, in order of time across its boots" {
+  with_server(() => {
+    transmit(packet(7, 1, 5, [], record(1, [9])))
+    expect watch("watch") == ["watching"]
+    transmit(packet(7, 1, 1, [], record(1, [1])))
+    transmit(packet(8, 1, 0, [0xaa], concat([record(1), record(2), [1]])))
+    wait(1h)
+    transmit(packet(7, 1, 0, [], record(1, [2])))
+    expect news("watch").size == 5
+    transmit(packet(7, 1, 0, [0xaa], []))
+    expect upload("bb", []) == "OK stored bb" and news("watch") == []
+
+    expect upload("aa", [`Speed {x:u8}`], "later") == "OK stored aa"
+    expect news("watch") == [
+      "unit=7 boot=1 seq=1 message=1 ok: Speed 1",
+      "unit=8 boot=2 seq=0 message=1 misfit: <>",
+      "unit=8 boot=2 seq=1 message=2 unknown_message: <>",
+      "unit=7 boot=1 seq=0 message=1 ok: Speed 2",
+    ]
+    expect ask("", "watch") == ["OK 9"]
+  })
+}
+
+test "an announcement brings a boot's earlier records into a watch on its build" {
+  with_server(() => {
+    transmit(packet(7, 1, 0, [], record(1) + [1]))
+    transmit(packet(8, 1, 0, [], record(1)))
+    expect watch("watch", "build=aa since=1h") == ["watching"]
+    transmit(packet(8, 1, 0, [0xbb], []))
+    transmit(packet(7, 1, 0, [0xaa], []))
+    expect news("watch") == [
+      "unit=7 boot=1 seq=0 message=1 no_dictionary: <>",
+      "unit=7 boot=1 seq=1 message=? torn: <01>",
+    ]
+    expect upload("aa", ["Door open"]) == "OK stored aa"
+    expect news("watch") == ["unit=7 boot=1 seq=0 message=1 ok: Door open"]
+    transmit(packet(7, 1, 2, [0xbb], record(1)))
+    expect ask("", "watch") == ["disputed unit=7 boot=1", "OK 3"]
+  })
+}
+
+test "a watch tells of a dispute once, and only for a boot that it has shown" {
+  with_server(() => {
+    transmit(packet(7, 1, 0, [0xaa], record(1)))
+    expect watch("watch") == ["watching"]
+    transmit(packet(8, 1, 0, [0xaa], record(1)))
+    expect news("watch") == ["unit=8 boot=2 seq=0 message=1 no_dictionary: <>"]
+    for number in [7, 8] { transmit(packet(u32(number), 1, 0, [0xbb], [])) }
+    expect news("watch") == ["disputed unit=8 boot=2"]
+
+    expect upload("aa", ["Door open"]) == "OK stored aa"
+    for number in [7, 8] { transmit(packet(u32(number), 1, 1, [0xcc], record(1))) }
+    expect ask("", "watch") == [
+      "unit=7 boot=1 seq=1 message=1 disputed: <>",
+      "unit=8 boot=2 seq=1 message=1 disputed: <>",
+      "OK 3",
+    ]
+  })
+}
+
+test "a watch that's behind misses nothing, and stops decoding a boot that's disputed meanwhile" {
+  with_server(() => {
+    expect upload("aa", ["Old ".repeat(100)]) == "OK stored aa"
+    expect watch("slow") == ["watching"]
+    transmit(packet(7, 1, 0, [0xaa], repeated(1500, record(1))))
+    transmit(packet(7, 1, 1500, [0xbb], record(1)))
+    lines = ask("", "slow")
+    expect lines[999].contains("seq=999 message=1 ok: Old")
+    expect lines[1000..] == ["disputed unit=7 boot=1"] + ask("READ from=1000")[..501] + ["OK 1501"]
+  })
+}
+
 test "a quiet watch stays open, but its connection can go idle once it has ended" {
   with_server(() => {
     expect watch("watch") == ["watching"]

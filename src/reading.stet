@@ -19,7 +19,7 @@ import ./span
 import ./state { database, Page, RecordKey, Selection, StoredRecord }
 import ./timeline
 
-const records_per_page = 500
+pub const records_per_page = 500
 pub const max_unsent_bytes = 32 << 10
 
 type Listing {

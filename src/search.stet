@@ -21,9 +21,15 @@ pub data Search {
   conditions: List<Condition> = [],
 }
 
+fn Search.covers_unit(self, row: Boot) -> Bool { @units.is_empty() or @units.has(row.id.unit) }
+
 pub fn Search.covers_boot(self, row: Boot) -> Bool {
-  (@units.is_empty() or @units.has(row.id.unit))
-    and (@build is none or (row.build is :known(id) and @build == id))
+  @covers_unit(row) and (@build is none or (row.build is :known(id) and @build == id))
+}
+
+// An announcement may yet bring a boot in.
+pub fn Search.may_cover_boot(self, row: Boot) -> Bool {
+  @covers_boot(row) or (@covers_unit(row) and row.build is :unannounced)
 }
 
 pub fn Search.covers_record(self, received: Moment, record: Record) -> Bool {

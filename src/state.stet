@@ -223,7 +223,9 @@ fn State.add_datagram(edit self, sent: Datagram, received: Moment, edit news: Ne
   number = @number_boot(sent.boot, received)
   var row = @boots.get(number) else panic("a numbered boot has a row")
   if row.id != sent.boot { panic("the index finds a boot by its own id") }
+  earlier_build = row.build
   left_out = add_to_boot(edit @records, edit row, number, sent, received, edit news)
+  if row.build != earlier_build { news.boots.push(number) }
   @boots.put(number, row)
   left_out
 }

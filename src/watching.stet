@@ -5,13 +5,16 @@ import tasks
 import server/listener
 import server/store
 import ./boot { Boot }
+import ./build_id { BuildId }
 import ./chronicle { Entry }
 import ./expansion
+import ./followed { Followed, Stage }
 import ./reading
+import ./reports
 import ./search { Search }
 import ./shelf { Shelf }
 import ./span { Span, Times }
-import ./state { database, StoredRecord }
+import ./state { database, RecordKey, StoredRecord }
 import ./timeline
 
 const saves_per_read = 1_000
@@ -22,10 +25,22 @@ const shutdown_check_interval = 100ms
 
 type Watch {
   search: Search,
+  start: Int,      // Its records are those of the saves after this one.
   last_seen: Int,  // The last save that it has been through.
+  boots: Map<Int, Followed> = Map(),
+  // The builds that it has found no dictionary for. It looks again only as a round begins, so that
+  // all the records that an upload makes ready are in one round.
+  lacking: Set<BuildId> = Set(),
   shelf: Shelf = shelf.new(),
   unsent: Text = "",
   shown: Int = 0,
+}
+
+// What a watch goes through in one pass, in order of time.
+data Round {
+  last_save: Int,
+  spans: List<Span>,
+  earlier_stages: Map<Int, Stage> = Map(),  // Of the boots whose older records are due.
 }
 
 // Returns the last line, once the client has ended it.
@@ -45,13 +60,18 @@ fn wait_for_shutdown() {
 fn run(edit connection: listener.Connection, search: Search) -> Text {
   last_save = database.state().chronicle.save_count
   has_since = search.span != span.always
-  var watch = Watch { search, last_seen: if has_since { 0 } else { last_save } }
-  if has_since { watch.show(edit connection, [search.span], last_save) }
+  start = if has_since { 0 } else { last_save }
+  var watch = Watch { search, start, last_seen: start }
+  if has_since {
+    watch.show(edit connection, Round { last_save, spans: [search.span] })
+  }
+
   connection.send("watching\n")
 
   loop {
     has_ended = watch.wait(edit connection)
-    watch.catch_up(edit connection)
+    round = watch.plan_round()
+    watch.show(edit connection, round)
     if has_ended { return "OK {watch.shown}" }
   }
 }
@@ -60,7 +80,10 @@ fn run(edit connection: listener.Connection, search: Search) -> Text {
 
 // Waits until there may be more to show. Returns true if the client has sent a line.
 fn Watch.wait(self, edit connection: listener.Connection) -> Bool {
-  news = database.watch(state => state.chronicle.save_count > @last_seen)
+  news = database.watch(state => {
+    state.chronicle.save_count > @last_seen or @lacking.any(build => state.has_dictionary(build))
+  })
+
   has_input = connection.wait_for_more_input_or(news.key, pause_between_rounds, () => false)
       is :input
     or connection.wait_for_more_input_or(news.key, forever, () => news.is_due()) is :input
@@ -74,50 +97,155 @@ fn skip_through_line(edit connection: listener.Connection) -> Bool {
   end is not none
 }
 
-// ## One round
+// ## Planning a round
 
-fn Watch.catch_up(edit self, edit connection: listener.Connection) {
-  last_save = database.state().chronicle.save_count
-  var times = span.no_times()
+// Takes in what has been saved and uploaded since the last round.
+fn Watch.plan_round(edit self) -> Round {
+  (last_save, uploaded) = store.read_state(database.state(), state => {
+    (
+      state.chronicle.save_count,
+      Set.of(@lacking.keys().filter(build => state.has_dictionary(build))),
+    )
+  })
+
+  @lacking = @lacking.difference(uploaded)
+  var times = span.no_times(), changed = Set.of(@boots_of(uploaded))
   for first in @last_seen + 1..=last_save by saves_per_read {
     through = min(first + saves_per_read - 1, last_save)
     for save in store.read_state(database.state(), state => state.chronicle.saves(first, through)) {
       for time in save.times { times.add(time) }
+      changed.extend(save.boots)
     }
   }
 
-  @show(edit connection, times.spans(), last_save)
+  var earlier_stages = Map<Int, Stage>()
+  for number in changed {
+    earlier = copy (@boots.get(number) else continue)
+    @update_boot(number, reports.read_boots(number, number)[0].1)
+    if followed.visit(earlier.stage, @boot(number).stage) is :skip { continue }
+    earlier_stages[number] = earlier.stage
+    @add_times(edit times, (number, earlier.first_sequence, 0))
+  }
+
+  Round { last_save, spans: times.spans(), earlier_stages }
 }
 
-// Goes through these spans in order, and shows what's due of the saves through `last_save`.
-fn Watch.show(edit self, edit connection: listener.Connection, spans: [Span], last_save: Int) {
-  for each_span in spans {
+fn Watch.boots_of(self, builds: Set<BuildId>) -> List<Int> {
+  if builds.is_empty() { return [] }
+  @boots.filter_map((number, boot) => if boot.row.build is :known(id) and builds.has(id) {
+    number
+  } else {
+    none
+  })
+}
+
+// Adds the times of a boot's selected records, from this one on.
+fn Watch.add_times(self, edit times: Times, first: RecordKey) {
+  var start: RecordKey? = first
+  while start is some(key) {
+    page = store.read_state(
+      database.state(),
+      state => state.page(key, reading.records_per_page, _ => true),
+    ) else panic("any boot is wanted")
+    for (_, stored) in page.records {
+      if @search.covers_record(stored.received, stored.record) { times.add(stored.received.ms()) }
+    }
+
+    start = page.next
+  }
+}
+
+// ## Following boots
+
+fn Watch.boot(self, number: Int) -> edit Followed { @boots.get(number) else panic("it's followed") }
+
+fn Watch.stage_of(edit self, row: Boot) -> Stage {
+  if not @search.covers_boot(row) { return :unchosen }
+  match row.build {
+    :unannounced => :waiting
+    :disputed => :disputed
+    :known(id) => {
+      if not store.read_state(database.state(), state => state.has_dictionary(id)) {
+        @lacking.add(id)
+      }
+
+      if @lacking.has(id) { :waiting } else { :readable }
+    }
+  }
+}
+
+fn Watch.update_boot(edit self, number: Int, row: Boot) {
+  stage = @stage_of(row)
+  earlier = @boot(number)
+  if earlier.has_shown and row.build is :disputed and earlier.row.build is not :disputed {
+    @unsent.add("disputed unit={row.id.unit} boot={number}\n")
+  }
+
+  edit boot = @boot(number)
+  boot.row = row
+  boot.stage = stage
+}
+
+// `row` was read along with the record. Any change but a dispute can wait for the next round.
+fn Watch.follow(edit self, row: Boot, key: RecordKey) {
+  (number, sequence, _) = key
+  if not @boots.has(number) {
+    stage = @stage_of(row)
+    @boots[number] = Followed { row, stage, first_sequence: sequence }
+  } else if row.build is :disputed {
+    @update_boot(number, row)
+  }
+
+  edit boot = @boot(number)
+  boot.first_sequence = min(boot.first_sequence, sequence)
+}
+
+// ## Showing a round
+
+fn Watch.show(edit self, edit connection: listener.Connection, round: Round) {
+  for each_span in round.spans {
     var walk = timeline.walk(each_span, :oldest_first)
     while walk.next_page() is some(entries) {
-      due = entries.filter(entry => entry.save <= last_save and @is_due(entry))
-      selection = timeline.look_up(due, row => @search.covers_boot(row))
+      due = entries.filter(entry => @earlier_stage(round, entry) is not none)
+      selection = timeline.look_up(due, row => @search.may_cover_boot(row))
       for (entry, stored) in selection.records {
-        @add_record(selection.boot_of(entry), entry, stored)
+        if not @search.covers_record(stored.received, stored.record) { continue }
+        @follow(selection.boot_of(entry), entry.key)
+        @add_record(entry.key, stored, @earlier_stage(round, entry) else panic("it's due"))
         if @unsent.size >= reading.max_unsent_bytes { @send(edit connection) }
       }
     }
   }
 
   @send(edit connection)
-  @last_seen = last_save
+  @last_seen = round.last_save
 }
 
-fn Watch.is_due(self, entry: Entry) -> Bool {
-  entry.save > @last_seen and (@search.boot is none or @search.boot == entry.key.0)
+// Returns the stage in which the watch last looked at a record, or none if it isn't due this round.
+fn Watch.earlier_stage(self, round: Round, entry: Entry) -> Stage? {
+  number = entry.key.0
+  if @search.boot is some(chosen) and chosen != number { return none }
+  if not (@start < entry.save <= round.last_save) { return none }
+  if entry.save > @last_seen { :unchosen } else { try round.earlier_stages.get(number) }
 }
 
-fn Watch.add_record(edit self, row: Boot, entry: Entry, stored: StoredRecord) {
-  if not @search.covers_record(stored.received, stored.record) { return }
-  if row.build is :known(id) { @shelf.stock(id, () => reading.read_dictionary(id)) }
-  expanded = expansion.expand(row.build, @shelf.loaded, stored.record)
+fn Watch.add_record(edit self, key: RecordKey, stored: StoredRecord, earlier: Stage) {
+  edit boot = @boots.get(key.0) else panic("it's followed")
+  match followed.visit(earlier, boot.stage) {
+    :skip => return
+    :first => {}
+    :again => if stored.record.is_torn() { return }  // No dictionary changes how that's shown.
+  }
+
+  if boot.stage is :readable and boot.row.build is :known(id) {
+    @shelf.stock(id, () => reading.read_dictionary(id))
+  }
+
+  expanded = expansion.expand(boot.row.build, @shelf.loaded, stored.record)
   if @search.judge(expanded) is not :wanted { return }
-  @unsent.add(reading.record_line(row, entry.key, stored, expanded))
+  @unsent.add(reading.record_line(boot.row, key, stored, expanded))
   @shown += 1
+  boot.has_shown = true
 }
 
 fn Watch.send(edit self, edit connection: listener.Connection) {
