@@ -104,8 +104,10 @@ A raw record shows its arguments in hex, after one of these marks:
 - Each is shown within a second of when READ with the same words would list it, even if that takes a late announcement or upload. Those that become ready together come in TIMELINE's order.
 - One that's shown as `unannounced` or `no_dictionary` is shown once more when its dictionary can be used. Nothing else is repeated.
 - If a boot that it has shown becomes disputed, it sends `disputed unit=U boot=B` once, before any more of that boot's records.
-- Any line from the client ends it, and isn't run as a request. What's ready is shown first. The last line is `OK` and the number of record lines sent. The connection then takes requests again.
+- Any line from the client ends it, and isn't run as a request. What's ready is shown first. The last line is `OK` and the number of record lines sent. With conditions, its `undecoded=` counts the watch's selected records that are still raw. The connection then takes requests again.
 - A quiet watch is never closed as idle, and a shutdown closes it without waiting. A minute unread still closes it.
+
+A unit may next boot any build. So a watch's candidates come from every uploaded dictionary, or only that of `build=`, narrowed by `message=`. Its filter is checked at the start. If it has shown no record, it's checked again at the end, where a refusal replaces the `OK`.
 
 ## Limits
 - A unit must pick a new random number at each boot. One that can't be trusted to must announce its build in every datagram, or its records may get an earlier boot's words.

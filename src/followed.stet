@@ -6,7 +6,17 @@ pub data Followed {
   row: Boot,  // As the watch last took it in. Its records are expanded with this build.
   stage: Stage,
   first_sequence: Int,  // The lowest among the watch's records.
+  selected: Int = 0,
+  decoded: Int = 0,
   has_shown: Bool = false,
+}
+
+pub fn Followed.raw_records(self) -> Int {
+  match @stage {
+    :unchosen => 0
+    :waiting | :readable => @selected - @decoded
+    :disputed => @selected
+  }
 }
 
 // What READ makes of a boot's records. `build=` leaves a boot `unchosen` until it's announced, and

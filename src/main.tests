@@ -755,6 +755,52 @@ test "a watch that's behind misses nothing, and stops decoding a boot that's dis
   })
 }
 
+test "a watch's filter has to fit some uploaded dictionary, whatever its boots have run" {
+  with_server(() => {
+    expect upload("aa", [`{speed:u8}`]) == "OK stored aa"
+    expect upload("bb", ["Ready", `{rpm:u8}`]) == "OK stored bb"
+    transmit(packet(7, 1, 0, [0xaa], record(1, [5])))
+    transmit(packet(8, 1, 0, [], []))
+    for selectors in ["", "unit=7", "boot=1", "build=bb", "message=2", "build=cc", "message=9"] {
+      expect ask("WATCH {selectors} WHERE rpm > 0\n") == ["watching", "OK 0 undecoded=0"]
+    }
+
+    unknown = "ERR condition 1 the name rpm is unknown"
+    for selectors in ["build=aa", "message=1 unit=7", "message=1 boot=1 since=1h"] {
+      expect watch("engineer", "{selectors} WHERE rpm > 0") == [unknown]
+    }
+
+    expect watch("engineer", "message=1 WHERE rpm > 0")
+      == ["{unknown}, but 1 boot has no dictionary to check against"]
+  })
+}
+
+test "a watch's filter is checked again at the end, unless it has shown a record" {
+  with_server(() => {
+    expect watch("equal", "WHERE x = prak") == ["watching"]
+    expect watch("unequal", "WHERE x != prak") == ["watching"]
+    transmit(packet(7, 1, 0, [0xaa], record(1, [0])))
+    expect upload("aa", [`{x:gear}`]) == "OK stored aa"
+    expect ask("", "equal") == ["ERR condition 1 the value doesn't suit x"]
+    expect ask("WANTED", "equal") == ["OK 0"]
+    expect ask("", "unequal") == ["unit=7 boot=1 seq=0 message=1 ok: park", "OK 1 undecoded=0"]
+  })
+}
+
+test "a watch's undecoded counts its own records that are raw at its end" {
+  with_server(() => {
+    expect upload("aa", [`{x:u8}`]) == "OK stored aa"
+    transmit(packet(7, 1, 0, [0xaa], record(1)))
+    expect watch("any", "WHERE x > 9") == ["watching"]
+    expect watch("own", "build=aa WHERE x > 9") == ["watching"]
+    transmit(packet(7, 1, 1, [], concat([record(1, [5]), record(1), [1]])))
+    for number in [8, 9, 10] { transmit(packet(u32(number), 1, 0, [], record(1, [5]))) }
+    for number in [8, 9] { transmit(packet(u32(number), 1, 1, [0xaa], [])) }
+    transmit(packet(9, 1, 1, [0xbb], []))
+    expect ask("", "any") == ["OK 0 undecoded=4"] and ask("", "own") == ["OK 0 undecoded=2"]
+  })
+}
+
 test "a quiet watch stays open, but its connection can go idle once it has ended" {
   with_server(() => {
     expect watch("watch") == ["watching"]

@@ -89,7 +89,7 @@ fn Listing.check_build(edit self, build: BuildId) -> Bool {
   true
 }
 
-fn let_others_run() {
+pub fn let_others_run() {
   if not tasks.yield_now() { fail listener.EndReason.aborted }
 }
 

@@ -18,7 +18,7 @@ pub fn read_boots(first: Int, last: Int) -> List<(Int, Boot)> {
 }
 
 // Calls `visit` for each boot that the server had heard from when this began, oldest first.
-fn each_boot<E>(visit: fn(Int, Boot) fails E) {
+pub fn each_boot<E>(visit: fn(Int, Boot) fails E) {
   last = database.state().boot_count
   for first in 1..=last by boots_per_read {
     for (number, row) in read_boots(first, last) { visit(number, row) }

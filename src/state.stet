@@ -80,6 +80,11 @@ pub fn State.dictionary(self, build: BuildId) -> Frozen<Dictionary>? {
 
 pub fn State.has_dictionary(self, build: BuildId) -> Bool { @dictionaries.has(build) }
 
+// Goes through the builds that have a dictionary. With none, it returns the first.
+pub fn State.build_after(self, build: BuildId?) -> BuildId? {
+  @dictionaries.all().after(build).limit(1).keys().get(0)
+}
+
 pub type UploadOutcome = stored | unchanged | conflict
 
 // A build keeps its first dictionary, so a build machine can safely send it again.

@@ -6,6 +6,7 @@ import server/listener
 import server/store
 import ./boot { Boot }
 import ./build_id { BuildId }
+import ./candidates { Candidates }
 import ./chronicle { Entry }
 import ./expansion
 import ./followed { Followed, Stage }
@@ -25,6 +26,7 @@ const shutdown_check_interval = 100ms
 
 type Watch {
   search: Search,
+  candidates: Candidates,
   start: Int,      // Its records are those of the saves after this one.
   last_seen: Int,  // The last save that it has been through.
   boots: Map<Int, Followed> = Map(),
@@ -61,7 +63,8 @@ fn run(edit connection: listener.Connection, search: Search) -> Text {
   last_save = database.state().chronicle.save_count
   has_since = search.span != span.always
   start = if has_since { 0 } else { last_save }
-  var watch = Watch { search, start, last_seen: start }
+  var watch = Watch { search, candidates: candidates.new(search), start, last_seen: start }
+  watch.check_filter()
   if has_since {
     watch.show(edit connection, Round { last_save, spans: [search.span] })
   }
@@ -72,9 +75,51 @@ fn run(edit connection: listener.Connection, search: Search) -> Text {
     has_ended = watch.wait(edit connection)
     round = watch.plan_round()
     watch.show(edit connection, round)
-    if has_ended { return "OK {watch.shown}" }
+    if has_ended { break }
   }
+
+  if watch.shown == 0 { watch.check_filter() }
+  if search.conditions.is_empty() { return "OK {watch.shown}" }
+  "OK {watch.shown} undecoded={watch.boots.map((_, boot) => boot.raw_records()).sum()}"
 }
+
+// ## Checking the filter
+
+// A unit may next boot any build, so the candidates don't depend on the boots so far.
+fn Watch.check_filter(edit self) {
+  var build: BuildId? = none
+  while not @candidates.has_fit and @build_after(build) is some(next) {
+    if not @candidates.builds.has(next) and reading.read_dictionary(next) is some(own) {
+      @candidates.add(own.value, reading.let_others_run)
+    }
+
+    build = next
+  }
+
+  if @candidates.refusal(0) is none { return }
+  if @candidates.refusal(@boots_without_dictionary()) is some(refusal) { fail refusal }
+}
+
+fn Watch.build_after(self, build: BuildId?) -> BuildId? {
+  if @search.build is not none {
+    return if build is none { @search.build } else { none }
+  }
+
+  store.read_state(database.state(), state => state.build_after(build))
+}
+
+// By now each dictionary that a chosen boot could have is among the candidates.
+fn Watch.boots_without_dictionary(self) -> Int {
+  var count = 0
+  reports.each_boot((number, row) => {
+    is_checked = row.build is :known(id) and @candidates.builds.has(id)
+    if @covers_number(number) and @search.covers_boot(row) and not is_checked { count += 1 }
+  })
+
+  count
+}
+
+fn Watch.covers_number(self, number: Int) -> Bool { @search.boot is none or @search.boot == number }
 
 // ## Waiting
 
@@ -224,8 +269,7 @@ fn Watch.show(edit self, edit connection: listener.Connection, round: Round) {
 // Returns the stage in which the watch last looked at a record, or none if it isn't due this round.
 fn Watch.earlier_stage(self, round: Round, entry: Entry) -> Stage? {
   number = entry.key.0
-  if @search.boot is some(chosen) and chosen != number { return none }
-  if not (@start < entry.save <= round.last_save) { return none }
+  if not (@start < entry.save <= round.last_save and @covers_number(number)) { return none }
   if entry.save > @last_seen { :unchosen } else { try round.earlier_stages.get(number) }
 }
 
@@ -233,7 +277,7 @@ fn Watch.add_record(edit self, key: RecordKey, stored: StoredRecord, earlier: St
   edit boot = @boots.get(key.0) else panic("it's followed")
   match followed.visit(earlier, boot.stage) {
     :skip => return
-    :first => {}
+    :first => boot.selected += 1
     :again => if stored.record.is_torn() { return }  // No dictionary changes how that's shown.
   }
 
@@ -242,6 +286,7 @@ fn Watch.add_record(edit self, key: RecordKey, stored: StoredRecord, earlier: St
   }
 
   expanded = expansion.expand(boot.row.build, @shelf.loaded, stored.record)
+  if expanded is :decoded(_) { boot.decoded += 1 }
   if @search.judge(expanded) is not :wanted { return }
   @unsent.add(reading.record_line(boot.row, key, stored, expanded))
   @shown += 1
