@@ -129,6 +129,10 @@ pub fn Filter.request(self, order: Order = :by_boot) -> Text {
     else => "TIMELINE"
   }
 
+  "{command} {@words()}"
+}
+
+fn Filter.words(self) -> Text {
   selector: Text = match @selector {
     :everything => ""
     :unit(number) => "unit={number}"
@@ -138,7 +142,8 @@ pub fn Filter.request(self, order: Order = :by_boot) -> Text {
     :no_records => "limit=0"
   }
 
-  "{command} {selector} WHERE {@conditions.map(it => it.written()).join(" AND ")}"
+  if @conditions.is_empty() { return selector }
+  "{selector} WHERE {@conditions.map(it => it.written()).join(" AND ")}"
 }
 
 fn Condition.written(self) -> Text {
@@ -207,14 +212,14 @@ fn Filter.refusal(self, candidates: [List<Declared>]) -> Text? {
 // ## What an engineer sees
 
 // Uploads are kept apart from datagrams, so no answer here can depend on when one came.
-pub type Model { sent: List<Sent> = [], uploaded: Set<u8> = Set() }
+pub type Model { sent: List<Sent> = [], uploaded: Map<u8, Firmware> = Map() }
 
 pub fn new_model() -> Model { Model {} }
 
 pub fn Model.note(edit self, event: Event) {
   match event {
     :send(sent) => @sent.push(sent)
-    :upload(build) => _ = @uploaded.add(build.id)
+    :upload(build) => @uploaded[build.id] = build
     :restart(_) => {}
   }
 }
@@ -266,7 +271,14 @@ fn Model.chosen_boots(self, selector: Selector) -> List<Heard> {
 }
 
 // `arguments` is none if the record is raw.
-data Line { text: Text, arguments: List<Argument>? = none, arrived: Int = 0 }
+data Line {
+  text: Text,
+  mark: Text,
+  arguments: List<Argument>? = none,
+  boot: Int = 0,
+  sequence: Int = 0,
+  arrived: Int = 0,
+}
 
 // Counts the datagrams that came before this record first did. No two come in one millisecond.
 fn Model.arrival(self, boot: Heard, sequence: Int, record: [u8]) -> Int {
@@ -288,6 +300,8 @@ fn Model.lines(self, selector: Selector = :everything, order: Order = :by_boot) 
       Line {
         ..body,
         text: "{boot.label()} seq={sequence} message={message} {body.text}",
+        boot: boot.number,
+        sequence,
         arrived: @arrival(boot, sequence, record),
       }
     }))
@@ -302,13 +316,13 @@ fn Model.body(self, boot: Heard, record: [u8]) -> Line {
   build = builds.first() else return raw("unannounced", record[3..])
   if not @uploaded.has(build.id) { return raw("no_dictionary", record[3..]) }
   match build.read(record) {
-    :ok(text, arguments) => Line { text: "ok: {text}", arguments }
+    :ok(text, arguments) => Line { text: "ok: {text}", mark: "ok", arguments }
     :misfit => raw("misfit", record[3..])
     :unknown_message => raw("unknown_message", record[3..])
   }
 }
 
-fn raw(mark: Str, bytes: [u8]) -> Line { Line { text: "{mark}: <{codec.hex(bytes)}>" } }
+fn raw(mark: Str, bytes: [u8]) -> Line { Line { text: "{mark}: <{codec.hex(bytes)}>", mark } }
 
 fn reply(lines: [Text], note: Str = "") -> List<Text> { lines + ["OK {lines.size}{note}"] }
 
@@ -320,24 +334,29 @@ pub fn Model.undecoded(self) -> List<Text> {
   reply(@lines().filter(it => it.arguments is none).map(it => it.text))
 }
 
-pub fn Model.filtered(self, filter: Filter, order: Order = :by_boot) -> List<Text> {
-  boots = @chosen_boots(filter.selector)
-  builds = boots.filter_map(it => it.known_build()).filter(it => @uploaded.has(it.id))
+// Returns the reply if the filter fits none of these builds' messages.
+fn Model.refusal(self, filter: Filter, builds: [Firmware]) -> Text? {
   candidates = builds.flat_map(build => match filter.selector {
     :message(number) => copy (build.messages.slice(number, number + 1) else [])
     else => copy build.messages
   })
 
-  if filter.refusal(candidates) is some(why) {
-    return [
-      "ERR condition {why}" + match boots.size - builds.size {
-        0 => ""
-        1 => ", but 1 boot has no dictionary to check against"
-        else => ", but {boots.size - builds.size} boots have no dictionary to check against"
-      },
-    ]
+  why = try filter.refusal(candidates)
+  unchecked = @chosen_boots(filter.selector).size - @readable_builds(filter.selector).size
+  "ERR condition {why}" + match unchecked {
+    0 => ""
+    1 => ", but 1 boot has no dictionary to check against"
+    else => ", but {unchecked} boots have no dictionary to check against"
   }
+}
 
+// It has one for each chosen boot that has a dictionary.
+fn Model.readable_builds(self, selector: Selector) -> List<Firmware> {
+  @chosen_boots(selector).filter_map(it => it.known_build()).filter(it => @uploaded.has(it.id))
+}
+
+pub fn Model.filtered(self, filter: Filter, order: Order = :by_boot) -> List<Text> {
+  if @refusal(filter, @readable_builds(filter.selector)) is some(refusal) { return [refusal] }
   var lines = @lines(filter.selector, order)
   match order {
     :first(count) => while filter.found(lines.first_items(max(lines.size - 1, 0))).size >= count {
@@ -352,12 +371,12 @@ pub fn Model.filtered(self, filter: Filter, order: Order = :by_boot) -> List<Tex
   reply(filter.found(lines), " undecoded={lines.count(it => it.arguments is none)}")
 }
 
+fn Filter.passes(self, line: Line) -> Bool {
+  @conditions.all(it => line.arguments is some(arguments) and it.passes(arguments))
+}
+
 fn Filter.found(self, lines: [Line]) -> List<Text> {
-  lines
-    .filter(line => {
-      line.arguments is some(arguments) and @conditions.all(it => it.passes(arguments))
-    })
-    .map(it => it.text)
+  lines.filter(it => @passes(it)).map(it => it.text)
 }
 
 pub fn Model.list_boots(self) -> List<Text> {
@@ -372,6 +391,75 @@ pub fn Model.list_boots(self) -> List<Text> {
     lost = reached - Set.of(boot.records().map(it => it.0)).size
     "{boot.label()} build={build} records={boot.records().size} lost={lost}"
   }))
+}
+
+// ## What a watch shows
+
+// It remembers each record that it has shown, and compares that with a listing after every event.
+pub type Watch {
+  filter: Filter,
+  has_since: Bool,
+  first_datagram: Int,
+  // The latest, under when it arrived and its sequence number.
+  marks: Map<(Int, Int), Text> = Map(),
+  undisputed_boots: Set<Int> = Set(),  // Those that it has shown.
+  count: Int = 0,
+}
+
+pub fn Model.make_watch(self, edit rng: Rng) -> Watch {
+  var filter = make_filter(edit rng)
+  if filter.selector is :no_records { filter.selector = :build(u8(0xa0 + rng.below(build_count))) }
+  if rng.below(2) == 0 { filter.conditions = [] }
+  has_since = rng.below(2) == 0
+  Watch { filter, has_since, first_datagram: if has_since { 0 } else { @sent.size } }
+}
+
+pub fn Watch.words(self) -> Text {
+  "{if @has_since { "since=1d" } else { "" }} {@filter.words()}"
+}
+
+fn Watch.refusal(self, model: Model) -> Text? {
+  builds = model.uploaded.values()
+    .filter(it => if @filter.selector is :build(id) { it.id == id } else { true })
+  model.refusal(@filter, builds)
+}
+
+fn Watch.selected(self, model: Model) -> List<Line> {
+  model.lines(@filter.selector, :by_time).filter(it => it.arrived >= @first_datagram)
+}
+
+pub fn Watch.begin(edit self, model: Model) -> List<Text> {
+  if @refusal(model) is some(refusal) { return [refusal] }
+  @news(model) + ["watching"]
+}
+
+pub fn Watch.news(edit self, model: Model) -> List<Text> {
+  var sent = List<Text>()
+  for boot in model.boots() {
+    if boot.is_disputed() and @undisputed_boots.swap_remove(boot.number) {
+      sent.push("disputed {boot.label()}")
+    }
+  }
+
+  for line in @selected(model).filter(it => @filter.passes(it)) {
+    if @marks.get((line.arrived, line.sequence)) is some(mark) {
+      was_held = mark is "unannounced" | "no_dictionary"
+      if not (was_held and line.mark is "ok" | "misfit" | "unknown_message") { continue }
+    }
+
+    sent.push(line.text)
+    @count += 1
+    @marks[(line.arrived, line.sequence)] = line.mark
+    if not model.boots()[line.boot - 1].is_disputed() { @undisputed_boots.add(line.boot) }
+  }
+
+  sent
+}
+
+pub fn Watch.last_line(self, model: Model) -> Text {
+  if @count == 0 and @refusal(model) is some(refusal) { return refusal }
+  if @filter.conditions.is_empty() { return "OK {@count}" }
+  "OK {@count} undecoded={@selected(model).count(it => it.arguments is none)}"
 }
 
 // Otherwise a change to the odds above could leave the server's test with little to look at.
@@ -400,4 +488,26 @@ test "a few days have every mark, kind of value and refusal, and filters that fi
   ]
   expect refusals.filter(refusal => not seen.contains(refusal)) == []
   expect finds >= 50
+}
+
+test "a few days have watches that repeat, tell of disputes, count and are refused at their end" {
+  var seen = "", repeats = 0
+  for seed in 0..8 {
+    var rng = random.new(u64(seed)), model = new_model()
+    var watches = List.filled_by(4, _ => model.make_watch(edit rng))
+    for event in make_events(edit rng) {
+      model.note(event)
+      for edit watch in watches { seen.add(watch.news(model).join("\n")) }
+    }
+
+    for watch in watches {
+      seen.add(watch.last_line(model))
+      repeats += watch.count - watch.marks.size
+    }
+  }
+
+  expect ["disputed unit=", "torn:", "ERR condition", "undecoded=1"].filter(
+    it => not seen.contains(it)
+  ) == []
+  expect repeats >= 20
 }

@@ -6,6 +6,7 @@ import server/scenarios {
   send_sigterm, checkpoint, kill, move_clock,
 }
 import ./bench
+import ./firmware
 import ./unit { packet, record }
 
 with scenarios
@@ -949,6 +950,71 @@ test "through late uploads, damage and restarts, every listing agrees with a pla
   })
 }
 
+test "through late uploads, damage and restarts, watches agree with a plain model" (seed: u64) {
+  set_time_limit(120s)
+  with_server(() => {
+    var rng = random.new(seed), model = bench.new_model(), open = Map<Text, bench.Watch>()
+    for step, event in bench.make_events(edit rng) + [:restart(:shutdown)] {
+      if step == 0 or rng.below(3) == 0 {
+        var begun = model.make_watch(edit rng)
+        reply = watch("watch{step}", begun.words())
+        expect reply == begun.begin(model)
+        if reply.last() == "watching" { open["watch{step}"] = begun }
+      }
+
+      if event is :restart(_) {
+        for name, ended in replace(edit open, Map()) {
+          expect ask("", name) == [ended.last_line(model)]
+        }
+      }
+
+      carry_out(event)
+      model.note(event)
+      for name, edit each_watch in open { expect news(name) == each_watch.news(model) }
+    }
+  })
+}
+
+// The time, the boot and the sequence number, which tell a record from any other.
+fn identity(line: Str) -> Text { copy line.cut_text(" message=").0 }
+
+test "however far behind it gets, a watch misses no record and shows none twice as text" (
+  seed: u64,
+) {
+  set_time_limit(120s)
+  with_server(() => {
+    var rng = random.new(seed)
+    words = firmware.pick<Text>(edit rng, ["", "since=1d", "unit=0,9", "WHERE x0 > 0"])
+    expect upload("ff", [`{x0:u8}` + ".".repeat(4000)]) == "OK stored ff"
+    expect watch("slow", words) == ["watching"]
+
+    var shown = ""
+    for step, event in bench.make_events(edit rng).filter(it => it is not :restart(_)) {
+      carry_out(event)
+      match rng.below(8) {
+        // The server has to wait until these are read.
+        0 => transmit(packet(9, u64(step), 0, [0xff], repeated(30, record(1, [1]))))
+        1 => shown.add(listen("slow"))
+        else => {}
+      }
+    }
+
+    lines = (shown + send("slow", "\n")).lines().map(it => copy it)
+    expect lines.last()?.words().get(1) == "{lines.count(it => it.contains(" seq="))}"
+    expect lines
+      .filter(it => it.contains(" ok: "))
+      .group_by(identity)
+      .all((_, all) => all.size == 1)
+    by_record = lines.group_by(identity)
+    for line in send("engineer", "READ {words}\n").lines().filter(it => it.contains(" seq=")) {
+      own = by_record.get(identity(line)) else panic("the watch missed {line}")
+      is_held =
+        ["unannounced", "no_dictionary", "disputed"].any(mark => line.contains(" {mark}: <"))
+      expect own.size <= 2 and (is_held or own.last() == line)
+    }
+  })
+}
+
 test "a unit, a build machine and an engineer can all act at once" {
   with_server(() => {
     (_, _, early) = simulate(
@@ -963,6 +1029,25 @@ test "a unit, a build machine and an engineer can all act at once" {
     decoded = "unit=7 boot=1 seq=0 message=1 ok: Speed 5"
     expect early == ["OK 0"] or early == [held, "OK 1"] or early == [decoded, "OK 1"]
     expect ask("READ") == [decoded, "OK 1"]
+  })
+}
+
+test "watches that begin while a unit and a build machine act each show the text once" {
+  with_server(() => {
+    (_, _, early) = simulate(
+      only: [],
+      () => tasks.all(
+        () => transmit(packet(7, 1, 0, [0xaa], record(1, [5]))),
+        () => { expect upload("aa", [`Speed {x:u8}`]) == "OK stored aa" },
+        () => tasks.map_index(2, i => watch("watch{i}", "since=1h")),
+      ),
+    )
+    held = "unit=7 boot=1 seq=0 message=1 no_dictionary: <05>"
+    decoded = "unit=7 boot=1 seq=0 message=1 ok: Speed 5"
+    for i, begun in early {
+      lines = (begun + ask("", "watch{i}")).filter(it => it != "watching")
+      expect lines == [decoded, "OK 1"] or lines == [held, decoded, "OK 2"]
+    }
   })
 }
 
