@@ -832,6 +832,109 @@ test "a shutdown doesn't wait for a watch, whether it's quiet or unread" {
   })
 }
 
+// ## A morning on the benches
+
+fn velocity(number: u32, sequence: u32, value: u16) -> List<u8> {
+  packet(number, 1, sequence, [0xb2], record(1, concat([value.le_bytes(), List.filled(8, u8(0))])))
+}
+
+fn velocity_line(number: Int, sequence: Int, value: Int) -> Text {
+  "unit={number} boot={number - 6} seq={sequence} message=1 ok: {value} km/h, trim [0, 0]"
+}
+
+// Units 7, 8 and 9 are boots 1, 2 and 3. Returns the listed time of unit 8's second record.
+fn run_three_units() -> Text {
+  transmit_demo()
+  upload_demo()
+  transmit(velocity(8, 0, 130))
+  expect upload("b2", [`{velocity:u16} km/h, trim {trim:f32[2]}`]) == "OK stored b2"
+  for bytes in [velocity(9, 1, 60), velocity(8, 1, 140), velocity(9, 0, 150), velocity(9, 1, 60)] {
+    transmit(bytes)
+  }
+
+  time_of("READ unit=8 from=1")
+}
+
+test "an engineer lists three units in time order, before and after a restart" {
+  with_server(() => {
+    moment = run_three_units()
+    expect places("TIMELINE") == "1/0 1/1 1/2 1/3 1/4 2/0 3/1 2/1 3/0"
+      and ask("TIMELINE").last() == "OK 9"
+    expect places("READ unit=9,8,9") == "2/0 2/1 3/0 3/1"
+      and ask("READ unit=9,8,9").last() == "OK 4"
+
+    expect places("TIMELINE since={moment}") == "2/1 3/0"
+    expect places("READ unit=8,9 until={moment}") == "2/0 3/1"
+    expect places("UNDECODED since=1h") == "1/4"
+    expect ask("READ until=1h") == ["OK 0"]
+    expect ask("READ until=1h WHERE spede > 100") == ["ERR condition 1 the name spede is unknown"]
+    for request in [
+      "READ since=yesterday",
+      "READ unit=7,",
+      "READ last=1",
+      "TIMELINE last=1 limit=1",
+      "WATCH limit=1",
+    ] {
+      expect ask("{request}\nWANTED") is [refusal, "OK 0"] and refusal.starts_with("ERR request ")
+    }
+
+    send_sigterm()
+    start([])
+    fast = [velocity_line(8, 0, 130), velocity_line(8, 1, 140), velocity_line(9, 0, 150)]
+    expect ask("TIMELINE last=2 WHERE velocity > 100", "later") == fast[1..] + ["OK 2 undecoded=0"]
+    expect ask("TIMELINE limit=2 WHERE velocity > 100", "later") == fast[..2] + ["OK 2 undecoded=1"]
+    expect ask("TIMELINE last=9 WHERE velocity > 100", "later") == fast[..] + ["OK 3 undecoded=1"]
+  })
+}
+
+test "engineers watch units through a late dictionary, a dispute, a new build and a shutdown" {
+  with_server(() => {
+    moment = run_three_units()
+    expect watch("w", "unit=8,9 since={moment}")
+      == [velocity_line(8, 1, 140), velocity_line(9, 0, 150), "watching"]
+    for _ in 0..2 { transmit(velocity(8, 2, 10)) }
+    expect news("w") == [velocity_line(8, 2, 10)]
+    expect ask("", "w") == ["OK 3"] and ask("BOOTS", "w").last() == "OK 3"
+
+    expect watch("A", "unit=10") == ["watching"]
+    expect watch("B", "build=c3 WHERE rpm > 5000") == ["watching"]
+    expect watch("C", "build=c3 WHERE rmp > 5000") == ["watching"]
+    transmit(packet(10, 1, 0, [], record(1, [0xe8, 0x03])))
+    transmit(packet(10, 1, 1, [], record(1, [0x70, 0x17])))
+    held = listen("A")
+    expect without_times(held) == [
+      "unit=10 boot=4 seq=0 message=1 unannounced: <e803>",
+      "unit=10 boot=4 seq=1 message=1 unannounced: <7017>",
+    ]
+    transmit(packet(10, 1, 2, [0xc3], []))
+    expect ["A", "B", "C"].all(name => listen(name) == "")
+
+    expect upload("c3", [`{rpm:u16} rpm`]) == "OK stored c3"
+    expect listen("A") == held
+      .replace("unannounced: <e803>", "ok: 1000 rpm")
+      .replace("unannounced: <7017>", "ok: 6000 rpm")
+    expect news("B") == ["unit=10 boot=4 seq=1 message=1 ok: 6000 rpm"]
+    expect ask("", "B") == ["OK 1 undecoded=0"]
+    expect ask("", "C") == ["ERR condition 1 the name rmp is unknown"]
+
+    transmit(packet(10, 1, 1, [], record(1, [0xb8, 0x0b])))
+    expect news("A")
+      == ["disputed unit=10 boot=4", "unit=10 boot=4 seq=1 message=1 disputed: <b80b>"]
+    expect ask("", "A") == ["OK 5"]
+
+    expect watch("w", "WHERE spede > 100") == [
+      "ERR condition 1 the name spede is unknown, but 1 boot has no dictionary to check against",
+    ]
+    expect ask("READ unit=7 WHERE rpm > 0", "w") == ["ERR condition 1 the name rpm is unknown"]
+    expect watch("w", "unit=7 WHERE rpm > 0") == ["watching"]
+    transmit(packet(7, 2, 0, [0xc3], record(1, [0xe8, 0x03])))
+    expect news("w") == ["unit=7 boot=5 seq=0 message=1 ok: 1000 rpm"]
+    since = checkpoint()
+    send_sigterm()
+    expect since.exit_codes() == [0] and checkpoint().at - since.at < 500
+  })
+}
+
 // ## Order, races and failures
 
 // Few units, builds and numbers, so that events often overlap, repeat and contradict each other.
