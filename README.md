@@ -25,6 +25,11 @@ In another terminal, where each record's line also begins with the time that it 
     OK 1 undecoded=1
     $ demo/ask.py 'READ WHERE spede > 100'
     ERR condition 1 the name spede is unknown
+    $ demo/ask.py TIMELINE last=1
+    unit=7 boot=1 seq=4 message=2 misfit: <5800>
+    OK 1
+
+`demo/ask.py WATCH unit=7` prints that unit's records as they come, until you press Ctrl-C.
 
 ## What a unit sends
 Numbers are little-endian. The server never answers a datagram.

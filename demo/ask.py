@@ -1,6 +1,10 @@
 #!/usr/bin/env python3
-"""Sends one request and prints the reply: ask.py 'READ unit=7', or ask.py UPLOAD FILE."""
+"""Sends one request and prints the reply: ask.py 'READ unit=7', or ask.py UPLOAD FILE.
+
+A watch goes on until Ctrl-C. A second Ctrl-C leaves without waiting for its last lines.
+"""
 import pathlib
+import signal
 import socket
 import sys
 
@@ -12,8 +16,19 @@ else:
 
 server = socket.create_connection(("127.0.0.1", 5141))
 server.sendall(request)
+
+
+def end_watch(*_):
+    signal.signal(signal.SIGINT, signal.SIG_DFL)
+    server.sendall(b"\n")
+
+
+is_watch = request.split()[:1] == [b"WATCH"]
+if is_watch:
+    signal.signal(signal.SIGINT, end_watch)
+
 for line in server.makefile(encoding="utf-8"):
-    print(line, end="")
+    print(line, end="", flush=is_watch)
     if line.startswith(("OK", "ERR")):
         sys.exit(0 if line.startswith("OK") else 1)
 sys.exit("the server closed the connection before the end of its reply")

@@ -47,6 +47,15 @@ class Client:
             lines.append(line.decode().rstrip("\n"))
         return lines
 
+    def watch(self, words):
+        """Returns the lines that come before `watching`."""
+        self.tcp.sendall(f"WATCH {words}\n".encode())
+        lines = []
+        while (line := self.replies.readline()) != b"watching\n":
+            assert line and not line.startswith(b"ERR"), line
+            lines.append(line.decode().rstrip("\n"))
+        return lines
+
     def upload(self, dictionary, pad_to=0):
         source = json.dumps(dictionary).encode().ljust(pad_to)
         return self.ask(f"UPLOAD {len(source)}", source)[0]

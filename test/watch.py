@@ -1,0 +1,46 @@
+#!/usr/bin/env python3
+"""Checks what only real processes and sockets show of a watch: Ctrl-C, and a prompt shutdown."""
+import pathlib
+import signal
+import subprocess
+import sys
+import time
+
+from peers import ADDRESS, Client, Server, record
+
+ASK = pathlib.Path(__file__).resolve().parent.parent / "demo" / "ask.py"
+
+
+def check_demo_client(server):
+    source = ASK.read_text().replace("5141", str(ADDRESS[1]))
+    command = [sys.executable, "-c", source, "WATCH unit=7"]
+    with subprocess.Popen(command, stdout=subprocess.PIPE, text=True) as ask:
+        assert ask.stdout.readline() == "watching\n"
+        server.transmit(7, 1, 0, b"", record(1))
+        assert ask.stdout.readline().endswith(" unit=7 boot=1 seq=0 message=1 unannounced: <>\n")
+        ask.send_signal(signal.SIGINT)
+        assert ask.stdout.read() == "OK 1\n" and ask.wait(30) == 0
+
+
+def check_shutdown(server):
+    """Unit 2's lines fit in the system's buffers, and unit 3's make the server wait to send."""
+    client = Client()
+    client.upload({"build": "aa", "messages": [{"number": 1, "text": "." * 4000}]})
+    watches = [Client() for _ in range(3)]
+    for unit, watch in enumerate(watches, start=1):
+        watch.watch(f"unit={unit}")
+    server.transmit(2, 1, 0, b"\xaa", record(1) * 100)
+    server.transmit(3, 1, 0, b"\xaa", record(1) * 10_000)
+    client.wait_until_saved(3)
+    time.sleep(1)
+
+    start = time.monotonic()
+    server.process.terminate()
+    assert server.process.wait(30) == 0
+    assert (taken := time.monotonic() - start) < 1.5, f"{taken:.2f} s"  # A wait is 2 s or more.
+    assert watches[0].replies.read() == b""
+
+
+with Server() as server:
+    check_demo_client(server)
+    check_shutdown(server)
