@@ -1,0 +1,2 @@
+
+2898197560 5168 15 2 4352
