@@ -26,7 +26,8 @@ with Server() as server:
             client.wait_until_saved(nonce + 1)  # so that the socket's buffer can't overflow
 
     apart = sum(timed(client, f"READ build={build:02x}")[1] for build in range(BUILDS))
-    lines, together = timed(client, "READ")
     expected = [f"Build {n % BUILDS} has 1 and 2 in module 1" for n in range(BOOTS)]
-    assert [line.split("ok: ")[1] for line in lines] == expected
-    assert together < 10 * apart + 1, f"{together:.2f} s, but {apart:.2f} s one build at a time"
+    for request in ["READ", "TIMELINE", f"TIMELINE last={BOOTS}", "WATCH since=1h\n"]:
+        lines, together = timed(client, request)
+        assert [line.split("ok: ")[1] for line in lines if line != "watching"] == expected
+        assert together < 10 * apart + 1, f"{together:.2f} s, but {apart:.2f} s one build at a time"

@@ -32,6 +32,10 @@ JOBS = {
     "a refusal": asking(f"READ unit=1 WHERE {'cells > 5 AND ' * 280}x > 5", "ERR condition 281"),
     "a listing": asking("READ unit=1"),
     "UNDECODED": asking("UNDECODED unit=1"),
+    "a timeline": asking("TIMELINE unit=1"),
+    "a timeline's end": asking("TIMELINE unit=1 last=1 WHERE cells > 5"),
+    "a span": asking("READ unit=1 since=1h"),
+    "a watch": asking("WATCH unit=1 since=1h\n"),
     "BOOTS": asking("BOOTS"),
     "WANTED": asking("WANTED"),
     "an upload": upload,

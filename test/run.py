@@ -24,12 +24,16 @@ def with_arguments(build, total):
 
 def check_largest_inputs(server, client):
     most = MAX_PAYLOAD // 3
+    watcher = Client()
+    watcher.watch("")
     server.transmit(1, 1, 0, BUILD, b"".join(record(n) for n in range(most)))
     client.wait_until_saved(1)
     server.transmit(1, 1, most, BUILD, record(65535, bytes(range(255))))
     client.wait_until_saved(2)
     assert client.ask("WANTED") == [f"build={BUILD.hex()} boots=1 records={most + 1}", "OK 1"]
-    assert client.ask("UNDECODED")[-1] == f"OK {most + 1}"
+    held = client.ask("UNDECODED")
+    assert held[-1] == f"OK {most + 1}"
+    assert [watcher.replies.readline().decode().rstrip("\n") for _ in held[:-1]] == held[:-1]
 
     messages = [{"number": n, "text": f"Event {n}".ljust(220, ".")} for n in range(65535)]
     messages.append({"number": 65535, "text": "{all:u8[255]}"})
@@ -37,6 +41,10 @@ def check_largest_inputs(server, client):
     assert client.upload(largest, pad_to=MAX_UPLOAD) == f"OK stored {BUILD.hex()}"
     expected = [f"ok: {m['text']}" for m in messages[:most]] + [f"ok: {list(range(255))}"]
     assert [text_of(line) for line in client.ask("READ")[:-1]] == expected
+    assert [text_of(line) for line in watcher.ask("")[:-1]] == expected
+    longest_list = "unit=" + ",".join(str(unit) for unit in range(1035))
+    for request in ["READ since=1h", f"TIMELINE {longest_list}", f"TIMELINE last={2**63 - 1}"]:
+        assert [text_of(line) for line in client.ask(request)[:-1]] == expected
     assert client.ask("READ WHERE all[254] = 254")[-1] == "OK 1 undecoded=0"
     assert client.ask("READ WHERE all[255] = 0") == ["ERR condition 1 the index doesn't suit all"]
 
@@ -50,6 +58,8 @@ def check_longest_filter(server, client):
     client.wait_until_saved(2503)
     request = "READ unit=3 WHERE " + "X > 0 AND " * 407 + "Y > 0"
     assert client.ask(request.ljust(4096)) == ["ERR condition 408 the name Y is unknown"]
+    for request in [request.replace("READ", "WATCH"), request.replace("READ unit=3", "TIMELINE")]:
+        assert client.ask(request) == ["ERR condition 408 the name Y is unknown"]
 
 
 def check_many_boots(server, client):
@@ -79,5 +89,6 @@ with Server() as server:
 
 with Server() as server:
     assert Client().ask("READ") == before_kill
+    assert Client().ask("TIMELINE")[:-1] == sorted(before_kill[:-1], key=lambda it: it.split()[0])
     server.process.terminate()
     assert server.process.wait(30) == 0
