@@ -215,6 +215,13 @@ fn Listing.look_up(self, entries: [Entry]) -> Selection {
 }
 
 fn Listing.add_selection(edit self, edit connection: listener.Connection, selection: Selection) {
+  // A record is expanded with the build of its own boot, which was read along with it.
+  claim before expansion.expand(build, _, record) {
+    any (entry, stored) in selection.records {
+      stored.record == record and selection.boots.get(entry.key.0)?.build == build
+    }
+  }
+
   for (entry, stored) in selection.records {
     row = selection.boot_of(entry)
     @load_unless_lacking(row.build)

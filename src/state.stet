@@ -159,6 +159,13 @@ pub fn Selection.boot_of(self, entry: Entry) -> read Boot {
 
 // Keeps the entries' order, and leaves out those whose boot isn't wanted.
 pub fn State.look_up(self, entries: [Entry], is_wanted: fn(Boot) -> Bool) -> Selection {
+  // Each record is the one under its entry's key, and comes with its own boot.
+  claim every (entry, stored) in result.records {
+    @records.row(entry.key) == stored
+      and result.boots.get(entry.key.0) is some(row)
+      and @boots.row(entry.key.0) == row
+  }
+
   var found = Selection { boots: Map(), records: [] }, unwanted = Set<Int>()
   for entry in entries {
     number = entry.key.0

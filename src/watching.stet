@@ -4,12 +4,13 @@ import net
 import tasks
 import server/listener
 import server/store
-import ./boot { Boot }
+import ./boot { Boot, Build }
 import ./build_id { BuildId }
 import ./candidates { Candidates }
 import ./chronicle { Entry }
 import ./expansion
 import ./followed { Followed, Stage }
+import ./printable
 import ./reading
 import ./reports
 import ./search { Search }
@@ -129,10 +130,12 @@ fn Watch.wait(self, edit connection: listener.Connection) -> Bool {
     state.chronicle.save_count > @last_seen or @lacking.any(build => state.has_dictionary(build))
   })
 
-  has_input = connection.wait_for_more_input_or(news.key, pause_between_rounds, () => false)
-      is :input
-    or connection.wait_for_more_input_or(news.key, forever, () => news.is_due()) is :input
-  has_input and skip_through_line(edit connection)
+  var woken = connection.wait_for_more_input_or(news.key, pause_between_rounds, () => false)
+  if woken is :timed_out {
+    woken = connection.wait_for_more_input_or(news.key, forever, () => news.is_due())
+  }
+
+  woken is :input and skip_through_line(edit connection)
 }
 
 // Returns false if the line's end hasn't come yet. Nothing of it is kept, so it can be of any size.
@@ -223,7 +226,7 @@ fn Watch.update_boot(edit self, number: Int, row: Boot) {
   stage = @stage_of(row)
   earlier = @boot(number)
   if earlier.has_shown and row.build is :disputed and earlier.row.build is not :disputed {
-    @unsent.add("disputed unit={row.id.unit} boot={number}\n")
+    @unsent.add(dispute_line(number, row))
   }
 
   edit boot = @boot(number)
@@ -231,8 +234,17 @@ fn Watch.update_boot(edit self, number: Int, row: Boot) {
   boot.stage = stage
 }
 
+fn dispute_line(number: Int, row: Boot) -> Text {
+  claim printable.is_listed_line(result)
+
+  "disputed unit={row.id.unit} boot={number}\n"
+}
+
 // `row` was read along with the record. Any change but a dispute can wait for the next round.
 fn Watch.follow(edit self, row: Boot, key: RecordKey) {
+  // Once the store has a dispute, the watch has no build to decode that boot's records with.
+  claim if succeeds and row.build is :disputed { @boots.get(key.0)?.row.build == Build.disputed }
+
   (number, sequence, _) = key
   if not @boots.has(number) {
     stage = @stage_of(row)
@@ -274,6 +286,21 @@ fn Watch.earlier_stage(self, round: Round, entry: Entry) -> Stage? {
 }
 
 fn Watch.add_record(edit self, key: RecordKey, stored: StoredRecord, earlier: Stage) {
+  // **One record, one line.** Whatever its bytes, a record that's shown adds one printable line.
+  claim if @shelf.loaded.all(each => each.is_printable()) {
+    @unsent.starts_with(old @unsent)
+      and if @shown == old @shown {
+        @unsent == old @unsent
+      } else {
+        @shown == old @shown + 1 and printable.is_listed_line(@unsent.bytes[old @unsent.size..])
+      }
+  }
+
+  // It's expanded with the build that the watch has for its own boot.
+  claim before expansion.expand(build, _, record) {
+    record == stored.record and (old @boots).get(key.0)?.row.build == build
+  }
+
   edit boot = @boots.get(key.0) else panic("it's followed")
   match followed.visit(earlier, boot.stage) {
     :skip => return
