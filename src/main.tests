@@ -756,6 +756,28 @@ test "a watch that's behind misses nothing, and stops decoding a boot that's dis
   })
 }
 
+test "what comes while a watch is still listing is shown afterward, once and in order" {
+  with_server(() => {
+    transmit(packet(7, 1, 0, [0xaa], record(1)))
+    transmit(packet(8, 1, 0, [], repeated(3000, record(1))))
+    transmit(packet(9, 1, 0, [0xaa], record(1)))
+    listed = ask("TIMELINE")[..3002]
+
+    // The server has to wait for this reader, long before unit 9's record.
+    first_part = write_bytes("slow", "WATCH since=1h\n", 0s).bytes().utf8_lossy()
+    expect upload("aa", ["Door open"]) == "OK stored aa"
+    transmit(packet(7, 1, 1, [], record(1)))
+    expect without_times(first_part + send("slow", "\n"))
+      == listed + [
+        "watching",
+        "unit=7 boot=1 seq=0 message=1 ok: Door open",
+        "unit=9 boot=3 seq=0 message=1 ok: Door open",
+        "unit=7 boot=1 seq=1 message=1 ok: Door open",
+        "OK 3005",
+      ]
+  })
+}
+
 test "a watch's filter has to fit some uploaded dictionary, whatever its boots have run" {
   with_server(() => {
     expect upload("aa", [`{speed:u8}`]) == "OK stored aa"
