@@ -21,7 +21,8 @@ None.
 - Records that differ are all kept under their sequence number, up to 16. More count as dropped, except that the first whole record is kept however many torn ones came before it.
 - A record is listed once it's on disk. Until then it waits in 64 MiB of memory, which outlasts a full disk and is saved at a shutdown, but is lost in a crash. What doesn't fit counts as dropped.
 - Requests share a core with collecting, so they slow the saving. Datagrams that overflow the system's socket buffer count only in their boot's `lost`, and not in `STATUS`.
-- A listing keeps the dictionaries of builds that ran side by side in memory. If the server is short of memory, it loads them again for each boot, which is much slower.
+- A listing keeps the dictionaries of builds that ran side by side in memory. If the server is short of memory, it loads them again for each boot, or in time order whenever the build changes, which is much slower.
+- Each watch keeps its own dictionaries in memory until it ends, and a little for each boot among its records. `last=N` takes about 50 bytes for each line, and finds them all before it sends one.
 - `lost` counts the sequence numbers that never came, below the highest that the boot is known to have reached.
 - A value with no name still fits. An enumeration or a bool shows it as `unknown(7)`, and flags show their unnamed bits in hex. No flags at all is `0`.
 - A float's negative zero is shown as `-0`. In a condition the two zeros are equal, and neither is below the other.
@@ -29,7 +30,7 @@ None.
 - A condition is false for a record that has no such argument, even with `!=`. Enumerations and flags can be compared by name or by number, but `<` and its like take only a number. An integer may be in hex, as in `0x1f` or `-0x10`.
 - A condition takes a value as a listing shows it, such as `unknown(7)`, `left|0x8` or `'ok\x0d\x0a'`. So in a text, `\\` is one backslash and `\xNN` is one byte. Any other backslash stands for itself. An array is compared item by item, and never as a whole.
 - A refusal's reason is about the candidate that came closest. Of those that fit the earlier conditions, a wrong value is told before a wrong operator, that before a wrong index, and that before a missing name.
-- A refusal comes before any record is read if the chosen boots have at most three dictionaries, or with `limit=0`. Otherwise it may take as long as the search would have. A dictionary that arrives during a search may still get it refused, if nothing has been listed.
+- A watch's first check comes before any record is read. A listing's refusal does if the chosen boots have at most three dictionaries, or with `limit=0`. Otherwise it may take as long as the search would have. A dictionary that arrives during a search may still get it refused, if nothing has been listed.
 - A boot that's unannounced or disputed has no dictionary to check a filter against, just like one whose dictionary hasn't arrived. A dictionary gives no candidates until a chosen boot runs its build.
 - A time in `since=` or `until=` is spelled as a listing spells it, so an offset or a finer fraction is refused. An age counts back from the request's millisecond, and may be of any size.
 - Listed times follow the server's clock. If that's set back, TIMELINE still goes by them, and a watch still shows each record as it's saved.

@@ -121,6 +121,7 @@ A unit may next boot any build. So a watch's candidates come from every uploaded
 - Nothing is ever removed.
 - A message that's too large for any record is still accepted, so that the build's other messages can be read.
 - A value that fits but that no record can equal isn't refused. `gear = unknown(0x7)` doesn't find `unknown(7)`, `gear = unknown(0)` doesn't find `park`, and `lamps has left|1.5` finds nothing. Each answers `OK 0`.
+- The first start on a data folder from before TIMELINE goes through all of its records before it listens, which takes up to 2 s for each million. If it's interrupted, the next start goes on from there. Earlier releases can't open the folder afterward.
 - A shutdown takes as long as it takes to save the records that are still waiting.
 
 ## What's proved
@@ -131,7 +132,8 @@ The numbers are those of the rules in NOTES.md. The proofs about the store take 
 - After any datagrams in any order, a boot is disputed exactly when it announced two builds or sent two different whole records under one sequence number. Otherwise its build is known exactly when it was announced. A stored boot never moves to another build, and a dispute is final.
 - A datagram changes only its own boot. The compiler refuses other code that would put, insert or update a boot or a record.
 - A page of a listing has only its own boot's records, and each is expanded with that boot's build. Any text is decoded with a dictionary that names that build.
-- Only tested: the inbox between the parser and the store, and that a listing asks for the right pages and labels their lines rightly.
+- A timeline's or a watch's records are read along with their own boots. Each line of a timeline is expanded with that boot's build, and each of a watch's with the build that the watch remembers for it. If the boot that's read with a record is disputed, the watch remembers that.
+- Only tested: the inbox between the parser and the store, that a listing asks for the right pages and labels their lines rightly, how `last=` picks its records, and that a watch otherwise remembers the right build.
 
 **2. A late upload**
 - Storing a dictionary touches no boot and no record, and storing a datagram touches no dictionary. A boot's build follows from the datagrams alone, and so do its whole records unless it's disputed.
@@ -153,20 +155,25 @@ The numbers are those of the rules in NOTES.md. The proofs about the store take 
 - Only tested: that `OK` waits for the disk, and what survives a failure.
 
 **6. One record, one line**
-- Whatever its bytes, a record that's shown adds exactly one line to a listing, if its dictionary's wording is printable. Only such dictionaries are accepted and stored. That a listing's dictionaries are the stored ones is only tested.
-- That line, and each that `BOOTS` or `WANTED` lists, can't begin with `OK` or `ERR`. It has no control character, line or paragraph separator, or mark that overrides or isolates the direction of text.
+- Whatever its bytes, a record that's shown adds exactly one line to a listing or a watch, if its dictionary's wording is printable. Only such dictionaries are accepted and stored. That their dictionaries are the stored ones is only tested, and so is that a watch sends its lines unchanged.
+- That line, a watch's `disputed` line, and each that `BOOTS` or `WANTED` lists, can't begin with `OK` or `ERR`. It has no control character, line or paragraph separator, or mark that overrides or isolates the direction of text.
 - Only tested: that escaping keeps the rest of a text, that it covers the other direction marks, and a reply's last line.
 
 ## What's checked as it runs
 - No two boots have one id. The store's index refuses such a change, and a proof can't see into it. What's said above of a boot's build, of its whole records and of a repeated datagram relies on this.
 - The index finds a boot that has the id that was asked for.
+- Each record that the chronicle names is stored. The chronicle is what finds records by their times.
 - A float is written in printable ASCII.
 
 ## What's only tested
 Besides what's named above:
 - Reading a dictionary's JSON, selectors, conditions, limits and the counts in `BOOTS`, `WANTED` and `STATUS`.
 - Rules 7 and 8, which filters are refused and why, and a zero's sign.
-- Whole days on the benches, against a plain model in src/bench.tests. They have generated dictionaries of every type, late uploads, torn and repeated datagrams, disputes, filters and restarts.
+- Rules 9 and 10: that the chronicle has every record once, and what timelines, spans and watches show. That includes watches that are far behind, a clock that's set back, and a folder that the last release wrote.
+- Rule 11, on the built server. test/scale.py times the listings. slow/pace.py holds twenty watches to the clock, and isn't part of the gate.
+- Whole days on the benches, against a plain model in src/bench.tests. They have generated dictionaries of every type, late uploads, torn and repeated datagrams, disputes, filters, timelines, watches and restarts.
 - The largest inputs, many clients at once, collecting during long requests and builds that run side by side, on the built server.
 
 On one core it saved 20,000 datagrams a second of ten records each without loss, and searched over a million records a second. It can't keep up both at once for long. The largest dictionaries take up to a second and 330 MB to upload, and add up to a fifth of a second each time that a listing loads one.
+
+With 2,000,000 records stored, a whole search took 0.8 s, and `TIMELINE last=20` or a span of 1,000 records took 1 to 16 ms. Going through all of them in time order took 5 to 12 s, so READ is the quicker way to search everything. Twenty watches kept up with 20,000 records a second, but not with 30,000. A late upload's records go out at about that pace too, so a great many take over a second.
