@@ -121,7 +121,7 @@ A unit may next boot any build. So a watch's candidates come from every uploaded
 - Nothing is ever removed.
 - A message that's too large for any record is still accepted, so that the build's other messages can be read.
 - A value that fits but that no record can equal isn't refused. `gear = unknown(0x7)` doesn't find `unknown(7)`, `gear = unknown(0)` doesn't find `park`, and `lamps has left|1.5` finds nothing. Each answers `OK 0`.
-- The first start on a data folder from before TIMELINE goes through all of its records before it listens, which takes up to 2 s for each million. If it's interrupted, the next start goes on from there. Earlier releases can't open the folder afterward.
+- The first start on a data folder from before TIMELINE goes through all of its records before it listens, which takes up to 2 s for each million and needs some room on the disk. If it's interrupted, the next start goes on from there. Earlier releases can't open the folder afterward.
 - A shutdown takes as long as it takes to save the records that are still waiting.
 
 ## What's proved
