@@ -1,7 +1,8 @@
 # Notes
 
 ## Open questions
-None.
+- **Is `message=N ok:` the right way to set off a message that looks like another line?** `show=text` is meant to give the bare message, but a bare `OK 5` or `ERROR: hot` would end the reply, and others would pass for a watch's lines or a raw record. That breaks rule 6, so just those messages keep their number and mark. README.md lists them.
+- **Should a message that's all free text keep its number too?** With `show=text`, a message such as `{note:char[]}` can spell out the words of another decoded message, and only `show=full` tells them apart. For now it's shown bare, since it's still that record's own text on its own line.
 
 ## Rules that must always hold
 1. My record is never decoded with another build's dictionary. If the server can't be sure of the build, I get the raw bytes.
@@ -15,6 +16,9 @@ None.
 9. Whatever order datagrams and dictionaries arrive in, a watch that I keep reading, however far behind, misses none of its records that READ would list, and shows none twice as text.
 10. Without `limit=` or `last=`, TIMELINE has exactly READ's lines, also for records that were saved before there was a TIMELINE.
 11. With 2,000,000 records stored, `TIMELINE last=20` or a span of 1,000 records takes under a tenth of a whole search's time, and twenty watches keep up with 10,000 records a second.
+12. With `show=text`, my request lists the same records in the same order as without it, and ends with the same counts.
+13. `READ show=text` gives the same lines for two undisputed boots that announced one build and logged the same records.
+14. Without `show=text`, every record's line has its time, `unit=`, `boot=`, `seq=`, `message=` and mark, whatever its message says.
 
 ## Other rules
 - A dispute makes all of a boot's records raw again, even those that were shown as text.
@@ -27,6 +31,8 @@ None.
 - A value with no name still fits. An enumeration or a bool shows it as `unknown(7)`, and flags show their unnamed bits in hex. No flags at all is `0`.
 - A float's negative zero is shown as `-0`. In a condition the two zeros are equal, and neither is below the other.
 - In a text argument, a byte that isn't printable UTF-8 is shown as `\xNN`, and a backslash is doubled. Zeros at the end of a fixed `char` array are padding, and aren't shown.
+- With `show=text`, a record has the same line in every command. So a message that looks like one of a watch's lines keeps its number and mark in READ too.
+- Rule 13 is about the records that arrived. A lost one has no line, and a torn copy has its own, before or after the whole one as they came.
 - A condition is false for a record that has no such argument, even with `!=`. Enumerations and flags can be compared by name or by number, but `<` and its like take only a number. An integer may be in hex, as in `0x1f` or `-0x10`.
 - A condition takes a value as a listing shows it, such as `unknown(7)`, `left|0x8` or `'ok\x0d\x0a'`. So in a text, `\\` is one backslash and `\xNN` is one byte. Any other backslash stands for itself. An array is compared item by item, and never as a whole.
 - A refusal's reason is about the candidate that came closest. Of those that fit the earlier conditions, a wrong value is told before a wrong operator, that before a wrong index, and that before a missing name.
