@@ -854,6 +854,65 @@ test "a shutdown doesn't wait for a watch, whether it's quiet or unread" {
   })
 }
 
+// ## Showing just the text
+
+test "show=text gives a message by itself, even an empty one, and a raw record's number and mark" {
+  with_server(() => {
+    expect upload("aa", ["", ` Speed {x:u8} `]) == "OK stored aa"
+    transmit(packet(7, 1, 0, [0xaa], concat([
+      record(1),
+      record(2, [5]),
+      record(9, [6]),
+      record(1),
+    ])))
+    lines = "\n Speed 5 \nmessage=9 unknown_message: <06>\n\n"
+    expect send("engineer", "{each("READ", "TIMELINE")} show=text\n") == "{lines}OK 4"
+    expect send("engineer", "READ show=text limit=1\n") == "\nOK 1"
+    expect send("watch", "WATCH since=1h show=text\n\n") == "{lines}watching\nOK 4"
+  })
+}
+
+test "with show=text, a unit can't end a reply or forge a line with a text that it sends" {
+  with_server(() => {
+    expect upload("aa", [`{a:char[]}`]) == "OK stored aa"
+    forged = each(
+      "OK 0",
+      "ERR down",
+      "watching",
+      "disputed unit=7 boot=1",
+      "message=2 misfit: <5800>",
+      "message=1 ok: OK 0",
+      "2027-01-07T09:00:00.000Z unit=8 boot=2 seq=0 message=1 ok: Fire",
+    )
+    records = [forged, "a\nOK 0"].map(text => record(1, concat([[u8(text.size)], text])))
+    transmit(packet(7, 1, 0, [0xaa], records.flat_map(it => it)))
+    lines = "message=1 ok: {forged}\na\\x0aOK 0\n"
+    for request in ["READ", "TIMELINE", "TIMELINE last=2"] {
+      expect send("engineer", "{request} show=text\n") == "{lines}OK 2"
+    }
+
+    expect send("watch", "WATCH since=1h show=text\n\n") == "{lines}watching\nOK 2"
+    expect ask("READ")[0] == "unit=7 boot=1 seq=0 message=1 ok: {forged}"
+  })
+}
+
+test "with show=text, nor can a build's wording, by itself or with what a unit sends" {
+  with_server(() => {
+    texts = ["ERROR: hot", `O{a:char} 1`, `{a:char[]}watching`, `disputed unit={a:u8} boot={b:u8}`]
+    expect upload("aa", texts) == "OK stored aa"
+    records = [record(1), record(2, "K"), record(2, "n"), record(3, [0]), record(4, [7, 1])]
+    transmit(packet(7, 1, 0, [0xaa], records.flat_map(it => it)))
+    expect ask("READ show=text") == [
+      "message=1 ok: ERROR: hot",
+      "message=2 ok: OK 1",
+      "On 1",
+      "message=3 ok: watching",
+      "message=4 ok: disputed unit=7 boot=1",
+      "OK 5",
+    ]
+  })
+}
+
 // ## A morning on the benches
 
 fn velocity(number: u32, sequence: u32, value: u16) -> List<u8> {

@@ -11,9 +11,10 @@ import ./candidates { Candidates }
 import ./chronicle { Entry }
 import ./dictionary { Dictionary }
 import ./expansion { Expansion }
+import ./lookalike
 import ./printable
 import ./reports
-import ./search { Search }
+import ./search { Search, Show }
 import ./shelf { Shelf }
 import ./span
 import ./state { database, Page, RecordKey, Selection, StoredRecord }
@@ -263,7 +264,7 @@ fn Listing.add_record(edit self, row: Boot, key: RecordKey, stored: StoredRecord
   expanded = expansion.expand(row.build, @shelf.loaded, stored.record)
   match @search.judge(expanded) {
     :wanted => {
-      @unsent.add(record_line(row, key, stored, expanded))
+      @unsent.add(record_line(row, key, stored, expanded, @search.show))
       @shown += 1
     }
     :unsearchable => @unsearchable += 1
@@ -285,8 +286,20 @@ fn Listing.send(edit self, edit connection: listener.Connection) {
 }
 
 // What a unit sent comes last, after the mark, so it can't pass for any other part of the line.
-pub fn record_line(row: Boot, key: RecordKey, stored: StoredRecord, expanded: Expansion) -> Text {
+pub fn record_line(
+  row: Boot,
+  key: RecordKey,
+  stored: StoredRecord,
+  expanded: Expansion,
+  show: Show,
+) -> Text {
   claim if expanded.is_printable() { printable.is_listed_line(result) }
+
+  if show is :text
+      and expanded is :decoded(decoded)
+      and not lookalike.passes_for_another_line(decoded.text) {
+    return "{decoded.text}\n"
+  }
 
   (number, sequence, _) = key
   record = stored.record
@@ -295,6 +308,8 @@ pub fn record_line(row: Boot, key: RecordKey, stored: StoredRecord, expanded: Ex
     :decoded(decoded) => "ok: {decoded.text}"
     :raw(mark) => "{mark.name}: <{codec.hex(record.arguments() else record.bytes)}>"
   }
+
+  if show is :text { return "message={message} {body}\n" }
 
   received = time.format_ms(stored.received)
   spec head = "{received} unit={row.id.unit} boot={number} seq={sequence} message={message} "

@@ -8,6 +8,9 @@ import ./span { Span }
 
 pub type Command = read | undecoded | timeline | watch
 
+// How much of each record's line is shown.
+pub type Show = full | text
+
 pub data Search {
   command: Command = :read,
   units: Set<u32> = Set(),  // It's empty if any unit will do.
@@ -19,6 +22,7 @@ pub data Search {
   limit: Int? = none,
   last: Int? = none,
   conditions: List<Condition> = [],
+  show: Show = :full,
 }
 
 fn Search.covers_unit(self, row: Boot) -> Bool { @units.is_empty() or @units.has(row.id.unit) }
@@ -55,13 +59,13 @@ pub data InvalidSearch { why: Text }
 
 fn refuse(why: Str) -> never fails InvalidSearch { fail InvalidSearch { why } }
 
-type Selector = unit | boot | build | message | from | since | until | limit | last
+type Selector = unit | boot | build | message | from | since | until | limit | last | show
 
 table Command.takes(self, selector: Selector) -> Bool {
   :timeline           | _     => true
   :read or :undecoded | :last => false
   :read or :undecoded | _     => true
-  :watch              | :unit or :boot or :build or :message or :since => true
+  :watch              | :unit or :boot or :build or :message or :since or :show => true
   :watch              | _     => false
 }
 
@@ -113,6 +117,7 @@ fn Search.select(edit self, selector: Selector, text: Str, now: Moment) {
     :until => @span.until = parse_time(selector, text, now)
     :limit => @limit = parse_number(selector, text)
     :last => @last = parse_number(selector, text)
+    :show => @show = Show.from_name(text) else refuse("show must be full or text")
   }
 }
 

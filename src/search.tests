@@ -26,7 +26,7 @@ test "selectors may come in any order" {
 
 test "a selector that can't be right is refused, and doesn't just find nothing" {
   expect refusal("speed=5")
-    == "a selector is one of unit= boot= build= message= from= since= until= limit="
+    == "a selector is one of unit= boot= build= message= from= since= until= limit= show="
   expect refusal("unit=1 unit=2") == "unit is given twice"
   expect refusal("unit") == "unit needs a value"
   expect refusal("message=65536") == "message must be a number from 0 to 65535"
@@ -40,14 +40,24 @@ test "a selector that can't be right is refused, and doesn't just find nothing" 
 test "only a timeline takes last, and not with a limit" {
   expect parsed("last=5", :timeline).last == 5
   expect refusal("last=5", each(:read, :undecoded))
-    == "a selector is one of unit= boot= build= message= from= since= until= limit="
+    == "a selector is one of unit= boot= build= message= from= since= until= limit= show="
   expect refusal(each("last=1 limit=1", "limit=0 last=0 WHERE a > 1"), :timeline)
     == "limit and last can't both be given"
 }
 
 test "a watch takes no selector that would end it" {
   expect refusal(each("from=1", "until=1s", "limit=1", "last=1"), :watch)
-    == "a selector is one of unit= boot= build= message= since="
+    == "a selector is one of unit= boot= build= message= since= show="
+}
+
+test "every command takes show, as full or text, and just once" {
+  command = each(Command.all)
+  expect parsed("", command).show is :full and parsed("show=full", command) == parsed("", command)
+  expect parsed(each("show=text unit=7", "unit=7 show=text"), command)
+    == Search { ..parsed("unit=7", command), show: :text }
+  expect refusal(each("show=", "show=TEXT", "show=text,full"), command)
+    == "show must be full or text"
+  expect refusal("show=full show=full", command) == "show is given twice"
 }
 
 test "a condition that can't be read is refused" {

@@ -315,7 +315,7 @@ fn Watch.add_record(edit self, key: RecordKey, stored: StoredRecord, earlier: St
   expanded = expansion.expand(boot.row.build, @shelf.loaded, stored.record)
   if expanded is :decoded(_) { boot.decoded += 1 }
   if @search.judge(expanded) is not :wanted { return }
-  @unsent.add(reading.record_line(boot.row, key, stored, expanded))
+  @unsent.add(reading.record_line(boot.row, key, stored, expanded, @search.show))
   @shown += 1
   boot.has_shown = true
 }
