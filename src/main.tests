@@ -435,7 +435,7 @@ test "a negative zero keeps its sign, and a filter takes it for zero" {
 
 // ## Filters that fit no message
 
-fn transmit_demo() {
+fn transmit_demo(nonce: u64 = 1) {
   records = [
     record(1, "WVWZZZ1KZ6W000001"),
     record(2, [4, 0, 0xff, 3]),
@@ -443,7 +443,7 @@ fn transmit_demo() {
     record(3, [3, 0x7e, 0x0e, 0x72, 0x0e, 0x6d, 0x10, 0, 0, 0xac, 0x41]),
     record(2, [88, 0]),
   ]
-  transmit(packet(7, 1, 0, [0xa1, 0xb2, 0xc3, 0xd4], records.flat_map(it => it)))
+  transmit(packet(7, nonce, 0, [0xa1, 0xb2, 0xc3, 0xd4], records.flat_map(it => it)))
 }
 
 const demo_dictionary: [u8] = embed "../demo/dictionary.json"
@@ -1013,6 +1013,70 @@ test "engineers watch units through a late dictionary, a dispute, a new build an
     since = checkpoint()
     send_sigterm()
     expect since.exit_codes() == [0] and checkpoint().at - since.at < 500
+  })
+}
+
+// Leaves the five boots of the test above, of which unit 10's is disputed, and starts again.
+fn restart_after_five_boots() {
+  _ = run_three_units()
+  transmit(velocity(8, 2, 10))
+  transmit(packet(10, 1, 0, [0xc3], record(1, [0xe8, 0x03]) + record(1, [0x70, 0x17])))
+  expect upload("c3", [`{rpm:u16} rpm`]) == "OK stored c3"
+  transmit(packet(10, 1, 1, [], record(1, [0xb8, 0x0b])))
+  transmit(packet(7, 2, 0, [0xc3], record(1, [0xe8, 0x03])))
+  send_sigterm()
+  start([])
+}
+
+test "an engineer compares two runs of the demo by their text, and lists and watches others" {
+  with_server(() => {
+    restart_after_five_boots()
+    demo = """
+      Started in WVWZZZ1KZ6W000001
+      4 km/h in reverse, lamps left|right
+      112 km/h in drive, lamps fog
+      Cells at [3710, 3698, 4205] mV and 21.5 °C
+      message=2 misfit: <5800>
+      OK 5
+      """
+    expect listen("e", "READ boot=1 show=text\n") == "{demo}\n"
+
+    transmit_demo(nonce: 3)
+    expect listen("e", "READ show=text boot=6\n") == "{demo}\n"
+    expect listen("e", "READ boot=6 show=full\n") == listen("e", "READ boot=6\n")
+
+    expect listen("e", "TIMELINE unit=8,9 show=text last=2 WHERE velocity > 100\n")
+      == "140 km/h, trim [0, 0]\n150 km/h, trim [0, 0]\nOK 2 undecoded=0\n"
+    expect listen("e", "READ show=text WHERE spede > 100\n")
+      == "ERR condition 1 the name spede is unknown, but 1 boot has no dictionary to check against\n"
+
+    transmit(packet(11, 1, 0, [0xc3], [1]))
+    expect listen("e", "UNDECODED unit=10,11 show=text\n").lines() == [
+      "message=1 disputed: <e803>",
+      "message=1 disputed: <7017>",
+      "message=1 disputed: <b80b>",
+      "message=? torn: <01>",
+      "OK 4",
+    ]
+
+    expect listen("e", "WATCH unit=12 show=text\n") == "watching\n"
+    transmit(packet(12, 1, 0, [0xd4], record(1, [0x2a])))
+    expect listen("e") == "message=1 no_dictionary: <2a>\n"
+    expect upload("d4", [`Fan at {duty:u8}%`], "later") == "OK stored d4"
+    expect listen("e") == "Fan at 42%\n"
+    transmit(packet(12, 1, 0, [], record(1, [0x2b])))
+    expect listen("e") == "disputed unit=12 boot=8\nmessage=1 disputed: <2b>\n"
+    expect listen("e", "\n") == "OK 3\n"
+
+    for request in [
+      "READ show=",
+      "READ show=TEXT",
+      "TIMELINE show=text,full",
+      "WATCH show=text show=text",
+    ] {
+      expect listen("e", "{request}\nWANTED\n").lines() is [refusal, "OK 0"]
+        and refusal.starts_with("ERR request ")
+    }
   })
 }
 
