@@ -121,7 +121,7 @@ pub fn make_order(edit rng: Rng) -> Order {
   pick(edit rng, [Order.by_time, :first(1 + rng.below(3)), :last(rng.below(4))])
 }
 
-pub fn Filter.request(self, order: Order = :by_boot) -> Text {
+pub fn Filter.request(self, order: Order = :by_boot, more_selectors: Str = "") -> Text {
   command: Text = match order {
     :by_boot => "READ"
     :first(count) if @selector is not :no_records => "TIMELINE limit={count}"
@@ -129,7 +129,7 @@ pub fn Filter.request(self, order: Order = :by_boot) -> Text {
     else => "TIMELINE"
   }
 
-  "{command} {@words()}"
+  "{command} {more_selectors} {@words()}"
 }
 
 fn Filter.words(self) -> Text {
@@ -332,6 +332,14 @@ pub fn Model.read(self, order: Order = :by_boot) -> List<Text> {
 
 pub fn Model.undecoded(self) -> List<Text> {
   reply(@lines().filter(it => it.arguments is none).map(it => it.text))
+}
+
+// What `show=text` leaves of a reply. No made-up build has a message that looks like another line.
+pub fn just_the_text(lines: [Text]) -> List<Text> {
+  lines.map(line => {
+    (_, some(rest)) = line.cut_text(" message=") else return copy line
+    if rest.cut_text(" ok: ") is (_, some(message)) { copy message } else { "message={rest}" }
+  })
 }
 
 // Returns the reply if the filter fits none of these builds' messages.

@@ -1184,13 +1184,20 @@ test "through late uploads, damage and restarts, every listing agrees with a pla
       expect ask("READ", engineer) == model.read()
       expect ask("READ since=1d", engineer) == model.read()
       expect ask("TIMELINE", engineer) == model.read(:by_time)
+      expect ask("READ show=text", engineer) == bench.just_the_text(model.read())
 
       match rng.below(4) {
         0 => { expect ask("BOOTS", engineer) == model.list_boots() }
-        1 => { expect ask("UNDECODED", engineer) == model.undecoded() }
+        1 => {
+          expect ask("UNDECODED", engineer) == model.undecoded()
+          expect ask("UNDECODED show=text", engineer) == bench.just_the_text(model.undecoded())
+        }
         else => for filter in bench.make_filters(edit rng) {
           for order in [:by_boot, bench.make_order(edit rng)] {
-            expect ask(filter.request(order), engineer) == model.filtered(filter, order)
+            expected = model.filtered(filter, order)
+            expect ask(filter.request(order), engineer) == expected
+            expect ask(filter.request(order, "show=text"), engineer)
+              == bench.just_the_text(expected)
           }
         }
       }
@@ -1207,19 +1214,52 @@ test "through late uploads, damage and restarts, watches agree with a plain mode
         var begun = model.make_watch(edit rng)
         reply = watch("watch{step}", begun.words())
         expect reply == begun.begin(model)
+        expect watch("watch{step} text", "show=text {begun.words()}") == bench.just_the_text(reply)
         if reply.last() == "watching" { open["watch{step}"] = begun }
       }
 
       if event is :restart(_) {
         for name, ended in replace(edit open, Map()) {
           expect ask("", name) == [ended.last_line(model)]
+          expect ask("", "{name} text") == [ended.last_line(model)]
         }
       }
 
       carry_out(event)
       model.note(event)
-      for name, edit each_watch in open { expect news(name) == each_watch.news(model) }
+      for name, edit each_watch in open {
+        expected = each_watch.news(model)
+        expect news(name) == expected and news("{name} text") == bench.just_the_text(expected)
+      }
     }
+  })
+}
+
+test "two boots with one build and one log have the same text, however their datagrams came" (
+  seed: u64,
+) {
+  set_time_limit(120s)
+  with_server(() => {
+    var rng = random.new(seed)
+    build = firmware.make(edit rng, 0xa0)
+    log = List.filled_by(5, _ => build.make_record(edit rng))
+
+    // Unit 7 sends its log at once. Unit 8 sends each record twice, and announces its build apart.
+    whole = bench.Sent { unit: 7, nonce: 1, first: 0, build, records: log }
+    var events: List<bench.Event> = [
+      :upload(build),
+      :send(whole),
+      :send(bench.Sent { ..whole, unit: 8, records: [] }),
+    ]
+    for first, one in log {
+      alone = bench.Sent { unit: 8, nonce: 1, first, build: none, records: [one] }
+      for _ in 0..2 { events.push(:send(alone)) }
+    }
+
+    rng.shuffle(edit events)
+    for event in events { carry_out(event) }
+    text = send("engineer", "READ unit=7 show=text\n")
+    expect text.ends_with("\nOK 5") and send("engineer", "READ unit=8 show=text\n") == text
   })
 }
 
