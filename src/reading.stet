@@ -10,7 +10,7 @@ import ./build_id { BuildId }
 import ./candidates { Candidates }
 import ./chronicle { Entry }
 import ./dictionary { Dictionary }
-import ./expansion { Expansion }
+import ./expansion { Expansion, Mark }
 import ./lookalike
 import ./printable
 import ./reports
@@ -295,9 +295,30 @@ pub fn record_line(
 ) -> Text {
   claim if expanded.is_printable() { printable.is_listed_line(result) }
 
+  // A message is never cut short or changed.
+  claim if expanded is :decoded(decoded) { result.bytes.ends_with(decoded.text.bytes + "\n") }
+
+  // With just the text, it still can't be one of a watch's own lines.
+  claim if show is :text {
+    result != "watching\n"
+      and every unit: u32, number: Int { result != "disputed unit={unit} boot={number}\n" }
+  }
+
+  // A raw record keeps its mark, and no message can be made to read as one.
+  claim if show is :text {
+    match expanded {
+      :raw(mark) => lookalike.is_marked(result, mark)
+      :decoded(_) => every mark: Mark { not lookalike.is_marked(result, mark) }
+    }
+  }
+
   if show is :text
       and expanded is :decoded(decoded)
       and not lookalike.passes_for_another_line(decoded.text) {
+    prove every mark: Mark { not lookalike.is_marked(decoded.text.bytes + "\n", mark) } by {
+      lookalike.unmarked(decoded.text, mark)
+    }
+
     return "{decoded.text}\n"
   }
 
@@ -309,7 +330,15 @@ pub fn record_line(
     :raw(mark) => "{mark.name}: <{codec.hex(record.arguments() else record.bytes)}>"
   }
 
-  if show is :text { return "message={message} {body}\n" }
+  if show is :text {
+    prove every byte in message.bytes { byte != ' ' }
+    spec line = "message={message} {body}\n"
+    prove line.bytes[8 + message.size] == ' '
+    prove every i in 0..8 + message.size { line.bytes[i] != ' ' }
+    prove line.bytes.find_or_end(' ') == 8 + message.size
+    prove if expanded is :decoded(_) { line.bytes[9 + message.size] == 'o' }
+    return "message={message} {body}\n"
+  }
 
   received = time.format_ms(stored.received)
   spec head = "{received} unit={row.id.unit} boot={number} seq={sequence} message={message} "
@@ -319,4 +348,14 @@ pub fn record_line(
   }
 
   "{received} unit={row.id.unit} boot={number} seq={sequence} message={message} {body}\n"
+}
+
+// With just the text, nothing of a record's time, unit, boot or sequence number is left.
+pub proof fn same_text_in_any_boot(
+  a: (Boot, RecordKey, StoredRecord),
+  b: (Boot, RecordKey, StoredRecord),
+  expanded: Expansion,
+) {
+  require a.2.record == b.2.record
+  claim record_line(a.0, a.1, a.2, expanded, :text) == record_line(b.0, b.1, b.2, expanded, :text)
 }
