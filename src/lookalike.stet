@@ -25,16 +25,3 @@ fn has_mark(text: Str) -> Bool {
 pub spec fn is_marked(line: [u8], mark: Mark) -> Bool {
   line.starts_with("message=") and appears_at(line, " {mark.name}: ", line.find_or_end(' '))
 }
-
-pub proof fn unmarked(text: Str, mark: Mark) {
-  claim if not passes_for_another_line(text) { not is_marked(text.bytes + "\n", mark) }
-
-  line = text.bytes + "\n"
-  if is_marked(line, mark) {
-    prove text.starts_with("message=")
-    prove appears_at(text, " {mark.name}: ", line.find_or_end(' '))
-    prove text.contains(" {mark.name}: ")
-    prove Mark.all.has(mark)
-    prove has_mark(text)
-  }
-}

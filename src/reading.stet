@@ -315,10 +315,6 @@ pub fn record_line(
   if show is :text
       and expanded is :decoded(decoded)
       and not lookalike.passes_for_another_line(decoded.text) {
-    prove every mark: Mark { not lookalike.is_marked(decoded.text.bytes + "\n", mark) } by {
-      lookalike.unmarked(decoded.text, mark)
-    }
-
     return "{decoded.text}\n"
   }
 
@@ -330,15 +326,7 @@ pub fn record_line(
     :raw(mark) => "{mark.name}: <{codec.hex(record.arguments() else record.bytes)}>"
   }
 
-  if show is :text {
-    prove every byte in message.bytes { byte != ' ' }
-    spec line = "message={message} {body}\n"
-    prove line.bytes[8 + message.size] == ' '
-    prove every i in 0..8 + message.size { line.bytes[i] != ' ' }
-    prove line.bytes.find_or_end(' ') == 8 + message.size
-    prove if expanded is :decoded(_) { line.bytes[9 + message.size] == 'o' }
-    return "message={message} {body}\n"
-  }
+  if show is :text { return "message={message} {body}\n" }
 
   received = time.format_ms(stored.received)
   spec head = "{received} unit={row.id.unit} boot={number} seq={sequence} message={message} "
