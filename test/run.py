@@ -34,6 +34,8 @@ def check_largest_inputs(server, client):
     held = client.ask("UNDECODED")
     assert held[-1] == f"OK {most + 1}"
     assert [watcher.replies.readline().decode().rstrip("\n") for _ in held[:-1]] == held[:-1]
+    held_text = [line.split(" ", 4)[4] for line in held[:-1]]
+    assert client.ask("UNDECODED show=text") == held_text + held[-1:]
 
     messages = [{"number": n, "text": f"Event {n}".ljust(220, ".")} for n in range(65535)]
     messages.append({"number": 65535, "text": "{all:u8[255]}"})
@@ -45,6 +47,10 @@ def check_largest_inputs(server, client):
     longest_list = "unit=" + ",".join(str(unit) for unit in range(1035))
     for request in ["READ since=1h", f"TIMELINE {longest_list}", f"TIMELINE last={2**63 - 1}"]:
         assert [text_of(line) for line in client.ask(request)[:-1]] == expected
+    texts = [line.removeprefix("ok: ") for line in expected]
+    for request in ["READ show=text", "TIMELINE show=text"]:
+        assert client.ask(request) == texts + [f"OK {most + 1}"]
+    assert Client().watch("since=1h show=text") == texts
     assert client.ask("READ WHERE all[254] = 254")[-1] == "OK 1 undecoded=0"
     assert client.ask("READ WHERE all[255] = 0") == ["ERR condition 1 the index doesn't suit all"]
 

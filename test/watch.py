@@ -1,5 +1,5 @@
 #!/usr/bin/env python3
-"""Checks what only real processes and sockets show of a watch: Ctrl-C, and a prompt shutdown."""
+"""Checks what only real processes and sockets show of the demo's client, and of a shutdown."""
 import pathlib
 import signal
 import subprocess
@@ -11,15 +11,30 @@ from peers import ADDRESS, Client, Server, record
 ASK = pathlib.Path(__file__).resolve().parent.parent / "demo" / "ask.py"
 
 
-def check_demo_client(server):
+def demo_client(*words):
     source = ASK.read_text().replace("5141", str(ADDRESS[1]))
-    command = [sys.executable, "-c", source, "WATCH unit=7"]
-    with subprocess.Popen(command, stdout=subprocess.PIPE, text=True) as ask:
+    command = [sys.executable, "-c", source, *words]
+    return subprocess.Popen(command, stdout=subprocess.PIPE, text=True)
+
+
+def check_demo_client(server):
+    with demo_client("WATCH unit=7") as ask:
         assert ask.stdout.readline() == "watching\n"
         server.transmit(7, 1, 0, b"", record(1))
         assert ask.stdout.readline().endswith(" unit=7 boot=1 seq=0 message=1 unannounced: <>\n")
         ask.send_signal(signal.SIGINT)
         assert ask.stdout.read() == "OK 1\n" and ask.wait(30) == 0
+
+
+def check_demo_client_with_text(server):
+    """Neither an empty message nor one that begins with ERR may end the reply."""
+    client = Client()
+    messages = [{"number": n, "text": text} for n, text in enumerate(["", "ERROR: hot", "Cool"])]
+    client.upload({"build": "bb", "messages": messages})
+    server.transmit(8, 1, 0, b"\xbb", record(0) + record(1) + record(2))
+    client.wait_until_saved(2)
+    with demo_client("READ", "unit=8", "show=text") as ask:
+        assert ask.stdout.read() == "\nmessage=1 ok: ERROR: hot\nCool\nOK 3\n" and ask.wait(30) == 0
 
 
 def check_shutdown(server):
@@ -31,7 +46,7 @@ def check_shutdown(server):
         watch.watch(f"unit={unit}")
     server.transmit(2, 1, 0, b"\xaa", record(1) * 100)
     server.transmit(3, 1, 0, b"\xaa", record(1) * 10_000)
-    client.wait_until_saved(3)
+    client.wait_until_saved(4)
     time.sleep(1)
 
     start = time.monotonic()
@@ -43,4 +58,5 @@ def check_shutdown(server):
 
 with Server() as server:
     check_demo_client(server)
+    check_demo_client_with_text(server)
     check_shutdown(server)
