@@ -31,6 +31,18 @@ In another terminal, where each record's line also begins with the time that it 
 
 `demo/ask.py WATCH unit=7` prints that unit's records as they come, until you press Ctrl-C.
 
+To compare two boots, show just their text. Here the demo runs again as boot 2, and `diff` finds no difference:
+
+    $ demo/unit.py
+    $ demo/ask.py READ boot=2 show=text
+    Started in WVWZZZ1KZ6W000001
+    4 km/h in reverse, lamps left|right
+    112 km/h in drive, lamps fog
+    Cells at [3710, 3698, 4205] mV and 21.5 °C
+    message=2 misfit: <5800>
+    OK 5
+    $ diff <(demo/ask.py READ boot=1 show=text) <(demo/ask.py READ boot=2 show=text)
+
 ## What a unit sends
 Numbers are little-endian. The server never answers a datagram.
 
@@ -73,7 +85,7 @@ A request is one line. A reply is any number of lines, and then one that begins 
 | `WANTED` | The builds that were announced but have no dictionary |
 | `STATUS` | Since the start: datagrams, those with an unreadable header, and records that are still unsaved or were dropped for lack of room |
 
-The selectors are `unit=` (one, or a list such as `7,8`), `boot=`, `build=`, `message=`, `from=` (a sequence number), `since=`, `until=` and `limit=`.
+The selectors are `unit=` (one, or a list such as `7,8`), `boot=`, `build=`, `message=`, `from=` (a sequence number), `since=`, `until=`, `limit=` and `show=`.
 
 `limit=N` keeps the first N lines. TIMELINE can take `last=N` in its place, which keeps the last N, still oldest first. If N is reached, `undecoded=` counts only the raw records that were passed on the way from that end.
 
@@ -104,8 +116,17 @@ A raw record shows its arguments in hex, after one of these marks:
 | `misfit` | It has too few or too many bytes for its arguments |
 | `torn` | The datagram ended partway through it. The hex is all that came, from the message number on |
 
+## Showing just the text
+`show=full` is the default. With `show=text`, a decoded record's line is just its message, and an empty message is an empty line. A raw record keeps its number and mark, as in `message=2 misfit: <5800>`. `show=` changes nothing else: the records, their order, the counts, refusals and a watch's own lines stay the same.
+
+A message that would pass for another line keeps its number and mark too, as in `message=4 ok: ERROR: too hot`. That's one which:
+- begins with `OK` or `ERR`, as a reply's last line does
+- is `watching`, with or without spaces after it
+- begins with `disputed unit=`, and goes on to `boot=`
+- begins with `message=`, or with a time and `unit=`, and goes on to `ok:` or a raw record's mark
+
 ## Watching
-`WATCH` takes `unit=`, `boot=`, `build=`, `message=`, `since=` and conditions. With `since=`, it first lists what TIMELINE would. Then it sends the line `watching`, and stays open. Its records are those saved after it began, from new boots too, and with `since=`, all from that time on.
+`WATCH` takes `unit=`, `boot=`, `build=`, `message=`, `since=`, `show=` and conditions. With `since=`, it first lists what TIMELINE would. Then it sends the line `watching`, and stays open. Its records are those saved after it began, from new boots too, and with `since=`, all from that time on.
 - Each is shown within a second of when READ with the same words would list it, even if that takes a late announcement or upload. Those that become ready together come in TIMELINE's order.
 - One that's shown as `unannounced` or `no_dictionary` is shown once more when its dictionary can be used. Nothing else is repeated.
 - If a boot that it has shown becomes disputed, it sends `disputed unit=U boot=B` once, before any more of that boot's records.
@@ -157,7 +178,12 @@ The numbers are those of the rules in NOTES.md. The proofs about the store take 
 **6. One record, one line**
 - Whatever its bytes, a record that's shown adds exactly one line to a listing or a watch, if its dictionary's wording is printable. Only such dictionaries are accepted and stored. That their dictionaries are the stored ones is only tested, and so is that a watch sends its lines unchanged.
 - That line, a watch's `disputed` line, and each that `BOOTS` or `WANTED` lists, can't begin with `OK` or `ERR`. It has no control character, line or paragraph separator, or mark that overrides or isolates the direction of text.
-- Only tested: that escaping keeps the rest of a text, that it covers the other direction marks, and a reply's last line.
+- With `show=text`, a record's line is never `watching` or a watch's `disputed` line. It begins with `message=` and a raw mark exactly when the record is raw.
+- Only tested: that escaping keeps the rest of a text, that it covers the other direction marks, a reply's last line, and that a bare message can't pass for a full line or for one that kept its `ok:`.
+
+**13. The same text**
+- With `show=text`, a record's line depends only on its bytes and what they were expanded to, and not on its time, unit, boot or sequence number. A decoded record's line ends with its whole message.
+- Only tested: that two such boots are listed alike from end to end, and which messages keep their number and mark.
 
 ## What's checked as it runs
 - No two boots have one id. The store's index refuses such a change, and a proof can't see into it. What's said above of a boot's build, of its whole records and of a repeated datagram relies on this.
@@ -171,7 +197,8 @@ Besides what's named above:
 - Rules 7 and 8, which filters are refused and why, and a zero's sign.
 - Rules 9 and 10: that the chronicle has every record once, and what timelines, spans and watches show. That includes watches that are far behind, a clock that's set back, and a folder that the last release wrote.
 - Rule 11, on the built server. test/scale.py times the listings. slow/pace.py holds twenty watches to the clock, and isn't part of the gate.
-- Whole days on the benches, against a plain model in src/bench.tests. They have generated dictionaries of every type, late uploads, torn and repeated datagrams, disputes, filters, timelines, watches and restarts.
+- Rules 12 and 14: that `show=` changes only how a record's line is written, and what a full line has.
+- Whole days on the benches, against a plain model in src/bench.tests. They have generated dictionaries of every type, late uploads, torn and repeated datagrams, disputes, filters, timelines, watches, `show=text` and restarts.
 - The largest inputs, many clients at once, collecting during long requests and builds that run side by side, on the built server.
 
 On one core it saved 20,000 datagrams a second of ten records each without loss, and searched over a million records a second. It can't keep up both at once for long. The largest dictionaries take up to a second and 330 MB to upload, and add up to a fifth of a second each time that a listing loads one.
