@@ -146,56 +146,63 @@ A unit may next boot any build. So a watch's candidates come from every uploaded
 - A shutdown takes as long as it takes to save the records that are still waiting.
 
 ## What's proved
-The numbers are those of the rules in NOTES.md. The proofs about the store take its library's word for what a table does. Those about datagrams start from a valid store, which a new one is and every change is proved to leave. Nothing checks that of a data folder when it's opened.
+The numbers are those of the rules in NOTES.md. The proofs cover reading a datagram, storing it, decoding a record and writing its line. The steps between those are only tested, which limits every rule below:
+- **Getting a datagram to the store.** One that's lost or dropped on the way counts for nothing, not even toward a dispute.
+- **Reading an upload.** The proofs take a dictionary's arguments, and each type's width and sign, as the server understood them.
+- **Putting a reply together.** That's finding each stored record once, loading its stored dictionary, and labeling its line with the right time, unit, boot and sequence number.
+- **The disk.** That `OK stored` waits for it, and that what was confirmed or shown survives a crash, a power failure or a full disk.
 
-**1. The right dictionary**
-- A datagram is accepted exactly when its header is good, and gives the unit, boot, sequence number and build that were written in it. No datagram can crash the parser.
-- After any datagrams in any order, a boot is disputed exactly when it announced two builds or sent two different whole records under one sequence number. Otherwise its build is known exactly when it was announced. A stored boot never moves to another build, and a dispute is final.
-- A datagram changes only its own boot. The compiler refuses other code that would put, insert or update a boot or a record.
-- A page of a listing has only its own boot's records, and each is expanded with that boot's build. Any text is decoded with a dictionary that names that build.
-- A timeline's or a watch's records are read along with their own boots. Each line of a timeline is expanded with that boot's build, and each of a watch's with the build that the watch remembers for it. If the boot that's read with a record is disputed, the watch remembers that.
-- Only tested: the inbox between the parser and the store, that a listing asks for the right pages and labels their lines rightly, how `last=` picks its records, and that a watch otherwise remembers the right build.
+The proofs also trust the storage library, and assume that only this server has written the data folder. They don't cover one that's been damaged or edited.
 
-**2. A late upload**
-- Storing a dictionary touches no boot and no record, and storing a datagram touches no dictionary. A boot's build follows from the datagrams alone, and so do its whole records unless it's disputed.
-- Only tested: that a listing loads the dictionary, and so that the text is the same whenever that was uploaded.
+**1. A record is never decoded with another build's dictionary**
+- A datagram is accepted exactly when its header is good. It's read with the unit, boot, sequence number and build that were written in it, and reading it can't crash.
+- Whatever order datagrams come in, a boot is disputed exactly when it announced two builds or sent two different whole records under one sequence number. Otherwise it has the build that it announced, if any.
+- A boot never moves to another build, and a dispute is final. A datagram changes only its own boot.
+- READ, UNDECODED and TIMELINE decode a record only with a dictionary of its boot's build.
+- A watch decodes a record only with a dictionary of the build that it remembers for that boot.
+- Only tested: that a watch remembers the right build and hears of a dispute in time, and how `last=` picks its records.
 
-**3. An exact fit**
-- Every byte after a good header ends up in a record. Only the last record can be torn, and only by being too short.
-- Given its build's dictionary, a whole record of a known message is decoded if its bytes exactly fit the arguments, and is marked as a misfit if they don't.
-- Each argument is read from its own bytes: they have its declared size, and packing them all again gives back what the unit sent. An integer that isn't in an array is read as the number that its bytes stand for.
-- Only tested: each type's width and sign, an array's items, the other types' values, and how values and wording are put together.
+**2. A late upload gives the same text**
+- Storing a dictionary changes no boot or record, and storing a datagram changes no dictionary. So a boot's build depends on the datagrams alone, and so do its whole records unless it's disputed.
+- Only tested: that the text which you read is then the same.
+
+**3. A record is decoded only if it fits exactly**
+- Every byte after a good header ends up in a record. Only a datagram's last record can be torn, and only by being too short.
+- Given its build's dictionary, a whole record of a known message is decoded if its bytes exactly fit the arguments, and is a misfit if they don't.
+- Each argument is read from its own bytes, with none skipped or shared. A plain integer that isn't in an array gets the number that its bytes stand for.
+- Only tested: the values of arrays and of the other types, and how values and wording are joined into a message.
 
 **4. Records are kept, once each**
-- Once a datagram reaches the store, each of its records is stored under its own boot and sequence number, unless 16 others are there. Even then a whole record is left out only if its boot is disputed. Nothing is stored that wasn't sent.
-- No record is stored twice under its number, the same datagram again changes nothing, and no change alters or removes a record.
-- Only tested: that a datagram gets from the socket to the store, that a listing misses no record and repeats none between pages, and that what was shown survives a crash, a power failure or a full disk.
+- Each record is stored under its own boot and sequence number, unless 16 others are there. Even then a whole record is left out only if its boot is disputed.
+- No record is stored that wasn't sent, or stored twice under its number. The same datagram again changes no boot or record.
+- A stored record is never changed or removed.
 
 **5. Dictionaries are kept**
-- A build's first dictionary is stored. A later one is a repeat if it's the same and a conflict if it isn't, and no change alters or removes a dictionary.
-- Only tested: that `OK` waits for the disk, and what survives a failure.
+- A build's first dictionary is stored, and is never changed or removed. A later one is a repeat if it's the same, and a conflict if it isn't.
 
-**6. One record, one line**
-- Whatever its bytes, a record that's shown adds exactly one line to a listing or a watch, if its dictionary's wording is printable. Only such dictionaries are accepted and stored. That their dictionaries are the stored ones is only tested, and so is that a watch sends its lines unchanged.
-- That line, a watch's `disputed` line, and each that `BOOTS` or `WANTED` lists, can't begin with `OK` or `ERR`. It has no control character, line or paragraph separator, or mark that overrides or isolates the direction of text.
-- With `show=text`, a record's line is never `watching` or a watch's `disputed` line. It begins with `message=` and a raw mark exactly when the record is raw.
-- Only tested: that escaping keeps the rest of a text, that it covers the other direction marks, a reply's last line, and that a bare message can't pass for a full line or for one that kept its `ok:`.
+**6. A unit can't forge a line**
+- Only dictionaries with printable wording are accepted. With those, a record that's shown makes exactly one line, whatever its bytes.
+- That line can't begin with `OK` or `ERR`. It has no control character, line or paragraph separator, or mark that overrides or isolates the direction of text. The same goes for a watch's `disputed` line, and for the lines that `BOOTS` and `WANTED` list.
+- With `show=text`, a record's line is never `watching` or a watch's `disputed` line. It begins with `message=` and a raw record's mark exactly when the record is raw.
+- These are about a line's bytes, and not how it looks. With `show=text`, a unit's free text can still read as another message, or as any line at all with an invisible character in front.
+- Only tested: that a watch sends its lines unchanged, that escaping loses nothing and covers the other direction marks, a reply's last line, and that a bare message can't pass for a line with `ok:` or for a full line.
 
-**13. The same text**
-- With `show=text`, a record's line depends only on its bytes and what they were expanded to, and not on its time, unit, boot or sequence number. A decoded record's line ends with its whole message.
-- Only tested: that two such boots are listed alike from end to end, and which messages keep their number and mark.
+**13. Two boots with one log have the same text**
+- With `show=text`, a record's line depends only on its bytes and what they were decoded to, and not on its time, unit, boot or sequence number. A decoded record's line ends with its whole message.
+- Only tested: that two such boots' whole listings are the same, and which messages keep their number and mark.
 
 ## What's checked as it runs
-- No two boots have one id. The store's index refuses such a change, and a proof can't see into it. What's said above of a boot's build, of its whole records and of a repeated datagram relies on this.
-- The index finds a boot that has the id that was asked for.
-- Each record that the chronicle names is stored. The chronicle is what finds records by their times.
+These aren't proved, but the server tests them each time that it relies on them.
+- No two boots have the same unit and random number. What's proved of a boot's build, of its whole records and of a repeated datagram depends on this.
+- A datagram is filed under a boot with its own unit and random number.
+- Each record in the index of times is in the store.
 - A float is written in printable ASCII.
 
 ## What's only tested
 Besides what's named above:
-- Reading a dictionary's JSON, selectors, conditions, limits and the counts in `BOOTS`, `WANTED` and `STATUS`.
+- Selectors, conditions, limits and the counts in `BOOTS`, `WANTED` and `STATUS`.
 - Rules 7 and 8, which filters are refused and why, and a zero's sign.
-- Rules 9 and 10: that the chronicle has every record once, and what timelines, spans and watches show. That includes watches that are far behind, a clock that's set back, and a folder that the last release wrote.
+- Rules 9 and 10: that the index of times has every record once, and what timelines, spans and watches show. That includes watches that are far behind, a clock that's set back, and a folder that the last release wrote.
 - Rule 11, on the built server. test/scale.py times the listings. slow/pace.py holds twenty watches to the clock, and isn't part of the gate.
 - Rules 12 and 14: that `show=` changes only how a record's line is written, and what a full line has.
 - Whole days on the benches, against a plain model in src/bench.tests. They have generated dictionaries of every type, late uploads, torn and repeated datagrams, disputes, filters, timelines, watches, `show=text` and restarts.
