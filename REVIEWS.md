@@ -17,10 +17,10 @@ One bug, which is about speed. I found no wrong text and no lost record outside 
 | `READ` | 0.1 s | 0.1 s |
 
 ### For the owner to decide
-I saw each of these. README.md or NOTES.md allows them, but they could hurt a user.
+I saw each of these, and they could hurt a user. README.md or NOTES.md leaves room for the first eight, and the last two are how the server library stops and starts.
 
 1. **A reused random number gives another build's words.** A unit announces `aa`, whose message 1 is `{speed:u16} km/h`, and sends seq 0. It reboots into another build with the same random number, and its announcement is lost. Its seq 1, a battery's 3700 mV, is listed as `ok: 3700 km/h`.
-2. **Anyone who can reach the port can spoil a boot for good,** given its unit and random number. One datagram that announces another build makes all of its records raw, and nothing undoes that. Likewise the first upload for a build stands, whoever sent it.
+2. **Anyone who can reach the port can spoil a boot for good,** given its unit and random number. One datagram that announces another build makes all of its records raw, and nothing undoes that.
 3. **`build=` hides a disputed boot without a hint.** `READ build=aa WHERE speed > 100` found `200 km/h`. After the boot was disputed it answered `OK 0 undecoded=0`, and `UNDECODED build=aa` answered `OK 0`, which reads as "it never happened".
 4. **Searching can cost records.** At README.md's top pace, 200,000 records a second for 20 s, three clients searched 2,000,000 records twice each, and 1,457,970 of the 4,000,000 were dropped. `STATUS` and `BOOTS` counted them. At 10,000 a second, ten searches at once lost none.
 5. **`show=text` gives no sign of a lost record.** A boot that lost seq 1 lists seq 0 and 2 with nothing between, so a diff blames the firmware for the network. A torn copy adds a line in the same way. Only `BOOTS` tells of the loss.
