@@ -1,5 +1,54 @@
 # Reviews
 
+## 2027-01-07, a second look
+Two bugs: a crash that loses records, and a slow watch. I looked where the review below didn't, and didn't try its findings again. I found no wrong text.
+
+### Bug 1: one bad read of the disk crashes the server, and loses other units' records
+**Input.** Upload build `aa`, whose message 1 is `v {v:u8}`. Units 0 to 1,499 each announce it and send one datagram of 1,000 records. Stop the server with SIGTERM, flip one bit in the middle of the largest `.table` file in data/store, and start it again. Just two boots are damaged, and `READ boot=` answers `ERR down` for those. Now a new unit sends 200,000 records, and halfway through, those two boots' datagrams come again.
+
+**The right answer.** The server stays up, and the new unit's records are saved, wait or count as dropped. README.md lets datagrams come twice. It also keeps going when a listing meets the same damage, or when the disk fails or stalls on a write.
+
+**What it did.** It exited with status 101 and `Panic at std/runtime.stet:200 "the task gave up"`. The new unit's last 100,000 records were gone, and after a restart `BOOTS` said `records=100000 lost=0`. The repeated datagram crashed it again after each restart.
+
+It doesn't take a damaged file or a repeat. With sound files and new records, it crashed in the same way in these two cases, which I set up with strace's `inject` on `preadv2`:
+- Reads of that file failed with EIO for a moment. `READ` got `ERR down`, and the next datagrams ended the server.
+- One read took 75 s, while a unit sent 1,000 records a second. All 73,700 were lost, and `BOOTS` said `lost=0`. A read of 50 s lost none.
+
+### Bug 2: a watch over many boots takes minutes if their dictionary is large
+**Input.** There's no memory limit. Upload build `aa` with messages 0 to 59,999, which is 5.6 MB of the 16 MiB allowed. Message N is `module N: speed {speed:u16} state {sK:u8} took {ms:u32} ms`, where K is N modulo 50. A hundred units each boot 1,000 times, as in a power-cycling test. Each boot announces `aa` and sends message 1 with `01000101000000` in hex. Send `WATCH since=1d`, and a line to end it.
+
+**The right answer.** It takes about a second. It lists just what `TIMELINE since=1d` does, and README.md says that even the largest dictionary adds only a fifth of a second to load.
+
+**What it did.** All 100,000 lines came, but they took over three minutes.
+
+| Messages in the dictionary | `TIMELINE since=1d` | `WATCH since=1d` |
+|-|-|-|
+| 10 | 0.5 s | 0.8 s |
+| 10,000 | 0.6 s | 29 s |
+| 60,000 | 0.6 s | 192 s |
+
+Live watches are slowed too. With the largest of those and twenty watches open, 100 units booted at once. Their first records took 1.1 to 1.2 s to show, where README.md promises a second. Their next records took 0.03 s.
+
+### For the owner to decide
+I saw each of these, and they could hurt a user. The first two come from the server's libraries.
+
+1. **A watch that's read slowly is cut off.** With 300,000 lines to go, a client that kept reading 10 lines a second was reset with no `ERR` line, as if it had read nothing for a minute. So was a READ. At 30 lines a second both finished. Rule 9 says "however far behind", and gives no lowest pace.
+2. **One flipped bit in an old record later stops all saving.** In bug 1's folder, new boots saved 4,500,000 more records. Then the rest stayed unsaved, and an upload got `ERR down`. The log says to restore the file from a backup, but README.md doesn't mention backups.
+3. **A clock that's set back hides live records from `WATCH since=5m`.** With the clock an hour back, it skipped the new record without a word, though a plain `WATCH` showed it. That fits README.md, but NOTES.md says that a watch "still shows each record". And once the clock has been ahead, `TIMELINE last=1` goes on giving the record from then.
+4. **A plain READ of a running boot may never end.** A client read 5,000 lines a second of 200,001 records, while boot 1 logged 10,000 more a second. `READ since=1d` and `TIMELINE` ended in 40 s. After 90 s, `READ` was further from its end than when it began, and hadn't reached boot 2.
+5. **A search goes on after its client has left.** With 40,000,000 records, a `TIMELINE WHERE` that found nothing kept the server busy for 142 s after its connection was closed. That's the core that collects, so Ctrl-C doesn't help with the earlier review's gap 4.
+6. **Asking for one boot by time goes through every boot's records.** With 40,000,000 records, `READ boot=1` took 0.02 s. The same lines took 12 to 13 s with `since=1d`, by `TIMELINE boot=1` or by `WATCH boot=1 since=1d`. `TIMELINE boot=1 last=20` took 3 s, and `READ since=1d limit=1` took 10 s. Nothing is ever removed, so these will grow.
+
+### What I tried
+All of it was on the built server.
+- **An earlier release's folder:** 733,331 records, written by the release before TIMELINE, which was then killed. I also interrupted the first start with SIGKILL, SIGTERM and SIGINT. Every listing was right, and the old release then refused the folder without harming it.
+- **The clock:** an hour back, ten years ahead and before 1970, under watches and a late upload, and set back across a restart.
+- **The disk:** slow and failed syncs and reads, flipped bits under traffic, and a limit of 128 open files. A trace showed a sync before `OK stored`, and before a watch showed a record.
+- **Size and memory:** 40,000,000 records under a 512 MB limit, floods under 64 to 256 MB, and large uploads among searches and traffic under 256 MB. None crashed the server or lost a record uncounted.
+- **Time:** watches that were quiet for 31 minutes, one with half a line sent, and readers at 2 to 500 lines a second.
+- **Requests:** backward spans, the years 0 and 9999, the highest numbers, `#` in a value, repeated JSON keys, and an enumeration uploaded again in another order.
+- **Not tried:** a real power failure, and a disk that's really full.
+
 ## 2027-01-07, after `show=text`
 One bug, which is about speed. I found no wrong text and no lost record outside the gaps that are listed below it.
 
