@@ -1,5 +1,6 @@
 // These tests run the real main on a simulated network, disk and clock.
 import random
+import sim
 import time
 import server/scenarios {
   power_loss, set_disk_fault, start, write_bytes, write_bytes_until, udp_connect_to, wait,
@@ -1076,6 +1077,72 @@ test "an engineer compares two runs of the demo by their text, and lists and wat
     ] {
       expect listen("e", "{request}\nWANTED\n").lines() is [refusal, "OK 0"]
         and refusal.starts_with("ERR request ")
+    }
+  })
+}
+
+// ## Bad reads
+
+const old_boots = 20
+const records_per_old_boot = 250
+
+fn old_datagram(number: Int) -> List<u8> {
+  records = repeated(records_per_old_boot, record(2, List.filled(255, u8(number))))
+  packet(u32(number), 1, 0, [0xaa], records)
+}
+
+// Units 1 to 20 log enough that the store moves most of it, and the dictionary, to a file of rows.
+// Returns that file's path, with the server stopped.
+fn save_old_boots() -> Text {
+  expect upload("aa", [`v {v:u8}`]) == "OK stored aa"
+  for number in 1..=old_boots { transmit(old_datagram(number)) }
+  send_sigterm()
+  paths = scenarios.main_host().edit_disk(disk => disk.files.keys())
+  [path] = paths.filter(it => it.ends_with(".table"))[..] else panic("there's one file of rows")
+  copy path
+}
+
+fn contents_of(path: Str) -> List<u8> {
+  scenarios.read_file_bytes(path) else panic("{path} is there")
+}
+
+// The server sees this even in a file that it has open.
+fn overwrite(path: Str, bytes: [u8]) {
+  scenarios.main_host().edit_disk(disk => { disk.files[path] = copy bytes })
+}
+
+// They all arrive before the server can save one.
+fn transmit_together(datagrams: [List<u8>]) {
+  _ = tasks.map(datagrams, bytes => write_bytes("bench", bytes, 0s))
+  wait(1s)
+}
+
+test "a flipped bit costs only the datagrams that meet it, even after a restart" {
+  with_server(() => {
+    sim.allow_panics(1000)  // That's how the store ends a bad read. The server itself mustn't.
+    path = save_old_boots()
+    var bytes = contents_of(path)
+    bytes[bytes.size / 2] ^= 1
+    overwrite(path, bytes)
+
+    for run in 0..2 {
+      start([])
+      engineer = "engineer{run}"
+      spoiled = List
+        .filled_by(old_boots, i => i + 1)
+        .filter(number => ask("READ boot={number} WHERE v = 1", engineer) == ["ERR down"])
+      expect 1 <= spoiled.size <= 2
+
+      healthy = List.filled_by(4, i => packet(50, 1, u32(4 * run + i), [0xaa], record(1, [5])))
+      transmit_together(healthy[..2] + spoiled.map(old_datagram) + healthy[2..])
+      expect ask("BOOTS", engineer)[old_boots]
+        == "unit=50 boot=21 build=aa records={4 * run + 4} lost=0"
+      expect ask("STATUS", engineer)
+        == ["OK datagrams={4 + spoiled.size} unreadable=0 unsaved=0 dropped={250 * spoiled.size}"]
+
+      since = checkpoint()
+      send_sigterm()
+      expect since.exit_codes() == [0]
     }
   })
 }
