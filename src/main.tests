@@ -1147,6 +1147,83 @@ test "a flipped bit costs only the datagrams that meet it, even after a restart"
   })
 }
 
+// Adds up the numbers that the reply's lines give for this name.
+fn total(lines: [Text], name: Str) -> Int {
+  lines.sum(line => line.words().list().sum(word => word.strip_prefix("{name}=")?.to_int() else 0))
+}
+
+// Each has one record of its own, for an old boot or a new one. It's torn, so that it has to be
+// compared with any that's saved under its number, but can't dispute it.
+fn draw_datagrams(edit rng: random.Rng) -> List<List<u8>> {
+  List.filled_by(1 + rng.below(12), i => {
+    packet(u32(1 + rng.below(old_boots + 5)), 1, u32(20 * i + rng.below(20)), [0xaa], [1, 0])
+  })
+}
+
+type ReadFault = flipped_bit | garbled_part | stall
+
+test "whichever reads go bad, each record is saved or counted, and each request is answered" (
+  seed: u64,
+  fault: ReadFault,
+) {
+  set_time_limit(120s)
+  with_server(() => {
+    sim.allow_panics(1000)
+    var rng = random.new(seed)
+    path = save_old_boots()
+    sound = contents_of(path)
+    start([])
+
+    var bytes = copy sound
+    at = rng.below(bytes.size)
+    match fault {
+      :flipped_bit => bytes[at] ^= 1
+      :garbled_part => for edit byte in bytes[rng.below(2) * at..] { byte = ~byte }
+      :stall => set_disk_fault(:stalled(copy path), optional: true)
+    }
+
+    overwrite(path, bytes)
+    datagrams = draw_datagrams(edit rng)
+    transmit_together(datagrams)
+
+    source = unit.dictionary("aa", [`v {v:u8}`])
+    upload_again = "UPLOAD {source.size}\n{source}"
+    requests = [
+      upload_again,
+      "BOOTS\n",
+      "WANTED\n",
+      "TIMELINE last=1\n",
+      "WATCH since=1h message=1\n\n",
+    ]
+    early = requests.map(request => write_bytes(request, request[..], 0s).bytes())
+    if fault is :stall {
+      wait(75s)
+      set_disk_fault(:ok)
+    }
+
+    for index, request in requests {
+      reply = early[index].utf8_lossy() + listen(request)
+      expect reply.lines().any(line => line.starts_with("OK") or line == "ERR down")
+    }
+
+    status = ask("STATUS")
+    expect total(status, "datagrams") == datagrams.size and total(status, "unsaved") == 0
+    saved = datagrams.size - total(status, "dropped")
+
+    // None was dropped for another's sake, so sending each by itself saves no more of them.
+    if fault is not :stall {
+      for each_one in datagrams { transmit(each_one) }
+    }
+
+    overwrite(path, sound)
+    expect total(ask("BOOTS"), "records") == old_boots * records_per_old_boot + saved
+    expect ask("TIMELINE message=1").last() == "OK {saved}"
+
+    transmit(packet(1, 1, 1000, [], record(1, [6])))
+    expect ask("READ from=1000") == ["unit=1 boot=1 seq=1000 message=1 ok: v 6", "OK 1"]
+  })
+}
+
 // ## Order, races and failures
 
 // Few units, builds and numbers, so that events often overlap, repeat and contradict each other.
