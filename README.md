@@ -83,7 +83,7 @@ A request is one line. A reply is any number of lines, and then one that begins 
 | `WATCH [selectors] [WHERE conditions]` | Records as they're saved, until the client sends a line. See [Watching](#watching) |
 | `BOOTS` | Each boot, numbered in the order that they were first heard from, with its build and how many records it has and has lost |
 | `WANTED` | The builds that were announced but have no dictionary |
-| `STATUS` | Since the start: datagrams, those with an unreadable header, and records that are still unsaved or were dropped for lack of room |
+| `STATUS` | Since the start: datagrams, those with an unreadable header, and records that are still unsaved or were [dropped](#when-the-disk-fails) |
 
 The selectors are `unit=` (one, or a list such as `7,8`), `boot=`, `build=`, `message=`, `from=` (a sequence number), `since=`, `until=`, `limit=` and `show=`.
 
@@ -134,6 +134,24 @@ A message that would pass for another line keeps its number and mark too, as in 
 - A quiet watch is never closed as idle, and a shutdown closes it without waiting. A minute unread still closes it.
 
 A unit may next boot any build. So a watch's candidates come from every uploaded dictionary, or only that of `build=`, narrowed by `message=`. Its filter is checked at the start. If it has shown no record, it's checked again at the end, where a refusal replaces the `OK`.
+
+## When the disk fails
+The server stays up, and each record that it has taken in is saved, counted in `unsaved=` or counted in `dropped=`. A request that meets a bad read gets `ERR down`.
+
+| If | Datagrams |
+|-|-|
+| The disk is full, or a write is slow or fails | Wait, for as long as it takes. Those that don't fit in 64 MiB are dropped |
+| A read is slow | Wait for it, up to a minute |
+| A read fails, or takes over a minute | Those that were being saved together are tried again in halves, and one that meets a bad read by itself is dropped. The others are saved |
+
+The server can't tell a passing I/O error from lasting damage, so it doesn't try a dropped datagram again. Its unit may send it again, and until then its announcement doesn't count, and `BOOTS` may not count its records as lost.
+
+**Lasting damage gets worse.** At first it spoils only what's saved near it, which for a flipped bit among the records is a boot or two. But the store can't merge a damaged file with newer ones, so some millions of records later all saving stops. Then datagrams wait until they're dropped, and uploads get `ERR down`, though the sound records can still be read. A restart doesn't help. The log names the file once a read or a merge has met the damage, so act on it then:
+1. Stop the server. If saving has stopped already, kill it, since it would try for 10 s to save each batch that's waiting.
+2. Copy the file of that name into `store/` in the data folder, from a backup. Such a file never changes once it's written, so nothing that was saved is lost.
+3. If no backup has that file, move the data folder aside. Put a whole backup in its place, or start with none, and upload the missing dictionaries again. A second server, on other ports, can still list the old folder's sound records.
+
+To make a backup, stop the server and copy its data folder.
 
 ## Limits
 - A unit must pick a new random number at each boot. One that can't be trusted to must announce its build in every datagram, or its records may get an earlier boot's words.

@@ -1,8 +1,9 @@
 // Receives datagrams in one task and saves them in another, so that a slow disk doesn't leave the
 // socket unread. Units are never answered, so whatever can't be kept is counted.
+import error
 import net
 import tasks
-import server/rules
+import ./changing
 import ./datagram
 import ./state { Arrival, database }
 
@@ -31,7 +32,7 @@ pub data Counts {
   datagrams: Int = 0,
   unreadable: Int = 0,  // Datagrams with a broken header.
   unsaved: Int = 0,     // Records that are waiting for the disk.
-  dropped: Int = 0,     // Records that there was no room for.
+  dropped: Int = 0,     // Records that there was no room for, or that met a bad read.
 }
 
 pub shared port Inbox = Arrivals {
@@ -41,6 +42,7 @@ pub shared port Inbox = Arrivals {
   note_settled,
   close,
   is_closed,
+  is_crowded,
   counts,
 }
 
@@ -96,6 +98,8 @@ fn Arrivals.close(edit self) {
 
 fn Arrivals.is_closed(self) -> Bool { @has_closed }
 
+fn Arrivals.is_crowded(self) -> Bool { @weight > max_inbox_weight / 4 }
+
 fn Arrivals.counts(self) -> Counts { @totals }
 
 // Collects datagrams for as long as `work` runs, and then saves those that are still waiting.
@@ -113,10 +117,7 @@ pub fn collect_during(socket: net.Socket, work: fn() -> Bool) -> Bool {
 // It has work to do only at a folder's first start, and goes on from where it was after a crash.
 fn finish_chronicle() {
   while database.state().first_unentered is not none {
-    database.change(
-      rules.no_caller(),
-      (state, _) => state.enter_old_records(old_records_per_change),
-    )
+    changing.change((state, _) => state.enter_old_records(old_records_per_change))
   }
 }
 
@@ -162,26 +163,55 @@ fn take_in(bytes: [u8]) {
 fn save_all() {
   while inbox_changed.wait_for_item(() => Inbox.take_batch()) is :ok(batch)
       and not batch.is_empty() {
-    records = batch.sum(arrival => arrival.sent.records.size)
-    left_out = save(batch) catch e {
+    save_or_drop(batch)
+  }
+}
+
+// A bad read costs only the datagrams that meet it by themselves. Those can't wait, since lasting
+// damage would fill the inbox with them.
+fn save_or_drop(take batch: List<Arrival>) {
+  var parts: List<List<Arrival>> = [batch]
+  while parts.pop() is some(part) {
+    records = part.sum(arrival => arrival.sent.records.size)
+    dropped = save(part) catch e {
+      // A shutdown doesn't sit through a slow read for each half.
+      is_too_slow = e.cause is :slow and Inbox.is_closed()
+      if changing.is_bad_read(e) and part.size > 1 and not is_too_slow {
+        parts.append(halves(part).reversed())
+        continue
+      }
+
       Log.line("{records} records were dropped: {e}")
       records
     }
 
-    Inbox.note_settled(records, left_out)
+    Inbox.note_settled(records, dropped)
   }
 }
 
-// Keeps trying while the disk is full or failing. That's safe even if an attempt was saved after
-// all, since the store ignores repeats. Returns how many records the store left out.
+// Each boot's datagrams are put together, so that a spoiled boot's leave the others in long runs.
+fn halves(batch: [Arrival]) -> List<List<Arrival>> {
+  var first = batch.group_by(arrival => arrival.sent.boot).values().flat_map(it => it)
+  second = first.split_off(first.size / 2)
+  [first, second]
+}
+
+// Keeps trying while the disk is full or can't be written. That's safe even if an attempt was saved
+// after all, since the store ignores repeats. Returns how many records the store left out.
 fn save(batch: [Arrival]) -> Int {
   var has_logged = false
   loop {
-    return database.change(rules.no_caller(), (state, _) => state.add_batch(batch)) catch e {
-      if e.was_rejected() or Inbox.is_closed() { fail e }
+    return changing.change((state, _) => state.add_batch(batch)) catch e {
+      if not is_worth_waiting(e) { fail e }
       if not replace(edit has_logged, true) { Log.line("records can't be saved for now: {e}") }
       if tasks.sleep(retry_delay) is not :woke { fail e }
       continue
     }
   }
+}
+
+fn is_worth_waiting(failure: error.Error) -> Bool {
+  // Waiting would never free the memory that the inbox itself has taken.
+  if failure.cause is :no_memory and Inbox.is_crowded() { return false }
+  not (failure.was_rejected() or changing.is_bad_read(failure) or Inbox.is_closed())
 }

@@ -9,6 +9,7 @@ import server/listener
 import server/saved_state
 import server/saved_state_disk
 import server/store
+import ./changing
 import ./chronicle { Chronicle }
 import ./collector { Inbox }
 import ./state { database, State }
@@ -31,6 +32,9 @@ claim never uses store.Table.insert except [
 ]
 
 claim never uses store.Table.update except [saved_state.Database.attend, saved_state.Store]
+
+// Anywhere else, a bad read of the disk would end a connection, or the whole server.
+claim never uses saved_state.Database.change except [changing.change]
 
 data Options is cli.Cli {
   collect: net.Address,  // where units send their records, over UDP

@@ -1147,6 +1147,33 @@ test "a flipped bit costs only the datagrams that meet it, even after a restart"
   })
 }
 
+test "an upload that meets a bad read is answered, and its connection stays open" {
+  with_server(() => {
+    sim.allow_panics(1000)
+    long_text = ".".repeat(4000)  // So that the start doesn't happen to read it with other rows.
+    for build in ["bb", "cc", "dd"] { expect upload(build, [long_text]) == "OK stored {build}" }
+    path = save_old_boots()
+    sound = contents_of(path)
+    start([])
+    overwrite(path, sound.map(byte => ~byte))
+    expect upload("cc", [long_text], "later") == "ERR down"
+    overwrite(path, sound)
+    expect upload("cc", [long_text], "later") == "OK unchanged cc"
+  })
+}
+
+test "records that meet only a slow or failing write still wait, however long it takes" {
+  with_server(() => {
+    set_disk_fault(each<scenarios.DiskFault>(:slow(5m), :error, :full))
+    for sequence in 0..3 { transmit(packet(7, 99, u32(sequence), [], record(1))) }
+    wait(4m)
+    set_disk_fault(:ok)
+    wait(6m)
+    expect ask("STATUS") == ["OK datagrams=3 unreadable=0 unsaved=0 dropped=0"]
+    expect ask("BOOTS") == ["unit=7 boot=1 build=unannounced records=3 lost=0", "OK 1"]
+  })
+}
+
 // Adds up the numbers that the reply's lines give for this name.
 fn total(lines: [Text], name: Str) -> Int {
   lines.sum(line => line.words().list().sum(word => word.strip_prefix("{name}=")?.to_int() else 0))

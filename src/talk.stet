@@ -3,12 +3,11 @@ import cores
 import error
 import net
 import server/listener
-import server/rules
 import ./candidates { UnfitCondition }
+import ./changing
 import ./protocol { BadRequest, UploadSize }
 import ./reading
 import ./reports
-import ./state { database }
 import ./upload { InvalidDictionary }
 import ./watching
 
@@ -71,7 +70,7 @@ fn receive_dictionary(edit connection: listener.Connection, size: UploadSize) ->
 
   // A valid state needs this, and the closure can't see it unaided.
   prove dictionary.is_printable()
-  match database.change(rules.no_caller(), (state, _) => state.add_dictionary(dictionary.value)) {
+  match changing.change((state, _) => state.add_dictionary(dictionary.value)) {
     :stored => "OK stored {dictionary.build}"
     :unchanged => "OK unchanged {dictionary.build}"
     :conflict => "ERR conflict {dictionary.build} already has a different dictionary"

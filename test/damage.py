@@ -1,7 +1,6 @@
 #!/usr/bin/env python3
 """Flips one bit among 1,500,000 saved records, and checks that the built server goes on saving."""
 import pathlib
-import time
 
 from peers import Client, Server, record
 
@@ -24,16 +23,6 @@ def fill():
     return sorted(pathlib.Path("data/store").glob("*.table"), key=lambda it: -it.stat().st_size)
 
 
-def settle(client, datagrams):
-    """Waits until it has that many datagrams and none is unsaved. Returns the count of dropped."""
-    deadline = time.monotonic() + 30
-    wanted = f"OK datagrams={datagrams} unreadable=0 unsaved=0 dropped="
-    while not (status := client.ask("STATUS")[0]).startswith(wanted):
-        assert time.monotonic() < deadline, status
-        time.sleep(0.005)
-    return int(status.removeprefix(wanted))
-
-
 def check_flipped_bit(server, nonce):
     client = Client()
     replies = [client.ask(f"READ boot={unit + 1} WHERE v = 0") for unit in range(UNITS)]
@@ -45,8 +34,8 @@ def check_flipped_bit(server, nonce):
     for count, header in enumerate(datagrams, start=1):
         server.transmit(*header, BUILD, THOUSAND)
         if count % 15 == 0:
-            settle(client, count)
-    assert 1000 <= settle(client, len(datagrams)) <= 1000 * len(spoiled)
+            client.wait_until_settled(count)
+    assert 1000 <= client.wait_until_settled(len(datagrams)) <= 1000 * len(spoiled)
     assert client.ask("BOOTS")[-2].endswith(" build=aa records=200000 lost=0")
 
 

@@ -7,7 +7,7 @@ import subprocess
 import sys
 import time
 
-from damage import BUILD, NEW_UNIT, THOUSAND, fill, settle
+from damage import BUILD, NEW_UNIT, THOUSAND, fill
 from peers import Client, Server
 
 
@@ -27,10 +27,6 @@ def fail_reads(server, files):
     return strace
 
 
-def stored_records(client):
-    return sum(int(line.split("records=")[1].split()[0]) for line in client.ask("BOOTS")[:-1])
-
-
 if not shutil.which("strace"):
     skip("it needs strace")
 
@@ -47,8 +43,8 @@ with Server() as server:
         finally:
             strace.terminate()
 
-    dropped = settle(client, 40)
-    assert stored_records(client) + dropped == 1_540_000
+    dropped = client.wait_until_settled(40)
+    assert client.count_records() + dropped == 1_540_000
     server.transmit(600, 1, 2000, BUILD, THOUSAND)
-    assert settle(client, 41) == dropped
+    assert client.wait_until_settled(41) == dropped
     assert client.ask("READ unit=600 from=2000")[-1] == "OK 1000"

@@ -12,10 +12,13 @@ ADDRESS = ("127.0.0.1", int(os.environ["PORT"]))
 class Server:
     """Runs in the current folder, and is killed at the end of its `with`."""
 
+    def __init__(self, memory=None):
+        self.environment = os.environ | ({"STET_MEMORY": memory} if memory else {})
+
     def __enter__(self):
         address = "%s:%d" % ADDRESS
         command = [os.environ["PROGRAM"], "--collect", address, "--listen", address]
-        self.process = subprocess.Popen(command, stdout=subprocess.PIPE)
+        self.process = subprocess.Popen(command, stdout=subprocess.PIPE, env=self.environment)
         assert self.process.stdout.readline().startswith(b"listening on")
         self.udp = socket.socket(type=socket.SOCK_DGRAM)
         return self
@@ -60,9 +63,17 @@ class Client:
         source = json.dumps(dictionary).encode().ljust(pad_to)
         return self.ask(f"UPLOAD {len(source)}", source)[0]
 
-    def wait_until_saved(self, datagrams):
-        wanted = f"OK datagrams={datagrams} unreadable=0 unsaved=0 dropped=0"
+    def wait_until_settled(self, datagrams):
+        """Returns how many records have been dropped."""
+        wanted = f"OK datagrams={datagrams} unreadable=0 unsaved=0 dropped="
         deadline = time.monotonic() + 30
-        while (status := self.ask("STATUS")[0]) != wanted:
+        while not (status := self.ask("STATUS")[0]).startswith(wanted):
             assert time.monotonic() < deadline, status
             time.sleep(0.005)
+        return int(status.removeprefix(wanted))
+
+    def wait_until_saved(self, datagrams):
+        assert self.wait_until_settled(datagrams) == 0
+
+    def count_records(self):
+        return sum(int(line.split("records=")[1].split()[0]) for line in self.ask("BOOTS")[:-1])
