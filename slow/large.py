@@ -1,0 +1,73 @@
+#!/usr/bin/env python3
+"""Holds watches and timelines of large dictionaries to the clock, with and without a memory limit.
+
+Run it in an empty folder on a quiet machine, with the built server in PROGRAM and a port in PORT.
+"""
+import pathlib
+import selectors
+import shutil
+import sys
+import time
+
+sys.path.insert(0, str(pathlib.Path(__file__).resolve().parent.parent / "test"))
+from peers import LARGE_RECORD, LARGE_TEXT, Client, Server, large_dictionary
+
+
+def timed(what, limit, work):
+    start = time.monotonic()
+    result = work()
+    print(f"{(taken := time.monotonic() - start):.2f} s for {what}")
+    assert taken < limit
+    return result
+
+
+def check_side_by_side(server, builds, watch_count, rate, total):
+    client = Client()
+    for build in range(builds):
+        assert client.upload(large_dictionary(build, 10_000)).startswith("OK stored")
+    watches = [Client() for _ in range(watch_count)]
+    reading = selectors.DefaultSelector()
+    for watch in watches:
+        watch.watch("")
+        reading.register(watch.tcp, selectors.EVENT_READ)
+
+    shown = {watch.tcp: 0 for watch in watches}
+    start, sent, worst_delay = time.monotonic(), 0, 0
+    while (least := min(shown.values())) < total:
+        elapsed = time.monotonic() - start
+        worst_delay = max(worst_delay, elapsed - least / rate)
+        assert worst_delay < 1, f"a watch has shown {least} of {sent} records"
+        for n in range(sent, min(int(elapsed * rate) + 1, total)):
+            server.transmit(n % builds, 1, n // builds, bytes([n % builds]), LARGE_RECORD)
+            sent += 1
+        for key, _ in reading.select(0.001):
+            shown[key.fileobj] += key.fileobj.recv(1 << 20).count(b"\n")
+
+    print(f"the longest delay was {worst_delay:.2f} s")
+    for watch in watches:
+        assert watch.ask("") == [f"OK {total}"]
+    *lines, last_line = timed("TIMELINE", 1, lambda: client.ask("TIMELINE"))
+    assert last_line == f"OK {total}" and all(line.endswith(LARGE_TEXT) for line in lines)
+
+
+def check_many_boots(server):
+    client = Client()
+    assert client.upload(large_dictionary(0xAA, 60_000)) == "OK stored aa"
+    for nonce in range(1000):
+        for unit in range(100):
+            server.transmit(unit, nonce, 0, b"\xaa", LARGE_RECORD)
+        client.wait_until_saved(100 * (nonce + 1))
+
+    *lines, last_line = timed("TIMELINE", 3, lambda: client.ask("TIMELINE since=1d"))
+    assert last_line == "OK 100000"
+    assert timed("WATCH", 3, lambda: client.watch("since=1d")) == lines
+
+
+for memory, check in [
+    ("256M", lambda server: check_side_by_side(server, 12, 1, rate=600, total=18_000)),
+    (None, check_many_boots),
+    ("512M", lambda server: check_side_by_side(server, 6, 20, rate=100, total=600)),
+]:
+    with Server(memory) as server:
+        check(server)
+    shutil.rmtree("data")
