@@ -20,14 +20,15 @@
 13. `READ show=text` gives the same lines for two undisputed boots that announced one build and logged the same records.
 14. Without `show=text`, every record's line has its time, `unit=`, `boot=`, `seq=`, `message=` and mark, whatever its message says.
 15. A bad read of the disk never ends a running server, and every record that it has taken in is saved, still waiting, or counted as dropped.
+16. A watch isn't slowed for every record or every boot by the size of its dictionaries, so long as one copy of each fits in memory.
 
 ## Other rules
 - A dispute makes all of a boot's records raw again, even those that were shown as text.
 - Records that differ are all kept under their sequence number, up to 16. More count as dropped, except that the first whole record is kept however many torn ones came before it.
 - A record is listed once it's on disk. Until then it waits in 64 MiB of memory, which outlasts a full disk and is saved at a shutdown, but is lost in a crash. What doesn't fit counts as dropped. So do the oldest, while over a quarter of that is in use and the memory limit leaves no room to save them.
 - Requests share a core with collecting, so they slow the saving. Datagrams that overflow the system's socket buffer count only in their boot's `lost`, and not in `STATUS`.
-- A listing keeps the dictionaries of builds that ran side by side in memory. If the server is short of memory, it loads them again for each boot, or in time order whenever the build changes, which is much slower.
-- Each watch keeps its own dictionaries in memory until it ends, and a little for each boot among its records. `last=N` takes about 50 bytes for each line, and finds them all before it sends one.
+- A listing or a watch keeps the dictionaries of builds that ran side by side in memory until it ends, and they all share one copy of each. Those fit so long as the server stays under 70% of its memory limit. Beyond that they make way for saving, uploads and each other, and are loaded again as they're needed, which is much slower.
+- A watch also keeps a little for each boot among its records. `last=N` takes about 50 bytes for each line, and finds them all before it sends one.
 - `lost` counts the sequence numbers that never came, below the highest that the boot is known to have reached.
 - A value with no name still fits. An enumeration or a bool shows it as `unknown(7)`, and flags show their unnamed bits in hex. No flags at all is `0`.
 - A float's negative zero is shown as `-0`. In a condition the two zeros are equal, and neither is below the other.

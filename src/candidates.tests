@@ -117,7 +117,7 @@ test "a condition with no != that finds a record is never refused" (seed: u64) {
   own = Frozen.of(upload.parse(build.dictionary()))
   for _ in 0..6 {
     record = Record { bytes: build.make_record(edit rng) }
-    expanded = expansion.expand(:known("aa"), [own], record)
+    expanded = expansion.expand(:known("aa"), own, record)
     :decoded(decoded) = expanded else continue
     shown = decoded.arguments.flat_map(it => it.value.show().split_in(separators).map(w => copy w))
     for word in shown + ["", "0", "-0", "1.0", "0x1", "+1|0", "left", "-1e30", "1e30"] {

@@ -5,6 +5,7 @@ import net
 import tasks
 import ./changing
 import ./datagram
+import ./library
 import ./state { Arrival, database }
 
 const max_datagram_size = 65_535
@@ -202,6 +203,7 @@ fn save(batch: [Arrival]) -> Int {
   var has_logged = false
   loop {
     return changing.change((state, _) => state.add_batch(batch)) catch e {
+      library.make_room()
       if not is_worth_waiting(e) { fail e }
       if not replace(edit has_logged, true) { Log.line("records can't be saved for now: {e}") }
       if tasks.sleep(retry_delay) is not :woke { fail e }

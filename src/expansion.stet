@@ -23,26 +23,24 @@ pub spec fn Expansion.is_printable(self) -> Bool {
   if self is :decoded(decoded) { printable.is_printable(decoded.text) } else { true }
 }
 
-// `loaded` may hold any builds' dictionaries. This picks among them itself, so that no mistake in a
-// caller's cache can bring the wrong one.
-pub fn expand(build: Build, loaded: [Frozen<Dictionary>], record: Record) -> Expansion {
+// `loaded` may be any build's dictionary. This checks that itself, so that no mistake in a caller's
+// cache can bring the wrong one.
+pub fn expand(build: Build, loaded: Frozen<Dictionary>?, record: Record) -> Expansion {
   // **The right dictionary.** Any text comes from a dictionary of the boot's own build.
   claim if result is :decoded(_) {
-    any each in loaded {
-      build == :known(each.build) and identical(result, decode(each.value, record))
-    }
+    loaded is some(own)
+      and build == :known(own.build)
+      and identical(result, decode(own.value, record))
   }
 
   // Nothing is held back once the build is known and its dictionary is there.
-  claim if loaded.any(each => build == :known(each.build)) {
-    any each in loaded {
-      build == :known(each.build) and identical(result, decode(each.value, record))
-    }
+  claim if loaded is some(own) and build == :known(own.build) {
+    identical(result, decode(own.value, record))
   }
 
-  claim if loaded.all(each => each.is_printable()) { result.is_printable() }
+  claim if loaded?.is_printable() else true { result.is_printable() }
 
-  if build is :known(id) and loaded.first_where(each => each.build == id) is some(own) {
+  if build is :known(id) and loaded is some(own) and own.build == id {
     return decode(own.value, record)
   }
 

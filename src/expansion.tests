@@ -18,9 +18,7 @@ fn outcome(expansion: Expansion) -> Text {
 // Expands a record of a message with this text, whose arguments are given in hex.
 fn shown(text: Str, arguments: Str) -> Text {
   bytes = codec.from_hex(arguments.replace(" ", "")) else panic("the test's hex is wrong")
-  outcome(expand(:known("aa"), [dictionary_of("aa", text)], Record {
-    bytes: unit.record(1, bytes),
-  }))
+  outcome(expand(:known("aa"), dictionary_of("aa", text), Record { bytes: unit.record(1, bytes) }))
 }
 
 test "integers are read lowest byte first, over their whole range" {
@@ -139,31 +137,34 @@ test "a record of any mix of types reads as a plain model says, even if another 
   loaded = builds.map(each => Frozen.of(upload.parse(each.dictionary())))
   for _ in 0..10 {
     bytes = builds[0].make_record(edit rng)
-    for own in builds {
+    for index, own in builds {
       expected = match own.read(bytes) {
         :ok(text, _) => text
         :misfit => "<misfit>"
         :unknown_message => "<unknown_message>"
       }
 
-      expect outcome(expand(:known(own.name()), loaded, Record { bytes })) == expected
+      expect outcome(expand(:known(own.name()), loaded[index], Record { bytes })) == expected
     }
   }
 }
 
 test "only the dictionary of the boot's own build is used" {
-  loaded = [dictionary_of("aa", "Door open"), dictionary_of("bb", "Brake fault")]
+  (door, brake) = (dictionary_of("aa", "Door open"), dictionary_of("bb", "Brake fault"))
   record = Record { bytes: unit.record(1) }
-  expect outcome(expand(:known("aa"), loaded, record)) == "Door open"
-  expect outcome(expand(:known("bb"), loaded, record)) == "Brake fault"
+  expect outcome(expand(:known("aa"), door, record)) == "Door open"
+  expect outcome(expand(:known("bb"), brake, record)) == "Brake fault"
+  expect outcome(expand(:known("aa"), brake, record)) == "<no_dictionary>"
+
+  loaded = each(door, brake)
   expect outcome(expand(:known("aabb"), loaded, record)) == "<no_dictionary>"
   expect outcome(expand(:unannounced, loaded, record)) == "<unannounced>"
   expect outcome(expand(:disputed, loaded, record)) == "<disputed>"
-  expect outcome(expand(:known("aa"), loaded, Record { bytes: unit.record(2) }))
+  expect outcome(expand(:known("aa"), door, Record { bytes: unit.record(2) }))
     == "<unknown_message>"
 }
 
 test "a torn record isn't decoded, even if what's left of it would fit" {
   record = Record { bytes: unit.record(1, [5, 6])[..4] }
-  expect outcome(expand(:known("aa"), [dictionary_of("aa", `{a:u8}`)], record)) == "<torn>"
+  expect outcome(expand(:known("aa"), dictionary_of("aa", `{a:u8}`), record)) == "<torn>"
 }

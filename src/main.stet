@@ -12,6 +12,7 @@ import server/store
 import ./changing
 import ./chronicle { Chronicle }
 import ./collector { Inbox }
+import ./library { Library }
 import ./state { database, State }
 import ./talk
 
@@ -58,7 +59,9 @@ fn main() {
   system.private_file_modes()  // so that this machine's other users can't read what it saves
   options = cli.read<Options>("expander")
   data: Path = options.data?.path() else "data"
-  with saved_state.Store = saved_state_disk.open_in(database, data), Inbox = collector.new_inbox() {
+  with saved_state.Store = saved_state_disk.open_in(database, data),
+      Inbox = collector.new_inbox(),
+      Library = library.new() {
     has_listened = database.upkeep().run(() => {
       socket = net.listen_udp(options.collect.host, options.collect.port)
       collector.collect_during(socket, () => serve(options.listen))

@@ -11,6 +11,7 @@ import ./candidates { Candidates }
 import ./chronicle { Entry }
 import ./dictionary { Dictionary }
 import ./expansion { Expansion, Mark }
+import ./library
 import ./lookalike
 import ./printable
 import ./reports
@@ -84,9 +85,9 @@ fn Listing.check_filter(edit self, may_put_off: Bool) {
 // Returns false if the build has no dictionary.
 fn Listing.check_build(edit self, build: BuildId) -> Bool {
   if @candidates.builds.has(build) { return true }
-  own = read_dictionary(build) else return false
+  if not @shelf.is_full() { return @load_dictionary(build) is not none }
+  own = library.borrow(build).dictionary(() => read_dictionary(build)) else return false
   @candidates.add(own.value, let_others_run)
-  if not @shelf.is_full() { @shelf.stock(build, () => own) }
   true
 }
 
@@ -161,9 +162,9 @@ fn Listing.add_page(edit self, edit connection: listener.Connection, page: Page)
     build == page.boot.build and any (_, stored) in page.records { stored.record == record }
   }
 
-  if page.boot.build is :known(id) { _ = @load_dictionary(id) }
+  loaded = if page.boot.build is :known(id) { @load_dictionary(id) } else { none }
   for (key, stored) in page.records {
-    @add_record(page.boot, key, stored)
+    @add_record(page.boot, loaded, key, stored)
     if @is_full() { break }
     if @unsent.size >= max_unsent_bytes { @send(edit connection) }
   }
@@ -196,8 +197,8 @@ fn Listing.find_last(edit self, count: Int) -> List<Entry> {
     for (entry, stored) in selection.records {
       if not @search.covers_record(stored.received, stored.record) { continue }
       build = selection.boot_of(entry).build
-      @load_unless_lacking(build)
-      match @search.judge(expansion.expand(build, @shelf.loaded, stored.record)) {
+      loaded = @load_unless_lacking(build)
+      match @search.judge(expansion.expand(build, loaded, stored.record)) {
         :wanted => found.push(entry)
         :unsearchable => @unsearchable += 1
         :unwanted => {}
@@ -225,8 +226,7 @@ fn Listing.add_selection(edit self, edit connection: listener.Connection, select
 
   for (entry, stored) in selection.records {
     row = selection.boot_of(entry)
-    @load_unless_lacking(row.build)
-    @add_record(row, entry.key, stored)
+    @add_record(row, @load_unless_lacking(row.build), entry.key, stored)
     if @is_full() { break }
     if @unsent.size >= max_unsent_bytes { @send(edit connection) }
   }
@@ -235,23 +235,31 @@ fn Listing.add_selection(edit self, edit connection: listener.Connection, select
 }
 
 // Boots may take turns with each record, which is too often to ask the store again.
-fn Listing.load_unless_lacking(edit self, build: Build) {
-  if build is :known(id) and not @lacking.has(id) and not @load_dictionary(id) { @lacking.add(id) }
+fn Listing.load_unless_lacking(edit self, build: Build) -> Frozen<Dictionary>? {
+  :known(id) = build else return none
+  if @lacking.has(id) { return none }
+  loaded = @load_dictionary(id)
+  if loaded is none { @lacking.add(id) }
+  loaded
 }
 
 // ## Each record
 
-// Returns false if the build has no dictionary.
-fn Listing.load_dictionary(edit self, build: BuildId) -> Bool {
-  @shelf.stock(build, () => read_dictionary(build))
-  own = @shelf.loaded.first_where(each => each.build == build) else return false
+fn Listing.load_dictionary(edit self, build: BuildId) -> Frozen<Dictionary>? {
+  own = try @shelf.dictionary(build, () => read_dictionary(build))
   @candidates.add(own.value, let_others_run)
-  true
+  own
 }
 
-fn Listing.add_record(edit self, row: Boot, key: RecordKey, stored: StoredRecord) {
+fn Listing.add_record(
+  edit self,
+  row: Boot,
+  loaded: Frozen<Dictionary>?,
+  key: RecordKey,
+  stored: StoredRecord,
+) {
   // **One record, one line.** Whatever its bytes, a record that's shown adds one printable line.
-  claim if @shelf.loaded.all(each => each.is_printable()) {
+  claim if loaded?.is_printable() else true {
     @unsent.starts_with(old @unsent)
       and if @shown == old @shown {
         @unsent == old @unsent
@@ -261,7 +269,7 @@ fn Listing.add_record(edit self, row: Boot, key: RecordKey, stored: StoredRecord
   }
 
   if not @search.covers_record(stored.received, stored.record) { return }
-  expanded = expansion.expand(row.build, @shelf.loaded, stored.record)
+  expanded = expansion.expand(row.build, loaded, stored.record)
   match @search.judge(expanded) {
     :wanted => {
       @unsent.add(record_line(row, key, stored, expanded, @search.show))

@@ -1,12 +1,10 @@
-// The dictionaries that one listing has loaded. A stored one never changes, so none goes stale.
-import server/config
+// The dictionaries that one listing or watch has on loan.
 import ./build_id { BuildId }
 import ./dictionary { Dictionary }
-
-const memory_per_load = 128 << 20  // Enough for the largest dictionary, and for reading it.
+import ./library { Load, Loan }
 
 pub type Shelf {
-  pub readonly loaded: List<Frozen<Dictionary>> = [],  // The latest to be used comes first.
+  loans: List<Loan> = [],  // The latest to be used comes first.
   room: Int = 4,
   put_away: Set<BuildId> = Set(),
 }
@@ -14,16 +12,21 @@ pub type Shelf {
 pub fn new() -> Shelf { Shelf {} }
 
 // Another dictionary would push one off.
-pub fn Shelf.is_full(self) -> Bool { @loaded.size >= @room }
+pub fn Shelf.is_full(self) -> Bool { @loans.size >= @room }
 
-// Afterward it has this build's dictionary, unless `load` finds none.
-pub fn Shelf.stock<E>(edit self, build: BuildId, load: fn() -> Frozen<Dictionary>? fails E) {
-  if @loaded.find_where(each => each.build == build) is some(at) {
-    return @loaded.insert(0, @loaded.remove(at))
+// Returns none if it has to call `load`, and that finds none.
+pub fn Shelf.dictionary(edit self, build: BuildId, load: Load) -> Frozen<Dictionary>? {
+  loan = match @loans.find_where(each => each.build == build) {
+    some(at) => @loans.remove(at)
+    none => {
+      // Needing one again shows that more builds ran side by side than there's room for.
+      if @put_away.has(build) { @room += 1 }
+      library.borrow(build)
+    }
   }
 
-  // Needing one again shows that more builds ran side by side than there's room for.
-  if @put_away.has(build) and config.has_memory_for_growth(memory_per_load) { @room += 1 }
-  @loaded.insert(0, load() else return)
-  if @loaded.size > @room and @loaded.pop() is some(oldest) { @put_away.add(oldest.build) }
+  own = try loan.dictionary(load)
+  @loans.insert(0, loan)
+  if @loans.size > @room and @loans.pop() is some(oldest) { @put_away.add(oldest.build) }
+  own
 }

@@ -5,6 +5,7 @@ import net
 import server/listener
 import ./candidates { UnfitCondition }
 import ./changing
+import ./library
 import ./protocol { BadRequest, UploadSize }
 import ./reading
 import ./reports
@@ -64,6 +65,7 @@ fn respond(edit connection: listener.Connection) -> Text {
 
 fn receive_dictionary(edit connection: listener.Connection, size: UploadSize) -> Text {
   source = connection.read_exact(size)
+  library.make_room(memory_per_uploaded_byte * size)
   connection.reserve_memory(memory_per_uploaded_byte * size)
   dictionary =
     cores.compute(() => Frozen.of(upload.parse(source))) else fail listener.EndReason.full

@@ -8,8 +8,10 @@ import ./boot { Boot, Build }
 import ./build_id { BuildId }
 import ./candidates { Candidates }
 import ./chronicle { Entry }
+import ./dictionary { Dictionary }
 import ./expansion
 import ./followed { Followed, Stage }
+import ./library
 import ./printable
 import ./reading
 import ./reports
@@ -34,6 +36,7 @@ type Watch {
   // The builds that it has found no dictionary for. It looks again only as a round begins, so that
   // all the records that an upload makes ready are in one round.
   lacking: Set<BuildId> = Set(),
+  uploaded: Set<BuildId> = Set(),  // Those that it has found one for.
   shelf: Shelf = shelf.new(),
   unsent: Text = "",
   shown: Int = 0,
@@ -90,7 +93,9 @@ fn run(edit connection: listener.Connection, search: Search) -> Text {
 fn Watch.check_filter(edit self) {
   var build: BuildId? = none
   while not @candidates.has_fit and @build_after(build) is some(next) {
-    if not @candidates.builds.has(next) and reading.read_dictionary(next) is some(own) {
+    loan = library.borrow(next)
+    if not @candidates.builds.has(next)
+        and loan.dictionary(() => reading.read_dictionary(next)) is some(own) {
       @candidates.add(own.value, reading.let_others_run)
     }
 
@@ -212,14 +217,17 @@ fn Watch.stage_of(edit self, row: Boot) -> Stage {
   match row.build {
     :unannounced => :waiting
     :disputed => :disputed
-    :known(id) => {
-      if not store.read_state(database.state(), state => state.has_dictionary(id)) {
-        @lacking.add(id)
-      }
-
-      if @lacking.has(id) { :waiting } else { :readable }
-    }
+    :known(id) => if @has_dictionary(id) { :readable } else { :waiting }
   }
+}
+
+// To answer, the store reads the whole dictionary, so it isn't asked again for each boot.
+fn Watch.has_dictionary(edit self, build: BuildId) -> Bool {
+  if @uploaded.has(build) { return true }
+  if @lacking.has(build) { return false }
+  is_there = store.read_state(database.state(), state => state.has_dictionary(build))
+  if is_there { @uploaded.add(build) } else { @lacking.add(build) }
+  is_there
 }
 
 fn Watch.update_boot(edit self, number: Int, row: Boot) {
@@ -268,7 +276,8 @@ fn Watch.show(edit self, edit connection: listener.Connection, round: Round) {
       for (entry, stored) in selection.records {
         if not @search.covers_record(stored.received, stored.record) { continue }
         @follow(selection.boot_of(entry), entry.key)
-        @add_record(entry.key, stored, @earlier_stage(round, entry) else panic("it's due"))
+        earlier = @earlier_stage(round, entry) else panic("it's due")
+        @add_record(entry.key, stored, earlier, @load_dictionary(entry.key.0))
         if @unsent.size >= reading.max_unsent_bytes { @send(edit connection) }
       }
     }
@@ -285,9 +294,22 @@ fn Watch.earlier_stage(self, round: Round, entry: Entry) -> Stage? {
   if entry.save > @last_seen { :unchosen } else { try round.earlier_stages.get(number) }
 }
 
-fn Watch.add_record(edit self, key: RecordKey, stored: StoredRecord, earlier: Stage) {
+// Returns none unless the boot with this number is readable.
+fn Watch.load_dictionary(edit self, number: Int) -> Frozen<Dictionary>? {
+  boot = @boots.get(number) else panic("it's followed")
+  (:readable, :known(id)) = (boot.stage, boot.row.build) else return none
+  @shelf.dictionary(id, () => reading.read_dictionary(id))
+}
+
+fn Watch.add_record(
+  edit self,
+  key: RecordKey,
+  stored: StoredRecord,
+  earlier: Stage,
+  loaded: Frozen<Dictionary>?,
+) {
   // **One record, one line.** Whatever its bytes, a record that's shown adds one printable line.
-  claim if @shelf.loaded.all(each => each.is_printable()) {
+  claim if loaded?.is_printable() else true {
     @unsent.starts_with(old @unsent)
       and if @shown == old @shown {
         @unsent == old @unsent
@@ -308,11 +330,7 @@ fn Watch.add_record(edit self, key: RecordKey, stored: StoredRecord, earlier: St
     :again => if stored.record.is_torn() { return }  // No dictionary changes how that's shown.
   }
 
-  if boot.stage is :readable and boot.row.build is :known(id) {
-    @shelf.stock(id, () => reading.read_dictionary(id))
-  }
-
-  expanded = expansion.expand(boot.row.build, @shelf.loaded, stored.record)
+  expanded = expansion.expand(boot.row.build, loaded, stored.record)
   if expanded is :decoded(_) { boot.decoded += 1 }
   if @search.judge(expanded) is not :wanted { return }
   @unsent.add(reading.record_line(boot.row, key, stored, expanded, @search.show))

@@ -69,7 +69,24 @@ def play(size, memory, builds, boots, watches, words="", is_upload_late=False):
     return uploading, total - uploading
 
 
+def check_too_many_to_fit():
+    """That's slow, but no watch may be cut off."""
+    with Server("256M") as server:
+        client, watches = Client(), [Client() for _ in range(5)]
+        for build in range(6):
+            assert client.upload(large_dictionary(build, 60_000)).startswith("OK stored")
+        for watch in watches:
+            watch.watch("show=text")
+        for n in range(18):
+            server.transmit(1, n, 0, bytes([n % 6]), LARGE_RECORD)
+        client.wait_until_saved(18)
+        for watch in watches:
+            assert watch.ask("") == [LARGE_TEXT] * 18 + ["OK 18"]
+
+
 for day in DAYS:
     (_, small), (uploading, large) = play(2, **day), play(LARGE, **day)
     print(f"{small:.2f} s if small, {large:.2f} s if large, and {uploading:.2f} s to upload: {day}")
     assert large < 2 * small + 5 * uploading + 0.5
+
+check_too_many_to_fit()
