@@ -836,12 +836,16 @@ test "a quiet watch stays open, but its connection can go idle once it has ended
   })
 }
 
-test "a watch that goes unread for a minute is closed" {
+test "a watch or a reply is closed once it has gone unread for 30 minutes, and not before" {
   with_server(() => {
-    expect watch("watch") == ["watching"]
     transmit(packet(7, 1, 0, [], repeated(3000, record(1))))
-    wait(70s)
-    expect write_bytes_until("watch", [], 5s, _ => false).is_closed()
+    (request, ending) = each(("WATCH since=1d\n", "\nwatching\n"), ("READ\n", "\nOK 3000\n"))
+    for name in ["late", "too late"] { _ = write_bytes(name, request, 0s) }
+    wait(29m)
+    whole = listen("late")
+    expect whole.ends_with(ending) and whole.lines().size == 3001
+    wait(2m)
+    expect write_bytes_until("too late", [], 5s, _ => false).is_closed()
   })
 }
 

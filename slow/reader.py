@@ -1,0 +1,36 @@
+#!/usr/bin/env python3
+"""Checks that a client gets all of a watch or a reply, though it reads 10 lines a second for 200 s.
+
+Run it in an empty folder, with the built server in PROGRAM and a port in PORT.
+"""
+import pathlib
+import sys
+import time
+from concurrent.futures import ThreadPoolExecutor
+
+sys.path.insert(0, str(pathlib.Path(__file__).resolve().parent.parent / "test"))
+from damage import BUILD, THOUSAND
+from peers import Client, Server
+
+RECORDS = 300_000
+
+
+def read_slowly(request, last_line):
+    client = Client()
+    client.tcp.sendall(request)
+    for sequence in range(RECORDS):
+        assert client.replies.readline().endswith(b" seq=%d message=1 ok: v 1\n" % sequence)
+        if sequence < 2000:
+            time.sleep(0.1)
+    assert client.replies.readline() == last_line
+
+
+with Server() as server, ThreadPoolExecutor(2) as pool:
+    client = Client()
+    dictionary = {"build": BUILD.hex(), "messages": [{"number": 1, "text": "v {v:u8}"}]}
+    assert client.upload(dictionary) == "OK stored aa"
+    for count in range(RECORDS // 1000):
+        server.transmit(1, 1, 1000 * count, BUILD, THOUSAND)
+        client.wait_until_saved(count + 1)
+
+    list(pool.map(read_slowly, [b"WATCH since=1d\n", b"READ\n"], [b"watching\n", b"OK 300000\n"]))
