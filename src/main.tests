@@ -849,6 +849,45 @@ test "a watch or a reply is closed once it has gone unread for 30 minutes, and n
   })
 }
 
+type Pause = Int where 0 <= it <= 30 * 60 - 5  // In seconds. The steps around one take a few more.
+type Pauses = List<Pause> where 1 <= it.size <= 3
+
+test "any request's client gets every line, through any pauses of under 30 minutes" (
+  pauses: Pauses,
+  seed: u64,
+) {
+  set_time_limit(120s)
+  with_server(() => {
+    var rng = random.new(seed), watched = ""
+    expect upload("aa", [".".repeat(4000)]) == "OK stored aa"
+    expect watch("watch") == ["watching"]
+    for boot, seconds in pauses {
+      // The server has to wait for a client to read more than 16 of these.
+      transmit(packet(7, u64(boot), 0, [0xaa], repeated(1 + rng.below(50), record(1))))
+      request =
+        firmware.pick<Text>(edit rng, ["READ", "TIMELINE last=40", "WATCH since=1d\n", "BOOTS"])
+      expected = listen("quick{boot}", "{request}\n")
+      _ = write_bytes("slow{boot}", "{request}\n", 0s)
+      wait(Duration.from_seconds(seconds), jumps: 10)
+      expect listen("slow{boot}") == expected
+      watched.add(listen("watch"))
+    }
+
+    expect watched + listen("watch", "\n") == listen("engineer", "TIMELINE\n")
+  })
+}
+
+test "a shutdown waits only a few seconds for a reply that goes unread" {
+  with_server(() => {
+    transmit(packet(7, 1, 0, [], repeated(each(10, 3000), record(1))))
+    _ = write_bytes("slow", "READ\n", 0s)
+    wait(10s)
+    since = checkpoint()
+    send_sigterm()
+    expect since.exit_codes() == [0] and checkpoint().at - since.at <= 4000
+  })
+}
+
 test "a shutdown doesn't wait for a watch, whether it's quiet or unread" {
   with_server(() => {
     expect watch("watch") == ["watching"]
