@@ -13,7 +13,7 @@
 6. Nothing that a unit sends can pass for another line of the log, or put control characters on my terminal.
 7. If a filter with no `!=` would find a record, it's never refused as fitting no message.
 8. Whether my filter is refused doesn't depend on the order in which the dictionaries and the records arrived.
-9. Whatever order datagrams and dictionaries arrive in, a watch that I keep reading, however far behind, misses none of its records that READ would list, and shows none twice as text.
+9. Whatever order datagrams and dictionaries arrive in, a watch that I keep reading at README.md's safe pace, however far behind, misses none of its records that READ would list, and shows none twice as text.
 10. Without `limit=` or `last=`, TIMELINE has exactly READ's lines, also for records that were saved before there was a TIMELINE.
 11. With 2,000,000 records stored, `TIMELINE last=20` or a span of 1,000 records takes under a tenth of a whole search's time, and twenty watches keep up with 10,000 records a second.
 12. With `show=text`, my request lists the same records in the same order as without it, and ends with the same counts.
@@ -48,5 +48,5 @@
 - The line that ends a watch may be of any length.
 - An upload counts as a repeat if it declares the same things, whatever its spacing or the order of its messages. A build's id may be in either case.
 - An upload may have 16 MiB and 250,000 arguments. A message's text may have 4,096 bytes and no control characters. A name is a C identifier of up to 128 characters, and a fixed array has 1 to 255 items.
-- A request's line may have 4,096 bytes. The connection is closed after a longer one, an unknown command, a bad upload size or 30 idle minutes outside a watch. It's also closed if a request takes 2 minutes to arrive, or a reply goes unread for a minute.
+- A request's line may have 4,096 bytes. The connection is closed after a longer one, an unknown command, a bad upload size or 30 idle minutes outside a watch. Those count from when the client's system has taken all of the last reply. It's also closed if a request takes 2 minutes to arrive.
 - `ERR down` means that the store failed. A listing is then incomplete, and an upload may or may not have been saved, so send it again.

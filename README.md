@@ -131,9 +131,14 @@ A message that would pass for another line keeps its number and mark too, as in 
 - One that's shown as `unannounced` or `no_dictionary` is shown once more when its dictionary can be used. Nothing else is repeated.
 - If a boot that it has shown becomes disputed, it sends `disputed unit=U boot=B` once, before any more of that boot's records.
 - Any line from the client ends it, and isn't run as a request. What's ready is shown first. The last line is `OK` and the number of record lines sent. With conditions, its `undecoded=` counts the watch's selected records that are still raw. The connection then takes requests again.
-- A quiet watch is never closed as idle, and a shutdown closes it without waiting. A minute unread still closes it.
+- A quiet watch is never closed as idle, and a shutdown closes it without waiting. It's closed if it goes [unread](#reading-slowly).
 
 A unit may next boot any build. So a watch's candidates come from every uploaded dictionary, or only that of `build=`, narrowed by `message=`. Its filter is checked at the start. If it has shown no record, it's checked again at the end, where a refusal replaces the `OK`.
+
+## Reading slowly
+A reply or a watch is closed as unread only when the client has taken none of it for 30 minutes. The server sees that through the client's system, which reports reading in steps of 100 to 500 KB. So **the slowest pace that's safe is 500 bytes a second**, or about 8 short lines. That's for a receive buffer of up to 6 MB. A larger one takes larger steps, and one of 32 MB needs 3 KB a second.
+
+A shutdown waits up to 4 s for a reply to be read.
 
 ## When the disk fails
 The server stays up, and each record that it has taken in is saved, counted in `unsaved=` or counted in `dropped=`. A request that meets a bad read gets `ERR down`.

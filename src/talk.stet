@@ -2,6 +2,7 @@
 import cores
 import error
 import net
+import tasks
 import server/listener
 import ./candidates { UnfitCondition }
 import ./changing
@@ -15,8 +16,15 @@ import ./watching
 const max_line_size = 4_096
 const memory_per_uploaded_byte = 16  // Measured with the largest dictionary.
 
+// A client's system reports what it has read in large steps, which a slow reader takes minutes
+// over.
+const max_time_unread = 30m
+const delivery_check_interval = 1s
+const never_woken = tasks.Notify.new()
+
 pub const options: listener.Options = listener.Options {
   idle_timeout: 30m,
+  write_timeout: max_time_unread,
   request_read_timeout: 2m,
   shutdown_timeout: 4s,
 }
@@ -24,6 +32,7 @@ pub const options: listener.Options = listener.Options {
 pub fn handle_connection(edit connection: listener.Connection) {
   loop {
     connection.mark_idle()  // A shutdown doesn't wait for a connection that is between requests.
+    wait_for_delivery(edit connection)
     last_line = respond(edit connection) catch e {
       match e {
         listener.EndReason(reason) => fail reason
@@ -39,6 +48,19 @@ pub fn handle_connection(edit connection: listener.Connection) {
     }
 
     connection.send("{last_line}\n")
+  }
+}
+
+// The end of a reply may wait in the socket long after it's sent. The listener would count that
+// time as idle, and reset a client that's still reading. This returns early if a request comes.
+fn wait_for_delivery(edit connection: listener.Connection) {
+  var left = Net.unacked_bytes(connection.socket), last_taken = Clock.monotonic()
+  while left > 0
+      and connection.wait_for_input_or(never_woken, delivery_check_interval, () => false)
+        is :timed_out {
+    earlier = replace(edit left, Net.unacked_bytes(connection.socket))
+    if left < earlier { last_taken = Clock.monotonic() }
+    if Clock.monotonic() - last_taken >= max_time_unread { fail listener.EndReason.idle }
   }
 }
 
