@@ -1124,6 +1124,41 @@ test "an engineer compares two runs of the demo by their text, and lists and wat
   })
 }
 
+// Leaves the eight boots of the test above, uploads a counter's build, and starts again.
+fn restart_after_eight_boots() {
+  restart_after_five_boots()
+  transmit_demo(nonce: 3)
+  transmit(packet(11, 1, 0, [0xc3], [1]))
+  transmit(packet(12, 1, 0, [0xd4], record(1, [0x2a])))
+  expect upload("d4", [`Fan at {duty:u8}%`], "later") == "OK stored d4"
+  transmit(packet(12, 1, 0, [], record(1, [0x2b])))
+  send_sigterm()
+  start([])
+  expect upload("e5", [`count {n:u64}`], "last") == "OK stored e5"
+}
+
+fn count_record(count: u64) -> List<u8> { record(1, count.le_bytes()) }
+
+test "an engineer tells two large counts apart, with a fraction or an exponent" {
+  with_server(() => {
+    restart_after_eight_boots()
+    transmit(
+      packet(13, 1, 0, [0xe5], count_record(9007199254740992) + count_record(9007199254740993))
+    )
+    for (filter, found) in [
+      ("n = 9007199254740992.0", "count 9007199254740992\nOK 1"),
+      ("n > 9007199254740992.5", "count 9007199254740993\nOK 1"),
+      ("n = 9.007199254740993e15", "count 9007199254740993\nOK 1"),
+      ("n = 9007199254740992.5", "OK 0"),
+    ] {
+      expect send("e", "READ unit=13 show=text WHERE {filter}\n") == "{found} undecoded=0"
+    }
+
+    expect ask("READ boot=1 show=text WHERE heat = 21.5", "e")
+      == ["Cells at [3710, 3698, 4205] mV and 21.5 °C", "OK 1 undecoded=1"]
+  })
+}
+
 // ## Bad reads
 
 const old_boots = 20
