@@ -170,3 +170,62 @@ test "every type of number compares rightly with any spelling, of any size" (a: 
     }
   }
 }
+
+// Writes `digits` divided by 10 to the power of `places`, with the point anywhere at all.
+fn spell_decimal(edit rng: Rng, is_negative: Bool, digits: Str, places: Int) -> Text {
+  padding = rng.below(30)
+  all = "0".repeat(rng.below(30)) + digits + "0".repeat(padding)
+  after_point = if rng.below(2) == 0 {
+    min(places + padding, all.size)
+  } else {
+    rng.below(all.size + 1)
+  }
+
+  exponent = after_point - places - padding
+  sign = if is_negative { "-" } else { pick(edit rng, ["", "+"]) }
+  point = if after_point > 0 { "." } else { pick(edit rng, ["", "."]) }
+  ending = if exponent == 0 {
+    pick<Text>(edit rng, ["", "e0"])
+  } else {
+    pick<Text>(edit rng, ["e{exponent}", "E{exponent}"])
+  }
+
+  "{sign}{all[..all.size - after_point]}{point}{all[all.size - after_point..]}{ending}"
+}
+
+fn integer_values(number: i128) -> List<Value> {
+  values: List<Value> = [:integer(number), :array([:integer(number)]), :choice(number, none)]
+  if u64.of(number) is some(bits) { values + [:flags(bits, [], bits)] } else { values }
+}
+
+test "an integer of any size is compared exactly with the numbers nearest to it" (seed: u64) {
+  var rng = random.new(seed)
+  size = pick(edit rng, [i128(0), 1 << 24, 1 << 53, 1 << 63, (1 << 64) - 4, rng.below(1 << 62)])
+  number = pick(edit rng, [size, -min(size, 1 << 63)]) + rng.below(4)
+  places = rng.below(19)
+  one = i128(Int(10).pow(places))
+  for offset in [-one, -1, 0, 1, one] {
+    other = number * one + offset
+    word = spell_decimal(edit rng, other < 0, "{other.abs()}", places)
+    for found in integer_values(number) { check_order(found, word, offset > 0, offset < 0) }
+  }
+}
+
+test "so it is with a number that's too small, too long or too large for a float" {
+  nines = "9".repeat(400)
+  for found in integer_values(0) {
+    for tiny in ["1e-400", "1e-{nines}", "0.{"0".repeat(400)}1"] {
+      check_order(found, tiny, is_below: true, is_above: false)
+      check_order(found, "-{tiny}", is_below: false, is_above: true)
+    }
+
+    for zero in ["-0.0", "0e{nines}", "0e-{nines}"] { check_order(found, zero, false, false) }
+    check(found, ["x != 1e400", "x != -1e{nines}"], ["x = 1e400", "x = -1e{nines}"])
+  }
+
+  for found in integer_values(1) {
+    check_order(found, "0.{nines}", is_below: false, is_above: true)
+  }
+
+  expect parse("x", "<", "1e400") fails InvalidCondition { why: "< needs a number" }
+}
