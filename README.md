@@ -91,7 +91,7 @@ The selectors are `unit=` (one, or a list such as `7,8`), `boot=`, `build=`, `me
 
 `since=` and `until=` go by a record's listed time. `since=` includes its moment, and `until=` doesn't. Each takes a time as it's listed, with or without milliseconds, or an age such as `90s`, `5m`, `2h` or `1d`. Like `from=`, they narrow `undecoded=` and play no part in refusing a filter.
 
-A condition is three words, such as `gear = reverse`, and `AND` joins several. Write a value as a listing shows it, and quote it as in a shell. The operators are `=`, `!=`, `<`, `<=`, `>`, `>=`, and `has` for flags or part of a text. An array passes if any item does, or for `!=` if none is equal, and `cells[0]` picks one item. `undecoded=` on the last line counts the raw records that the conditions couldn't look into.
+A condition is three words, such as `gear = reverse`, and `AND` joins several. Write a value as a listing shows it, and quote it as in a shell. The operators are `=`, `!=`, `<`, `<=`, `>`, `>=`, and `has` for flags or part of a text. An integer is compared with the number exactly as it's written, even with a fraction or an exponent. An array passes if any item does, or for `!=` if none is equal, and `cells[0]` picks one item. `undecoded=` on the last line counts the raw records that the conditions couldn't look into.
 
 A filter that fits no message is refused. Its candidates are the messages in the dictionaries of the boots that `unit=`, `boot=` and `build=` choose, logged or not, and with `message=` just those of that number. A condition fits a message that has an argument of its name, if the index and the value suit that argument. An index needs an array other than text, and has to be below its size if that's fixed.
 

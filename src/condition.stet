@@ -1,4 +1,5 @@
 // A test of one of a record's arguments, such as `speed > 100` or `lamps has fog`.
+import decimal
 import ./dictionary { Dictionary, Field, Name }
 import ./expansion { Argument }
 import ./printable
@@ -22,10 +23,13 @@ pub data Operand {
   word: Text,
   text: List<u8>,
   flags: List<Flag>,
-  integer: i128?,
+  exact: Exact?,
   single: F64?,  // The nearest f32, or the number itself if it's too large for one.
   double: F64?,
 }
+
+// All that an integer can tell of a number.
+pub data Exact { floor: i128, has_fraction: Bool = false }
 
 // One part of a word such as left|0x8.
 pub type Flag = name(Text) | mask(u64)
@@ -57,17 +61,31 @@ fn parse_subject(subject: Str) -> (Name, Int?)? {
 }
 
 fn parse_operand(word: Str) -> Operand {
-  integer = parse_integer(word)
-  decimal = integer.map(it => "{it}") else copy word
-  double = decimal.to_float()
+  in_decimal = parse_integer(word).map(it => "{it}") else copy word
+  double = in_decimal.to_float()
   Operand {
     word,
     text: printable.unescape(word),
     flags: word.split('|').map(part => parse_flag(part)),
-    integer,
-    single: decimal.to_f32().map(it => F64(it)) else double,
+    exact: decimal.split(in_decimal).map(it => exact_value(it)),
+    single: in_decimal.to_f32().map(it => F64(it)) else double,
     double,
   }
+}
+
+// No integer argument has more digits than this, so one more shows that a number is beyond them.
+const max_integer_digits = 20
+
+fn exact_value(number: decimal.Written) -> Exact {
+  (digits, exponent) = number.significant()
+  var whole = i128(0)
+  for at in 0..min(digits.size + exponent, max_integer_digits + 1) {
+    whole = 10 * whole + if at < digits.size { digits[at] - '0' } else { 0 }
+  }
+
+  has_fraction = exponent < 0
+  floor = if not number.is_negative { whole } else if has_fraction { -whole - 1 } else { -whole }
+  Exact { floor, has_fraction }
 }
 
 fn parse_flag(word: Str) -> Flag {
@@ -232,8 +250,9 @@ fn compare(found: Value, operand: Operand) -> Order? {
 }
 
 fn compare_integer(number: i128, operand: Operand) -> Order? {
-  other = operand.integer else return compare_floats(F64(number), try operand.double)
-  if number < other { :below } else if number > other { :above } else { :same }
+  other = try operand.exact
+  if number > other.floor { return :above }
+  if number < other.floor or other.has_fraction { :below } else { :same }
 }
 
 fn compare_floats(a: F64, b: F64) -> Order? {
