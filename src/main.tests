@@ -1159,6 +1159,21 @@ test "an engineer tells two large counts apart, with a fraction or an exponent" 
   })
 }
 
+test "an announcement with no records is unsaved until listings have it" {
+  with_server(() => {
+    restart_after_eight_boots()
+    transmit(packet(13, 1, 0, [0xe5], count_record(0)))
+    transmit(packet(14, 1, 0, [], count_record(7)))
+    set_disk_fault(:slow(3s))
+    transmit(packet(14, 1, 1, [0xe5], []))
+    expect ask("STATUS", "e") == ["OK datagrams=3 unreadable=0 unsaved=1 dropped=0"]
+
+    set_disk_fault(:ok)
+    expect scenarios.becomes_true(10s, () => ask("STATUS", "e")[0].contains(" unsaved=0 "))
+    expect ask("READ unit=14 show=text", "e") == ["count 7", "OK 1"]
+  })
+}
+
 // ## Bad reads
 
 const old_boots = 20
