@@ -1527,6 +1527,26 @@ test "two boots with one build and one log have the same text, however their dat
   })
 }
 
+test "on a slow or full disk, once nothing is unsaved, listings have every datagram" (seed: u64) {
+  set_time_limit(120s)
+  with_server(() => {
+    var rng = random.new(seed), model = bench.new_model()
+    for event in bench.make_events(edit rng).filter(it => it is not :restart(_)) {
+      fault = firmware.pick<scenarios.DiskFault>(edit rng, [:slow(1s), :full])
+      if event is :send(_) { set_disk_fault(fault, optional: true) }
+      carry_out(event)
+      model.note(event)
+      if total(ask("STATUS"), "unsaved") == 0 {
+        expect ask("READ") == model.read() and ask("BOOTS") == model.list_boots()
+      }
+
+      set_disk_fault(:ok)
+      expect scenarios.becomes_true(10s, () => total(ask("STATUS"), "unsaved") == 0)
+      expect ask("READ") == model.read() and ask("BOOTS") == model.list_boots()
+    }
+  })
+}
+
 // The time, the boot and the sequence number, which tell a record from any other.
 fn identity(line: Str) -> Text { copy line.cut_text(" message=").0 }
 
