@@ -21,6 +21,7 @@
 14. Without `show=text`, every record's line has its time, `unit=`, `boot=`, `seq=`, `message=` and mark, whatever its message says.
 15. A bad read of the disk never ends a running server, and every record that it has taken in is saved, still waiting, or counted as dropped.
 16. A watch isn't slowed for every record or every boot by the size of its dictionaries, so long as one copy of each fits in memory.
+17. Once STATUS says `unsaved=0`, listings reflect every datagram that it has counted and not dropped.
 
 ## Other rules
 - A dispute makes all of a boot's records raw again, even those that were shown as text.

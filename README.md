@@ -83,7 +83,7 @@ A request is one line. A reply is any number of lines, and then one that begins 
 | `WATCH [selectors] [WHERE conditions]` | Records as they're saved, until the client sends a line. See [Watching](#watching) |
 | `BOOTS` | Each boot, numbered in the order that they were first heard from, with its build and how many records it has and has lost |
 | `WANTED` | The builds that were announced but have no dictionary |
-| `STATUS` | Since the start: datagrams, those with an unreadable header, and records that are still unsaved or were [dropped](#when-the-disk-fails) |
+| `STATUS` | Since the start: datagrams, those with an unreadable header, and records that are still unsaved or were [dropped](#when-the-disk-fails). A datagram with no records counts as one, so once it says `unsaved=0`, listings have every datagram that wasn't dropped |
 
 The selectors are `unit=` (one, or a list such as `7,8`), `boot=`, `build=`, `message=`, `from=` (a sequence number), `since=`, `until=`, `limit=` and `show=`.
 

@@ -28,6 +28,9 @@ fn weight_of(arrival: Arrival) -> Int {
   256 + arrival.sent.records.sum(record => 64 + record.bytes.size)
 }
 
+// A datagram with no records can still announce a build or begin a boot, so it counts as one.
+fn counted_records(arrival: Arrival) -> Int { max(arrival.sent.records.size, 1) }
+
 // What has happened since the server started.
 pub data Counts {
   datagrams: Int = 0,
@@ -60,12 +63,12 @@ fn Arrivals.add(edit self, take arrival: Arrival) {
   @totals.datagrams += 1
   weight = weight_of(arrival)
   if @weight + weight > max_inbox_weight {
-    @totals.dropped += arrival.sent.records.size
+    @totals.dropped += counted_records(arrival)
     return
   }
 
   @weight += weight
-  @totals.unsaved += arrival.sent.records.size
+  @totals.unsaved += counted_records(arrival)
   @waiting.push_back(arrival)
   inbox_changed.wake_all()
 }
@@ -173,7 +176,7 @@ fn save_all() {
 fn save_or_drop(take batch: List<Arrival>) {
   var parts: List<List<Arrival>> = [batch]
   while parts.pop() is some(part) {
-    records = part.sum(arrival => arrival.sent.records.size)
+    records = part.sum(counted_records)
     dropped = save(part) catch e {
       // A shutdown doesn't sit through a slow read for each half.
       is_too_slow = e.cause is :slow and Inbox.is_closed()

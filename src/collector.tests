@@ -18,3 +18,17 @@ test "a full inbox counts what it drops, and has room again once a batch is take
   inbox.add(Arrival { sent, received: Moment.epoch() })
   expect inbox.counts().dropped == 250
 }
+
+test "a datagram with no records counts as one, whether it waits or is dropped" {
+  sent = Datagram {
+    boot: BootId { unit: 1, nonce: 1 },
+    first_sequence: 0,
+    announced: "aa",
+    records: [],
+  }
+
+  arrival = Arrival { sent, received: Moment.epoch() }
+  var inbox = Arrivals { weight: max_inbox_weight - weight_of(arrival) }
+  for _ in 0..3 { inbox.add(arrival) }
+  expect inbox.counts() == Counts { datagrams: 3, unsaved: 1, dropped: 2 }
+}
