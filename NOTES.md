@@ -1,9 +1,5 @@
 # Notes
 
-## Open questions
-- **Is `message=N ok:` the right way to set off a message that looks like another line?** `show=text` is meant to give the bare message, but a bare `OK 5` or `ERROR: hot` would end the reply, and others would pass for a watch's lines or a raw record. That breaks rule 6, so just those messages keep their number and mark. README.md lists them.
-- **Should a message that's all free text keep its number too?** With `show=text`, a message such as `{note:char[]}` can spell out the words of another decoded message, and only `show=full` tells them apart. For now it's shown bare, since it's still that record's own text on its own line.
-
 ## Rules that must always hold
 1. My record is never decoded with another build's dictionary. If the server can't be sure of the build, I get the raw bytes.
 2. I read the same text whether the dictionary was uploaded before the records or after them.
@@ -34,9 +30,9 @@
 - A value with no name still fits. An enumeration or a bool shows it as `unknown(7)`, and flags show their unnamed bits in hex. No flags at all is `0`.
 - A float's negative zero is shown as `-0`. In a condition the two zeros are equal, and neither is below the other.
 - In a text argument, a byte that isn't printable UTF-8 is shown as `\xNN`, and a backslash is doubled. Zeros at the end of a fixed `char` array are padding, and aren't shown.
-- With `show=text`, a record has the same line in every command. So a message that looks like one of a watch's lines keeps its number and mark in READ too.
+- With `show=text`, a record has the same line in every command. So a message that looks like one of a watch's lines keeps its number and mark in READ too. One that's all free text is shown bare, even if it spells out another message.
 - Rule 13 is about the records that arrived. A lost one has no line, and a torn copy has its own, before or after the whole one as they came.
-- A condition is false for a record that has no such argument, even with `!=`. Enumerations and flags can be compared by name or by number, but `<` and its like take only a number. An integer may be in hex, as in `0x1f` or `-0x10`.
+- A condition is false for a record that has no such argument, even with `!=`. Enumerations and flags can be compared by name or, as exactly as an integer, by number, but `<` and its like take only a number. An integer may be in hex, as in `0x1f` or `-0x10`.
 - A condition takes a value as a listing shows it, such as `unknown(7)`, `left|0x8` or `'ok\x0d\x0a'`. So in a text, `\\` is one backslash and `\xNN` is one byte. Any other backslash stands for itself. An array is compared item by item, and never as a whole.
 - A refusal's reason is about the candidate that came closest. Of those that fit the earlier conditions, a wrong value is told before a wrong operator, that before a wrong index, and that before a missing name.
 - A watch's first check comes before any record is read. A listing's refusal does if the chosen boots have at most three dictionaries, or with `limit=0`. Otherwise it may take as long as the search would have. A dictionary that arrives during a search may still get it refused, if nothing has been listed.
@@ -50,4 +46,4 @@
 - An upload counts as a repeat if it declares the same things, whatever its spacing or the order of its messages. A build's id may be in either case.
 - An upload may have 16 MiB and 250,000 arguments. A message's text may have 4,096 bytes and no control characters. A name is a C identifier of up to 128 characters, and a fixed array has 1 to 255 items.
 - A request's line may have 4,096 bytes. The connection is closed after a longer one, an unknown command, a bad upload size or 30 idle minutes outside a watch. Those count from when the client's system has taken all of the last reply. It's also closed if a request takes 2 minutes to arrive.
-- `ERR down` means that the store failed. A listing is then incomplete, and an upload may or may not have been saved, so send it again.
+- `ERR down` means that the store failed, or that a request waited a minute for its turn to load a dictionary. A listing is then incomplete, and an upload may or may not have been saved, so send it again.

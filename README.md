@@ -214,6 +214,10 @@ The proofs also trust the storage library, and assume that only this server has 
 - With `show=text`, a record's line depends only on its bytes and what they were decoded to, and not on its time, unit, boot or sequence number. A decoded record's line ends with its whole message.
 - Only tested: that two such boots' whole listings are the same, and which messages keep their number and mark.
 
+**15. A bad read doesn't end the server**
+- Every change to the store is made through one function, which gives it a task of its own.
+- Only tested: that this keeps the server up, and that each record is then saved or counted.
+
 ## What's checked as it runs
 These aren't proved, but the server tests them each time that it relies on them.
 - No two boots have the same unit and random number. What's proved of a boot's build, of its whole records and of a repeated datagram depends on this.
@@ -228,9 +232,12 @@ Besides what's named above:
 - Rules 9 and 10: that the index of times has every record once, and what timelines, spans and watches show. That includes watches that are far behind, a clock that's set back, and a folder that the last release wrote.
 - Rule 11, on the built server. test/scale.py times the listings. slow/pace.py holds twenty watches to the clock, and isn't part of the gate.
 - Rules 12 and 14: that `show=` changes only how a record's line is written, and what a full line has.
+- Rule 15, with flipped bits, garbled files and stalled reads. On the built server, test/damage.py flips a bit and test/failing_reads.py has strace fail its reads.
+- Rule 16, on the built server. test/sizes.py compares large dictionaries with small ones under several memory limits. slow/large.py holds them to the clock, and isn't part of the gate.
+- Rule 17, and the 30 minutes that a reply may go unread. slow/reader.py reads the built server slowly. The safe pace, and a slow reader at the very end of a reply, were only tried by hand.
 - Whole days on the benches, against a plain model in src/bench.tests. They have generated dictionaries of every type, late uploads, torn and repeated datagrams, disputes, filters, timelines, watches, `show=text` and restarts.
 - The largest inputs, many clients at once, collecting during long requests and builds that run side by side, on the built server.
 
-On one core it saved 20,000 datagrams a second of ten records each without loss, and searched over a million records a second. It can't keep up both at once for long. The largest dictionaries take up to a second and 330 MB to upload, and add up to a fifth of a second each time that a listing loads one.
+On one core it saved 20,000 datagrams a second of ten records each without loss, and searched over a million records a second. It can't keep up both at once for long. The largest dictionaries take up to a second and 330 MB to upload, and add up to a fifth of a second each time that a listing loads one. One of 10,000 messages with three arguments each takes about 6 MB of memory, and 28 of those fit side by side in a limit of 256 MB.
 
 With 2,000,000 records stored, a whole search took 0.8 s, and `TIMELINE last=20` or a span of 1,000 records took 1 to 16 ms. Going through all of them in time order took 5 to 12 s, so READ is the quicker way to search everything. Twenty watches kept up with 20,000 records a second, but not with 30,000. A late upload's records go out at about that pace too, so a great many take over a second.
