@@ -1,9 +1,10 @@
 #!/usr/bin/env python3
-"""Checks that a client gets all of a watch or a reply, though it reads 10 lines a second for 200 s.
+"""Checks that a client gets all of a watch or a reply, though it reads slowly or pauses.
 
 Run it in an empty folder, with the built server in PROGRAM and a port in PORT.
 """
 import pathlib
+import socket
 import sys
 import time
 from concurrent.futures import ThreadPoolExecutor
@@ -25,7 +26,16 @@ def read_slowly(request, last_line):
     assert client.replies.readline() == last_line
 
 
-with Server() as server, ThreadPoolExecutor(2) as pool:
+def pause_near_the_end():
+    """It has closed its sending side, as netcat does, and the server has no more to send."""
+    client = Client()
+    client.tcp.sendall(b"READ limit=3000\n")
+    client.tcp.shutdown(socket.SHUT_WR)
+    time.sleep(420)
+    assert client.replies.read().endswith(b"\nOK 3000\n")
+
+
+with Server() as server, ThreadPoolExecutor(3) as pool:
     client = Client()
     dictionary = {"build": BUILD.hex(), "messages": [{"number": 1, "text": "v {v:u8}"}]}
     assert client.upload(dictionary) == "OK stored aa"
@@ -33,4 +43,6 @@ with Server() as server, ThreadPoolExecutor(2) as pool:
         server.transmit(1, 1, 1000 * count, BUILD, THOUSAND)
         client.wait_until_saved(count + 1)
 
+    paused = pool.submit(pause_near_the_end)
     list(pool.map(read_slowly, [b"WATCH since=1d\n", b"READ\n"], [b"watching\n", b"OK 300000\n"]))
+    paused.result()
