@@ -234,7 +234,7 @@ Besides what's named above:
 - Rules 12 and 14: that `show=` changes only how a record's line is written, and what a full line has.
 - Rule 15, with flipped bits, garbled files and stalled reads. On the built server, test/damage.py flips a bit and test/failing_reads.py has strace fail its reads.
 - Rule 16, on the built server. test/sizes.py compares large dictionaries with small ones under several memory limits. slow/large.py holds them to the clock, and isn't part of the gate.
-- Rule 17, and the 30 minutes that a reply may go unread. slow/reader.py reads the built server slowly. The safe pace, and a slow reader at the very end of a reply, were only tried by hand.
+- Rule 17, and the 30 minutes that a reply may go unread. slow/reader.py reads the built server slowly. The safe pace, and a client that takes over 30 minutes to read the end of a reply, were only tried by hand.
 - Whole days on the benches, against a plain model in src/bench.tests. They have generated dictionaries of every type, late uploads, torn and repeated datagrams, disputes, filters, timelines, watches, `show=text` and restarts.
 - The largest inputs, many clients at once, collecting during long requests and builds that run side by side, on the built server.
 

@@ -16,10 +16,9 @@ import ./watching
 const max_line_size = 4_096
 const memory_per_uploaded_byte = 16  // Measured with the largest dictionary.
 
-// A client's system reports what it has read in large steps, which a slow reader takes minutes
-// over.
+// A client's system reports its reading in large steps, which take a slow reader minutes each.
 const max_time_unread = 30m
-const delivery_check_interval = 1s
+const delivery_check_interval = 100ms
 const never_woken = tasks.Notify.new()
 
 pub const options: listener.Options = listener.Options {
@@ -30,9 +29,28 @@ pub const options: listener.Options = listener.Options {
 }
 
 pub fn handle_connection(edit connection: listener.Connection) {
+  answer_requests(edit connection) catch :closed {
+    // The client may still be reading, and the system gives a closed socket only a few minutes.
+    if Net.unacked_bytes(connection.socket) > 0 {
+      Net.shutdown(connection.socket)
+      wait_for_delivery(connection.socket, () => {
+        tasks.sleep(delivery_check_interval) is :woke and not listener.is_draining()
+      })
+    }
+
+    fail listener.EndReason.closed
+  }
+}
+
+fn answer_requests(edit connection: listener.Connection) {
   loop {
     connection.mark_idle()  // A shutdown doesn't wait for a connection that is between requests.
-    wait_for_delivery(edit connection)
+
+    // A client that's still reading the last reply isn't idle, though the listener would say so.
+    wait_for_delivery(copy connection.socket, () => {
+      connection.wait_for_input_or(never_woken, delivery_check_interval, () => false) is :timed_out
+    })
+
     last_line = respond(edit connection) catch e {
       match e {
         listener.EndReason(reason) => fail reason
@@ -51,14 +69,12 @@ pub fn handle_connection(edit connection: listener.Connection) {
   }
 }
 
-// The end of a reply may wait in the socket long after it's sent. The listener would count that
-// time as idle, and reset a client that's still reading. This returns early if a request comes.
-fn wait_for_delivery(edit connection: listener.Connection) {
-  var left = Net.unacked_bytes(connection.socket), last_taken = Clock.monotonic()
-  while left > 0
-      and connection.wait_for_input_or(never_woken, delivery_check_interval, () => false)
-        is :timed_out {
-    earlier = replace(edit left, Net.unacked_bytes(connection.socket))
+// The end of a reply may stay in the socket long after it's sent. This waits until the client has
+// taken it, or `pause` returns false.
+fn wait_for_delivery(socket: net.ConnId, pause: fn() -> Bool fails listener.EndReason) {
+  var left = Net.unacked_bytes(socket), last_taken = Clock.monotonic()
+  while left > 0 and pause() {
+    earlier = replace(edit left, Net.unacked_bytes(socket))
     if left < earlier { last_taken = Clock.monotonic() }
     if Clock.monotonic() - last_taken >= max_time_unread { fail listener.EndReason.idle }
   }

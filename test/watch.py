@@ -2,6 +2,7 @@
 """Checks what only real processes and sockets show of the demo's client, and of a shutdown."""
 import pathlib
 import signal
+import socket
 import subprocess
 import sys
 import time
@@ -47,6 +48,10 @@ def check_shutdown(server):
     server.transmit(2, 1, 0, b"\xaa", record(1) * 100)
     server.transmit(3, 1, 0, b"\xaa", record(1) * 10_000)
     client.wait_until_saved(4)
+    half_closed = Client()
+    half_closed.tcp.sendall(b"READ unit=2 limit=45\n")  # The end of this stays in the socket.
+    half_closed.tcp.shutdown(socket.SHUT_WR)
+    half_closed.replies.readline()
     time.sleep(1)
 
     start = time.monotonic()
@@ -54,6 +59,7 @@ def check_shutdown(server):
     assert server.process.wait(30) == 0
     assert (taken := time.monotonic() - start) < 1.5, f"{taken:.2f} s"  # A wait is 2 s or more.
     assert watches[0].replies.read() == b""
+    assert half_closed.replies.read().endswith(b"\nOK 45\n")
 
 
 with Server() as server:
