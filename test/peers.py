@@ -1,12 +1,17 @@
 """Starts the built server, and plays its units, build machines and engineers."""
 import json
 import os
+import pathlib
+import resource
 import socket
 import struct
 import subprocess
 import time
 
 ADDRESS = ("127.0.0.1", int(os.environ["PORT"]))
+
+# The server's socket holds at least twice this.
+SAFE_BACKLOG = min(int(pathlib.Path("/proc/sys/net/core/rmem_max").read_text()), 1 << 20)
 
 
 class Server:
@@ -30,6 +35,19 @@ class Server:
     def transmit(self, unit, nonce, sequence, build, records):
         header = b"L1" + struct.pack("<IQIB", unit, nonce, sequence, len(build))
         self.udp.sendto(header + build + records, ADDRESS)
+
+    def backlog(self):
+        """Returns the bytes that it has yet to take from its UDP socket."""
+        rows = [line.split() for line in pathlib.Path("/proc/net/udp").read_text().splitlines()]
+        return sum(int(row[4].split(":")[1], 16) for row in rows if row[1].endswith(f":{ADDRESS[1]:04X}"))
+
+    def wait_for_socket_room(self):
+        while self.backlog() > SAFE_BACKLOG:
+            time.sleep(0.001)
+
+    def set_disk_full(self, is_full):
+        size = 0 if is_full else resource.RLIM_INFINITY
+        resource.prlimit(self.process.pid, resource.RLIMIT_FSIZE, (size, resource.RLIM_INFINITY))
 
 
 def record(message, arguments=b""):
@@ -71,6 +89,14 @@ class Client:
     def upload(self, dictionary, pad_to=0):
         source = json.dumps(dictionary).encode().ljust(pad_to)
         return self.ask(f"UPLOAD {len(source)}", source)[0]
+
+    def wait_until_counted(self, datagrams):
+        """Returns how many records are unsaved, and how many have been dropped."""
+        deadline = time.monotonic() + 30
+        while not (status := self.ask("STATUS")[0]).startswith(f"OK datagrams={datagrams} unreadable=0 "):
+            assert time.monotonic() < deadline, status
+            time.sleep(0.005)
+        return tuple(int(word.split("=")[1]) for word in status.split()[3:])
 
     def wait_until_settled(self, datagrams):
         """Returns how many records have been dropped."""
