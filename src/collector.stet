@@ -216,6 +216,9 @@ fn save(batch: [Arrival]) -> Int {
 }
 
 fn is_worth_waiting(failure: error.Error) -> Bool {
+  // Lack of memory is never a reason to give up, even at a shutdown.
+  claim if failure.cause is :no_memory { result }
+
   // Waiting would never free the memory that the inbox itself has taken.
   if failure.cause is :no_memory and Inbox.is_crowded() { return false }
   not (failure.was_rejected() or changing.is_bad_read(failure) or Inbox.is_closed())
