@@ -140,12 +140,22 @@ A reply or a watch is closed as unread only when the client has taken none of it
 
 A shutdown waits up to 4 s for a reply to be read.
 
+## Room for waiting records
+Records wait in memory until they're saved. A datagram that doesn't fit is dropped and counted as it arrives.
+
+| With a memory limit of | The room is |
+|-|-|
+| 128 MB or more | 64 MiB. That counts each record as its bytes and 64 more, and 256 for each datagram |
+| Under 128 MB | The same, but the datagrams' own bytes, and 256 more for each, may also take only **a quarter of the limit** |
+
+The limit is `STET_MEMORY`, as in `STET_MEMORY=128M`, or else the container's or the machine's. An MB of it is 1,048,576 bytes. The server doesn't start with under 32.
+
 ## When the disk fails
 The server stays up, and each record that it has taken in is saved, counted in `unsaved=` or counted in `dropped=`. A request that meets a bad read gets `ERR down`.
 
 | If | Datagrams |
 |-|-|
-| The disk is full, or a write is slow or fails | Wait, for as long as it takes. Those that don't fit in 64 MiB are dropped |
+| The disk is full, or a write is slow or fails | Wait, for as long as it takes. Those that don't [fit](#room-for-waiting-records) are dropped |
 | A read is slow | Wait for it, up to a minute |
 | A read fails, or takes over a minute | Those that were being saved together are tried again in halves, and one that meets a bad read by itself is dropped. The others are saved |
 

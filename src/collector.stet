@@ -16,9 +16,13 @@ const retry_delay = 1s
 const max_backlog_size = 2 << 20
 const socket_overhead = 256
 
-// These are in bytes of memory, as `weight_of` estimates them.
+// These are in bytes of memory once parsed, as `weight_of` estimates them.
 const max_inbox_weight = 64 << 20
 const batch_weight = 256 << 10
+
+// This much memory holds a full inbox beside all that the store takes, with room left for a save.
+const ample_memory = 128 << 20
+const piece_size = 1_024
 
 const old_records_per_change = 10_000
 
@@ -30,6 +34,24 @@ fn weight_of(arrival: Arrival) -> Int {
 
 // A datagram with no records can still announce a build or begin a boot, so it counts as one.
 fn counted_records(arrival: Arrival) -> Int { max(arrival.sent.records.size, 1) }
+
+// A datagram waits as the bytes that came, since it may take twenty times as much once it's parsed.
+// They're in small pieces, because the allocator rounds a block's size up by as much as a quarter.
+data Packed { pieces: List<List<u8>>, received: Moment, weight: Int, records: Int }
+
+// Returns none if the header is broken.
+fn pack(bytes: [u8], received: Moment) -> Packed? {
+  arrival = Arrival { sent: try datagram.parse(bytes), received }
+  pieces = bytes.chunks(piece_size).map(piece => copy piece)
+  Packed { pieces, received, weight: weight_of(arrival), records: counted_records(arrival) }
+}
+
+fn Packed.unpack(self) -> Arrival {
+  sent = datagram.parse(@pieces.join([])) else panic("it was parsed when it was packed")
+  Arrival { sent, received: @received }
+}
+
+fn Packed.size(self) -> Int { 256 + @pieces.sum(piece => piece.size) }
 
 // What has happened since the server started.
 pub data Counts {
@@ -51,25 +73,36 @@ pub shared port Inbox = Arrivals {
 }
 
 pub type Arrivals {
-  waiting: Deque<Arrival> = Deque(),
+  max_size: Int?,  // Only a small memory limit sets one.
+  waiting: Deque<Packed> = Deque(),
   weight: Int = 0,
+  size: Int = 0,
   totals: Counts = Counts {},
   has_closed: Bool = false,
 }
 
-pub fn new_inbox() -> Arrivals { Arrivals {} }
+pub fn new_inbox(memory_limit: Int?) -> Arrivals {
+  Arrivals {
+    max_size: if memory_limit is some(limit) and limit < ample_memory { limit / 4 } else { none },
+  }
+}
 
-fn Arrivals.add(edit self, take arrival: Arrival) {
+fn Arrivals.has_room(self, packed: Packed) -> Bool {
+  if @max_size is some(most) and @size + packed.size() > most { return false }
+  @weight + packed.weight <= max_inbox_weight
+}
+
+fn Arrivals.add(edit self, take packed: Packed) {
   @totals.datagrams += 1
-  weight = weight_of(arrival)
-  if @weight + weight > max_inbox_weight {
-    @totals.dropped += counted_records(arrival)
+  if not @has_room(packed) {
+    @totals.dropped += packed.records
     return
   }
 
-  @weight += weight
-  @totals.unsaved += counted_records(arrival)
-  @waiting.push_back(arrival)
+  @weight += packed.weight
+  @size += packed.size()
+  @totals.unsaved += packed.records
+  @waiting.push_back(packed)
   inbox_changed.wake_all()
 }
 
@@ -79,11 +112,12 @@ fn Arrivals.note_unreadable(edit self) {
 }
 
 // Returns none if there's nothing yet, and an empty batch if there never will be.
-fn Arrivals.take_batch(edit self) -> List<Arrival>? {
-  var batch = List<Arrival>(), taken = 0
-  while taken < batch_weight and @waiting.pop_front() is some(arrival) {
-    taken += weight_of(arrival)
-    batch.push(arrival)
+fn Arrivals.take_batch(edit self) -> List<Packed>? {
+  var batch = List<Packed>(), taken = 0
+  while taken < batch_weight and @waiting.pop_front() is some(packed) {
+    taken += packed.weight
+    @size -= packed.size()
+    batch.push(packed)
   }
 
   @weight -= taken
@@ -158,8 +192,8 @@ fn receive_backlog(socket: net.Socket, edit bytes: List<u8>) {
 }
 
 fn take_in(bytes: [u8]) {
-  match datagram.parse(bytes) {
-    some(sent) => Inbox.add(Arrival { sent, received: Clock.now() })
+  match pack(bytes, Clock.now()) {
+    some(packed) => Inbox.add(packed)
     none => Inbox.note_unreadable()
   }
 }
@@ -167,7 +201,7 @@ fn take_in(bytes: [u8]) {
 fn save_all() {
   while inbox_changed.wait_for_item(() => Inbox.take_batch()) is :ok(batch)
       and not batch.is_empty() {
-    save_or_drop(batch)
+    save_or_drop(batch.map(packed => packed.unpack()))
   }
 }
 

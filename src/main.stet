@@ -3,6 +3,7 @@
 // Collects compact log records, and expands them with each firmware build's dictionary.
 import cli
 import net
+import runtime
 import system
 import tasks
 import server/listener
@@ -60,7 +61,7 @@ fn main() {
   options = cli.read<Options>("expander")
   data: Path = options.data?.path() else "data"
   with saved_state.Store = saved_state_disk.open_in(database, data),
-      Inbox = collector.new_inbox(),
+      Inbox = collector.new_inbox(runtime.read(:memory_limit)),
       Library = library.new() {
     has_listened = database.upkeep().run(() => {
       socket = net.listen_udp(options.collect.host, options.collect.port)
