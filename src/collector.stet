@@ -24,6 +24,9 @@ const batch_weight = 256 << 10
 const ample_memory = 128 << 20
 const piece_size = 1_024
 
+// The inbox stays under this size while saving keeps up.
+const usual_inbox_size = 1 << 20
+
 const old_records_per_change = 10_000
 
 const inbox_changed = tasks.Notify.new()
@@ -69,6 +72,7 @@ pub shared port Inbox = Arrivals {
   close,
   is_closed,
   is_crowded,
+  is_behind,
   counts,
 }
 
@@ -138,6 +142,8 @@ fn Arrivals.is_closed(self) -> Bool { @has_closed }
 
 fn Arrivals.is_crowded(self) -> Bool { @weight > max_inbox_weight / 4 }
 
+fn Arrivals.is_behind(self) -> Bool { @size > usual_inbox_size }
+
 fn Arrivals.counts(self) -> Counts { @totals }
 
 // Collects datagrams for as long as `work` runs, and then saves those that are still waiting.
@@ -192,6 +198,7 @@ fn receive_backlog(socket: net.Socket, edit bytes: List<u8>) {
 }
 
 fn take_in(bytes: [u8]) {
+  if Inbox.is_behind() { library.make_room() }
   match pack(bytes, Clock.now()) {
     some(packed) => Inbox.add(packed)
     none => Inbox.note_unreadable()

@@ -1,3 +1,6 @@
+import runtime
+import ./dictionary { Dictionary }
+import ./library { Library }
 import ./unit { packet, record }
 
 fn packed(build: [u8], records: [List<u8>]) -> Packed {
@@ -46,4 +49,16 @@ test "a datagram with no records counts as one, whether it waits or is dropped" 
   var inbox = Arrivals { max_size: none, weight: max_inbox_weight - sent.weight }
   for _ in 0..3 { inbox.add(sent) }
   expect inbox.counts() == Counts { datagrams: 3, unsaved: 1, dropped: 2 }
+}
+
+test "dictionaries give way to datagrams only if they pile up while memory is short"
+    with Inbox = new_inbox(none), Library = library.new() {
+  loan = library.borrow("aa")
+  _ = loan.dictionary(() => Frozen.of(Dictionary { build: "aa", types: Map(), messages: Map() }))
+  is_short = each(false, true)
+  count = each(10, 10_000)
+  runtime.simulate_memory_shortage(is_short)
+  for _ in 0..count { take_in(packet(7, 99, 0, [], record(1))) }
+  expect (Library.find("aa") is none) == (is_short and count == 10_000)
+  expect Inbox.counts() == Counts { datagrams: count, unsaved: count }
 }
