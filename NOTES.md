@@ -1,5 +1,8 @@
 # Notes
 
+## Open question
+- **Should a watch or a listing wait when there's no memory for its next read?** Today it's cut off with no `ERR` line, despite rule 9, though its records are saved. That can happen with a limit of 128 MB if it needs a large dictionary while long records fill the 64 MiB, or with 32 MB in a burst of a million short ones.
+
 ## Rules that must always hold
 1. My record is never decoded with another build's dictionary. If the server can't be sure of the build, I get the raw bytes.
 2. I read the same text whether the dictionary was uploaded before the records or after them.
@@ -18,13 +21,15 @@
 15. A bad read of the disk never ends a running server, and every record that it has taken in is saved, still waiting, or counted as dropped.
 16. A watch isn't slowed for every record or every boot by the size of its dictionaries, so long as one copy of each fits in memory.
 17. Once STATUS says `unsaved=0`, listings reflect every datagram that it has counted and not dropped.
+18. Once my record is waiting, lack of memory never drops it.
+19. Waiting records never keep themselves from being saved, so with a sound disk and no more traffic, `unsaved=` comes down to 0.
 
 ## Other rules
 - A dispute makes all of a boot's records raw again, even those that were shown as text.
 - Records that differ are all kept under their sequence number, up to 16. More count as dropped, except that the first whole record is kept however many torn ones came before it.
-- A record is listed once it's on disk. Until then it waits in 64 MiB of memory, which outlasts a full disk and is saved at a shutdown, but is lost in a crash. What doesn't fit counts as dropped. So do the oldest, while over a quarter of that is in use and the memory limit leaves no room to save them.
+- A record is listed once it's on disk. Until then it waits in memory, which outlasts a full disk and is saved at a shutdown, but is lost in a crash. If memory is short, a datagram's records may be saved and listed a part at a time.
 - Requests share a core with collecting, so they slow the saving. Datagrams that overflow the system's socket buffer count only in their boot's `lost`, and not in `STATUS`.
-- A listing or a watch keeps the dictionaries of builds that ran side by side in memory until it ends, and they all share one copy of each. Those fit so long as the server stays under 70% of its memory limit. Beyond that they make way for saving, uploads and each other, and are loaded again as they're needed, which is much slower.
+- A listing or a watch keeps the dictionaries of builds that ran side by side in memory until it ends, and they all share one copy of each. Those fit so long as the server stays under 70% of its memory limit. Beyond that they make way for waiting records, uploads and each other, as they always do for a save that runs short. They're then loaded again as they're needed, which is much slower.
 - A watch also keeps a little for each boot among its records. `last=N` takes about 50 bytes for each line, and finds them all before it sends one.
 - `lost` counts the sequence numbers that never came, below the highest that the boot is known to have reached.
 - A value with no name still fits. An enumeration or a bool shows it as `unknown(7)`, and flags show their unnamed bits in hex. No flags at all is `0`.

@@ -141,7 +141,7 @@ A reply or a watch is closed as unread only when the client has taken none of it
 A shutdown waits up to 4 s for a reply to be read.
 
 ## Room for waiting records
-Records wait in memory until they're saved. A datagram that doesn't fit is dropped and counted as it arrives.
+Records wait in memory until they're saved. A datagram that doesn't fit is dropped and counted as it arrives. One that's waiting is never dropped for lack of memory, and the dictionaries that watches and listings hold make way for it.
 
 | With a memory limit of | The room is |
 |-|-|

@@ -4,8 +4,8 @@ import error
 import net
 import tasks
 import ./changing
-import ./datagram
-import ./library
+import ./datagram { Datagram }
+import ./library { Library }
 import ./state { Arrival, database }
 
 const max_datagram_size = 65_535
@@ -71,7 +71,6 @@ pub shared port Inbox = Arrivals {
   note_settled,
   close,
   is_closed,
-  is_crowded,
   is_behind,
   counts,
 }
@@ -139,8 +138,6 @@ fn Arrivals.close(edit self) {
 }
 
 fn Arrivals.is_closed(self) -> Bool { @has_closed }
-
-fn Arrivals.is_crowded(self) -> Bool { @weight > max_inbox_weight / 4 }
 
 fn Arrivals.is_behind(self) -> Bool { @size > usual_inbox_size }
 
@@ -218,7 +215,7 @@ fn save_or_drop(take batch: List<Arrival>) {
   var parts: List<List<Arrival>> = [batch]
   while parts.pop() is some(part) {
     records = part.sum(counted_records)
-    dropped = save(part) catch e {
+    outcome = save(part) catch e {
       // A shutdown doesn't sit through a slow read for each half.
       is_too_slow = e.cause is :slow and Inbox.is_closed()
       if changing.is_bad_read(e) and part.size > 1 and not is_too_slow {
@@ -227,28 +224,65 @@ fn save_or_drop(take batch: List<Arrival>) {
       }
 
       Log.line("{records} records were dropped: {e}")
-      records
+      Outcome.left_out(records)
     }
 
-    Inbox.note_settled(records, dropped)
+    match outcome {
+      :left_out(dropped) => Inbox.note_settled(records, dropped)
+      :too_large => parts.append(halves(part).reversed())
+    }
   }
 }
 
 // Each boot's datagrams are put together, so that a spoiled boot's leave the others in long runs.
 fn halves(batch: [Arrival]) -> List<List<Arrival>> {
+  if batch is [only] {
+    count = only.sent.records.size
+    return [[excerpt(only, 0, count / 2)], [excerpt(only, count / 2, count)]]
+  }
+
   var first = batch.group_by(arrival => arrival.sent.boot).values().flat_map(it => it)
   second = first.split_off(first.size / 2)
   [first, second]
 }
 
-// Keeps trying while the disk is full or can't be written. That's safe even if an attempt was saved
-// after all, since the store ignores repeats. Returns how many records the store left out.
-fn save(batch: [Arrival]) -> Int {
+// Some of a datagram's records, as if the unit had sent them by themselves.
+fn excerpt(arrival: Arrival, from: Size, to: Size) -> Arrival {
+  require from <= to <= arrival.sent.records.size
+
+  // They keep their boot, its announcement, their time and their sequence numbers.
+  claim result.sent.boot == arrival.sent.boot and result.sent.announced == arrival.sent.announced
+  claim result.received == arrival.received and result.sent.records.size == to - from
+  claim every i, record in result.sent.records {
+    arrival.sent.records.get(result.sent.first_sequence + i - arrival.sent.first_sequence) == record
+  }
+
+  whole = arrival.sent
+  sent = Datagram {
+    boot: whole.boot,
+    first_sequence: whole.first_sequence + from,
+    announced: whole.announced,
+    records: whole.records[from..to],
+  }
+
+  Arrival { sent, received: arrival.received }
+}
+
+// How many of a batch's records weren't saved, or that there's no memory to save so many at once.
+type Outcome = left_out(Int) | too_large
+
+// Keeps trying while the disk is full or can't be written, or memory is too short for one record.
+// That's safe even if an attempt was saved after all, since the store ignores repeats.
+fn save(batch: [Arrival]) -> Outcome {
   var has_logged = false
   loop {
-    return changing.change((state, _) => state.add_batch(batch)) catch e {
-      library.make_room()
+    return Outcome.left_out(changing.change((state, _) => state.add_batch(batch))) catch e {
       if not is_worth_waiting(e) { fail e }
+      if e.cause is :no_memory {
+        Library.unload_all()
+        if batch.sum(counted_records) > 1 { return :too_large }
+      }
+
       if not replace(edit has_logged, true) { Log.line("records can't be saved for now: {e}") }
       if tasks.sleep(retry_delay) is not :woke { fail e }
       continue
@@ -260,7 +294,6 @@ fn is_worth_waiting(failure: error.Error) -> Bool {
   // Lack of memory is never a reason to give up, even at a shutdown.
   claim if failure.cause is :no_memory { result }
 
-  // Waiting would never free the memory that the inbox itself has taken.
-  if failure.cause is :no_memory and Inbox.is_crowded() { return false }
+  if failure.cause is :no_memory { return true }
   not (failure.was_rejected() or changing.is_bad_read(failure) or Inbox.is_closed())
 }

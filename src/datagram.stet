@@ -9,8 +9,8 @@ const record_head_size = 3
 // A unit picks a new random `nonce` each time it boots.
 pub data BootId { unit: u32, nonce: u64 }
 
-// The records are numbered from `first_sequence`.
-pub data Datagram { boot: BootId, first_sequence: u32, announced: BuildId?, records: List<Record> }
+// The records are numbered from `first_sequence`, and may go on past the highest u32.
+pub data Datagram { boot: BootId, first_sequence: Size, announced: BuildId?, records: List<Record> }
 
 // A record as it was sent: a message number, the size of the arguments, and the arguments. It's
 // *torn* if the datagram ended partway through it.

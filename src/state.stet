@@ -276,7 +276,7 @@ fn add_to_boot(
   }
 
   if sent.announced is some(build) { row.build = row.build.after_announcement(build) }
-  row.sequences_sent = max(row.sequences_sent, Int(sent.first_sequence) + sent.records.size)
+  row.sequences_sent = max(row.sequences_sent, sent.first_sequence + sent.records.size)
 
   var left_out = 0
   for index, record in sent.records {
@@ -300,7 +300,7 @@ fn add_to_boot(
       identical(records, old records) and row == old row
     }
 
-    sequence = Int(sent.first_sequence) + index
+    sequence = sent.first_sequence + index
     if not add_record(edit records, edit row, number, sequence, record, received, edit news) {
       left_out += 1
     }

@@ -9,7 +9,7 @@ fn arrival(bytes: [u8], received: Moment = Moment.epoch()) -> Arrival {
 
 fn State.hear(edit self, bytes: [u8]) -> Int { @add_batch([arrival(bytes)]) }
 
-fn after_hearing(packets: [List<u8>]) -> State {
+pub fn after_hearing(packets: [List<u8>]) -> State {
   var state = State {}
   for bytes in packets { expect state.hear(bytes) == 0 }
   state
