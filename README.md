@@ -228,6 +228,11 @@ The proofs also trust the storage library, and assume that only this server has 
 - Every change to the store is made through one function, which gives it a task of its own.
 - Only tested: that this keeps the server up, and that each record is then saved or counted.
 
+**18. Lack of memory drops no waiting record**
+- The function that decides whether a failed save is tried again always says yes to lack of memory, even at a shutdown.
+- A part that's cut from a datagram keeps its boot, announcement and time, and its records keep their sequence numbers.
+- Only tested: that a shortage is recognized as one, that the save is then tried again, and that the parts have every record once.
+
 ## What's checked as it runs
 These aren't proved, but the server tests them each time that it relies on them.
 - No two boots have the same unit and random number. What's proved of a boot's build, of its whole records and of a repeated datagram depends on this.
@@ -245,6 +250,7 @@ Besides what's named above:
 - Rule 15, with flipped bits, garbled files and stalled reads. On the built server, test/damage.py flips a bit and test/failing_reads.py has strace fail its reads.
 - Rule 16, on the built server. test/sizes.py compares large dictionaries with small ones under several memory limits. slow/large.py holds them to the clock, and isn't part of the gate.
 - Rule 17, and the 30 minutes that a reply may go unread. slow/reader.py reads the built server slowly. The safe pace, and a client that takes over 30 minutes to read the end of a reply, were only tried by hand.
+- Rules 18 and 19, and the room for waiting records. On the built server, test/flood.py sends bursts, and test/waiting.py fills the room under limits from 32 MB, with dictionaries in use, a full disk or a shutdown. slow/crowded.py also fills it with 30,000,000 records stored, and isn't part of the gate.
 - Whole days on the benches, against a plain model in src/bench.tests. They have generated dictionaries of every type, late uploads, torn and repeated datagrams, disputes, filters, timelines, watches, `show=text` and restarts.
 - The largest inputs, many clients at once, collecting during long requests and builds that run side by side, on the built server.
 
