@@ -1,8 +1,5 @@
 # Notes
 
-## Open question
-- **Should a watch or a listing wait when there's no memory for its next read?** Today it's cut off with no `ERR` line, despite rule 9, though its records are saved. That can happen with a limit of 128 MB if it needs a large dictionary while long records fill the 64 MiB, or with 32 MB in a burst of a million short ones.
-
 ## Rules that must always hold
 1. My record is never decoded with another build's dictionary. If the server can't be sure of the build, I get the raw bytes.
 2. I read the same text whether the dictionary was uploaded before the records or after them.
@@ -12,7 +9,7 @@
 6. Nothing that a unit sends can pass for another line of the log, or put control characters on my terminal.
 7. If a filter with no `!=` would find a record, it's never refused as fitting no message.
 8. Whether my filter is refused doesn't depend on the order in which the dictionaries and the records arrived.
-9. Whatever order datagrams and dictionaries arrive in, a watch that I keep reading at README.md's safe pace, however far behind, misses none of its records that READ would list, and shows none twice as text.
+9. Whatever order datagrams and dictionaries arrive in, a watch that I keep reading at README.md's safe pace, however far behind, misses none of its records that READ would list, and shows none twice as text. It may be cut off for lack of memory, as README.md's [Limits](README.md#limits) say.
 10. Without `limit=` or `last=`, TIMELINE has exactly READ's lines, also for records that were saved before there was a TIMELINE.
 11. With 2,000,000 records stored, `TIMELINE last=20` or a span of 1,000 records takes under a tenth of a whole search's time, and twenty watches keep up with 10,000 records a second.
 12. With `show=text`, my request lists the same records in the same order as without it, and ends with the same counts.
@@ -43,7 +40,7 @@
 - A watch's first check comes before any record is read. A listing's refusal does if the chosen boots have at most three dictionaries, or with `limit=0`. Otherwise it may take as long as the search would have. A dictionary that arrives during a search may still get it refused, if nothing has been listed.
 - A boot that's unannounced or disputed has no dictionary to check a filter against, just like one whose dictionary hasn't arrived. A dictionary gives no candidates until a chosen boot runs its build.
 - A time in `since=` or `until=` is spelled as a listing spells it, so an offset or a finer fraction is refused. An age counts back from the request's millisecond, and may be of any size.
-- Listed times follow the server's clock. If that's set back, TIMELINE still goes by them, and a watch still shows each record as it's saved.
+- Listed times follow the server's clock. If that's set back, TIMELINE still goes by them. A watch without `since=` still shows each record as it's saved, but one with `since=` skips those whose listed time is before that moment.
 - A watch that's behind shows a record as READ lists it by then. So it may skip the raw line of a record whose dictionary has come, and it never decodes one whose boot has since been disputed.
 - A watch sends no `disputed` line for a boot that was already disputed when it first showed it. Its `undecoded=` counts all of its selected records in a disputed boot, even those that it showed as text.
 - A watch's filter is judged by the dictionaries that are there when it's checked, so rules 7 and 8 are about that moment. Its refusal counts the chosen boots with no dictionary, as READ's does.

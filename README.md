@@ -176,6 +176,7 @@ To make a backup, stop the server and copy its data folder.
 - A message that's too large for any record is still accepted, so that the build's other messages can be read.
 - A value that fits but that no record can equal isn't refused. `gear = unknown(0x7)` doesn't find `unknown(7)`, `gear = unknown(0)` doesn't find `park`, and `lamps has left|1.5` finds nothing. Each answers `OK 0`.
 - The first start on a data folder from before TIMELINE goes through all of its records before it listens, which takes up to 2 s for each million and needs some room on the disk. If it's interrupted, the next start goes on from there. Earlier releases can't open the folder afterward.
+- A watch or a listing may be cut off, with no `ERR` line, when there's no memory for its next read. That can happen with a limit of 128 MB if it needs a large dictionary while long records fill the room for waiting ones, or with 32 MB in a burst of a million short records. Its records are still saved. To catch up, connect again once `STATUS` shows that `unsaved=` has come down, and repeat the request. Give a watch a `since=` from before the first one began, and it lists all that you missed, along with what you had seen.
 - A shutdown takes as long as it takes to save the records that are still waiting.
 
 ## What's proved

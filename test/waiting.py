@@ -31,7 +31,7 @@ def fill_and_save(megabytes, argument_size, records, builds, trouble, begin=None
 
         if trouble != "shutdown":
             assert client.wait_until_settled(3 * builds + count) == dropped
-            # Reading the index of so many short records can take more than is left. See NOTES.md.
+            # Reading the index of so many short records can take more than is left. See README.md's Limits.
             if megabytes >= 64 or argument_size >= 32:
                 assert watch.ask("") == [f"OK {3 * builds}"]
         server.process.terminate()
