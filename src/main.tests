@@ -1668,3 +1668,94 @@ test "whatever fails, what was confirmed or shown is kept, and a repeat isn't sh
     ]
   })
 }
+
+// ## Edges of headers, numbers and the shelf
+
+test "a datagram with no records still shows how many were lost before it" {
+  with_server(() => {
+    transmit(packet(7, 1, 5, [0xaa], []))
+    expect ask("BOOTS") == ["unit=7 boot=1 build=aa records=0 lost=5", "OK 1"]
+    transmit(packet(7, 1, 2, [], record(1)))
+    expect ask("BOOTS") == ["unit=7 boot=1 build=aa records=1 lost=4", "OK 1"]
+  })
+}
+
+test "a build's id may have 32 bytes, and a datagram with a longer one is unreadable" {
+  with_server(() => {
+    transmit(packet(7, 1, 0, repeated(33, [0xab]), record(1)))
+    transmit(packet(8, 1, 0, repeated(32, [0xab]), record(1)))
+    expect ask("STATUS") == ["OK datagrams=2 unreadable=1 unsaved=0 dropped=0"]
+    expect ask("BOOTS") == ["unit=8 boot=1 build={"ab".repeat(32)} records=1 lost=0", "OK 1"]
+  })
+}
+
+test "a datagram's records are numbered on past the highest u32" {
+  with_server(() => {
+    transmit(packet(7, 1, 4294967295, [], record(1) + record(2)))
+    for command in ["READ", "TIMELINE"] {
+      expect ask("{command} from=4294967296")
+        == ["unit=7 boot=1 seq=4294967296 message=2 unannounced: <>", "OK 1"]
+    }
+
+    expect ask("BOOTS") == ["unit=7 boot=1 build=unannounced records=2 lost=4294967295", "OK 1"]
+  })
+}
+
+test "a number may be spelled in many ways, but one that's too large can't be put in order" {
+  with_server(() => {
+    expect upload("aa", [`count {n:u64}`]) == "OK stored aa"
+    transmit(packet(7, 1, 0, [0xaa], count_record(1)))
+    for filter in ["n = 1.", "n > .5", "n = +1.0", "n = +0X1"] {
+      expect ask("READ show=text WHERE {filter}") == ["count 1", "OK 1 undecoded=0"]
+    }
+
+    expect ask("READ show=text WHERE n = 1_0") == ["ERR condition 1 the value doesn't suit n"]
+    expect ask("READ show=text WHERE n = 1e400") == ["OK 0 undecoded=0"]
+    expect ask("READ show=text WHERE n < 1e400") == ["ERR request < needs a number"]
+  })
+}
+
+// Unit K runs build 0K, and logs K and later 10 + K. Build 07 has no dictionary.
+fn run_seven_builds() {
+  for k in 1..=6 { expect upload("0{k}", ["b{k} \{v:u8}"]) == "OK stored 0{k}" }
+  for k in 1..=7 { transmit(packet(u32(k), 1, 0, [u8(k)], record(1, [u8(k)]))) }
+  for k in 1..=7 { transmit(packet(u32(k), 1, 1, [], record(1, [u8(10 + k)]))) }
+}
+
+test "every request filters seven builds that ran side by side, one with a late dictionary" {
+  with_server(() => {
+    run_seven_builds()
+    words = "show=text WHERE v > 4 AND v < 13"
+    expect ask("READ {words}") == ["b1 11", "b2 12", "b5 5", "b6 6", "OK 4 undecoded=2"]
+    expect ask("TIMELINE {words}") == ["b5 5", "b6 6", "b1 11", "b2 12", "OK 4 undecoded=2"]
+    expect ask("TIMELINE last=2 {words}") == ["b1 11", "b2 12", "OK 2 undecoded=1"]
+
+    expect watch("watch", "since=1h {words}") == ["b5 5", "b6 6", "b1 11", "b2 12", "watching"]
+    expect upload("07", [`b7 {v:u8}`]) == "OK stored 07"
+    expect news("watch") == ["b7 7"]
+    expect ask("", "watch") == ["OK 5 undecoded=0"]
+  })
+}
+
+test "every request refuses a filter that fits none of seven builds, in the same words" {
+  with_server(() => {
+    run_seven_builds()
+    for request in ["READ", "TIMELINE", "TIMELINE last=2", "WATCH since=1h"] {
+      expect listen("engineer", "{request} WHERE w > 4\n")
+        == "ERR condition 1 the name w is unknown, but 1 boot has no dictionary to check against\n"
+    }
+  })
+}
+
+test "a dictionary that comes partway through is taken up by READ, but not by a timeline" {
+  with_server(() => {
+    transmit(packet(7, 1, 0, [0xaa], repeated(3000, record(1))))
+    (request, body) = each(("READ\n", "ok: Door open"), ("TIMELINE\n", "no_dictionary: <>"))
+
+    // The server has to wait for this reader, long before the last record.
+    _ = write_bytes("slow", request, 0s)
+    wait(1s)
+    expect upload("aa", ["Door open"]) == "OK stored aa"
+    expect listen("slow").ends_with(" seq=2999 message=1 {body}\nOK 3000\n")
+  })
+}
