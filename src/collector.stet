@@ -1,12 +1,13 @@
 // Receives datagrams in one task and saves them in another, so that a slow disk doesn't leave the
-// socket unread. Units are never answered, so whatever can't be kept is counted.
+// socket unread.
 import error
 import net
 import tasks
 import ./changing
 import ./datagram { Datagram }
+import ./inbox { counted_records, Inbox }
 import ./library { Library }
-import ./state { Arrival, database }
+import ./state { Arrival }
 
 const max_datagram_size = 65_535
 const retry_delay = 1s
@@ -16,136 +17,8 @@ const retry_delay = 1s
 const max_backlog_size = 2 << 20
 const socket_overhead = 256
 
-// These are in bytes of memory once parsed, as `weight_of` estimates them.
-const max_inbox_weight = 64 << 20
-const batch_weight = 256 << 10
-
-// This much memory holds a full inbox beside all that the store takes, with room left for a save.
-const ample_memory = 128 << 20
-const piece_size = 1_024
-
-// The inbox stays under this size while saving keeps up.
-const usual_inbox_size = 1 << 20
-
-const old_records_per_change = 10_000
-
-const inbox_changed = tasks.Notify.new()
-
-fn weight_of(arrival: Arrival) -> Int {
-  256 + arrival.sent.records.sum(record => 64 + record.bytes.size)
-}
-
-// A datagram with no records can still announce a build or begin a boot, so it counts as one.
-fn counted_records(arrival: Arrival) -> Int { max(arrival.sent.records.size, 1) }
-
-// A datagram waits as the bytes that came, since it may take twenty times as much once it's parsed.
-// They're in small pieces, because the allocator rounds a block's size up by as much as a quarter.
-data Packed { pieces: List<List<u8>>, received: Moment, weight: Int, records: Int }
-
-// Returns none if the header is broken.
-fn pack(bytes: [u8], received: Moment) -> Packed? {
-  arrival = Arrival { sent: try datagram.parse(bytes), received }
-  pieces = bytes.chunks(piece_size).map(piece => copy piece)
-  Packed { pieces, received, weight: weight_of(arrival), records: counted_records(arrival) }
-}
-
-fn Packed.unpack(self) -> Arrival {
-  sent = datagram.parse(@pieces.join([])) else panic("it was parsed when it was packed")
-  Arrival { sent, received: @received }
-}
-
-fn Packed.size(self) -> Int { 256 + @pieces.sum(piece => piece.size) }
-
-// What has happened since the server started.
-pub data Counts {
-  datagrams: Int = 0,
-  unreadable: Int = 0,  // Datagrams with a broken header.
-  unsaved: Int = 0,     // Records that are waiting for the disk.
-  dropped: Int = 0,     // Records that there was no room for, or that met a bad read.
-}
-
-pub shared port Inbox = Arrivals {
-  add,
-  note_unreadable,
-  take_batch,
-  note_settled,
-  close,
-  is_closed,
-  is_behind,
-  counts,
-}
-
-pub type Arrivals {
-  max_size: Int?,  // Only a small memory limit sets one.
-  waiting: Deque<Packed> = Deque(),
-  weight: Int = 0,
-  size: Int = 0,
-  totals: Counts = Counts {},
-  has_closed: Bool = false,
-}
-
-pub fn new_inbox(memory_limit: Int?) -> Arrivals {
-  Arrivals {
-    max_size: if memory_limit is some(limit) and limit < ample_memory { limit / 4 } else { none },
-  }
-}
-
-fn Arrivals.has_room(self, packed: Packed) -> Bool {
-  if @max_size is some(most) and @size + packed.size() > most { return false }
-  @weight + packed.weight <= max_inbox_weight
-}
-
-fn Arrivals.add(edit self, take packed: Packed) {
-  @totals.datagrams += 1
-  if not @has_room(packed) {
-    @totals.dropped += packed.records
-    return
-  }
-
-  @weight += packed.weight
-  @size += packed.size()
-  @totals.unsaved += packed.records
-  @waiting.push_back(packed)
-  inbox_changed.wake_all()
-}
-
-fn Arrivals.note_unreadable(edit self) {
-  @totals.datagrams += 1
-  @totals.unreadable += 1
-}
-
-// Returns none if there's nothing yet, and an empty batch if there never will be.
-fn Arrivals.take_batch(edit self) -> List<Packed>? {
-  var batch = List<Packed>(), taken = 0
-  while taken < batch_weight and @waiting.pop_front() is some(packed) {
-    taken += packed.weight
-    @size -= packed.size()
-    batch.push(packed)
-  }
-
-  @weight -= taken
-  if batch.is_empty() and not @has_closed { none } else { batch }
-}
-
-fn Arrivals.note_settled(edit self, records: Int, dropped: Int) {
-  @totals.unsaved -= records
-  @totals.dropped += dropped
-}
-
-fn Arrivals.close(edit self) {
-  @has_closed = true
-  inbox_changed.wake_all()
-}
-
-fn Arrivals.is_closed(self) -> Bool { @has_closed }
-
-fn Arrivals.is_behind(self) -> Bool { @size > usual_inbox_size }
-
-fn Arrivals.counts(self) -> Counts { @totals }
-
 // Collects datagrams for as long as `work` runs, and then saves those that are still waiting.
 pub fn collect_during(socket: net.Socket, work: fn() -> Bool) -> Bool {
-  finish_chronicle()
   (result, _) = tasks.all(() => {
     result = tasks.cancel_when(work, () => receive_all(socket))
     Inbox.close()
@@ -153,13 +26,6 @@ pub fn collect_during(socket: net.Socket, work: fn() -> Bool) -> Bool {
   }, save_all)
 
   result
-}
-
-// It has work to do only at a folder's first start, and goes on from where it was after a crash.
-fn finish_chronicle() {
-  while database.state().first_unentered is not none {
-    changing.change((state, _) => state.enter_old_records(old_records_per_change))
-  }
 }
 
 fn receive_all(socket: net.Socket) {
@@ -196,17 +62,14 @@ fn receive_backlog(socket: net.Socket, edit bytes: List<u8>) {
 
 fn take_in(bytes: [u8]) {
   if Inbox.is_behind() { library.make_room() }
-  match pack(bytes, Clock.now()) {
+  match inbox.pack(bytes, Clock.now()) {
     some(packed) => Inbox.add(packed)
     none => Inbox.note_unreadable()
   }
 }
 
 fn save_all() {
-  while inbox_changed.wait_for_item(() => Inbox.take_batch()) is :ok(batch)
-      and not batch.is_empty() {
-    save_or_drop(batch.map(packed => packed.unpack()))
-  }
+  while inbox.next_batch() is some(batch) { save_or_drop(batch) }
 }
 
 // A bad read costs only the datagrams that meet it by themselves. Those can't wait, since lasting

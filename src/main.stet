@@ -12,10 +12,12 @@ import server/saved_state_disk
 import server/store
 import ./changing
 import ./chronicle { Chronicle }
-import ./collector { Inbox }
+import ./collector
+import ./inbox { Inbox }
 import ./library { Library }
 import ./state { database, State }
 import ./talk
+import ./upgrade
 
 // The store's rules can't see a datagram, so they'd let an unannounced boot take any build. These
 // leave only the two functions whose claims say just what they store, and the library's own upkeep.
@@ -61,10 +63,11 @@ fn main() {
   options = cli.read<Options>("expander")
   data: Path = options.data?.path() else "data"
   with saved_state.Store = saved_state_disk.open_in(database, data),
-      Inbox = collector.new_inbox(runtime.read(:memory_limit)),
+      Inbox = inbox.new(runtime.read(:memory_limit)),
       Library = library.new() {
     has_listened = database.upkeep().run(() => {
       socket = net.listen_udp(options.collect.host, options.collect.port)
+      upgrade.finish_chronicle()
       collector.collect_during(socket, () => serve(options.listen))
     })
 

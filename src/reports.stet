@@ -5,7 +5,7 @@ import server/listener
 import server/store
 import ./boot { Boot }
 import ./build_id { BuildId }
-import ./collector { Inbox }
+import ./inbox { Inbox }
 import ./printable
 import ./state { database }
 
