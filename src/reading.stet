@@ -13,15 +13,14 @@ import ./dictionary { Dictionary }
 import ./expansion { Expansion, Mark }
 import ./library
 import ./lookalike
+import ./paging { Run }
 import ./printable
-import ./reports
 import ./search { Search, Show }
 import ./shelf { Shelf }
 import ./span
 import ./state { database, Page, RecordKey, Selection, StoredRecord }
 import ./timeline
 
-pub const records_per_page = 500
 pub const max_unsent_bytes = 32 << 10
 
 type Listing {
@@ -69,14 +68,13 @@ pub fn list_records(edit connection: listener.Connection, search: Search) -> Tex
 fn Listing.check_filter(edit self, may_put_off: Bool) {
   if @candidates.has_fit { return }
   var has_dictionary = Map<BuildId, Bool>(), unchecked_boots = 0
-  for first in @first_boot..=@last_boot by reports.boots_per_read {
-    for (_, row) in reports.read_boots(first, @last_boot) {
-      if not @search.covers_boot(row) { continue }
-      is_checked =
-        row.build is :known(id) and has_dictionary.get_or_insert_by(id, () => @check_build(id))
-      if @candidates.has_fit or (may_put_off and @shelf.is_full()) { return }
-      if not is_checked { unchecked_boots += 1 }
-    }
+  var boots = paging.boots(@first_boot, @last_boot)
+  while boots.next() is some((_, row)) {
+    if not @search.covers_boot(row) { continue }
+    is_checked =
+      row.build is :known(id) and has_dictionary.get_or_insert_by(id, () => @check_build(id))
+    if @candidates.has_fit or (may_put_off and @shelf.is_full()) { return }
+    if not is_checked { unchecked_boots += 1 }
   }
 
   if @candidates.refusal(unchecked_boots) is some(refusal) { fail refusal }
@@ -111,9 +109,6 @@ fn Listing.covers(self, entry: Entry) -> Bool {
 
 // ## In order of boot
 
-// A boot's records from one sequence number through another.
-data Run { number: Int, first: Int, last: Int = Int.max_value() }
-
 fn Listing.add_by_boot(edit self, edit connection: listener.Connection) {
   if @search.span != span.always {
     for run in @runs_in_span() { @add_run(edit connection, run) }
@@ -135,7 +130,7 @@ fn Listing.runs_in_span(self) -> List<Run> {
       if not @covers(entry) { continue }
       (number, sequence, _) = entry.key
       alone = Run { number, first: sequence, last: sequence }
-      edit run = runs.get_or_insert((number, sequence / records_per_page), alone)
+      edit run = runs.get_or_insert((number, sequence / paging.records_per_page), alone)
       run.first = min(run.first, sequence)
       run.last = max(run.last, sequence)
     }
@@ -145,14 +140,9 @@ fn Listing.runs_in_span(self) -> List<Run> {
 }
 
 fn Listing.add_run(edit self, edit connection: listener.Connection, run: Run) {
-  var start: RecordKey? = (run.number, run.first, 0)
-  while start is some(key) and not @is_full() {
-    page = store.read_state(
-      database.state(),
-      state => state.page(key, records_per_page, row => @search.covers_boot(row), run.last),
-    ) else return
+  var pages = paging.pages(run)
+  while not @is_full() and pages.next(row => @search.covers_boot(row)) is some(page) {
     @add_page(edit connection, page)
-    start = page.next
   }
 }
 

@@ -6,33 +6,18 @@ import server/store
 import ./boot { Boot }
 import ./build_id { BuildId }
 import ./inbox { Inbox }
+import ./paging
 import ./printable
 import ./state { database }
-
-pub const boots_per_read = 1_000
-
-// Returns as many of the boots from `first` to `last` as one read takes.
-pub fn read_boots(first: Int, last: Int) -> List<(Int, Boot)> {
-  through = min(first + boots_per_read - 1, last)
-  store.read_state(database.state(), state => state.boots_between(first, through))
-}
-
-// Calls `visit` for each boot that the server had heard from when this began, oldest first.
-pub fn each_boot<E>(visit: fn(Int, Boot) fails E) {
-  last = database.state().boot_count
-  for first in 1..=last by boots_per_read {
-    for (number, row) in read_boots(first, last) { visit(number, row) }
-  }
-}
 
 pub fn list_boots(edit connection: listener.Connection) -> Text {
   claim before listener.Connection.send(_, bytes) { printable.is_listed_line(bytes) }
 
-  var count = 0
-  each_boot((number, row) => {
+  var boots = paging.all_boots(), count = 0
+  while boots.next() is some((number, row)) {
     connection.send(boot_line(number, row))
     count += 1
-  })
+  }
 
   "OK {count}"
 }
@@ -56,13 +41,13 @@ data Usage { boots: Int = 0, records: Int = 0 }
 pub fn list_wanted_dictionaries(edit connection: listener.Connection) -> Text {
   claim before listener.Connection.send(_, bytes) { printable.is_listed_line(bytes) }
 
-  var announced = Map<BuildId, Usage>(), count = 0
-  each_boot((_, row) => {
-    :known(build) = row.build else return
+  var boots = paging.all_boots(), announced = Map<BuildId, Usage>(), count = 0
+  while boots.next() is some((_, row)) {
+    :known(build) = row.build else continue
     edit usage = announced.get_or_insert(build, Usage {})
     usage.boots += 1
     usage.records += row.records
-  })
+  }
 
   for build, usage in announced {
     if store.read_state(database.state(), state => state.has_dictionary(build)) { continue }

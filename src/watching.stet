@@ -12,9 +12,9 @@ import ./dictionary { Dictionary }
 import ./expansion
 import ./followed { Followed, Stage }
 import ./library
+import ./paging { Run }
 import ./printable
 import ./reading
-import ./reports
 import ./search { Search }
 import ./shelf { Shelf }
 import ./span { Span, Times }
@@ -116,11 +116,11 @@ fn Watch.build_after(self, build: BuildId?) -> BuildId? {
 
 // By now each dictionary that a chosen boot could have is among the candidates.
 fn Watch.boots_without_dictionary(self) -> Int {
-  var count = 0
-  reports.each_boot((number, row) => {
+  var boots = paging.all_boots(), count = 0
+  while boots.next() is some((number, row)) {
     is_checked = row.build is :known(id) and @candidates.builds.has(id)
     if @covers_number(number) and @search.covers_boot(row) and not is_checked { count += 1 }
-  })
+  }
 
   count
 }
@@ -174,10 +174,10 @@ fn Watch.plan_round(edit self) -> Round {
   var earlier_stages = Map<Int, Stage>()
   for number in changed {
     earlier = copy (@boots.get(number) else continue)
-    @update_boot(number, reports.read_boots(number, number)[0].1)
+    @update_boot(number, paging.read_boot(number))
     if followed.visit(earlier.stage, @boot(number).stage) is :skip { continue }
     earlier_stages[number] = earlier.stage
-    @add_times(edit times, (number, earlier.first_sequence, 0))
+    @add_times(edit times, Run { number, first: earlier.first_sequence })
   }
 
   Round { last_save, spans: times.spans(), earlier_stages }
@@ -192,19 +192,13 @@ fn Watch.boots_of(self, builds: Set<BuildId>) -> List<Int> {
   })
 }
 
-// Adds the times of a boot's selected records, from this one on.
-fn Watch.add_times(self, edit times: Times, first: RecordKey) {
-  var start: RecordKey? = first
-  while start is some(key) {
-    page = store.read_state(
-      database.state(),
-      state => state.page(key, reading.records_per_page, _ => true),
-    ) else panic("any boot is wanted")
+// Adds the times of the run's selected records.
+fn Watch.add_times(self, edit times: Times, held: Run) {
+  var pages = paging.pages(held)
+  while pages.next(_ => true) is some(page) {
     for (_, stored) in page.records {
       if @search.covers_record(stored.received, stored.record) { times.add(stored.received.ms()) }
     }
-
-    start = page.next
   }
 }
 
