@@ -7,14 +7,14 @@ pub data Followed {
   stage: Stage,
   first_sequence: Int,  // The lowest among the watch's records.
   selected: Int = 0,
-  decoded: Int = 0,
+  searched: Int = 0,  // Those of the selected that the conditions could look into.
   has_shown: Bool = false,
 }
 
-pub fn Followed.raw_records(self) -> Int {
+pub fn Followed.unsearchable(self) -> Int {
   match @stage {
     :unchosen => 0
-    :waiting | :readable => @selected - @decoded
+    :waiting | :readable => @selected - @searched
     :disputed => @selected
   }
 }

@@ -1,8 +1,6 @@
 // Lists the records that a search finds, and decodes them as it goes. They're read from the store a
 // page at a time, so a listing can be of any length.
-import codec
 import tasks
-import time
 import server/listener
 import server/store
 import ./boot { Boot, Build }
@@ -10,18 +8,15 @@ import ./build_id { BuildId }
 import ./candidates { Candidates }
 import ./chronicle { Entry }
 import ./dictionary { Dictionary }
-import ./expansion { Expansion, Mark }
+import ./expansion
 import ./library
-import ./lookalike
 import ./paging { Run }
-import ./printable
-import ./search { Search, Show }
+import ./reply { Reply }
+import ./search { Search }
 import ./shelf { Shelf }
 import ./span
 import ./state { database, Page, RecordKey, Selection, StoredRecord }
 import ./timeline
-
-pub const max_unsent_bytes = 32 << 10
 
 type Listing {
   search: Search,
@@ -31,14 +26,14 @@ type Listing {
   candidates: Candidates,
   shelf: Shelf = shelf.new(),
   lacking: Set<BuildId> = Set(),  // The builds that a timeline has found no dictionary for.
-  unsent: Text = "",
-  shown: Int = 0,
+  reply: Reply = reply.new(),
   unsearchable: Int = 0,
 }
 
 // Returns the reply's last line.
 pub fn list_records(edit connection: listener.Connection, search: Search) -> Text {
-  claim never uses listener.Connection.send except [Listing.send]
+  claim never uses listener.Connection.send except [Reply.send]
+  claim never uses Reply.send except [Listing.check_and_send]
 
   (boot_count, last_save) = (database.state().boot_count, database.state().chronicle.save_count)
   var listing = Listing {
@@ -57,8 +52,7 @@ pub fn list_records(edit connection: listener.Connection, search: Search) -> Tex
   }
 
   listing.check_filter(may_put_off: false)
-  if search.conditions.is_empty() { return "OK {listing.shown}" }
-  "OK {listing.shown} undecoded={listing.unsearchable}"
+  listing.reply.last_line(search, listing.unsearchable)
 }
 
 // Fails if the chosen boots have candidates, and none of them fits the conditions.
@@ -97,7 +91,7 @@ pub fn read_dictionary(build: BuildId) -> Frozen<Dictionary>? {
   store.read_state(database.state(), state => state.dictionary(build))
 }
 
-fn Listing.is_full(self) -> Bool { @search.limit == @shown }
+fn Listing.is_full(self) -> Bool { @search.limit == @reply.shown }
 
 // Later saves are left out, or a listing that's read slowly might never end.
 fn Listing.covers(self, entry: Entry) -> Bool {
@@ -154,12 +148,11 @@ fn Listing.add_page(edit self, edit connection: listener.Connection, page: Page)
 
   loaded = if page.boot.build is :known(id) { @load_dictionary(id) } else { none }
   for (key, stored) in page.records {
-    @add_record(page.boot, loaded, key, stored)
+    @add_record(edit connection, page.boot, loaded, key, stored)
     if @is_full() { break }
-    if @unsent.size >= max_unsent_bytes { @send(edit connection) }
   }
 
-  @send(edit connection)
+  @check_and_send(edit connection)
 }
 
 // ## In order of time
@@ -216,12 +209,11 @@ fn Listing.add_selection(edit self, edit connection: listener.Connection, select
 
   for (entry, stored) in selection.records {
     row = selection.boot_of(entry)
-    @add_record(row, @load_unless_lacking(row.build), entry.key, stored)
+    @add_record(edit connection, row, @load_unless_lacking(row.build), entry.key, stored)
     if @is_full() { break }
-    if @unsent.size >= max_unsent_bytes { @send(edit connection) }
   }
 
-  @send(edit connection)
+  @check_and_send(edit connection)
 }
 
 // Boots may take turns with each record, which is too often to ask the store again.
@@ -243,105 +235,24 @@ fn Listing.load_dictionary(edit self, build: BuildId) -> Frozen<Dictionary>? {
 
 fn Listing.add_record(
   edit self,
+  edit connection: listener.Connection,
   row: Boot,
   loaded: Frozen<Dictionary>?,
   key: RecordKey,
   stored: StoredRecord,
 ) {
-  // **One record, one line.** Whatever its bytes, a record that's shown adds one printable line.
-  claim if loaded?.is_printable() else true {
-    @unsent.starts_with(old @unsent)
-      and if @shown == old @shown {
-        @unsent == old @unsent
-      } else {
-        @shown == old @shown + 1 and printable.is_listed_line(@unsent.bytes[old @unsent.size..])
-      }
-  }
-
   if not @search.covers_record(stored.received, stored.record) { return }
-  expanded = expansion.expand(row.build, loaded, stored.record)
-  match @search.judge(expanded) {
-    :wanted => {
-      @unsent.add(record_line(row, key, stored, expanded, @search.show))
-      @shown += 1
-    }
-    :unsearchable => @unsearchable += 1
-    :unwanted => {}
-  }
+  if @reply.add_record(@search, row, loaded, key, stored) is :unsearchable { @unsearchable += 1 }
+  if @reply.has_enough_to_send() { @check_and_send(edit connection) }
 }
 
-fn Listing.send(edit self, edit connection: listener.Connection) {
-  claim before listener.Connection.send(_, bytes) { bytes == old @unsent }
-
+fn Listing.check_and_send(edit self, edit connection: listener.Connection) {
   // A refusal can't come after a record, even if the check was put off.
   claim before listener.Connection.send(_, _) {
     Listing.check_filter(may_put_off: false) returned _
   }
 
-  if @unsent.is_empty() { return }
+  if @reply.unsent.is_empty() { return }
   @check_filter(may_put_off: false)
-  connection.send(replace(edit @unsent, ""))
-}
-
-// What a unit sent comes last, after the mark, so it can't pass for any other part of the line.
-pub fn record_line(
-  row: Boot,
-  key: RecordKey,
-  stored: StoredRecord,
-  expanded: Expansion,
-  show: Show,
-) -> Text {
-  claim if expanded.is_printable() { printable.is_listed_line(result) }
-
-  // A message is never cut short or changed.
-  claim if expanded is :decoded(decoded) { result.bytes.ends_with(decoded.text.bytes + "\n") }
-
-  // With just the text, it still can't be one of a watch's own lines.
-  claim if show is :text {
-    result != "watching\n"
-      and every unit: u32, number: Int { result != "disputed unit={unit} boot={number}\n" }
-  }
-
-  // A raw record keeps its mark, and no message can be made to read as one.
-  claim if show is :text {
-    match expanded {
-      :raw(mark) => lookalike.is_marked(result, mark)
-      :decoded(_) => every mark: Mark { not lookalike.is_marked(result, mark) }
-    }
-  }
-
-  if show is :text
-      and expanded is :decoded(decoded)
-      and not lookalike.passes_for_another_line(decoded.text) {
-    return "{decoded.text}\n"
-  }
-
-  (number, sequence, _) = key
-  record = stored.record
-  message = record.message().map(it => "{it}") else "?"
-  body = match expanded {
-    :decoded(decoded) => "ok: {decoded.text}"
-    :raw(mark) => "{mark.name}: <{codec.hex(record.arguments() else record.bytes)}>"
-  }
-
-  if show is :text { return "message={message} {body}\n" }
-
-  received = time.format_ms(stored.received)
-  spec head = "{received} unit={row.id.unit} boot={number} seq={sequence} message={message} "
-  prove if expanded.is_printable() { printable.is_printable(body) }
-  prove if expanded.is_printable() { printable.is_listed_line(head + body + "\n") } by {
-    printable.line(head + body)
-  }
-
-  "{received} unit={row.id.unit} boot={number} seq={sequence} message={message} {body}\n"
-}
-
-// With just the text, nothing of a record's time, unit, boot or sequence number is left.
-pub proof fn same_text_in_any_boot(
-  a: (Boot, RecordKey, StoredRecord),
-  b: (Boot, RecordKey, StoredRecord),
-  expanded: Expansion,
-) {
-  require a.2.record == b.2.record
-  claim record_line(a.0, a.1, a.2, expanded, :text) == record_line(b.0, b.1, b.2, expanded, :text)
+  @reply.send(edit connection)
 }

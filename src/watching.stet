@@ -13,8 +13,8 @@ import ./expansion
 import ./followed { Followed, Stage }
 import ./library
 import ./paging { Run }
-import ./printable
 import ./reading
+import ./reply { Reply }
 import ./search { Search }
 import ./shelf { Shelf }
 import ./span { Span, Times }
@@ -38,8 +38,7 @@ type Watch {
   lacking: Set<BuildId> = Set(),
   uploaded: Set<BuildId> = Set(),  // Those that it has found one for.
   shelf: Shelf = shelf.new(),
-  unsent: Text = "",
-  shown: Int = 0,
+  reply: Reply = reply.new(),
 }
 
 // What a watch goes through in one pass, in order of time.
@@ -82,9 +81,8 @@ fn run(edit connection: listener.Connection, search: Search) -> Text {
     if has_ended { break }
   }
 
-  if watch.shown == 0 { watch.check_filter() }
-  if search.conditions.is_empty() { return "OK {watch.shown}" }
-  "OK {watch.shown} undecoded={watch.boots.map((_, boot) => boot.raw_records()).sum()}"
+  if watch.reply.shown == 0 { watch.check_filter() }
+  watch.reply.last_line(search, watch.boots.map((_, boot) => boot.unsearchable()).sum())
 }
 
 // ## Checking the filter
@@ -228,18 +226,12 @@ fn Watch.update_boot(edit self, number: Int, row: Boot) {
   stage = @stage_of(row)
   earlier = @boot(number)
   if earlier.has_shown and row.build is :disputed and earlier.row.build is not :disputed {
-    @unsent.add(dispute_line(number, row))
+    @reply.add_dispute(number, row)
   }
 
   edit boot = @boot(number)
   boot.row = row
   boot.stage = stage
-}
-
-fn dispute_line(number: Int, row: Boot) -> Text {
-  claim printable.is_listed_line(result)
-
-  "disputed unit={row.id.unit} boot={number}\n"
 }
 
 // `row` was read along with the record. Any change but a dispute can wait for the next round.
@@ -272,12 +264,12 @@ fn Watch.show(edit self, edit connection: listener.Connection, round: Round) {
         @follow(selection.boot_of(entry), entry.key)
         earlier = @earlier_stage(round, entry) else panic("it's due")
         @add_record(entry.key, stored, earlier, @load_dictionary(entry.key.0))
-        if @unsent.size >= reading.max_unsent_bytes { @send(edit connection) }
+        if @reply.has_enough_to_send() { @reply.send(edit connection) }
       }
     }
   }
 
-  @send(edit connection)
+  @reply.send(edit connection)
   @last_seen = round.last_save
 }
 
@@ -302,16 +294,6 @@ fn Watch.add_record(
   earlier: Stage,
   loaded: Frozen<Dictionary>?,
 ) {
-  // **One record, one line.** Whatever its bytes, a record that's shown adds one printable line.
-  claim if loaded?.is_printable() else true {
-    @unsent.starts_with(old @unsent)
-      and if @shown == old @shown {
-        @unsent == old @unsent
-      } else {
-        @shown == old @shown + 1 and printable.is_listed_line(@unsent.bytes[old @unsent.size..])
-      }
-  }
-
   // It's expanded with the build that the watch has for its own boot.
   claim before expansion.expand(build, _, record) {
     record == stored.record and (old @boots).get(key.0)?.row.build == build
@@ -324,14 +306,7 @@ fn Watch.add_record(
     :again => if stored.record.is_torn() { return }  // No dictionary changes how that's shown.
   }
 
-  expanded = expansion.expand(boot.row.build, loaded, stored.record)
-  if expanded is :decoded(_) { boot.decoded += 1 }
-  if @search.judge(expanded) is not :wanted { return }
-  @unsent.add(reading.record_line(boot.row, key, stored, expanded, @search.show))
-  @shown += 1
-  boot.has_shown = true
-}
-
-fn Watch.send(edit self, edit connection: listener.Connection) {
-  if not @unsent.is_empty() { connection.send(replace(edit @unsent, "")) }
+  verdict = @reply.add_record(@search, boot.row, loaded, key, stored)
+  if verdict is not :unsearchable { boot.searched += 1 }
+  if verdict is :wanted { boot.has_shown = true }
 }
