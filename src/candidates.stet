@@ -1,9 +1,12 @@
 // Checks a search's conditions against the messages that it could find, so that a mistyped one is
 // refused and doesn't read as "it never happened".
+import tasks
+import server/listener
 import ./build_id { BuildId }
 import ./condition { Condition, Mismatch }
 import ./dictionary { Dictionary, Message, Name }
 import ./search { Search }
+import ./shelf { Shelf }
 
 // Only the closest miss is kept, so the order in which dictionaries are added doesn't matter.
 pub type Candidates {
@@ -29,8 +32,12 @@ pub fn new(search: Search) -> Candidates {
   }
 }
 
-// It calls `pause` between messages, since a long filter and a large dictionary can take seconds.
-pub fn Candidates.add<E>(edit self, own: Dictionary, pause: fn() fails E) {
+// Returns false if the build has no dictionary.
+pub fn Candidates.add_build(edit self, build: BuildId, edit shelf: Shelf, may_keep: Bool) -> Bool {
+  @builds.has(build) or shelf.consult(build, may_keep, own => @add(own))
+}
+
+pub fn Candidates.add(edit self, own: Dictionary) {
   if @has_fit or not @builds.add(own.build) { return }
   var names = Map<Name, Set<Text>>()
   for number, message in own.messages {
@@ -42,7 +49,9 @@ pub fn Candidates.add<E>(edit self, own: Dictionary, pause: fn() fails E) {
 
     if miss.closeness() >= (@closest else miss).closeness() { @closest = miss }
     for field in message.fields { @unknown_names.swap_remove(field.name) }
-    pause()
+
+    // A long filter and a large dictionary can take seconds.
+    if not tasks.yield_now() { fail listener.EndReason.aborted }
   }
 }
 
@@ -72,7 +81,7 @@ fn first_miss(
 pub data UnfitCondition { number: Int, why: Text }
 
 // Returns none if there's no candidate, or if one fits.
-pub fn Candidates.refusal(self, boots_without_dictionary: Int) -> UnfitCondition? {
+pub fn Candidates.refusal(self) -> UnfitCondition? {
   if @has_fit { return none }
   miss = try @closest
   name = @conditions[miss.at].name
@@ -82,11 +91,16 @@ pub fn Candidates.refusal(self, boots_without_dictionary: Int) -> UnfitCondition
     :index | :operator | :value => "the {miss.mismatch.name} doesn't suit {name}"
   }
 
-  doubt: Text = match boots_without_dictionary {
+  UnfitCondition { number: miss.at + 1, why }
+}
+
+// The filter may be right for the boots that it couldn't be checked against.
+pub fn UnfitCondition.with_doubt(self, unchecked_boots: Int) -> UnfitCondition {
+  doubt: Text = match unchecked_boots {
     0 => ""
     1 => ", but 1 boot has no dictionary to check against"
-    else => ", but {boots_without_dictionary} boots have no dictionary to check against"
+    else => ", but {unchecked_boots} boots have no dictionary to check against"
   }
 
-  UnfitCondition { number: miss.at + 1, why: why + doubt }
+  UnfitCondition { number: @number, why: @why + doubt }
 }

@@ -13,11 +13,8 @@ fn search_of(filter: Str) -> Search {
 // Returns "fits", or the refusal's number and reason.
 fn verdict(search: Search, dictionaries: [Dictionary]) -> Text {
   var candidates = new(search)
-  for own in dictionaries {
-    candidates.add(own, () => {})
-  }
-
-  candidates.refusal(0).map(it => "{it.number} {it.why}") else "fits"
+  for own in dictionaries { candidates.add(own) }
+  candidates.refusal().map(it => "{it.number} {it.why}") else "fits"
 }
 
 fn dictionary_of(texts: [Str], build: Str = "aa") -> Dictionary {

@@ -6,7 +6,7 @@ import ./unit { packet, record }
 test "dictionaries give way to datagrams only if they pile up while memory is short"
     with Inbox = inbox.new(none), Library = library.new() {
   loan = library.borrow("aa")
-  _ = loan.dictionary(() => Frozen.of(Dictionary { build: "aa", types: Map(), messages: Map() }))
+  _ = loan.dictionary(build => Frozen.of(Dictionary { build, types: Map(), messages: Map() }))
   is_short = each(false, true)
   count = each(10, 10_000)
   runtime.simulate_memory_shortage(is_short)

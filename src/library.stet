@@ -27,7 +27,7 @@ pub unique type Loan { pub readonly build: BuildId, number: Int }
 
 pub fn borrow(build: BuildId) -> Loan { Library.lend(build) }
 
-pub type Load = concurrent fn() -> Frozen<Dictionary>? fails error.Error
+pub type Load = concurrent fn(BuildId) -> Frozen<Dictionary>? fails error.Error
 
 // Calls `load` unless the dictionary is in memory. Loads take turns, so that those who need one at
 // the same moment share a copy.
@@ -35,7 +35,7 @@ pub fn Loan.dictionary(self, load: Load) -> Frozen<Dictionary>? {
   if Library.find(@build) is some(own) { return own }
   semaphore.with_permit_from(request => Library.queue_to_load(request), max_wait_to_load, () => {
     if Library.find(@build) is some(own) { return own }
-    own = try load_with_room(load)
+    own = try load_with_room(@build, load)
     Library.keep(@build, own)
     own
   }) catch tasks.CancelReason(_) {
@@ -44,11 +44,11 @@ pub fn Loan.dictionary(self, load: Load) -> Frozen<Dictionary>? {
 }
 
 // Nothing says how large a dictionary is until it's loaded, so this may find out by running short.
-fn load_with_room(load: Load) -> Frozen<Dictionary>? {
+fn load_with_room(build: BuildId, load: Load) -> Frozen<Dictionary>? {
   make_room()
-  tasks.isolated(load) catch tasks.StopReport(_) {
+  tasks.isolated(() => load(build)) catch tasks.StopReport(_) {
     Library.unload_all()
-    load()
+    load(build)
   }
 }
 

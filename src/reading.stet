@@ -1,15 +1,12 @@
 // Lists the records that a search finds, and decodes them as it goes. They're read from the store a
 // page at a time, so a listing can be of any length.
-import tasks
 import server/listener
-import server/store
 import ./boot { Boot, Build }
 import ./build_id { BuildId }
 import ./candidates { Candidates }
 import ./chronicle { Entry }
 import ./dictionary { Dictionary }
 import ./expansion
-import ./library
 import ./paging { Run }
 import ./reply { Reply }
 import ./search { Search }
@@ -25,7 +22,6 @@ type Listing {
   last_save: Int,
   candidates: Candidates,
   shelf: Shelf = shelf.new(),
-  lacking: Set<BuildId> = Set(),  // The builds that a timeline has found no dictionary for.
   reply: Reply = reply.new(),
   unsearchable: Int = 0,
 }
@@ -65,30 +61,15 @@ fn Listing.check_filter(edit self, may_put_off: Bool) {
   var boots = paging.boots(@first_boot, @last_boot)
   while boots.next() is some((_, row)) {
     if not @search.covers_boot(row) { continue }
-    is_checked =
-      row.build is :known(id) and has_dictionary.get_or_insert_by(id, () => @check_build(id))
+    is_checked = row.build is :known(id) and has_dictionary.get_or_insert_by(id, () => {
+      @candidates.add_build(id, edit @shelf, may_keep: true)
+    })
+
     if @candidates.has_fit or (may_put_off and @shelf.is_full()) { return }
     if not is_checked { unchecked_boots += 1 }
   }
 
-  if @candidates.refusal(unchecked_boots) is some(refusal) { fail refusal }
-}
-
-// Returns false if the build has no dictionary.
-fn Listing.check_build(edit self, build: BuildId) -> Bool {
-  if @candidates.builds.has(build) { return true }
-  if not @shelf.is_full() { return @load_dictionary(build) is not none }
-  own = library.borrow(build).dictionary(() => read_dictionary(build)) else return false
-  @candidates.add(own.value, let_others_run)
-  true
-}
-
-pub fn let_others_run() {
-  if not tasks.yield_now() { fail listener.EndReason.aborted }
-}
-
-pub fn read_dictionary(build: BuildId) -> Frozen<Dictionary>? {
-  store.read_state(database.state(), state => state.dictionary(build))
+  if @candidates.refusal() is some(refusal) { fail refusal.with_doubt(unchecked_boots) }
 }
 
 fn Listing.is_full(self) -> Bool { @search.limit == @reply.shown }
@@ -146,7 +127,9 @@ fn Listing.add_page(edit self, edit connection: listener.Connection, page: Page)
     build == page.boot.build and any (_, stored) in page.records { stored.record == record }
   }
 
-  loaded = if page.boot.build is :known(id) { @load_dictionary(id) } else { none }
+  // A page has just one build, so it costs little to take up a dictionary that has just come.
+  if page.boot.build is :known(id) { @shelf.look_again(id) }
+  loaded = @dictionary(page.boot.build)
   for (key, stored) in page.records {
     @add_record(edit connection, page.boot, loaded, key, stored)
     if @is_full() { break }
@@ -180,7 +163,7 @@ fn Listing.find_last(edit self, count: Int) -> List<Entry> {
     for (entry, stored) in selection.records {
       if not @search.covers_record(stored.received, stored.record) { continue }
       build = selection.boot_of(entry).build
-      loaded = @load_unless_lacking(build)
+      loaded = @dictionary(build)
       match @search.judge(expansion.expand(build, loaded, stored.record)) {
         :wanted => found.push(entry)
         :unsearchable => @unsearchable += 1
@@ -209,27 +192,19 @@ fn Listing.add_selection(edit self, edit connection: listener.Connection, select
 
   for (entry, stored) in selection.records {
     row = selection.boot_of(entry)
-    @add_record(edit connection, row, @load_unless_lacking(row.build), entry.key, stored)
+    @add_record(edit connection, row, @dictionary(row.build), entry.key, stored)
     if @is_full() { break }
   }
 
   @check_and_send(edit connection)
 }
 
-// Boots may take turns with each record, which is too often to ask the store again.
-fn Listing.load_unless_lacking(edit self, build: Build) -> Frozen<Dictionary>? {
-  :known(id) = build else return none
-  if @lacking.has(id) { return none }
-  loaded = @load_dictionary(id)
-  if loaded is none { @lacking.add(id) }
-  loaded
-}
-
 // ## Each record
 
-fn Listing.load_dictionary(edit self, build: BuildId) -> Frozen<Dictionary>? {
-  own = try @shelf.dictionary(build, () => read_dictionary(build))
-  @candidates.add(own.value, let_others_run)
+// This also carries on any check of the filter that was put off.
+fn Listing.dictionary(edit self, build: Build) -> Frozen<Dictionary>? {
+  own = try @shelf.dictionary(build)
+  @candidates.add(own.value)
   own
 }
 

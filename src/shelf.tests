@@ -16,7 +16,7 @@ fn Shelf.visit(edit self, builds: [Int]) -> Int {
   before = Loads.count()
   for number in builds {
     build: BuildId = number.hex(4)
-    own = @dictionary(build, () => {
+    own = @fetch(build, _ => {
       Loads.add()
       _ = tasks.sleep(10ms)
       Frozen.of(Dictionary { build, types: Map(), messages: Map() })

@@ -8,12 +8,9 @@ import ./boot { Boot, Build }
 import ./build_id { BuildId }
 import ./candidates { Candidates }
 import ./chronicle { Entry }
-import ./dictionary { Dictionary }
 import ./expansion
 import ./followed { Followed, Stage }
-import ./library
 import ./paging { Run }
-import ./reading
 import ./reply { Reply }
 import ./search { Search }
 import ./shelf { Shelf }
@@ -33,10 +30,6 @@ type Watch {
   start: Int,      // Its records are those of the saves after this one.
   last_seen: Int,  // The last save that it has been through.
   boots: Map<Int, Followed> = Map(),
-  // The builds that it has found no dictionary for. It looks again only as a round begins, so that
-  // all the records that an upload makes ready are in one round.
-  lacking: Set<BuildId> = Set(),
-  uploaded: Set<BuildId> = Set(),  // Those that it has found one for.
   shelf: Shelf = shelf.new(),
   reply: Reply = reply.new(),
 }
@@ -91,17 +84,13 @@ fn run(edit connection: listener.Connection, search: Search) -> Text {
 fn Watch.check_filter(edit self) {
   var build: BuildId? = none
   while not @candidates.has_fit and @build_after(build) is some(next) {
-    loan = library.borrow(next)
-    if not @candidates.builds.has(next)
-        and loan.dictionary(() => reading.read_dictionary(next)) is some(own) {
-      @candidates.add(own.value, reading.let_others_run)
-    }
-
+    // A watch can last for days, and its boots may never run this build.
+    _ = @candidates.add_build(next, edit @shelf, may_keep: false)
     build = next
   }
 
-  if @candidates.refusal(0) is none { return }
-  if @candidates.refusal(@boots_without_dictionary()) is some(refusal) { fail refusal }
+  refusal = @candidates.refusal() else return
+  fail refusal.with_doubt(@boots_without_dictionary())
 }
 
 fn Watch.build_after(self, build: BuildId?) -> BuildId? {
@@ -130,7 +119,7 @@ fn Watch.covers_number(self, number: Int) -> Bool { @search.boot is none or @sea
 // Waits until there may be more to show. Returns true if the client has sent a line.
 fn Watch.wait(self, edit connection: listener.Connection) -> Bool {
   news = database.watch(state => {
-    state.chronicle.save_count > @last_seen or @lacking.any(build => state.has_dictionary(build))
+    state.chronicle.save_count > @last_seen or @shelf.has_late_upload(state)
   })
 
   var woken = connection.wait_for_more_input_or(news.key, pause_between_rounds, () => false)
@@ -150,17 +139,16 @@ fn skip_through_line(edit connection: listener.Connection) -> Bool {
 
 // ## Planning a round
 
-// Takes in what has been saved and uploaded since the last round.
+// Takes in what has been saved and uploaded since the last round. It looks for lacking dictionaries
+// only here, so that all the records that an upload makes ready are in one round.
 fn Watch.plan_round(edit self) -> Round {
-  (last_save, uploaded) = store.read_state(database.state(), state => {
-    (
-      state.chronicle.save_count,
-      Set.of(@lacking.keys().filter(build => state.has_dictionary(build))),
-    )
-  })
+  (last_save, late_uploads) = store.read_state(
+    database.state(),
+    state => (state.chronicle.save_count, @shelf.late_uploads(state)),
+  )
+  for build in late_uploads { @shelf.look_again(build) }
 
-  @lacking = @lacking.difference(uploaded)
-  var times = span.no_times(), changed = Set.of(@boots_of(uploaded))
+  var times = span.no_times(), changed = Set.of(@boots_of(late_uploads))
   for first in @last_seen + 1..=last_save by saves_per_read {
     through = min(first + saves_per_read - 1, last_save)
     for save in store.read_state(database.state(), state => state.chronicle.saves(first, through)) {
@@ -209,17 +197,8 @@ fn Watch.stage_of(edit self, row: Boot) -> Stage {
   match row.build {
     :unannounced => :waiting
     :disputed => :disputed
-    :known(id) => if @has_dictionary(id) { :readable } else { :waiting }
+    :known(id) => if @shelf.has_dictionary(id) { :readable } else { :waiting }
   }
-}
-
-// To answer, the store reads the whole dictionary, so it isn't asked again for each boot.
-fn Watch.has_dictionary(edit self, build: BuildId) -> Bool {
-  if @uploaded.has(build) { return true }
-  if @lacking.has(build) { return false }
-  is_there = store.read_state(database.state(), state => state.has_dictionary(build))
-  if is_there { @uploaded.add(build) } else { @lacking.add(build) }
-  is_there
 }
 
 fn Watch.update_boot(edit self, number: Int, row: Boot) {
@@ -263,7 +242,7 @@ fn Watch.show(edit self, edit connection: listener.Connection, round: Round) {
         if not @search.covers_record(stored.received, stored.record) { continue }
         @follow(selection.boot_of(entry), entry.key)
         earlier = @earlier_stage(round, entry) else panic("it's due")
-        @add_record(entry.key, stored, earlier, @load_dictionary(entry.key.0))
+        @add_record(entry.key, stored, earlier)
         if @reply.has_enough_to_send() { @reply.send(edit connection) }
       }
     }
@@ -280,20 +259,7 @@ fn Watch.earlier_stage(self, round: Round, entry: Entry) -> Stage? {
   if entry.save > @last_seen { :unchosen } else { try round.earlier_stages.get(number) }
 }
 
-// Returns none unless the boot with this number is readable.
-fn Watch.load_dictionary(edit self, number: Int) -> Frozen<Dictionary>? {
-  boot = @boots.get(number) else panic("it's followed")
-  (:readable, :known(id)) = (boot.stage, boot.row.build) else return none
-  @shelf.dictionary(id, () => reading.read_dictionary(id))
-}
-
-fn Watch.add_record(
-  edit self,
-  key: RecordKey,
-  stored: StoredRecord,
-  earlier: Stage,
-  loaded: Frozen<Dictionary>?,
-) {
+fn Watch.add_record(edit self, key: RecordKey, stored: StoredRecord, earlier: Stage) {
   // It's expanded with the build that the watch has for its own boot.
   claim before expansion.expand(build, _, record) {
     record == stored.record and (old @boots).get(key.0)?.row.build == build
@@ -306,6 +272,7 @@ fn Watch.add_record(
     :again => if stored.record.is_torn() { return }  // No dictionary changes how that's shown.
   }
 
+  loaded = @shelf.dictionary(boot.row.build)
   verdict = @reply.add_record(@search, boot.row, loaded, key, stored)
   if verdict is not :unsearchable { boot.searched += 1 }
   if verdict is :wanted { boot.has_shown = true }
