@@ -1,7 +1,7 @@
 // A test of one of a record's arguments, such as `speed > 100` or `lamps has fog`.
-import decimal
 import ./dictionary { Dictionary, Field, Name }
 import ./expansion { Argument }
+import ./numeral { Exact, Numeral }
 import ./printable
 import ./value { Value }
 
@@ -23,16 +23,12 @@ pub data Operand {
   word: Text,
   text: List<u8>,
   flags: List<Flag>,
-  exact: Exact?,
-  single: F64?,  // The nearest f32, or the number itself if it's too large for one.
-  double: F64?,
+  numeral: Numeral?,
+  is_unnamed_value: Bool,  // It's written as in unknown(7).
 }
 
-// All that an integer can tell of a number.
-pub data Exact { floor: i128, has_fraction: Bool = false }
-
-// One part of a word such as left|0x8.
-pub type Flag = name(Text) | mask(u64)
+// One part of a word such as left|0x8. A number such as 1.5 or -1 stands for no bits.
+pub type Flag = name(Text) | mask(u64) | other_number
 
 // ## Parsing
 
@@ -46,7 +42,9 @@ pub fn parse(subject: Str, symbol: Str, word: Str) -> Condition fails InvalidCon
   }
 
   operand = parse_operand(word)
-  if operator.needs_number and operand.double is none {
+
+  // A number such as 1e400 suits any argument, and equals none. But it has no value to order by.
+  if operator.needs_number and operand.numeral?.value is none {
     fail InvalidCondition { why: "{operator.symbol} needs a number" }
   }
 
@@ -61,54 +59,29 @@ fn parse_subject(subject: Str) -> (Name, Int?)? {
 }
 
 fn parse_operand(word: Str) -> Operand {
-  in_decimal = parse_integer(word).map(it => "{it}") else copy word
-  double = in_decimal.to_float()
   Operand {
     word,
     text: printable.unescape(word),
     flags: word.split('|').map(part => parse_flag(part)),
-    exact: decimal.split(in_decimal).map(it => exact_value(it)),
-    single: in_decimal.to_f32().map(it => F64(it)) else double,
-    double,
+    numeral: numeral.parse(word),
+    is_unnamed_value: is_unnamed_value(word),
   }
-}
-
-// No integer argument has more digits than this, so one more shows that a number is beyond them.
-const max_integer_digits = 20
-
-fn exact_value(number: decimal.Written) -> Exact {
-  (digits, exponent) = number.significant()
-  var whole = i128(0)
-  for at in 0..min(digits.size + exponent, max_integer_digits + 1) {
-    whole = 10 * whole + if at < digits.size { digits[at] - '0' } else { 0 }
-  }
-
-  has_fraction = exponent < 0
-  floor = if not number.is_negative { whole } else if has_fraction { -whole - 1 } else { -whole }
-  Exact { floor, has_fraction }
 }
 
 fn parse_flag(word: Str) -> Flag {
-  if parse_integer(word) is some(number) and u64.of(number) is some(mask) { return :mask(mask) }
-  :name(word)
-}
-
-fn parse_integer(word: Str) -> i128? {
-  hex = hex_digits(word) else return i128.parse(word) catch _ { none }
-  if hex.is_empty() { return none }
-  var number = i128(0)
-  for digit in hex.bytes {
-    number = (try number.checked_mul(16)) + try digit.to_digit(16)
+  parsed = numeral.parse(word) else return :name(word)
+  if parsed.is_integer
+      and parsed.value is some(number)
+      and u64.of(number.exact.floor) is some(mask) {
+    return :mask(mask)
   }
 
-  if word.starts_with("-") { -number } else { number }
+  :other_number
 }
 
-fn without_sign(word: Str) -> Str { word.strip_prefix("-") else word.trim_prefix("+") }
-
-fn hex_digits(word: Str) -> Str? {
-  unsigned = without_sign(word)
-  unsigned.strip_prefix("0x") else unsigned.strip_prefix("0X")
+fn is_unnamed_value(word: Str) -> Bool {
+  inside = word.strip_prefix("unknown(")?.strip_suffix(")") else return false
+  numeral.parse(inside)?.is_integer else false
 }
 
 // ## Fitting a declared argument
@@ -125,7 +98,7 @@ pub fn Condition.mismatch(
 ) -> Mismatch? {
   if @index is some(index) and not has_item(field, index) { return :index }
   if field.scalar is :char and @operator.needs_number { return :operator }
-  if suits(@operand.word, own, field, has_name) { none } else { :value }
+  if @operand.suits(own, field, has_name) { none } else { :value }
 }
 
 fn has_item(field: Field, index: Int) -> Bool {
@@ -136,36 +109,21 @@ fn has_item(field: Field, index: Int) -> Bool {
   }
 }
 
-fn suits(word: Str, own: Dictionary, field: Field, has_name: fn(Name, Str) -> Bool) -> Bool {
-  if is_number(word) { return true }
+fn Operand.suits(self, own: Dictionary, field: Field, has_name: fn(Name, Str) -> Bool) -> Bool {
+  if @numeral is not none { return true }
   if field.named is some(named) {
     return match own.named_type(named).kind {
-      :enumeration => has_name(named, word) or is_unnamed_value(word)
-      :flags => word.split('|').all(part => is_number(part) or has_name(named, part))
+      :enumeration => has_name(named, @word) or @is_unnamed_value
+      :flags => @flags.all(flag => if flag is :name(name) { has_name(named, name) } else { true })
     }
   }
 
   match field.scalar.kind {
     :unsigned | :signed => false
-    :single | :double => word is "NaN" | "Infinity" | "-Infinity"
-    :truth => word is "false" | "true" or is_unnamed_value(word)
+    :single | :double => @word is "NaN" | "Infinity" | "-Infinity"
+    :truth => @word is "false" | "true" or @is_unnamed_value
     :character => true
   }
-}
-
-fn is_unnamed_value(word: Str) -> Bool {
-  word.strip_prefix("unknown(")?.strip_suffix(")") is some(number) and is_integer(number)
-}
-
-// These two go by the spelling alone, so a number may be too large for any type.
-fn is_number(word: Str) -> Bool {
-  _ = word.parse_float() catch e { return e is :too_large or is_integer(word) }
-  true
-}
-
-fn is_integer(word: Str) -> Bool {
-  (digits, radix) = if hex_digits(word) is some(hex) { (hex, 16) } else { (without_sign(word), 10) }
-  not digits.is_empty() and digits.bytes.all(digit => digit.to_digit(radix) is not none)
 }
 
 // ## Testing
@@ -223,6 +181,7 @@ fn Operand.mask_among(self, names: [Name], named_bits: u64) -> u64? {
     mask |= match flag {
       :mask(bits) => bits
       :name(name) => nth_bit(named_bits, try names.find_where(it => it == name))
+      :other_number => return none
     }
   }
 
@@ -240,17 +199,17 @@ type Order = below | same | above
 
 // Returns none unless both are numbers. An f32 is compared as an f32, so it equals what's shown.
 fn compare(found: Value, operand: Operand) -> Order? {
+  other = try operand.numeral?.value
   match found {
-    :integer(number) | :choice(number, _) => compare_integer(number, operand)
-    :flags(bits, _, _) => compare_integer(bits, operand)
-    :single(number) => compare_floats(number, try operand.single)
-    :double(number) => compare_floats(number, try operand.double)
+    :integer(number) | :choice(number, _) => compare_integer(number, other.exact)
+    :flags(bits, _, _) => compare_integer(bits, other.exact)
+    :single(number) => compare_floats(number, other.single)
+    :double(number) => compare_floats(number, other.double)
     :text(_) | :array(_) => none
   }
 }
 
-fn compare_integer(number: i128, operand: Operand) -> Order? {
-  other = try operand.exact
+fn compare_integer(number: i128, other: Exact) -> Order {
   if number > other.floor { return :above }
   if number < other.floor or other.has_fraction { :below } else { :same }
 }

@@ -37,6 +37,12 @@ test "hex may have a sign, capitals and leading zeros" {
   check(:integer(31), ["x = 0X1F", "x = 0x0000000000000001f"], ["x != 0X1F"])
 }
 
+test "hex stands for the nearest float, and has no order beyond the range of an i128" {
+  check(:single(F32.from_bits(0x5d80_0001)), ["x = 0x1000001000000001"], ["x = 0x1000001000000000"])
+  check(:double(1e38), ["x < 0x7{"f".repeat(31)}"], [])
+  expect parse("x", "<", "0x8{"0".repeat(31)}") fails InvalidCondition { why: "< needs a number" }
+}
+
 test "an f32 is less than a number that's too large for one" {
   check(:single(21.5), ["x < 1e39", "x > -1e39"], ["x >= 1e39"])
   check(:single(F32.infinity()), ["x > 1e39"], ["x = 1e39"])
@@ -78,7 +84,7 @@ test "flags are matched in any order, by name or by mask" {
     ["x = 8|right|left", "x = right|0x9", "x has right|8"],
     ["x = left|8", "x = left|right|0xc", "x has left|4"],
   )
-  check(:flags(0, [], 0), ["x = 0"], ["x has left"])
+  check(:flags(0, [], 0), ["x = 0"], ["x has left", "x has 0.0", "x = 0|-1"])
 }
 
 test "text is matched whole or in part, and never as a number" {
