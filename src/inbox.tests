@@ -1,11 +1,11 @@
-import ./unit { packet, record }
+import ./unit { packet, record, repeated }
 
-fn packed(build: [u8], records: [List<u8>]) -> Packed {
-  pack(packet(1, 1, 0, build, records.join([])), Moment.epoch()) else panic("the header is whole")
+fn packed(build: [u8], records: [u8]) -> Packed {
+  pack(packet(1, 1, 0, build, records), Moment.epoch()) else panic("the header is whole")
 }
 
 fn long_records() -> Packed {
-  packed([], List.filled(250, record(1, List.filled(255, u8(255)))))
+  packed([], repeated(250, record(1, List.filled(255, u8(255)))))
 }
 
 test "a full inbox counts what it drops, and has room again once a batch is taken" {
@@ -32,11 +32,11 @@ test "from a limit of 128 MB the whole 64 MiB is there, and below it a quarter o
 }
 
 test "short records fill the 64 MiB before they fill a quarter of any limit" {
-  expect how_many_fit(packed([], List.filled(21_000, record(2))), each(32, 127, 128)) == 47
+  expect how_many_fit(packed([], repeated(21_000, record(2))), each(32, 127, 128)) == 47
 }
 
 test "a datagram is the same after it has waited" (part: List<u8>, times: u8, received: Moment) {
-  bytes = packet(7, 99, 5, [0xaa], List.filled(Int(times), part).join([]))
+  bytes = packet(7, 99, 5, [0xaa], repeated(times, part))
   arrival = (pack(bytes, received) else panic("the header is whole")).unpack()
   expect datagram.parse(bytes) == arrival.sent and arrival.received == received
 }

@@ -8,7 +8,7 @@ import server/scenarios {
 }
 import ./bench
 import ./firmware
-import ./unit { packet, record }
+import ./unit { packet, record, repeated }
 
 with scenarios
 
@@ -23,6 +23,11 @@ fn with_server(scenario: fn()) {
   )
 }
 
+fn restart() {
+  send_sigterm()
+  start([])
+}
+
 // Sends bytes on the named connection, which stays open. Returns the reply, or as much as came.
 fn send(connection: Str, bytes: Str) -> Text {
   reply = write_bytes_until(connection, bytes, 10s, so_far => is_whole_reply(so_far.bytes()))
@@ -34,9 +39,10 @@ fn is_whole_reply(bytes: [u8]) -> Bool {
     and bytes.split('\n').any(line => line.starts_with("OK") or line.starts_with("ERR"))
 }
 
+fn upload_request(source: Str) -> Text { "UPLOAD {source.size}\n{source}" }
+
 fn upload(build: Str, texts: [Str], connection: Str = "builder") -> Text {
-  source = unit.dictionary(build, texts)
-  send(connection, "UPLOAD {source.size}\n{source}")
+  send(connection, upload_request(unit.dictionary(build, texts)))
 }
 
 // Sends a datagram, and allows time for it to be saved.
@@ -101,10 +107,10 @@ test "an upload that can't be saved isn't confirmed" {
 
 test "a repeat isn't confirmed while the first upload is still on its way to the disk" {
   with_server(() => {
-    source = unit.dictionary("aa", ["Door open"])
+    request = upload_request(unit.dictionary("aa", ["Door open"]))
     set_disk_fault(:slow(3s))
     for builder in ["first", "second"] {
-      expect write_bytes(builder, "UPLOAD {source.size}\n{source}", 1s).bytes().is_empty()
+      expect write_bytes(builder, request, 1s).bytes().is_empty()
     }
 
     expect send("second", "") == "OK unchanged aa"
@@ -182,6 +188,20 @@ test "a record isn't shown until it's on disk, and a repeat meanwhile isn't show
     start([])
     transmit(packet(7, 99, 0, [], record(1)))
     expect send("later", "READ\n") == shown
+  })
+}
+
+test "an announcement with no records is unsaved until listings have it" {
+  with_server(() => {
+    expect upload("aa", [`count {n:u8}`]) == "OK stored aa"
+    transmit(packet(14, 1, 0, [], record(1, [7])))
+    set_disk_fault(:slow(3s))
+    transmit(packet(14, 1, 1, [0xaa], []))
+    expect ask("STATUS") == ["OK datagrams=2 unreadable=0 unsaved=1 dropped=0"]
+
+    set_disk_fault(:ok)
+    expect scenarios.becomes_true(10s, () => ask("STATUS")[0].contains(" unsaved=0 "))
+    expect ask("READ unit=14 show=text") == ["count 7", "OK 1"]
   })
 }
 
@@ -264,7 +284,7 @@ test "a unit can't forge a line or reach the terminal, through any kind of text"
       record(3, "\u{9b}"),  // Its two bytes would make a control character if they were rejoined.
       record(4, "\nOK"),
     ]
-    transmit(packet(7, 1, 0, [0xaa], records.flat_map(it => it)))
+    transmit(packet(7, 1, 0, [0xaa], records.join([])))
     escaped = `\x0aOK 0\x0d\x1b[2J\xc2\x9b\xe2\x80\xa8!`
     expect ask("READ") == [
       "unit=7 boot=1 seq=0 message=1 ok: {escaped}",
@@ -342,8 +362,6 @@ test "selectors narrow a listing" {
   })
 }
 
-fn repeated(count: Int, one: [u8]) -> List<u8> { List.filled(count, copy one).flat_map(it => it) }
-
 // The time that's listed for the first record that the request finds.
 fn time_of(request: Str) -> Text { copy send("engineer", "{request}\n").cut(' ').0 }
 
@@ -384,7 +402,7 @@ test "a span has each of its records once, among versions, gaps and records that
 test "a listing of several pages has each record once, in order" {
   with_server(() => {
     for first in [1001, 0] {
-      transmit(packet(7, 1, u32(first), [], List.filled(1001, record(1)).flat_map(it => it)))
+      transmit(packet(7, 1, u32(first), [], repeated(1001, record(1))))
     }
 
     expect places("READ") == List.filled_by(2002, i => "1/{i}").join(" ")
@@ -396,7 +414,7 @@ test "a filter finds records by their values, and says how many it couldn't look
   with_server(() => {
     expect upload("aa", [`{speed:u8} km/h in {gear:gear}`, `Tester {who:char[]}`]) == "OK stored aa"
     records = [record(1, [90, 1]), record(1, [9, 255]), record(1, [1]), record(2, "\u{3}A B")]
-    transmit(packet(7, 1, 0, [0xaa], records.flat_map(it => it)))
+    transmit(packet(7, 1, 0, [0xaa], records.join([])))
     expect ask("READ WHERE speed > 5 AND gear = reverse")
       == ["unit=7 boot=1 seq=1 message=1 ok: 9 km/h in reverse", "OK 1 undecoded=1"]
     expect ask(`READ message=2 WHERE who = "A B"`)
@@ -434,6 +452,33 @@ test "a negative zero keeps its sign, and a filter takes it for zero" {
   })
 }
 
+fn count_record(count: u64) -> List<u8> { record(1, count.le_bytes()) }
+
+test "an engineer tells two large counts apart, with a fraction or an exponent" {
+  with_server(() => {
+    expect upload("aa", [`count {n:u64}`]) == "OK stored aa"
+    records = count_record(9007199254740992) + count_record(9007199254740993)
+    transmit(packet(13, 1, 0, [0xaa], records))
+    for (filter, found) in [
+      ("n = 9007199254740992.0", "count 9007199254740992\nOK 1"),
+      ("n > 9007199254740992.5", "count 9007199254740993\nOK 1"),
+      ("n = 9.007199254740993e15", "count 9007199254740993\nOK 1"),
+      ("n = 9007199254740992.5", "OK 0"),
+    ] {
+      expect send("engineer", "READ unit=13 show=text WHERE {filter}\n") == "{found} undecoded=0"
+    }
+  })
+}
+
+test "a float is found by a number with a fraction" {
+  with_server(() => {
+    transmit_demo()
+    upload_demo()
+    expect ask("READ boot=1 show=text WHERE heat = 21.5")
+      == ["Cells at [3710, 3698, 4205] mV and 21.5 °C", "OK 1 undecoded=1"]
+  })
+}
+
 // ## Filters that fit no message
 
 fn transmit_demo(nonce: u64 = 1) {
@@ -444,14 +489,13 @@ fn transmit_demo(nonce: u64 = 1) {
     record(3, [3, 0x7e, 0x0e, 0x72, 0x0e, 0x6d, 0x10, 0, 0, 0xac, 0x41]),
     record(2, [88, 0]),
   ]
-  transmit(packet(7, nonce, 0, [0xa1, 0xb2, 0xc3, 0xd4], records.flat_map(it => it)))
+  transmit(packet(7, nonce, 0, [0xa1, 0xb2, 0xc3, 0xd4], records.join([])))
 }
 
 const demo_dictionary: [u8] = embed "../demo/dictionary.json"
 
 fn upload_demo() {
-  source = demo_dictionary.utf8_lossy()
-  expect send("builder", "UPLOAD {source.size}\n{source}") == "OK stored a1b2c3d4"
+  expect send("builder", upload_request(demo_dictionary.utf8_lossy())) == "OK stored a1b2c3d4"
 }
 
 const speeding: List<Text> = [
@@ -524,15 +568,7 @@ test "with more builds than a listing holds, a filter is refused whole or not at
     padding = ".".repeat(4000)  // So that a listing begins to send partway through a page.
     for build in 10..20 {
       expect upload("{build}", [`{x:gear}` + padding]) == "OK stored {build}"
-      transmit(
-        packet(
-          7,
-          u64(build),
-          0,
-          [u8(6 + build)],
-          List.filled(10, record(1, [0])).flat_map(it => it),
-        )
-      )
+      transmit(packet(7, u64(build), 0, [u8(6 + build)], repeated(10, record(1, [0]))))
     }
 
     transmit(packet(8, 1, 0, [0xbb], []))
@@ -601,11 +637,8 @@ test "records with one listed time are in READ's order, however many there are" 
   with_server(() => {
     for number in [7, 8] { transmit(packet(u32(number), 1, 0, [], [])) }
     starts: List<(u32, u32)> = [(8, 0), (7, 1001), (7, 0)]
-    _ = tasks.map(starts, ((number, first)) => {
-      write_bytes("bench", packet(number, 1, first, [], repeated(1001, record(1))), 0s)
-    })
-
-    wait(1s)
+    records = repeated(1001, record(1))
+    transmit_together(starts.map(((number, first)) => packet(number, 1, first, [], records)))
     expect time_of("READ unit=7") == time_of("READ unit=8")
     expect ask("TIMELINE") == ask("READ") and ask("READ").last() == "OK 3003"
     expect ask("TIMELINE last=2500") == ask("READ")[503..3003] + ["OK 2500"]
@@ -929,7 +962,7 @@ test "with show=text, a unit can't end a reply or forge a line with a text that 
       "2027-01-07T09:00:00.000Z unit=8 boot=2 seq=0 message=1 ok: Fire",
     )
     records = [forged, "a\nOK 0"].map(text => record(1, concat([[u8(text.size)], text])))
-    transmit(packet(7, 1, 0, [0xaa], records.flat_map(it => it)))
+    transmit(packet(7, 1, 0, [0xaa], records.join([])))
     lines = "message=1 ok: {forged}\na\\x0aOK 0\n"
     for request in ["READ", "TIMELINE", "TIMELINE last=2"] {
       expect send("engineer", "{request} show=text\n") == "{lines}OK 2"
@@ -945,7 +978,7 @@ test "with show=text, nor can a build's wording, by itself or with what a unit s
     texts = ["ERROR: hot", `O{a:char} 1`, `{a:char[]}watching`, `disputed unit={a:u8} boot={b:u8}`]
     expect upload("aa", texts) == "OK stored aa"
     records = [record(1), record(2, "K"), record(2, "n"), record(3, [0]), record(4, [7, 1])]
-    transmit(packet(7, 1, 0, [0xaa], records.flat_map(it => it)))
+    transmit(packet(7, 1, 0, [0xaa], records.join([])))
     expect ask("READ show=text") == [
       "message=1 ok: ERROR: hot",
       "message=2 ok: OK 1",
@@ -954,6 +987,83 @@ test "with show=text, nor can a build's wording, by itself or with what a unit s
       "message=4 ok: disputed unit=7 boot=1",
       "OK 5",
     ]
+  })
+}
+
+test "an engineer compares two runs of the demo by their text, across a restart" {
+  with_server(() => {
+    transmit_demo()
+    upload_demo()
+    restart()
+    demo = """
+      Started in WVWZZZ1KZ6W000001
+      4 km/h in reverse, lamps left|right
+      112 km/h in drive, lamps fog
+      Cells at [3710, 3698, 4205] mV and 21.5 °C
+      message=2 misfit: <5800>
+      OK 5
+      """
+    expect listen("engineer", "READ boot=1 show=text\n") == "{demo}\n"
+
+    transmit_demo(nonce: 2)
+    expect listen("engineer", "READ show=text boot=2\n") == "{demo}\n"
+    expect listen("engineer", "READ boot=2 show=full\n") == listen("engineer", "READ boot=2\n")
+  })
+}
+
+test "show=text leaves a filter's count and its refusal as they are" {
+  with_server(() => {
+    _ = run_three_units()
+    for build in [0xc3, 0xd4] { transmit(packet(10, 1, 0, [u8(build)], record(1))) }
+    restart()
+    expect listen("later", "TIMELINE unit=8,9 show=text last=2 WHERE velocity > 100\n")
+      == "140 km/h, trim [0, 0]\n150 km/h, trim [0, 0]\nOK 2 undecoded=0\n"
+    expect listen("later", "READ show=text WHERE spede > 100\n")
+      == "ERR condition 1 the name spede is unknown, but 1 boot has no dictionary to check against\n"
+  })
+}
+
+test "with show=text, disputed and torn records keep their marks" {
+  with_server(() => {
+    expect upload("c3", [`{rpm:u16} rpm`]) == "OK stored c3"
+    transmit(packet(10, 1, 0, [0xc3], record(1, [0xe8, 0x03]) + record(1, [0x70, 0x17])))
+    transmit(packet(10, 1, 1, [], record(1, [0xb8, 0x0b])))
+    restart()
+    for number in [11, 12] { transmit(packet(u32(number), 1, 0, [0xc3], [1])) }
+    expect listen("engineer", "UNDECODED unit=10,11 show=text\n").lines() == [
+      "message=1 disputed: <e803>",
+      "message=1 disputed: <7017>",
+      "message=1 disputed: <b80b>",
+      "message=? torn: <01>",
+      "OK 4",
+    ]
+  })
+}
+
+test "a watch with show=text follows a record through a late dictionary and a dispute" {
+  with_server(() => {
+    expect listen("watch", "WATCH unit=12 show=text\n") == "watching\n"
+    transmit(packet(12, 1, 0, [0xd4], record(1, [0x2a])))
+    expect listen("watch") == "message=1 no_dictionary: <2a>\n"
+    expect upload("d4", [`Fan at {duty:u8}%`]) == "OK stored d4"
+    expect listen("watch") == "Fan at 42%\n"
+    transmit(packet(12, 1, 0, [], record(1, [0x2b])))
+    expect listen("watch") == "disputed unit=12 boot=1\nmessage=1 disputed: <2b>\n"
+    expect listen("watch", "\n") == "OK 3\n"
+  })
+}
+
+test "a wrong show= is refused, and the connection stays open" {
+  with_server(() => {
+    for request in [
+      "READ show=",
+      "READ show=TEXT",
+      "TIMELINE show=text,full",
+      "WATCH show=text show=text",
+    ] {
+      expect listen("engineer", "{request}\nWANTED\n").lines() is [refusal, "OK 0"]
+        and refusal.starts_with("ERR request ")
+    }
   })
 }
 
@@ -1003,8 +1113,7 @@ test "an engineer lists three units in time order, before and after a restart" {
       expect ask("{request}\nWANTED") is [refusal, "OK 0"] and refusal.starts_with("ERR request ")
     }
 
-    send_sigterm()
-    start([])
+    restart()
     fast = [velocity_line(8, 0, 130), velocity_line(8, 1, 140), velocity_line(9, 0, 150)]
     expect ask("TIMELINE last=2 WHERE velocity > 100", "later") == fast[1..] + ["OK 2 undecoded=0"]
     expect ask("TIMELINE limit=2 WHERE velocity > 100", "later") == fast[..2] + ["OK 2 undecoded=1"]
@@ -1057,120 +1166,6 @@ test "engineers watch units through a late dictionary, a dispute, a new build an
     since = checkpoint()
     send_sigterm()
     expect since.exit_codes() == [0] and checkpoint().at - since.at < 500
-  })
-}
-
-// Leaves the five boots of the test above, of which unit 10's is disputed, and starts again.
-fn restart_after_five_boots() {
-  _ = run_three_units()
-  transmit(velocity(8, 2, 10))
-  transmit(packet(10, 1, 0, [0xc3], record(1, [0xe8, 0x03]) + record(1, [0x70, 0x17])))
-  expect upload("c3", [`{rpm:u16} rpm`]) == "OK stored c3"
-  transmit(packet(10, 1, 1, [], record(1, [0xb8, 0x0b])))
-  transmit(packet(7, 2, 0, [0xc3], record(1, [0xe8, 0x03])))
-  send_sigterm()
-  start([])
-}
-
-test "an engineer compares two runs of the demo by their text, and lists and watches others" {
-  with_server(() => {
-    restart_after_five_boots()
-    demo = """
-      Started in WVWZZZ1KZ6W000001
-      4 km/h in reverse, lamps left|right
-      112 km/h in drive, lamps fog
-      Cells at [3710, 3698, 4205] mV and 21.5 °C
-      message=2 misfit: <5800>
-      OK 5
-      """
-    expect listen("e", "READ boot=1 show=text\n") == "{demo}\n"
-
-    transmit_demo(nonce: 3)
-    expect listen("e", "READ show=text boot=6\n") == "{demo}\n"
-    expect listen("e", "READ boot=6 show=full\n") == listen("e", "READ boot=6\n")
-
-    expect listen("e", "TIMELINE unit=8,9 show=text last=2 WHERE velocity > 100\n")
-      == "140 km/h, trim [0, 0]\n150 km/h, trim [0, 0]\nOK 2 undecoded=0\n"
-    expect listen("e", "READ show=text WHERE spede > 100\n")
-      == "ERR condition 1 the name spede is unknown, but 1 boot has no dictionary to check against\n"
-
-    transmit(packet(11, 1, 0, [0xc3], [1]))
-    expect listen("e", "UNDECODED unit=10,11 show=text\n").lines() == [
-      "message=1 disputed: <e803>",
-      "message=1 disputed: <7017>",
-      "message=1 disputed: <b80b>",
-      "message=? torn: <01>",
-      "OK 4",
-    ]
-
-    expect listen("e", "WATCH unit=12 show=text\n") == "watching\n"
-    transmit(packet(12, 1, 0, [0xd4], record(1, [0x2a])))
-    expect listen("e") == "message=1 no_dictionary: <2a>\n"
-    expect upload("d4", [`Fan at {duty:u8}%`], "later") == "OK stored d4"
-    expect listen("e") == "Fan at 42%\n"
-    transmit(packet(12, 1, 0, [], record(1, [0x2b])))
-    expect listen("e") == "disputed unit=12 boot=8\nmessage=1 disputed: <2b>\n"
-    expect listen("e", "\n") == "OK 3\n"
-
-    for request in [
-      "READ show=",
-      "READ show=TEXT",
-      "TIMELINE show=text,full",
-      "WATCH show=text show=text",
-    ] {
-      expect listen("e", "{request}\nWANTED\n").lines() is [refusal, "OK 0"]
-        and refusal.starts_with("ERR request ")
-    }
-  })
-}
-
-// Leaves the eight boots of the test above, uploads a counter's build, and starts again.
-fn restart_after_eight_boots() {
-  restart_after_five_boots()
-  transmit_demo(nonce: 3)
-  transmit(packet(11, 1, 0, [0xc3], [1]))
-  transmit(packet(12, 1, 0, [0xd4], record(1, [0x2a])))
-  expect upload("d4", [`Fan at {duty:u8}%`], "later") == "OK stored d4"
-  transmit(packet(12, 1, 0, [], record(1, [0x2b])))
-  send_sigterm()
-  start([])
-  expect upload("e5", [`count {n:u64}`], "last") == "OK stored e5"
-}
-
-fn count_record(count: u64) -> List<u8> { record(1, count.le_bytes()) }
-
-test "an engineer tells two large counts apart, with a fraction or an exponent" {
-  with_server(() => {
-    restart_after_eight_boots()
-    transmit(
-      packet(13, 1, 0, [0xe5], count_record(9007199254740992) + count_record(9007199254740993))
-    )
-    for (filter, found) in [
-      ("n = 9007199254740992.0", "count 9007199254740992\nOK 1"),
-      ("n > 9007199254740992.5", "count 9007199254740993\nOK 1"),
-      ("n = 9.007199254740993e15", "count 9007199254740993\nOK 1"),
-      ("n = 9007199254740992.5", "OK 0"),
-    ] {
-      expect send("e", "READ unit=13 show=text WHERE {filter}\n") == "{found} undecoded=0"
-    }
-
-    expect ask("READ boot=1 show=text WHERE heat = 21.5", "e")
-      == ["Cells at [3710, 3698, 4205] mV and 21.5 °C", "OK 1 undecoded=1"]
-  })
-}
-
-test "an announcement with no records is unsaved until listings have it" {
-  with_server(() => {
-    restart_after_eight_boots()
-    transmit(packet(13, 1, 0, [0xe5], count_record(0)))
-    transmit(packet(14, 1, 0, [], count_record(7)))
-    set_disk_fault(:slow(3s))
-    transmit(packet(14, 1, 1, [0xe5], []))
-    expect ask("STATUS", "e") == ["OK datagrams=3 unreadable=0 unsaved=1 dropped=0"]
-
-    set_disk_fault(:ok)
-    expect scenarios.becomes_true(10s, () => ask("STATUS", "e")[0].contains(" unsaved=0 "))
-    expect ask("READ unit=14 show=text", "e") == ["count 7", "OK 1"]
   })
 }
 
@@ -1306,10 +1301,8 @@ test "whichever reads go bad, each record is saved or counted, and each request 
     datagrams = draw_datagrams(edit rng)
     transmit_together(datagrams)
 
-    source = unit.dictionary("aa", [`v {v:u8}`])
-    upload_again = "UPLOAD {source.size}\n{source}"
     requests = [
-      upload_again,
+      upload_request(unit.dictionary("aa", [`v {v:u8}`])),
       "BOOTS\n",
       "WANTED\n",
       "TIMELINE last=1\n",
@@ -1420,8 +1413,7 @@ fn carry_out(event: bench.Event) {
   match event {
     :send(sent) => transmit(sent.bytes())
     :upload(build) => {
-      source = build.dictionary()
-      expect send(build.name(), "UPLOAD {source.size}\n{source}") == "OK stored {build.name()}"
+      expect send(build.name(), upload_request(build.dictionary())) == "OK stored {build.name()}"
     }
     :restart(ending) => {
       match ending {
@@ -1626,7 +1618,7 @@ test "watches that begin while a unit and a build machine act each show the text
 test "a listing that's under way doesn't decode the records that dispute its boot" {
   with_server(() => {
     expect upload("aa", ["Old ".repeat(1000)]) == "OK stored aa"
-    transmit(packet(7, 1, 0, [0xaa], List.filled(600, record(1)).flat_map(it => it)))
+    transmit(packet(7, 1, 0, [0xaa], repeated(600, record(1))))
 
     // The server has to wait for this reader, long before the end of the first page.
     _ = write_bytes("slow", "READ\n", 0s)

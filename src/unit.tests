@@ -6,6 +6,8 @@ pub fn record(message: u16, arguments: [u8] = []) -> List<u8> {
   concat([message.le_bytes(), [u8(arguments.size)], arguments])
 }
 
+pub fn repeated(count: Int, bytes: [u8]) -> List<u8> { List.filled(count, copy bytes).join([]) }
+
 // An empty `build` announces nothing.
 pub fn packet(unit: u32, nonce: u64, sequence: u32, build: [u8], records: [u8]) -> List<u8> {
   concat([
