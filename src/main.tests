@@ -1,64 +1,22 @@
 // These tests run the real main on a simulated network, disk and clock.
 import random
 import sim
-import time
 import server/scenarios {
-  power_loss, set_disk_fault, start, write_bytes, write_bytes_until, udp_connect_to, wait,
-  send_sigterm, checkpoint, kill, move_clock,
+  checkpoint, kill, move_clock, power_loss, send_sigterm, set_disk_fault, start, wait, write_bytes,
+  write_bytes_until,
 }
 import ./bench
 import ./firmware
 import ./unit { packet, record, repeated }
+import ./scenes/samples {
+  run_seven_builds, run_three_units, transmit_demo, upload_demo, velocity, velocity_line,
+}
+import ./scenes/steps {
+  ask, listen, news, places, restart, send, time_of, total, transmit, transmit_together, upload,
+  upload_request, watch, with_server, without_times,
+}
 
 with scenarios
-
-fn with_server(scenario: fn()) {
-  scenarios.run(
-    main,
-    settings: ["--collect", "127.0.0.1:5140", "--listen", "127.0.0.1:8090"],
-    () => {
-      udp_connect_to("bench", 5140)
-      scenario()
-    },
-  )
-}
-
-fn restart() {
-  send_sigterm()
-  start([])
-}
-
-// Sends bytes on the named connection, which stays open. Returns the reply, or as much as came.
-fn send(connection: Str, bytes: Str) -> Text {
-  reply = write_bytes_until(connection, bytes, 10s, so_far => is_whole_reply(so_far.bytes()))
-  reply.bytes().utf8_lossy().trim_end()
-}
-
-fn is_whole_reply(bytes: [u8]) -> Bool {
-  bytes.ends_with("\n")
-    and bytes.split('\n').any(line => line.starts_with("OK") or line.starts_with("ERR"))
-}
-
-fn upload_request(source: Str) -> Text { "UPLOAD {source.size}\n{source}" }
-
-fn upload(build: Str, texts: [Str], connection: Str = "builder") -> Text {
-  send(connection, upload_request(unit.dictionary(build, texts)))
-}
-
-// Sends a datagram, and allows time for it to be saved.
-fn transmit(bytes: [u8]) { expect write_bytes("bench", bytes, 200ms).bytes().is_empty() }
-
-// Returns the reply's lines, without the time that they begin with.
-fn ask(request: Str, connection: Str = "engineer") -> List<Text> {
-  without_times(send(connection, "{request}\n"))
-}
-
-fn without_times(reply: Str) -> List<Text> {
-  reply.lines().map(line => match line.cut(' ') {
-    (first, some(rest)) if time.parse(first) is not none => copy rest
-    else => copy line
-  })
-}
 
 // ## Uploads
 
@@ -330,17 +288,6 @@ test "each boot is read with its own build, when a listing has to put dictionari
   })
 }
 
-// Returns "boot/seq" for each record that's listed.
-fn places(request: Str) -> Text {
-  found = ask(request).filter_map(line => match line.words().list() {
-    [_, boot, sequence, _, ..] =>
-      "{try boot.strip_prefix("boot=")}/{try sequence.strip_prefix("seq=")}"
-    else => none
-  })
-
-  found.join(" ")
-}
-
 test "selectors narrow a listing" {
   with_server(() => {
     transmit(packet(7, 1, 0, [0xaa], record(1) + record(2)))
@@ -361,9 +308,6 @@ test "selectors narrow a listing" {
     expect ask("READ unit") == ["ERR request unit needs a value"]
   })
 }
-
-// The time that's listed for the first record that the request finds.
-fn time_of(request: Str) -> Text { copy send("engineer", "{request}\n").cut(' ').0 }
 
 test "a span has its first moment and not its last, and plays no part in a refusal" {
   with_server(() => {
@@ -480,23 +424,6 @@ test "a float is found by a number with a fraction" {
 }
 
 // ## Filters that fit no message
-
-fn transmit_demo(nonce: u64 = 1) {
-  records = [
-    record(1, "WVWZZZ1KZ6W000001"),
-    record(2, [4, 0, 0xff, 3]),
-    record(2, [112, 0, 1, 4]),
-    record(3, [3, 0x7e, 0x0e, 0x72, 0x0e, 0x6d, 0x10, 0, 0, 0xac, 0x41]),
-    record(2, [88, 0]),
-  ]
-  transmit(packet(7, nonce, 0, [0xa1, 0xb2, 0xc3, 0xd4], records.join([])))
-}
-
-const demo_dictionary: [u8] = embed "../demo/dictionary.json"
-
-fn upload_demo() {
-  expect send("builder", upload_request(demo_dictionary.utf8_lossy())) == "OK stored a1b2c3d4"
-}
 
 const speeding: List<Text> = [
   "unit=7 boot=1 seq=2 message=2 ok: 112 km/h in drive, lamps fog",
@@ -646,17 +573,6 @@ test "records with one listed time are in READ's order, however many there are" 
 }
 
 // ## Watches
-
-// Sends bytes on a watch's connection, and returns all that comes within a second.
-fn listen(connection: Str, bytes: Str = "") -> Text {
-  write_bytes_until(connection, bytes, 1s, _ => false).bytes().utf8_lossy()
-}
-
-fn news(connection: Str) -> List<Text> { without_times(listen(connection)) }
-
-fn watch(connection: Str, words: Str = "") -> List<Text> {
-  without_times(listen(connection, "WATCH {words}\n"))
-}
 
 fn unannounced(unit: Int, boot: Int, sequence: Int) -> Text {
   "unit={unit} boot={boot} seq={sequence} message=1 unannounced: <>"
@@ -1069,27 +985,6 @@ test "a wrong show= is refused, and the connection stays open" {
 
 // ## A morning on the benches
 
-fn velocity(number: u32, sequence: u32, value: u16) -> List<u8> {
-  packet(number, 1, sequence, [0xb2], record(1, concat([value.le_bytes(), List.filled(8, u8(0))])))
-}
-
-fn velocity_line(number: Int, sequence: Int, value: Int) -> Text {
-  "unit={number} boot={number - 6} seq={sequence} message=1 ok: {value} km/h, trim [0, 0]"
-}
-
-// Units 7, 8 and 9 are boots 1, 2 and 3. Returns the listed time of unit 8's second record.
-fn run_three_units() -> Text {
-  transmit_demo()
-  upload_demo()
-  transmit(velocity(8, 0, 130))
-  expect upload("b2", [`{velocity:u16} km/h, trim {trim:f32[2]}`]) == "OK stored b2"
-  for bytes in [velocity(9, 1, 60), velocity(8, 1, 140), velocity(9, 0, 150), velocity(9, 1, 60)] {
-    transmit(bytes)
-  }
-
-  time_of("READ unit=8 from=1")
-}
-
 test "an engineer lists three units in time order, before and after a restart" {
   with_server(() => {
     moment = run_three_units()
@@ -1199,12 +1094,6 @@ fn overwrite(path: Str, bytes: [u8]) {
   scenarios.main_host().edit_disk(disk => { disk.files[path] = copy bytes })
 }
 
-// They all arrive before the server can save one.
-fn transmit_together(datagrams: [List<u8>]) {
-  _ = tasks.map(datagrams, bytes => write_bytes("bench", bytes, 0s))
-  wait(1s)
-}
-
 test "a flipped bit costs only the datagrams that meet it, even after a restart" {
   with_server(() => {
     sim.allow_panics(1000)  // That's how the store ends a bad read. The server itself mustn't.
@@ -1260,11 +1149,6 @@ test "records that meet only a slow or failing write still wait, however long it
     expect ask("STATUS") == ["OK datagrams=3 unreadable=0 unsaved=0 dropped=0"]
     expect ask("BOOTS") == ["unit=7 boot=1 build=unannounced records=3 lost=0", "OK 1"]
   })
-}
-
-// Adds up the numbers that the reply's lines give for this name.
-fn total(lines: [Text], name: Str) -> Int {
-  lines.sum(line => line.words().list().sum(word => word.strip_prefix("{name}=")?.to_int() else 0))
 }
 
 // Each has one record of its own, for an old boot or a new one. It's torn, so that it has to be
@@ -1705,13 +1589,6 @@ test "a number may be spelled in many ways, but one that's too large can't be pu
     expect ask("READ show=text WHERE n = 1e400") == ["OK 0 undecoded=0"]
     expect ask("READ show=text WHERE n < 1e400") == ["ERR request < needs a number"]
   })
-}
-
-// Unit K runs build 0K, and logs K and later 10 + K. Build 07 has no dictionary.
-fn run_seven_builds() {
-  for k in 1..=6 { expect upload("0{k}", ["b{k} \{v:u8}"]) == "OK stored 0{k}" }
-  for k in 1..=7 { transmit(packet(u32(k), 1, 0, [u8(k)], record(1, [u8(k)]))) }
-  for k in 1..=7 { transmit(packet(u32(k), 1, 1, [], record(1, [u8(10 + k)]))) }
 }
 
 test "every request filters seven builds that ran side by side, one with a late dictionary" {
