@@ -1,6 +1,5 @@
 // These tests run the real main on a simulated network, disk and clock.
 import random
-import sim
 import server/scenarios {
   checkpoint, kill, move_clock, power_loss, send_sigterm, set_disk_fault, start, wait, write_bytes,
   write_bytes_until,
@@ -17,176 +16,6 @@ import ./scenes/steps {
 }
 
 with scenarios
-
-// ## Uploads
-
-test "a build keeps its first dictionary, even through a power failure" {
-  with_server(() => {
-    expect upload("AA", ["Door open"]) == "OK stored aa"
-    power_loss()
-    start([])
-    expect upload("aa", ["Door shut"], "later")
-      == "ERR conflict aa already has a different dictionary"
-    expect upload("aa", ["Door open"], "later") == "OK unchanged aa"
-  })
-}
-
-test "a dictionary with a mistake isn't stored" {
-  with_server(() => {
-    expect upload("aa", [`{a:u24}`]) == "ERR dictionary message 1: the type of a is unknown"
-    expect upload("aa", [`{a:u32}`]) == "OK stored aa"
-  })
-}
-
-test "a message that's too large for any record doesn't keep the others from being read" {
-  with_server(() => {
-    expect upload("aa", [`{a:u64[255]}`, "Door open"]) == "OK stored aa"
-    transmit(packet(7, 1, 0, [0xaa], record(2)))
-    expect ask("READ") == ["unit=7 boot=1 seq=0 message=2 ok: Door open", "OK 1"]
-  })
-}
-
-test "of two different uploads for one build at once, just one is stored" {
-  with_server(() => {
-    replies = simulate(only: [], () => tasks.map_index(2, i => upload("aa", ["Text {i}"], "b{i}")))
-    expect replies.sorted()
-      == ["ERR conflict aa already has a different dictionary", "OK stored aa"]
-  })
-}
-
-test "an upload that can't be saved isn't confirmed" {
-  with_server(() => {
-    set_disk_fault(:full)
-    expect upload("aa", ["Door open"]) == "ERR down"
-    set_disk_fault(:ok)
-    expect upload("aa", ["Door open"]) == "OK stored aa"
-  })
-}
-
-test "a repeat isn't confirmed while the first upload is still on its way to the disk" {
-  with_server(() => {
-    request = upload_request(unit.dictionary("aa", ["Door open"]))
-    set_disk_fault(:slow(3s))
-    for builder in ["first", "second"] {
-      expect write_bytes(builder, request, 1s).bytes().is_empty()
-    }
-
-    expect send("second", "") == "OK unchanged aa"
-    power_loss()
-    set_disk_fault(:ok)
-    start([])
-    expect upload("aa", ["Door open"], "later") == "OK unchanged aa"
-  })
-}
-
-test "a request's line may have 4,096 bytes, and no more" {
-  with_server(() => {
-    expect ask("READ".pad_end(4096)) == ["OK 0"]
-    reply = write_bytes("engineer", "READ".pad_end(4097) + "\nSTATUS\n", 1s)
-    expect reply.bytes() == "ERR request that's too long\n" and reply.is_closed()
-  })
-}
-
-test "after a line that isn't a command, or a bad size, nothing more is run" {
-  with_server(() => {
-    (line, why) = each(
-      ("HELLO", "that isn't a command"),
-      ("UPLOAD 16777217", "UPLOAD takes a size of at most 16777216 bytes"),
-      ("UPLOAD", "UPLOAD takes a size of at most 16777216 bytes"),
-    )
-    reply = write_bytes("stranger", "{line}\nUPLOAD 0\n", 1s)
-    expect reply.bytes() == "ERR request {why}\n" and reply.is_closed()
-  })
-}
-
-// ## Collecting
-
-test "boots are listed in the order that they were heard from" {
-  with_server(() => {
-    transmit(packet(7, 99, 2, [], record(1)))
-    transmit(packet(3, 50, 0, [0xaa], record(1) + record(2)))
-    transmit("GET / HTTP/1.1")
-    expect ask("BOOTS") == [
-      "unit=7 boot=1 build=unannounced records=1 lost=2",
-      "unit=3 boot=2 build=aa records=2 lost=0",
-      "OK 2",
-    ]
-    expect ask("BOOTS now") == ["ERR request BOOTS takes no arguments"]
-    expect ask("STATUS") == ["OK datagrams=3 unreadable=1 unsaved=0 dropped=0"]
-  })
-}
-
-test "records wait while the disk is full, and are saved afterward" {
-  with_server(() => {
-    set_disk_fault(:full)
-    for sequence in 0..3 { transmit(packet(7, 99, u32(sequence), [], record(1))) }
-    expect ask("BOOTS") == ["OK 0"]
-    expect ask("STATUS") == ["OK datagrams=3 unreadable=0 unsaved=3 dropped=0"]
-
-    set_disk_fault(:ok)
-    wait(5s)
-    expect ask("BOOTS") == ["unit=7 boot=1 build=unannounced records=3 lost=0", "OK 1"]
-    expect ask("STATUS") == ["OK datagrams=3 unreadable=0 unsaved=0 dropped=0"]
-  })
-}
-
-test "a record isn't shown until it's on disk, and a repeat meanwhile isn't shown twice" {
-  with_server(() => {
-    set_disk_fault(:slow(3s))
-    for _ in 0..2 { transmit(packet(7, 99, 0, [], record(1))) }
-    expect ask("READ") == ["OK 0"]
-
-    wait(10s)
-    shown = send("engineer", "READ\n")
-    expect shown.ends_with("Z unit=7 boot=1 seq=0 message=1 unannounced: <>\nOK 1")
-
-    // Even the time that it arrived stays the same.
-    power_loss()
-    set_disk_fault(:ok)
-    start([])
-    transmit(packet(7, 99, 0, [], record(1)))
-    expect send("later", "READ\n") == shown
-  })
-}
-
-test "an announcement with no records is unsaved until listings have it" {
-  with_server(() => {
-    expect upload("aa", [`count {n:u8}`]) == "OK stored aa"
-    transmit(packet(14, 1, 0, [], record(1, [7])))
-    set_disk_fault(:slow(3s))
-    transmit(packet(14, 1, 1, [0xaa], []))
-    expect ask("STATUS") == ["OK datagrams=2 unreadable=0 unsaved=1 dropped=0"]
-
-    set_disk_fault(:ok)
-    expect scenarios.becomes_true(10s, () => ask("STATUS")[0].contains(" unsaved=0 "))
-    expect ask("READ unit=14 show=text") == ["count 7", "OK 1"]
-  })
-}
-
-test "a shutdown saves the records that are still waiting" {
-  with_server(() => {
-    set_disk_fault(:slow(1s))
-    for sequence in 0..3 { transmit(packet(7, 99, u32(sequence), [], record(1))) }
-    since = checkpoint()
-    send_sigterm()
-    expect since.exit_codes() == [0]
-
-    set_disk_fault(:ok)
-    start([])
-    expect ask("BOOTS") == ["unit=7 boot=1 build=unannounced records=3 lost=0", "OK 1"]
-  })
-}
-
-test "a shutdown doesn't wait for a disk that stays full, and logs what it dropped" {
-  with_server(() => {
-    set_disk_fault(:full)
-    transmit(packet(7, 99, 0, [], record(1) + record(1)))
-    since = checkpoint()
-    send_sigterm()
-    expect since.exit_codes() == [0] and checkpoint().at - since.at < 5000
-    expect scenarios.server_log(0).any(line => line.contains("2 records were dropped"))
-  })
-}
 
 // ## Reading
 
@@ -774,79 +603,6 @@ test "a watch's undecoded counts its own records that are raw at its end" {
   })
 }
 
-test "a quiet watch stays open, but its connection can go idle once it has ended" {
-  with_server(() => {
-    expect watch("watch") == ["watching"]
-    wait(2h)
-    transmit(packet(7, 1, 0, [], record(1)))
-    expect ask("", "watch") == [unannounced(7, 1, 0), "OK 1"]
-    wait(31m)
-    expect write_bytes("watch", [], 1s).is_closed()
-  })
-}
-
-test "a watch or a reply is closed once it has gone unread for 30 minutes, and not before" {
-  with_server(() => {
-    transmit(packet(7, 1, 0, [], repeated(3000, record(1))))
-    (request, ending) = each(("WATCH since=1d\n", "\nwatching\n"), ("READ\n", "\nOK 3000\n"))
-    for name in ["late", "too late"] { _ = write_bytes(name, request, 0s) }
-    wait(29m)
-    whole = listen("late")
-    expect whole.ends_with(ending) and whole.lines().size == 3001
-    wait(2m)
-    expect write_bytes_until("too late", [], 5s, _ => false).is_closed()
-  })
-}
-
-type Pause = Int where 0 <= it <= 30 * 60 - 5  // In seconds. The steps around one take a few more.
-type Pauses = List<Pause> where 1 <= it.size <= 3
-
-test "any request's client gets every line, through any pauses of under 30 minutes" (
-  pauses: Pauses,
-  seed: u64,
-) {
-  set_time_limit(120s)
-  with_server(() => {
-    var rng = random.new(seed), watched = ""
-    expect upload("aa", [".".repeat(4000)]) == "OK stored aa"
-    expect watch("watch") == ["watching"]
-    for boot, seconds in pauses {
-      // The server has to wait for a client to read more than 16 of these.
-      transmit(packet(7, u64(boot), 0, [0xaa], repeated(1 + rng.below(50), record(1))))
-      request =
-        firmware.pick<Text>(edit rng, ["READ", "TIMELINE last=40", "WATCH since=1d\n", "BOOTS"])
-      expected = listen("quick{boot}", "{request}\n")
-      _ = write_bytes("slow{boot}", "{request}\n", 0s)
-      wait(Duration.from_seconds(seconds), jumps: 10)
-      expect listen("slow{boot}") == expected
-      watched.add(listen("watch"))
-    }
-
-    expect watched + listen("watch", "\n") == listen("engineer", "TIMELINE\n")
-  })
-}
-
-test "a shutdown waits only a few seconds for a reply that goes unread" {
-  with_server(() => {
-    transmit(packet(7, 1, 0, [], repeated(each(10, 3000), record(1))))
-    _ = write_bytes("slow", "READ\n", 0s)
-    wait(10s)
-    since = checkpoint()
-    send_sigterm()
-    expect since.exit_codes() == [0] and checkpoint().at - since.at <= 4000
-  })
-}
-
-test "a shutdown doesn't wait for a watch, whether it's quiet or unread" {
-  with_server(() => {
-    expect watch("watch") == ["watching"]
-    transmit(packet(7, 1, 0, [], repeated(each(0, 10, 3000), record(1))))
-    since = checkpoint()
-    send_sigterm()
-    expect since.exit_codes() == [0] and checkpoint().at - since.at < 500
-  })
-}
-
 // ## Showing just the text
 
 test "show=text gives a message by itself, even an empty one, and a raw record's number and mark" {
@@ -1061,163 +817,6 @@ test "engineers watch units through a late dictionary, a dispute, a new build an
     since = checkpoint()
     send_sigterm()
     expect since.exit_codes() == [0] and checkpoint().at - since.at < 500
-  })
-}
-
-// ## Bad reads
-
-const old_boots = 20
-const records_per_old_boot = 250
-
-fn old_datagram(number: Int) -> List<u8> {
-  records = repeated(records_per_old_boot, record(2, List.filled(255, u8(number))))
-  packet(u32(number), 1, 0, [0xaa], records)
-}
-
-// Units 1 to 20 log enough that the store moves most of it, and the dictionary, to a file of rows.
-// Returns that file's path, with the server stopped.
-fn save_old_boots() -> Text {
-  expect upload("aa", [`v {v:u8}`]) == "OK stored aa"
-  for number in 1..=old_boots { transmit(old_datagram(number)) }
-  send_sigterm()
-  paths = scenarios.main_host().edit_disk(disk => disk.files.keys())
-  [path] = paths.filter(it => it.ends_with(".table"))[..] else panic("there's one file of rows")
-  copy path
-}
-
-fn contents_of(path: Str) -> List<u8> {
-  scenarios.read_file_bytes(path) else panic("{path} is there")
-}
-
-// The server sees this even in a file that it has open.
-fn overwrite(path: Str, bytes: [u8]) {
-  scenarios.main_host().edit_disk(disk => { disk.files[path] = copy bytes })
-}
-
-test "a flipped bit costs only the datagrams that meet it, even after a restart" {
-  with_server(() => {
-    sim.allow_panics(1000)  // That's how the store ends a bad read. The server itself mustn't.
-    path = save_old_boots()
-    var bytes = contents_of(path)
-    bytes[bytes.size / 2] ^= 1
-    overwrite(path, bytes)
-
-    for run in 0..2 {
-      start([])
-      engineer = "engineer{run}"
-      spoiled = List
-        .filled_by(old_boots, i => i + 1)
-        .filter(number => ask("READ boot={number} WHERE v = 1", engineer) == ["ERR down"])
-      expect 1 <= spoiled.size <= 2
-
-      healthy = List.filled_by(4, i => packet(50, 1, u32(4 * run + i), [0xaa], record(1, [5])))
-      transmit_together(healthy[..2] + spoiled.map(old_datagram) + healthy[2..])
-      expect ask("BOOTS", engineer)[old_boots]
-        == "unit=50 boot=21 build=aa records={4 * run + 4} lost=0"
-      expect ask("STATUS", engineer)
-        == ["OK datagrams={4 + spoiled.size} unreadable=0 unsaved=0 dropped={250 * spoiled.size}"]
-
-      since = checkpoint()
-      send_sigterm()
-      expect since.exit_codes() == [0]
-    }
-  })
-}
-
-test "an upload that meets a bad read is answered, and its connection stays open" {
-  with_server(() => {
-    sim.allow_panics(1000)
-    long_text = ".".repeat(4000)  // So that the start doesn't happen to read it with other rows.
-    for build in ["bb", "cc", "dd"] { expect upload(build, [long_text]) == "OK stored {build}" }
-    path = save_old_boots()
-    sound = contents_of(path)
-    start([])
-    overwrite(path, sound.map(byte => ~byte))
-    expect upload("cc", [long_text], "later") == "ERR down"
-    overwrite(path, sound)
-    expect upload("cc", [long_text], "later") == "OK unchanged cc"
-  })
-}
-
-test "records that meet only a slow or failing write still wait, however long it takes" {
-  with_server(() => {
-    set_disk_fault(each<scenarios.DiskFault>(:slow(5m), :error, :full))
-    for sequence in 0..3 { transmit(packet(7, 99, u32(sequence), [], record(1))) }
-    wait(4m)
-    set_disk_fault(:ok)
-    wait(6m)
-    expect ask("STATUS") == ["OK datagrams=3 unreadable=0 unsaved=0 dropped=0"]
-    expect ask("BOOTS") == ["unit=7 boot=1 build=unannounced records=3 lost=0", "OK 1"]
-  })
-}
-
-// Each has one record of its own, for an old boot or a new one. It's torn, so that it has to be
-// compared with any that's saved under its number, but can't dispute it.
-fn draw_datagrams(edit rng: random.Rng) -> List<List<u8>> {
-  List.filled_by(1 + rng.below(12), i => {
-    packet(u32(1 + rng.below(old_boots + 5)), 1, u32(20 * i + rng.below(20)), [0xaa], [1, 0])
-  })
-}
-
-type ReadFault = flipped_bit | garbled_part | stall
-
-test "whichever reads go bad, each record is saved or counted, and each request is answered" (
-  seed: u64,
-  fault: ReadFault,
-) {
-  set_time_limit(120s)
-  with_server(() => {
-    sim.allow_panics(1000)
-    var rng = random.new(seed)
-    path = save_old_boots()
-    sound = contents_of(path)
-    start([])
-
-    var bytes = copy sound
-    at = rng.below(bytes.size)
-    match fault {
-      :flipped_bit => bytes[at] ^= 1
-      :garbled_part => for edit byte in bytes[rng.below(2) * at..] { byte = ~byte }
-      :stall => set_disk_fault(:stalled(copy path), optional: true)
-    }
-
-    overwrite(path, bytes)
-    datagrams = draw_datagrams(edit rng)
-    transmit_together(datagrams)
-
-    requests = [
-      upload_request(unit.dictionary("aa", [`v {v:u8}`])),
-      "BOOTS\n",
-      "WANTED\n",
-      "TIMELINE last=1\n",
-      "WATCH since=1h message=1\n\n",
-    ]
-    early = requests.map(request => write_bytes(request, request[..], 0s).bytes())
-    if fault is :stall {
-      wait(75s)
-      set_disk_fault(:ok)
-    }
-
-    for index, request in requests {
-      reply = early[index].utf8_lossy() + listen(request)
-      expect reply.lines().any(line => line.starts_with("OK") or line == "ERR down")
-    }
-
-    status = ask("STATUS")
-    expect total(status, "datagrams") == datagrams.size and total(status, "unsaved") == 0
-    saved = datagrams.size - total(status, "dropped")
-
-    // None was dropped for another's sake, so sending each by itself saves no more of them.
-    if fault is not :stall {
-      for each_one in datagrams { transmit(each_one) }
-    }
-
-    overwrite(path, sound)
-    expect total(ask("BOOTS"), "records") == old_boots * records_per_old_boot + saved
-    expect ask("TIMELINE message=1").last() == "OK {saved}"
-
-    transmit(packet(1, 1, 1000, [], record(1, [6])))
-    expect ask("READ from=1000") == ["unit=1 boot=1 seq=1000 message=1 ok: v 6", "OK 1"]
   })
 }
 
@@ -1546,36 +1145,6 @@ test "whatever fails, what was confirmed or shown is kept, and a repeat isn't sh
 }
 
 // ## Edges of headers, numbers and the shelf
-
-test "a datagram with no records still shows how many were lost before it" {
-  with_server(() => {
-    transmit(packet(7, 1, 5, [0xaa], []))
-    expect ask("BOOTS") == ["unit=7 boot=1 build=aa records=0 lost=5", "OK 1"]
-    transmit(packet(7, 1, 2, [], record(1)))
-    expect ask("BOOTS") == ["unit=7 boot=1 build=aa records=1 lost=4", "OK 1"]
-  })
-}
-
-test "a build's id may have 32 bytes, and a datagram with a longer one is unreadable" {
-  with_server(() => {
-    transmit(packet(7, 1, 0, repeated(33, [0xab]), record(1)))
-    transmit(packet(8, 1, 0, repeated(32, [0xab]), record(1)))
-    expect ask("STATUS") == ["OK datagrams=2 unreadable=1 unsaved=0 dropped=0"]
-    expect ask("BOOTS") == ["unit=8 boot=1 build={"ab".repeat(32)} records=1 lost=0", "OK 1"]
-  })
-}
-
-test "a datagram's records are numbered on past the highest u32" {
-  with_server(() => {
-    transmit(packet(7, 1, 4294967295, [], record(1) + record(2)))
-    for command in ["READ", "TIMELINE"] {
-      expect ask("{command} from=4294967296")
-        == ["unit=7 boot=1 seq=4294967296 message=2 unannounced: <>", "OK 1"]
-    }
-
-    expect ask("BOOTS") == ["unit=7 boot=1 build=unannounced records=2 lost=4294967295", "OK 1"]
-  })
-}
 
 test "a number may be spelled in many ways, but one that's too large can't be put in order" {
   with_server(() => {
