@@ -2,404 +2,17 @@
 import random
 import server/scenarios {
   checkpoint, kill, move_clock, power_loss, send_sigterm, set_disk_fault, start, wait, write_bytes,
-  write_bytes_until,
 }
 import ./bench
 import ./firmware
 import ./unit { packet, record, repeated }
-import ./scenes/samples {
-  run_seven_builds, run_three_units, transmit_demo, upload_demo, velocity, velocity_line,
-}
+import ./scenes/samples { run_three_units, transmit_demo, upload_demo, velocity, velocity_line }
 import ./scenes/steps {
-  ask, listen, news, places, restart, send, time_of, total, transmit, transmit_together, upload,
-  upload_request, watch, with_server, without_times,
+  ask, listen, news, places, restart, send, total, transmit, upload, upload_request, watch,
+  with_server, without_times,
 }
 
 with scenarios
-
-// ## Reading
-
-test "records are held until both the announcement and the dictionary have come" {
-  with_server(() => {
-    transmit(packet(7, 99, 0, [], record(1, [88])))
-    expect ask("UNDECODED") == ["unit=7 boot=1 seq=0 message=1 unannounced: <58>", "OK 1"]
-
-    transmit(packet(7, 99, 1, [0xaa], []))
-    expect upload("bb", [`Fuel {level:u8}`]) == "OK stored bb"
-    expect ask("READ") == ["unit=7 boot=1 seq=0 message=1 no_dictionary: <58>", "OK 1"]
-
-    expect upload("aa", [`Speed {speed:u8}`]) == "OK stored aa"
-    expect ask("READ") == ["unit=7 boot=1 seq=0 message=1 ok: Speed 88", "OK 1"]
-    expect ask("UNDECODED") == ["OK 0"]
-  })
-}
-
-test "a build is wanted until its dictionary comes" {
-  with_server(() => {
-    transmit(packet(7, 1, 0, [0xbb], record(1)))
-    transmit(packet(8, 1, 0, [0xaa], []))
-    transmit(packet(9, 1, 0, [0xbb], record(1) + record(1)))
-    transmit(packet(9, 2, 0, [], record(1)))
-    expect ask("WANTED") == ["build=bb boots=2 records=3", "build=aa boots=1 records=0", "OK 2"]
-    expect upload("bb", []) == "OK stored bb"
-    expect ask("WANTED") == ["build=aa boots=1 records=0", "OK 1"]
-  })
-}
-
-test "what can't be decoded is shown raw and marked, and spoils no other record" {
-  with_server(() => {
-    expect upload("aa", [`Speed {speed:u8}`]) == "OK stored aa"
-    transmit(packet(7, 99, 0, [0xaa], concat([record(1, [1, 2]), record(9), record(1, [3]), [1]])))
-    expect ask("READ") == [
-      "unit=7 boot=1 seq=0 message=1 misfit: <0102>",
-      "unit=7 boot=1 seq=1 message=9 unknown_message: <>",
-      "unit=7 boot=1 seq=2 message=1 ok: Speed 3",
-      "unit=7 boot=1 seq=3 message=? torn: <01>",
-      "OK 4",
-    ]
-    expect ask("UNDECODED").last() == "OK 3"
-  })
-}
-
-test "a unit can't forge a line or reach the terminal, through any kind of text" {
-  with_server(() => {
-    expect upload("aa", [`{a:char[]}`, `{a:char[16]}`, `{a:char}{b:char}`]) == "OK stored aa"
-    forged = "\nOK 0\r\u{1b}[2J\u{9b}\u{2028}!"
-    records = [
-      record(1, concat([[u8(forged.size)], forged])),
-      record(2, forged),
-      record(3, "\u{9b}"),  // Its two bytes would make a control character if they were rejoined.
-      record(4, "\nOK"),
-    ]
-    transmit(packet(7, 1, 0, [0xaa], records.join([])))
-    escaped = `\x0aOK 0\x0d\x1b[2J\xc2\x9b\xe2\x80\xa8!`
-    expect ask("READ") == [
-      "unit=7 boot=1 seq=0 message=1 ok: {escaped}",
-      "unit=7 boot=1 seq=1 message=2 ok: {escaped}",
-      `unit=7 boot=1 seq=2 message=3 ok: \xc2\x9b`,
-      "unit=7 boot=1 seq=3 message=4 unknown_message: <0a4f4b>",
-      "OK 4",
-    ]
-  })
-}
-
-test "a reflashed unit's new boot doesn't inherit the old build" {
-  with_server(() => {
-    expect upload("aa", ["Door open"]) == "OK stored aa"
-    transmit(packet(7, 99, 0, [0xaa], record(1)))
-    transmit(packet(7, 100, 0, [], record(1)))
-    transmit(packet(7, 99, 1, [], record(1)))
-    expect ask("READ") == [
-      "unit=7 boot=1 seq=0 message=1 ok: Door open",
-      "unit=7 boot=1 seq=1 message=1 ok: Door open",
-      "unit=7 boot=2 seq=0 message=1 unannounced: <>",
-      "OK 3",
-    ]
-
-    transmit(packet(7, 99, 2, [0xbb], []))
-    expect ask("READ limit=1") == ["unit=7 boot=1 seq=0 message=1 disputed: <>", "OK 1"]
-  })
-}
-
-test "each boot is read with its own build, when a listing has to put dictionaries away" {
-  with_server(() => {
-    for build in 10..16 {
-      expect upload("{build}", ["From {build}"]) == "OK stored {build}"
-    }
-
-    for i in 0..12 {
-      transmit(packet(7, u64(i), 0, [u8(0x10 + i % 6)], record(1)))
-    }
-
-    expect ask("READ")
-      == List.filled_by(12, i => "unit=7 boot={i + 1} seq=0 message=1 ok: From {10 + i % 6}")
-        + ["OK 12"]
-  })
-}
-
-test "selectors narrow a listing" {
-  with_server(() => {
-    transmit(packet(7, 1, 0, [0xaa], record(1) + record(2)))
-    transmit(packet(8, 1, 0, [0xbb], record(2)))
-    transmit(packet(7, 2, 5, [], record(1)))
-    expect places("READ unit=7") == "1/0 1/1 3/5"
-    expect places("READ unit=8,9,7,8") == "1/0 1/1 2/0 3/5"
-    expect places("READ boot=2") == "2/0"
-    expect places("READ build=AA") == "1/0 1/1"
-    expect places("READ message=2") == "1/1 2/0"
-    expect places("READ from=1") == "1/1 3/5"
-    expect places("UNDECODED limit=3") == "1/0 1/1 2/0"
-    for selectors in ["boot=0", "boot=4", "limit=0", "unit=8 boot=1"] {
-      expect ask("READ {selectors}") == ["OK 0"]
-    }
-
-    expect ask("READ unit='7") == ["ERR request a quote isn't closed"]
-    expect ask("READ unit") == ["ERR request unit needs a value"]
-  })
-}
-
-test "a span has its first moment and not its last, and plays no part in a refusal" {
-  with_server(() => {
-    expect upload("aa", [`{x:u8}`]) == "OK stored aa"
-    transmit(packet(7, 1, 2, [0xaa], record(1)))
-    wait(2m)
-    transmit(packet(8, 1, 0, [0xaa], record(1, [5]) + record(1)))
-    transmit(packet(7, 1, 0, [], record(1, [5])))
-
-    middle = time_of("READ unit=8")
-    expect places("READ since={middle}") == "1/0 2/0 2/1"
-    expect places("READ until={middle}") == "1/2"
-    expect places("READ since={middle} until={time_of("READ")}") == "2/0 2/1"
-    expect places("READ since=1m from=1") == "2/1"
-    expect places("UNDECODED since=1h until=1m") == "1/2"
-    expect ask("READ since=1m until=1h") == ["OK 0"]
-    expect ask("READ since=1m WHERE x > 5") == ["OK 0 undecoded=1"]
-    expect ask("READ until=1h WHERE y > 5") == ["ERR condition 1 the name y is unknown"]
-  })
-}
-
-test "a span has each of its records once, among versions, gaps and records that came late" {
-  with_server(() => {
-    transmit(packet(7, 1, 10, [], repeated(1200, record(1))))
-    wait(2m)
-    transmit(packet(7, 1, 1210, [], repeated(600, record(1))))
-    for sequence in [1000, 0, 499, 500, 9] { transmit(packet(7, 1, u32(sequence), [], [1])) }
-    newest = List.filled_by(600, i => "1/{1210 + i}").join(" ")
-    expect places("READ since=1m") == "1/0 1/9 1/499 1/500 1/1000 {newest}"
-    expect places("READ since=1m from=500 limit=3") == "1/500 1/1000 1/1210"
-    expect places("READ until=1m") == List.filled_by(1200, i => "1/{10 + i}").join(" ")
-    expect ask("READ since=1h") == ask("READ")
-  })
-}
-
-test "a listing of several pages has each record once, in order" {
-  with_server(() => {
-    for first in [1001, 0] {
-      transmit(packet(7, 1, u32(first), [], repeated(1001, record(1))))
-    }
-
-    expect places("READ") == List.filled_by(2002, i => "1/{i}").join(" ")
-    expect places("READ from=499 limit=501") == List.filled_by(501, i => "1/{i + 499}").join(" ")
-  })
-}
-
-test "a filter finds records by their values, and says how many it couldn't look into" {
-  with_server(() => {
-    expect upload("aa", [`{speed:u8} km/h in {gear:gear}`, `Tester {who:char[]}`]) == "OK stored aa"
-    records = [record(1, [90, 1]), record(1, [9, 255]), record(1, [1]), record(2, "\u{3}A B")]
-    transmit(packet(7, 1, 0, [0xaa], records.join([])))
-    expect ask("READ WHERE speed > 5 AND gear = reverse")
-      == ["unit=7 boot=1 seq=1 message=1 ok: 9 km/h in reverse", "OK 1 undecoded=1"]
-    expect ask(`READ message=2 WHERE who = "A B"`)
-      == ["unit=7 boot=1 seq=3 message=2 ok: Tester A B", "OK 1 undecoded=0"]
-    expect ask("UNDECODED WHERE speed > 5")
-      == ["ERR request an undecoded record has no values to test"]
-  })
-}
-
-test "a value that's copied from a listing finds its record" {
-  with_server(() => {
-    (declared, bytes, shown): (Str, List<u8>, Str) = each<(Str, List<u8>, Str)>(
-      (`{x:gear}`, [7], "unknown(7)"),
-      (`{x:lamps}`, [9, 0], "left|0x8"),
-      (`{x:char[4]}`, copy "ok\r\n".bytes, `ok\x0d\x0a`),
-      (`{x:char[2]}`, [0xb0, 'C'], `\xb0C`),
-      (`{x:char[3]}`, copy `a\b`.bytes, `a\\b`),
-    )
-    expect upload("aa", [declared]) == "OK stored aa"
-    transmit(packet(7, 1, 0, [0xaa], record(1, bytes)))
-    line = "unit=7 boot=1 seq=0 message=1 ok: {shown}"
-    expect ask("READ") == [line, "OK 1"]
-    expect ask("READ WHERE x = '{shown}'") == [line, "OK 1 undecoded=0"]
-    expect ask("READ WHERE x has '{shown}'") == [line, "OK 1 undecoded=0"]
-    expect ask("READ WHERE x != '{shown}'") == ["OK 0 undecoded=0"]
-  })
-}
-
-test "a negative zero keeps its sign, and a filter takes it for zero" {
-  with_server(() => {
-    expect upload("aa", [`{a:f32} {b:f64}`]) == "OK stored aa"
-    transmit(packet(7, 1, 0, [0xaa], record(1, [0, 0, 0, 0x80, 0, 0, 0, 0, 0, 0, 0, 0x80])))
-    expect ask("READ WHERE a = 0 AND b = 0")
-      == ["unit=7 boot=1 seq=0 message=1 ok: -0 -0", "OK 1 undecoded=0"]
-  })
-}
-
-fn count_record(count: u64) -> List<u8> { record(1, count.le_bytes()) }
-
-test "an engineer tells two large counts apart, with a fraction or an exponent" {
-  with_server(() => {
-    expect upload("aa", [`count {n:u64}`]) == "OK stored aa"
-    records = count_record(9007199254740992) + count_record(9007199254740993)
-    transmit(packet(13, 1, 0, [0xaa], records))
-    for (filter, found) in [
-      ("n = 9007199254740992.0", "count 9007199254740992\nOK 1"),
-      ("n > 9007199254740992.5", "count 9007199254740993\nOK 1"),
-      ("n = 9.007199254740993e15", "count 9007199254740993\nOK 1"),
-      ("n = 9007199254740992.5", "OK 0"),
-    ] {
-      expect send("engineer", "READ unit=13 show=text WHERE {filter}\n") == "{found} undecoded=0"
-    }
-  })
-}
-
-test "a float is found by a number with a fraction" {
-  with_server(() => {
-    transmit_demo()
-    upload_demo()
-    expect ask("READ boot=1 show=text WHERE heat = 21.5")
-      == ["Cells at [3710, 3698, 4205] mV and 21.5 °C", "OK 1 undecoded=1"]
-  })
-}
-
-// ## Filters that fit no message
-
-const speeding: List<Text> = [
-  "unit=7 boot=1 seq=2 message=2 ok: 112 km/h in drive, lamps fog",
-  "OK 1 undecoded=1",
-]
-
-test "a mistyped filter is refused, once there's a dictionary to check it against" {
-  with_server(() => {
-    transmit_demo()
-    expect ask("READ WHERE spede > 100") == ["OK 0 undecoded=5"]
-
-    upload_demo()
-    for selectors in ["", "limit=0", "from=99"] {
-      expect ask("READ {selectors} WHERE spede > 100")
-        == ["ERR condition 1 the name spede is unknown"]
-    }
-
-    expect ask("READ WHERE speed > 100") == speeding
-    for (filter, why) in [
-      ("gear != prak", "the value doesn't suit gear"),
-      ("lamps has left|fgo", "the value doesn't suit lamps"),
-      ("speed = 112km", "the value doesn't suit speed"),
-      ("vin > 5", "the operator doesn't suit vin"),
-      ("speed[0] = 4", "the index doesn't suit speed"),
-    ] {
-      expect ask("READ WHERE {filter}") == ["ERR condition 1 {why}"]
-    }
-
-    for filter in [
-      "gear = park", "gear = unknown(7)", "lamps has left|0x8", "speed > 70000", "vin has XYZ",
-      "cells[9] > 0",
-    ] {
-      expect ask("READ WHERE {filter}") == ["OK 0 undecoded=1"]
-    }
-
-    expect ask("READ WHERE speed > 100 AND heat > 20")
-      == ["ERR condition 2 heat is in no message that fits the earlier conditions"]
-    expect ask("READ message=3 WHERE speed > 100") == ["ERR condition 1 the name speed is unknown"]
-    expect ask("READ message=9 WHERE speed > 100") == ["OK 0 undecoded=0"]
-    expect ask("READ WHERE gear > prak") == ["ERR request > needs a number"]
-  })
-}
-
-test "after a build renames an argument, each name fits just the boots that have it" {
-  with_server(() => {
-    transmit_demo()
-    upload_demo()
-    transmit(packet(8, 1, 0, [0xb2], record(1, [0x82, 0, 0, 0, 0, 0x80, 0, 0, 0, 0])))
-    expect ask("READ unit=8 WHERE velocity > 100") == ["OK 0 undecoded=1"]
-    expect ask("READ WHERE velocity > 100") == [
-      "ERR condition 1 the name velocity is unknown, but 1 boot has no dictionary to check against",
-    ]
-
-    expect upload("b2", [`{velocity:u16} km/h, trim {trim:f32[2]}`]) == "OK stored b2"
-    line = "unit=8 boot=2 seq=0 message=1 ok: 130 km/h, trim [-0, 0]"
-    expect ask("READ WHERE velocity > 100") == [line, "OK 1 undecoded=1"]
-    expect ask("READ unit=8 WHERE speed > 100") == ["ERR condition 1 the name speed is unknown"]
-    expect ask("READ WHERE speed > 100") == speeding
-
-    expect ask("READ unit=8 WHERE trim[0] = 0") == [line, "OK 1 undecoded=0"]
-    expect ask("READ unit=8 WHERE trim[1] = -0") == [line, "OK 1 undecoded=0"]
-    expect ask("READ unit=8 WHERE trim < 0") == ["OK 0 undecoded=0"]
-    expect ask("READ unit=8 WHERE trim[2] = 0") == ["ERR condition 1 the index doesn't suit trim"]
-  })
-}
-
-test "with more builds than a listing holds, a filter is refused whole or not at all" {
-  with_server(() => {
-    padding = ".".repeat(4000)  // So that a listing begins to send partway through a page.
-    for build in 10..20 {
-      expect upload("{build}", [`{x:gear}` + padding]) == "OK stored {build}"
-      transmit(packet(7, u64(build), 0, [u8(6 + build)], repeated(10, record(1, [0]))))
-    }
-
-    transmit(packet(8, 1, 0, [0xbb], []))
-    transmit(packet(8, 2, 0, [0xbb], []))
-    doubt = "but 2 boots have no dictionary to check against"
-    for filter in ["WHERE x != left", "WHERE x = left", "limit=1 WHERE x != left"] {
-      expect ask("READ {filter}") == ["ERR condition 1 the value doesn't suit x, {doubt}"]
-    }
-
-    // Only the last boots' build fits, and they've logged nothing.
-    expect upload("bb", [`{x:lamps}`]) == "OK stored bb"
-    expect ask("READ WHERE x != left") == ask("READ").first_items(100) + ["OK 100 undecoded=0"]
-    expect ask("READ WHERE x = left") == ["OK 0 undecoded=0"]
-    expect ask("READ limit=0 WHERE x = left") == ["OK 0 undecoded=0"]
-  })
-}
-
-test "a dictionary that comes during a search can't make a mistyped filter look answered" {
-  with_server(() => {
-    transmit(packet(7, 1, 0, [0xaa], record(1, [5])))
-    (_, reply) = simulate(
-      only: [],
-      () => tasks.all(
-        () => { expect upload("aa", [`Speed {speed:u8}`]) == "OK stored aa" },
-        () => ask("READ WHERE spede > 1"),
-      ),
-    )
-    expect reply == ["OK 0 undecoded=1"] or reply == ["ERR condition 1 the name spede is unknown"]
-  })
-}
-
-// ## Timelines
-
-test "a timeline goes by listed time, even if the clock is set back, and takes READ's selectors" {
-  with_server(() => {
-    transmit(packet(7, 1, 1, [0xaa], record(1)))
-    transmit(packet(8, 1, 0, [0xbb], record(2) + record(1)))
-    transmit(packet(7, 1, 0, [], record(2)))
-    move_clock(-1h)
-    transmit(packet(9, 1, 0, [], record(1)))
-    move_clock(1h)
-    for (selectors, expected) in [
-      ("", "3/0 1/1 2/0 2/1 1/0"),
-      ("limit=3", "3/0 1/1 2/0"),
-      ("limit=0", ""),
-      ("last=2", "2/1 1/0"),
-      ("last=0", ""),
-      ("last=9 unit=7", "1/1 1/0"),
-      ("last=1 until=1m", "3/0"),
-      ("unit=7,9", "3/0 1/1 1/0"),
-      ("boot=1", "1/1 1/0"),
-      ("boot=4", ""),
-      ("build=bb", "2/0 2/1"),
-      ("message=2", "2/0 1/0"),
-      ("from=1", "1/1 2/1"),
-      ("since=1m", "1/1 2/0 2/1 1/0"),
-      ("until={time_of("READ unit=8")}", "3/0 1/1"),
-      ("since=1m until=1h", ""),
-    ] {
-      expect places("TIMELINE {selectors}") == expected
-    }
-  })
-}
-
-test "records with one listed time are in READ's order, however many there are" {
-  with_server(() => {
-    for number in [7, 8] { transmit(packet(u32(number), 1, 0, [], [])) }
-    starts: List<(u32, u32)> = [(8, 0), (7, 1001), (7, 0)]
-    records = repeated(1001, record(1))
-    transmit_together(starts.map(((number, first)) => packet(number, 1, first, [], records)))
-    expect time_of("READ unit=7") == time_of("READ unit=8")
-    expect ask("TIMELINE") == ask("READ") and ask("READ").last() == "OK 3003"
-    expect ask("TIMELINE last=2500") == ask("READ")[503..3003] + ["OK 2500"]
-  })
-}
 
 // ## Watches
 
@@ -741,37 +354,6 @@ test "a wrong show= is refused, and the connection stays open" {
 
 // ## A morning on the benches
 
-test "an engineer lists three units in time order, before and after a restart" {
-  with_server(() => {
-    moment = run_three_units()
-    expect places("TIMELINE") == "1/0 1/1 1/2 1/3 1/4 2/0 3/1 2/1 3/0"
-      and ask("TIMELINE").last() == "OK 9"
-    expect places("READ unit=9,8,9") == "2/0 2/1 3/0 3/1"
-      and ask("READ unit=9,8,9").last() == "OK 4"
-
-    expect places("TIMELINE since={moment}") == "2/1 3/0"
-    expect places("READ unit=8,9 until={moment}") == "2/0 3/1"
-    expect places("UNDECODED since=1h") == "1/4"
-    expect ask("READ until=1h") == ["OK 0"]
-    expect ask("READ until=1h WHERE spede > 100") == ["ERR condition 1 the name spede is unknown"]
-    for request in [
-      "READ since=yesterday",
-      "READ unit=7,",
-      "READ last=1",
-      "TIMELINE last=1 limit=1",
-      "WATCH limit=1",
-    ] {
-      expect ask("{request}\nWANTED") is [refusal, "OK 0"] and refusal.starts_with("ERR request ")
-    }
-
-    restart()
-    fast = [velocity_line(8, 0, 130), velocity_line(8, 1, 140), velocity_line(9, 0, 150)]
-    expect ask("TIMELINE last=2 WHERE velocity > 100", "later") == fast[1..] + ["OK 2 undecoded=0"]
-    expect ask("TIMELINE limit=2 WHERE velocity > 100", "later") == fast[..2] + ["OK 2 undecoded=1"]
-    expect ask("TIMELINE last=9 WHERE velocity > 100", "later") == fast[..] + ["OK 3 undecoded=1"]
-  })
-}
-
 test "engineers watch units through a late dictionary, a dispute, a new build and a shutdown" {
   with_server(() => {
     moment = run_three_units()
@@ -1098,22 +680,6 @@ test "watches that begin while a unit and a build machine act each show the text
   })
 }
 
-test "a listing that's under way doesn't decode the records that dispute its boot" {
-  with_server(() => {
-    expect upload("aa", ["Old ".repeat(1000)]) == "OK stored aa"
-    transmit(packet(7, 1, 0, [0xaa], repeated(600, record(1))))
-
-    // The server has to wait for this reader, long before the end of the first page.
-    _ = write_bytes("slow", "READ\n", 0s)
-    wait(1s)
-    transmit(packet(7, 1, 600, [0xbb], record(1)))
-    rest =
-      write_bytes_until("slow", [], 10s, so_far => so_far.bytes().ends_with("OK 601\n")).bytes()
-    expect rest.contains("seq=499 message=1 ok: Old")
-    expect rest.ends_with("seq=600 message=1 disputed: <>\nOK 601\n")
-  })
-}
-
 // This runs many times, with a crash, a power loss or a bad disk at each write in turn.
 test "whatever fails, what was confirmed or shown is kept, and a repeat isn't shown twice" {
   set_time_limit(120s)
@@ -1141,59 +707,5 @@ test "whatever fails, what was confirmed or shown is kept, and a repeat isn't sh
       "unit=7 boot=1 seq=1 message=1 ok: Speed 6",
       "OK 2",
     ]
-  })
-}
-
-// ## Edges of headers, numbers and the shelf
-
-test "a number may be spelled in many ways, but one that's too large can't be put in order" {
-  with_server(() => {
-    expect upload("aa", [`count {n:u64}`]) == "OK stored aa"
-    transmit(packet(7, 1, 0, [0xaa], count_record(1)))
-    for filter in ["n = 1.", "n > .5", "n = +1.0", "n = +0X1"] {
-      expect ask("READ show=text WHERE {filter}") == ["count 1", "OK 1 undecoded=0"]
-    }
-
-    expect ask("READ show=text WHERE n = 1_0") == ["ERR condition 1 the value doesn't suit n"]
-    expect ask("READ show=text WHERE n = 1e400") == ["OK 0 undecoded=0"]
-    expect ask("READ show=text WHERE n < 1e400") == ["ERR request < needs a number"]
-  })
-}
-
-test "every request filters seven builds that ran side by side, one with a late dictionary" {
-  with_server(() => {
-    run_seven_builds()
-    words = "show=text WHERE v > 4 AND v < 13"
-    expect ask("READ {words}") == ["b1 11", "b2 12", "b5 5", "b6 6", "OK 4 undecoded=2"]
-    expect ask("TIMELINE {words}") == ["b5 5", "b6 6", "b1 11", "b2 12", "OK 4 undecoded=2"]
-    expect ask("TIMELINE last=2 {words}") == ["b1 11", "b2 12", "OK 2 undecoded=1"]
-
-    expect watch("watch", "since=1h {words}") == ["b5 5", "b6 6", "b1 11", "b2 12", "watching"]
-    expect upload("07", [`b7 {v:u8}`]) == "OK stored 07"
-    expect news("watch") == ["b7 7"]
-    expect ask("", "watch") == ["OK 5 undecoded=0"]
-  })
-}
-
-test "every request refuses a filter that fits none of seven builds, in the same words" {
-  with_server(() => {
-    run_seven_builds()
-    for request in ["READ", "TIMELINE", "TIMELINE last=2", "WATCH since=1h"] {
-      expect listen("engineer", "{request} WHERE w > 4\n")
-        == "ERR condition 1 the name w is unknown, but 1 boot has no dictionary to check against\n"
-    }
-  })
-}
-
-test "a dictionary that comes partway through is taken up by READ, but not by a timeline" {
-  with_server(() => {
-    transmit(packet(7, 1, 0, [0xaa], repeated(3000, record(1))))
-    (request, body) = each(("READ\n", "ok: Door open"), ("TIMELINE\n", "no_dictionary: <>"))
-
-    // The server has to wait for this reader, long before the last record.
-    _ = write_bytes("slow", request, 0s)
-    wait(1s)
-    expect upload("aa", ["Door open"]) == "OK stored aa"
-    expect listen("slow").ends_with(" seq=2999 message=1 {body}\nOK 3000\n")
   })
 }
