@@ -9,7 +9,7 @@ import random
 import sys
 
 sys.path.insert(0, str(pathlib.Path(__file__).resolve().parent.parent / "test"))
-from peers import Client, Server, record
+from peers import Server, record
 from waiting import draw_day, fill_and_save
 
 
@@ -23,10 +23,9 @@ for megabytes in [32, 48, 64, 96, 127, 128, 256, 512]:
         draw_day(megabytes, random.choice([0, 255, random.randrange(256)]), trouble)
 
 with Server() as server:
-    client = Client()
-    for nonce in range(1500):
-        server.transmit(2, nonce, 0, b"", record(2) * 20_000)
-        client.wait_until_saved(nonce + 1)
+    records = record(2) * 20_000
+    server.transmit_all([(2, nonce, 0, b"", records) for nonce in range(1500)], wait_every=1)
+    server.wait_until_saved()
 
 for megabytes in [128, 127, 64, 32]:
     for argument_size, records in [(255, 253), (255, 128), (255, 8), (0, 21_829)]:

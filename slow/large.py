@@ -22,7 +22,7 @@ def timed(what, limit, work):
 
 
 def check_side_by_side(server, builds, watch_count, rate, total):
-    client = Client()
+    client = server.client
     for build in range(builds):
         assert client.upload(large_dictionary(build, 10_000)).startswith("OK stored")
     watches = [Client() for _ in range(watch_count)]
@@ -51,12 +51,11 @@ def check_side_by_side(server, builds, watch_count, rate, total):
 
 
 def check_many_boots(server):
-    client = Client()
+    client = server.client
     assert client.upload(large_dictionary(0xAA, 60_000)) == "OK stored aa"
-    for nonce in range(1000):
-        for unit in range(100):
-            server.transmit(unit, nonce, 0, b"\xaa", LARGE_RECORD)
-        client.wait_until_saved(100 * (nonce + 1))
+    datagrams = [(unit, nonce, 0, b"\xaa", LARGE_RECORD) for nonce in range(1000) for unit in range(100)]
+    server.transmit_all(datagrams, wait_every=100)
+    server.wait_until_saved()
 
     *lines, last_line = timed("TIMELINE", 3, lambda: client.ask("TIMELINE since=1d"))
     assert last_line == "OK 100000"

@@ -16,8 +16,8 @@ from scale import BUILD, UNITS, WATCHES, fill
 RATE, TOTAL = 10_000, 600_000
 
 with Server() as server:
-    client = Client()
-    datagrams = fill(server, client)
+    client = server.client
+    fill(server, client)
     watches = [Client() for _ in range(WATCHES)]
     reading = selectors.DefaultSelector()
     for watch in watches:
@@ -36,7 +36,7 @@ with Server() as server:
         for key, _ in reading.select(0.001):
             shown[key.fileobj] += key.fileobj.recv(1 << 20).count(b"\n")
 
-    client.wait_until_saved(datagrams + TOTAL)
+    server.wait_until_saved()
     for watch in watches:
         assert watch.ask("") == [f"OK {TOTAL} undecoded=0"]
     print(f"the longest delay was {worst_delay:.2f} s")

@@ -36,12 +36,11 @@ def pause_near_the_end():
 
 
 with Server() as server, ThreadPoolExecutor(3) as pool:
-    client = Client()
+    client = server.client
     dictionary = {"build": BUILD.hex(), "messages": [{"number": 1, "text": "v {v:u8}"}]}
     assert client.upload(dictionary) == "OK stored aa"
-    for count in range(RECORDS // 1000):
-        server.transmit(1, 1, 1000 * count, BUILD, THOUSAND)
-        client.wait_until_saved(count + 1)
+    server.transmit_all([(1, 1, first, BUILD, THOUSAND) for first in range(0, RECORDS, 1000)], wait_every=1)
+    server.wait_until_saved()
 
     paused = pool.submit(pause_near_the_end)
     list(pool.map(read_slowly, [b"WATCH since=1d\n", b"READ\n"], [b"watching\n", b"OK 300000\n"]))

@@ -2,7 +2,7 @@
 """Checks that a listing isn't slow when the benches run several builds side by side."""
 import time
 
-from peers import Client, Server, record
+from peers import Server, record
 
 BUILDS, BOOTS = 6, 1200
 
@@ -14,16 +14,15 @@ def timed(client, request):
 
 
 with Server() as server:
-    client = Client()
+    client = server.client
     for build in range(BUILDS):
         texts = [f"Build {build} has {{a:u8}} and {{b:u8}} in module {n}" for n in range(10_000)]
         messages = [{"number": n, "text": text} for n, text in enumerate(texts)]
         assert client.upload({"build": f"{build:02x}", "messages": messages}).startswith("OK")
 
-    for nonce in range(BOOTS):
-        server.transmit(1, nonce, 0, bytes([nonce % BUILDS]), record(1, b"\1\2"))
-        if nonce % 50 == 49:
-            client.wait_until_saved(nonce + 1)  # so that the socket's buffer can't overflow
+    datagrams = [(1, nonce, 0, bytes([nonce % BUILDS]), record(1, b"\1\2")) for nonce in range(BOOTS)]
+    server.transmit_all(datagrams, wait_every=50)
+    server.wait_until_saved()
 
     apart = sum(timed(client, f"READ build={build:02x}")[1] for build in range(BUILDS))
     expected = [f"Build {n % BUILDS} has 1 and 2 in module 1" for n in range(BOOTS)]

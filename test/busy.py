@@ -56,13 +56,11 @@ def send_bursts(server, client, unit):
 
 
 with Server() as server, ThreadPoolExecutor(2) as pool:
-    client = Client()
+    client = server.client
     assert client.upload({"build": BUILD.hex(), "messages": MESSAGES}) == "OK stored aa"
-    sent = 0
-    for first in range(0, 5000, 250):
-        server.transmit(1, 1, first, BUILD, record(1, struct.pack("<f", 3.7) * 48) * 250)
-        sent += 1
-        client.wait_until_saved(sent)
+    records = record(1, struct.pack("<f", 3.7) * 48) * 250
+    server.transmit_all([(1, 1, first, BUILD, records) for first in range(0, 5000, 250)], wait_every=1)
+    server.wait_until_saved()
 
     for unit, (name, job) in enumerate(JOBS.items(), start=2):
         print("during", name, flush=True)
@@ -75,5 +73,4 @@ with Server() as server, ThreadPoolExecutor(2) as pool:
 
         for worker in workers:
             worker.result()
-        sent += BURSTS * BURST_SIZE
-        client.wait_until_saved(sent)
+        server.wait_until_saved()

@@ -2,7 +2,7 @@
 """Flips one bit among 1,500,000 saved records, and checks that the built server goes on saving."""
 import pathlib
 
-from peers import Client, Server, record
+from peers import Server, record
 
 BUILD, UNITS, NEW_UNIT = b"\xaa", 1500, 5000
 THOUSAND = record(1, b"\1") * 1000
@@ -11,31 +11,26 @@ THOUSAND = record(1, b"\1") * 1000
 def fill():
     """Returns the files of saved records, largest first, with the server stopped."""
     with Server() as server:
-        client = Client()
+        client = server.client
         dictionary = {"build": BUILD.hex(), "messages": [{"number": 1, "text": "v {v:u8}"}]}
         assert client.upload(dictionary) == "OK stored aa"
-        for unit in range(UNITS):
-            server.transmit(unit, 1, 0, BUILD, THOUSAND)
-            if unit % 20 == 19:
-                client.wait_until_saved(unit + 1)  # so that the socket's buffer can't overflow
+        server.transmit_all([(unit, 1, 0, BUILD, THOUSAND) for unit in range(UNITS)], wait_every=20)
+        server.wait_until_saved()
         server.process.terminate()
         assert server.process.wait(30) == 0
     return sorted(pathlib.Path("data/store").glob("*.table"), key=lambda it: -it.stat().st_size)
 
 
 def check_flipped_bit(server, nonce):
-    client = Client()
+    client = server.client
     replies = [client.ask(f"READ boot={unit + 1} WHERE v = 0") for unit in range(UNITS)]
     spoiled = [unit for unit in range(UNITS) if replies[unit] == ["ERR down"]]
     assert 1 <= len(spoiled) <= 2, spoiled
 
-    datagrams = [(NEW_UNIT, nonce, first) for first in range(0, 200_000, 1000)]
-    datagrams[100:100] = [(unit, 1, 0) for unit in spoiled]
-    for count, header in enumerate(datagrams, start=1):
-        server.transmit(*header, BUILD, THOUSAND)
-        if count % 15 == 0:
-            client.wait_until_settled(count)
-    assert 1000 <= client.wait_until_settled(len(datagrams)) <= 1000 * len(spoiled)
+    headers = [(NEW_UNIT, nonce, first) for first in range(0, 200_000, 1000)]
+    headers[100:100] = [(unit, 1, 0) for unit in spoiled]
+    server.transmit_all([(*header, BUILD, THOUSAND) for header in headers], wait_every=15)
+    assert 1000 <= server.wait_until_settled() <= 1000 * len(spoiled)
     assert client.ask("BOOTS")[-2].endswith(" build=aa records=200000 lost=0")
 
 

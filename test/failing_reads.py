@@ -8,7 +8,7 @@ import sys
 import time
 
 from damage import BUILD, NEW_UNIT, THOUSAND, fill
-from peers import Client, Server
+from peers import Server
 
 
 def skip(why):
@@ -32,7 +32,7 @@ if not shutil.which("strace"):
 
 files = fill()
 with Server() as server:
-    client = Client()
+    client = server.client
     with fail_reads(server, files) as strace:
         try:
             assert client.ask("READ boot=700") == ["ERR down"]
@@ -43,8 +43,8 @@ with Server() as server:
         finally:
             strace.terminate()
 
-    dropped = client.wait_until_settled(40)
+    dropped = server.wait_until_settled()
     assert client.count_records() + dropped == 1_540_000
     server.transmit(600, 1, 2000, BUILD, THOUSAND)
-    assert client.wait_until_settled(41) == dropped
+    assert server.wait_until_settled() == dropped
     assert client.ask("READ unit=600 from=2000")[-1] == "OK 1000"

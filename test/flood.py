@@ -37,7 +37,7 @@ def send_burst(server, units=40, pause=0.002):
 def check_under_watch(server, client):
     watch = watch_builds(server, client, 28)
     send_burst(server)
-    client.wait_until_saved(124)
+    server.wait_until_saved()
     assert sum(line.endswith(f" records={RECORDS} lost=0") for line in client.ask("BOOTS")) == 40
     assert watch.ask("") == ["OK 84"]
 
@@ -45,7 +45,7 @@ def check_under_watch(server, client):
 def check_watch_goes_on(server, client):
     watch = watch_builds(server, client, 12)
     send_burst(server)
-    client.wait_until_saved(76)
+    server.wait_until_saved()
     server.transmit(WATCHED_UNIT, 0, 3, b"\0", LARGE_RECORD)
     expect_shown(watch)
     assert watch.ask("") == ["OK 37"]
@@ -58,17 +58,17 @@ def check_full_disk(server, client):
     time.sleep(10)
     assert client.ask("STATUS") == ["OK datagrams=76 unreadable=0 unsaved=840000 dropped=0"]
     server.set_disk_full(False)
-    client.wait_until_saved(76)
+    server.wait_until_saved()
     assert watch.ask("") == ["OK 36"]
 
 
 def check_small_limit(server, client, units, pause):
     send_burst(server, units, pause)
-    _, dropped = client.wait_until_counted(units)
-    assert client.wait_until_settled(units) == dropped
+    dropped = server.wait_until_counted()
+    assert server.wait_until_settled() == dropped
     assert client.count_records() + dropped == units * RECORDS
     server.transmit(units, 1, 0, b"", record(2) * RECORDS)
-    assert client.wait_until_settled(units + 1) == dropped
+    assert server.wait_until_settled() == dropped
     assert client.count_records() + dropped == (units + 1) * RECORDS
 
 

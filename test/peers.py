@@ -2,6 +2,7 @@
 import json
 import os
 import pathlib
+import re
 import resource
 import socket
 import struct
@@ -26,6 +27,8 @@ class Server:
         self.process = subprocess.Popen(command, stdout=subprocess.PIPE, env=self.environment)
         assert self.process.stdout.readline().startswith(b"listening on")
         self.udp = socket.socket(type=socket.SOCK_DGRAM)
+        self.datagrams_sent = 0
+        self.client = Client()
         return self
 
     def __exit__(self, *_):
@@ -35,6 +38,30 @@ class Server:
     def transmit(self, unit, nonce, sequence, build, records):
         header = b"L1" + struct.pack("<IQIB", unit, nonce, sequence, len(build))
         self.udp.sendto(header + build + records, ADDRESS)
+        self.datagrams_sent += 1
+
+    def transmit_all(self, datagrams, wait_every):
+        """Each is a tuple of `transmit`'s arguments. The waits keep the socket from overflowing."""
+        for count, datagram in enumerate(datagrams, start=1):
+            self.transmit(*datagram)
+            if count % wait_every == 0:
+                self.wait_until_settled()
+
+    def wait_until_counted(self, unsaved=r"\d+"):
+        """Waits until STATUS has every datagram. Returns how many records have been dropped."""
+        wanted = rf"OK datagrams={self.datagrams_sent} unreadable=0 unsaved={unsaved} dropped=(\d+)"
+        deadline = time.monotonic() + 30
+        while not (match := re.fullmatch(wanted, status := self.client.ask("STATUS")[0])):
+            assert time.monotonic() < deadline, status
+            time.sleep(0.005)
+        return int(match[1])
+
+    def wait_until_settled(self):
+        """Waits until nothing is unsaved. Returns how many records have been dropped."""
+        return self.wait_until_counted(unsaved=0)
+
+    def wait_until_saved(self):
+        assert self.wait_until_settled() == 0
 
     def backlog(self):
         """Returns the bytes that it has yet to take from its UDP socket."""
@@ -89,26 +116,6 @@ class Client:
     def upload(self, dictionary, pad_to=0):
         source = json.dumps(dictionary).encode().ljust(pad_to)
         return self.ask(f"UPLOAD {len(source)}", source)[0]
-
-    def wait_until_counted(self, datagrams):
-        """Returns how many records are unsaved, and how many have been dropped."""
-        deadline = time.monotonic() + 30
-        while not (status := self.ask("STATUS")[0]).startswith(f"OK datagrams={datagrams} unreadable=0 "):
-            assert time.monotonic() < deadline, status
-            time.sleep(0.005)
-        return tuple(int(word.split("=")[1]) for word in status.split()[3:])
-
-    def wait_until_settled(self, datagrams):
-        """Returns how many records have been dropped."""
-        wanted = f"OK datagrams={datagrams} unreadable=0 unsaved=0 dropped="
-        deadline = time.monotonic() + 30
-        while not (status := self.ask("STATUS")[0]).startswith(wanted):
-            assert time.monotonic() < deadline, status
-            time.sleep(0.005)
-        return int(status.removeprefix(wanted))
-
-    def wait_until_saved(self, datagrams):
-        assert self.wait_until_settled(datagrams) == 0
 
     def count_records(self):
         return sum(int(line.split("records=")[1].split()[0]) for line in self.ask("BOOTS")[:-1])

@@ -23,13 +23,14 @@ def with_arguments(build, total):
 
 
 def check_largest_inputs(server, client):
+    """It needs an empty store."""
     most = MAX_PAYLOAD // 3
     watcher = Client()
     watcher.watch("")
     server.transmit(1, 1, 0, BUILD, b"".join(record(n) for n in range(most)))
-    client.wait_until_saved(1)
+    server.wait_until_saved()
     server.transmit(1, 1, most, BUILD, record(65535, bytes(range(255))))
-    client.wait_until_saved(2)
+    server.wait_until_saved()
     assert client.ask("WANTED") == [f"build={BUILD.hex()} boots=1 records={most + 1}", "OK 1"]
     held = client.ask("UNDECODED")
     assert held[-1] == f"OK {most + 1}"
@@ -54,14 +55,14 @@ def check_largest_inputs(server, client):
     assert client.ask("READ WHERE all[254] = 254")[-1] == "OK 1 undecoded=0"
     assert client.ask("READ WHERE all[255] = 0") == ["ERR condition 1 the index doesn't suit all"]
 
+
+def check_most_arguments_and_conditions(server, client):
     assert client.upload(with_arguments("aa", 250_000)) == "OK stored aa"
     refusal = "ERR dictionary there are over 250000 arguments in all"
     assert client.upload(with_arguments("bb", 250_001)) == refusal
 
-
-def check_longest_filter(server, client):
     server.transmit(3, 1, 0, b"\xaa", record(0, bytes(50)))
-    client.wait_until_saved(2503)
+    server.wait_until_saved()
     request = "READ unit=3 WHERE " + "X > 0 AND " * 407 + "Y > 0"
     assert client.ask(request.ljust(4096)) == ["ERR condition 408 the name Y is unknown"]
     for request in [request.replace("READ", "WATCH"), request.replace("READ unit=3", "TIMELINE")]:
@@ -69,11 +70,11 @@ def check_longest_filter(server, client):
 
 
 def check_many_boots(server, client):
-    for nonce in range(2500):
-        server.transmit(2, nonce, 0, bytes([nonce % 20]), record(1, bytes([nonce % 256])))
-        if nonce % 50 == 49:
-            client.wait_until_saved(2 + nonce + 1)  # so that the socket's buffer can't overflow
-    assert client.ask("BOOTS")[-1] == "OK 2501"
+    earlier = len(client.ask("BOOTS")[:-1])
+    datagrams = [(2, n, 0, bytes([n % 20]), record(1, bytes([n % 256]))) for n in range(2500)]
+    server.transmit_all(datagrams, wait_every=50)
+    server.wait_until_saved()
+    assert client.ask("BOOTS")[-1] == f"OK {earlier + 2500}"
 
     def upload_and_read(build):
         own = Client()
@@ -87,14 +88,14 @@ def check_many_boots(server, client):
 
 
 with Server() as server:
-    client = Client()
+    client = server.client
     check_largest_inputs(server, client)
     check_many_boots(server, client)
-    check_longest_filter(server, client)
+    check_most_arguments_and_conditions(server, client)
     before_kill = client.ask("READ")
 
 with Server() as server:
-    assert Client().ask("READ") == before_kill
-    assert Client().ask("TIMELINE")[:-1] == sorted(before_kill[:-1], key=lambda it: it.split()[0])
+    assert server.client.ask("READ") == before_kill
+    assert server.client.ask("TIMELINE")[:-1] == sorted(before_kill[:-1], key=lambda it: it.split()[0])
     server.process.terminate()
     assert server.process.wait(30) == 0

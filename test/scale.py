@@ -13,13 +13,12 @@ def fill(server, client):
     dictionary = {"build": BUILD.hex(), "messages": [{"number": 1, "text": "{speed:u16} km/h"}]}
     assert client.upload(dictionary) == "OK stored aa"
     starts = [(unit, first) for first in range(0, STORED // UNITS, 50) for unit in range(UNITS)]
-    for count, (unit, first) in enumerate(starts[1:] + starts[:1], start=1):
-        server.transmit(unit, 1, first, BUILD, record(1, b"\1\0") * 50)
-        if count % 100 == 0 or count == len(starts) - 20:
-            client.wait_until_saved(count)
-        if count == len(starts) - 20:
-            time.sleep(0.01)  # so that the last 1,000 records have listed times of their own
-    return len(starts)
+    records = record(1, b"\1\0") * 50
+    datagrams = [(unit, 1, first, BUILD, records) for unit, first in starts[1:] + starts[:1]]
+    for part in [datagrams[:-20], datagrams[-20:]]:
+        server.transmit_all(part, wait_every=100)
+        server.wait_until_saved()
+        time.sleep(0.01)  # so that the last 1,000 records have listed times of their own
 
 
 def best_time(client, request, last_line):
@@ -44,16 +43,15 @@ def check_listings(client):
         assert best_time(client, request, last_line) < whole / 10
 
 
-def check_watches(server, client, datagrams):
+def check_watches(server, client):
     """The server sets the pace here. slow/pace.py holds it to the clock."""
     watches = [Client() for _ in range(WATCHES)]
     for watch in watches:
         watch.watch("WHERE speed > 0")
-    for sequence in range(0, 500, 10):
-        for unit in range(UNITS):
-            server.transmit(unit, 2, sequence, BUILD, record(1, b"\1\0") * 10)
-        datagrams += UNITS
-        client.wait_until_saved(datagrams)
+    records = record(1, b"\1\0") * 10
+    datagrams = [(unit, 2, first, BUILD, records) for first in range(0, 500, 10) for unit in range(UNITS)]
+    server.transmit_all(datagrams, wait_every=UNITS)
+    server.wait_until_saved()
 
     expected = sorted(client.ask("TIMELINE last=10000")[:-1])
     for watch in watches:
@@ -63,7 +61,7 @@ def check_watches(server, client, datagrams):
 
 if __name__ == "__main__":
     with Server() as server:
-        client = Client()
-        datagrams = fill(server, client)
+        client = server.client
+        fill(server, client)
         check_listings(client)
-        check_watches(server, client, datagrams)
+        check_watches(server, client)

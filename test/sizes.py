@@ -33,10 +33,16 @@ def expect_every_record(lines):
     assert sum(line.endswith(f"ok: {LARGE_TEXT}") for line in lines) == RECORDS
 
 
+def take_turns(boots, builds):
+    for n in range(RECORDS):
+        sequence, boot = divmod(n, boots)
+        yield 1, boot, sequence, bytes([boot % builds]), LARGE_RECORD
+
+
 def play(size, memory, builds, boots, watches, words="", is_upload_late=False):
     """Returns the processor time of the uploads, and that of everything else."""
     with Server(memory) as server, ThreadPoolExecutor(watches) as pool:
-        client, live = Client(), [Client() for _ in range(watches)]
+        client, live = server.client, [Client() for _ in range(watches)]
 
         def upload():
             start = processor_time(server)
@@ -44,17 +50,11 @@ def play(size, memory, builds, boots, watches, words="", is_upload_late=False):
                 assert client.upload(large_dictionary(build, size)).startswith("OK stored")
             return processor_time(server) - start
 
-        def log():
-            for n in range(RECORDS):
-                boot = n % boots
-                server.transmit(1, boot, n // boots, bytes([boot % builds]), LARGE_RECORD)
-                if n % 200 == 199:
-                    client.wait_until_saved(n + 1)  # so that the socket's buffer can't overflow
-
         uploading = 0 if is_upload_late else upload()
         for watch in live:
             watch.watch(words)
-        log()
+        server.transmit_all(take_turns(boots, builds), wait_every=200)
+        server.wait_until_saved()
         uploading += upload() if is_upload_late else 0
 
         for request in ["READ", "TIMELINE", f"TIMELINE last={RECORDS}"]:
@@ -72,14 +72,14 @@ def play(size, memory, builds, boots, watches, words="", is_upload_late=False):
 def check_too_many_to_fit():
     """That's slow, but no watch may be cut off."""
     with Server("256M") as server:
-        client, watches = Client(), [Client() for _ in range(5)]
+        client, watches = server.client, [Client() for _ in range(5)]
         for build in range(6):
             assert client.upload(large_dictionary(build, 60_000)).startswith("OK stored")
         for watch in watches:
             watch.watch("show=text")
         for n in range(18):
             server.transmit(1, n, 0, bytes([n % 6]), LARGE_RECORD)
-        client.wait_until_saved(18)
+        server.wait_until_saved()
         for watch in watches:
             assert watch.ask("") == [LARGE_TEXT] * 18 + ["OK 18"]
 

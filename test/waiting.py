@@ -4,7 +4,7 @@ import random
 import shutil
 
 from flood import watch_builds
-from peers import Client, Server, record
+from peers import Server, record
 
 ROOM, MAX_PAYLOAD = 64 << 20, 65507 - 19
 
@@ -15,7 +15,7 @@ def fill_and_save(megabytes, argument_size, records, builds, trouble, begin=None
     payload = record(2, random.randbytes(argument_size)) * records
     count = ROOM // (256 + 64 * records + len(payload))
     with Server(f"{megabytes}M") as server:
-        client = Client()
+        client = server.client
         watch = watch_builds(server, client, builds)
         if begin:
             begin(client)
@@ -25,20 +25,20 @@ def fill_and_save(megabytes, argument_size, records, builds, trouble, begin=None
         for _ in range(count):
             server.wait_for_socket_room()
             server.transmit(1, random.getrandbits(64), random.choice([0, 2**32 - 1]), b"", payload)
-        _, dropped = client.wait_until_counted(3 * builds + count)
+        dropped = server.wait_until_counted()
         assert dropped == 0 if megabytes >= 128 else dropped < count * records
         server.set_disk_full(False)
 
         if trouble != "shutdown":
-            assert client.wait_until_settled(3 * builds + count) == dropped
+            assert server.wait_until_settled() == dropped
             # Reading the index of so many short records can take more than is left. See README.md's Limits.
             if megabytes >= 64 or argument_size >= 32:
                 assert watch.ask("") == [f"OK {3 * builds}"]
         server.process.terminate()
         assert server.process.wait(120) == 0
 
-    with Server():
-        assert Client().count_records() == earlier + count * records - dropped
+    with Server() as server:
+        assert server.client.count_records() == earlier + count * records - dropped
 
 
 def draw_day(megabytes, argument_size, trouble):

@@ -29,25 +29,25 @@ def check_demo_client(server):
 
 def check_demo_client_with_text(server):
     """Neither an empty message nor one that begins with ERR may end the reply."""
-    client = Client()
+    client = server.client
     messages = [{"number": n, "text": text} for n, text in enumerate(["", "ERROR: hot", "Cool"])]
     client.upload({"build": "bb", "messages": messages})
     server.transmit(8, 1, 0, b"\xbb", record(0) + record(1) + record(2))
-    client.wait_until_saved(2)
+    server.wait_until_saved()
     with demo_client("READ", "unit=8", "show=text") as ask:
         assert ask.stdout.read() == "\nmessage=1 ok: ERROR: hot\nCool\nOK 3\n" and ask.wait(30) == 0
 
 
 def check_shutdown(server):
     """Unit 2's lines fit in the system's buffers, and unit 3's make the server wait to send."""
-    client = Client()
+    client = server.client
     client.upload({"build": "aa", "messages": [{"number": 1, "text": "." * 4000}]})
     watches = [Client() for _ in range(3)]
     for unit, watch in enumerate(watches, start=1):
         watch.watch(f"unit={unit}")
     server.transmit(2, 1, 0, b"\xaa", record(1) * 100)
     server.transmit(3, 1, 0, b"\xaa", record(1) * 10_000)
-    client.wait_until_saved(4)
+    server.wait_until_saved()
     half_closed = Client()
     half_closed.tcp.sendall(b"READ unit=2 limit=45\n")  # The end of this stays in the socket.
     half_closed.tcp.shutdown(socket.SHUT_WR)
