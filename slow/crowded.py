@@ -9,8 +9,8 @@ import random
 import sys
 
 sys.path.insert(0, str(pathlib.Path(__file__).resolve().parent.parent / "test"))
-from peers import Server, record
-from waiting import draw_day, fill_and_save
+from helpers.inbox import draw_day, fill_and_save
+from helpers.peers import Server, record
 
 
 def fill_caches(client):

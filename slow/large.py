@@ -4,13 +4,14 @@
 Run it in an empty folder on a quiet machine, with the built server in PROGRAM and a port in PORT.
 """
 import pathlib
-import selectors
 import shutil
 import sys
 import time
 
 sys.path.insert(0, str(pathlib.Path(__file__).resolve().parent.parent / "test"))
-from peers import LARGE_RECORD, LARGE_TEXT, Client, Server, large_dictionary
+from helpers.large_builds import LARGE_RECORD, LARGE_TEXT, large_dictionary, upload_large_builds
+from helpers.pacing import expect_watches_to_keep_up
+from helpers.peers import Client, Server
 
 
 def timed(what, limit, work):
@@ -23,27 +24,15 @@ def timed(what, limit, work):
 
 def check_side_by_side(server, builds, watch_count, rate, total):
     client = server.client
-    for build in range(builds):
-        assert client.upload(large_dictionary(build, 10_000)).startswith("OK stored")
+    upload_large_builds(client, builds, 10_000)
     watches = [Client() for _ in range(watch_count)]
-    reading = selectors.DefaultSelector()
     for watch in watches:
         watch.watch("")
-        reading.register(watch.tcp, selectors.EVENT_READ)
 
-    shown = {watch.tcp: 0 for watch in watches}
-    start, sent, worst_delay = time.monotonic(), 0, 0
-    while (least := min(shown.values())) < total:
-        elapsed = time.monotonic() - start
-        worst_delay = max(worst_delay, elapsed - least / rate)
-        assert worst_delay < 1, f"a watch has shown {least} of {sent} records"
-        for n in range(sent, min(int(elapsed * rate) + 1, total)):
-            server.transmit(n % builds, 1, n // builds, bytes([n % builds]), LARGE_RECORD)
-            sent += 1
-        for key, _ in reading.select(0.001):
-            shown[key.fileobj] += key.fileobj.recv(1 << 20).count(b"\n")
+    def datagram_for(n):
+        return n % builds, 1, n // builds, bytes([n % builds]), LARGE_RECORD
 
-    print(f"the longest delay was {worst_delay:.2f} s")
+    expect_watches_to_keep_up(server, watches, rate, total, datagram_for)
     for watch in watches:
         assert watch.ask("") == [f"OK {total}"]
     *lines, last_line = timed("TIMELINE", 1, lambda: client.ask("TIMELINE"))

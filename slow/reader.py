@@ -10,8 +10,8 @@ import time
 from concurrent.futures import ThreadPoolExecutor
 
 sys.path.insert(0, str(pathlib.Path(__file__).resolve().parent.parent / "test"))
-from damage import BUILD, THOUSAND
-from peers import Client, Server
+from helpers.peers import Client, Server
+from helpers.stores import BUILD, THOUSAND_VALUES, upload_message
 
 RECORDS = 300_000
 
@@ -36,10 +36,9 @@ def pause_near_the_end():
 
 
 with Server() as server, ThreadPoolExecutor(3) as pool:
-    client = server.client
-    dictionary = {"build": BUILD.hex(), "messages": [{"number": 1, "text": "v {v:u8}"}]}
-    assert client.upload(dictionary) == "OK stored aa"
-    server.transmit_all([(1, 1, first, BUILD, THOUSAND) for first in range(0, RECORDS, 1000)], wait_every=1)
+    upload_message(server.client, "v {v:u8}")
+    datagrams = [(1, 1, sequence, BUILD, THOUSAND_VALUES) for sequence in range(0, RECORDS, 1000)]
+    server.transmit_all(datagrams, wait_every=1)
     server.wait_until_saved()
 
     paused = pool.submit(pause_near_the_end)

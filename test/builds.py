@@ -2,7 +2,7 @@
 """Checks that a listing isn't slow when the benches run several builds side by side."""
 import time
 
-from peers import Server, record
+from helpers.peers import Server, record
 
 BUILDS, BOOTS = 6, 1200
 

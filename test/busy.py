@@ -5,7 +5,7 @@ import struct
 import threading
 from concurrent.futures import ThreadPoolExecutor
 
-from peers import Client, Server, record
+from helpers.peers import Client, Server, record
 
 BUILD = b"\xaa"
 BURSTS = 40

@@ -7,8 +7,10 @@ import subprocess
 import sys
 import time
 
-from damage import BUILD, NEW_UNIT, THOUSAND, fill
-from peers import Server
+from helpers.peers import Server
+from helpers.stores import BUILD, THOUSAND_VALUES, save_many_units
+
+NEW_UNIT = 5000
 
 
 def skip(why):
@@ -30,21 +32,21 @@ def fail_reads(server, files):
 if not shutil.which("strace"):
     skip("it needs strace")
 
-files = fill()
+files = save_many_units()
 with Server() as server:
     client = server.client
     with fail_reads(server, files) as strace:
         try:
             assert client.ask("READ boot=700") == ["ERR down"]
             for n in range(20):
-                server.transmit(600 + n, 1, 1000, BUILD, THOUSAND)
-                server.transmit(NEW_UNIT, 1, 1000 * n, BUILD, THOUSAND)
+                server.transmit(600 + n, 1, 1000, BUILD, THOUSAND_VALUES)
+                server.transmit(NEW_UNIT, 1, 1000 * n, BUILD, THOUSAND_VALUES)
                 time.sleep(0.15)
         finally:
             strace.terminate()
 
     dropped = server.wait_until_settled()
     assert client.count_records() + dropped == 1_540_000
-    server.transmit(600, 1, 2000, BUILD, THOUSAND)
+    server.transmit(600, 1, 2000, BUILD, THOUSAND_VALUES)
     assert server.wait_until_settled() == dropped
     assert client.ask("READ unit=600 from=2000")[-1] == "OK 1000"

@@ -3,28 +3,10 @@
 import shutil
 import time
 
-from peers import LARGE_RECORD, LARGE_TEXT, Client, Server, large_dictionary, record
+from helpers.large_builds import LARGE_RECORD, WATCHED_UNIT, expect_shown, watch_builds
+from helpers.peers import Server, record
 
-RECORDS, WATCHED_UNIT = 21_000, 1000
-
-
-def expect_shown(watch):
-    line = watch.replies.readline().decode()
-    assert line.endswith(f"ok: {LARGE_TEXT}\n"), line
-
-
-def watch_builds(server, client, builds):
-    """Returns a watch that has shown three records of each build, and has all their dictionaries."""
-    for build in range(builds):
-        assert client.upload(large_dictionary(build, 10_000)).startswith("OK stored")
-    watch = Client()
-    watch.watch(f"unit={WATCHED_UNIT}")
-    for sequence in range(3):
-        for build in range(builds):
-            server.transmit(WATCHED_UNIT, build, sequence, bytes([build]), LARGE_RECORD)
-    for _ in range(3 * builds):
-        expect_shown(watch)
-    return watch
+RECORDS = 21_000
 
 
 def send_burst(server, units=40, pause=0.002):
@@ -35,7 +17,7 @@ def send_burst(server, units=40, pause=0.002):
 
 
 def check_under_watch(server, client):
-    watch = watch_builds(server, client, 28)
+    watch = watch_builds(server, 28)
     send_burst(server)
     server.wait_until_saved()
     assert sum(line.endswith(f" records={RECORDS} lost=0") for line in client.ask("BOOTS")) == 40
@@ -43,7 +25,7 @@ def check_under_watch(server, client):
 
 
 def check_watch_goes_on(server, client):
-    watch = watch_builds(server, client, 12)
+    watch = watch_builds(server, 12)
     send_burst(server)
     server.wait_until_saved()
     server.transmit(WATCHED_UNIT, 0, 3, b"\0", LARGE_RECORD)
@@ -52,7 +34,7 @@ def check_watch_goes_on(server, client):
 
 
 def check_full_disk(server, client):
-    watch = watch_builds(server, client, 12)
+    watch = watch_builds(server, 12)
     server.set_disk_full(True)
     send_burst(server)
     time.sleep(10)
@@ -80,8 +62,7 @@ CASES = [
     ("80M", check_small_limit, 100, 0.01),
 ]
 
-if __name__ == "__main__":
-    for memory, check, *arguments in CASES:
-        with Server(memory) as server:
-            check(server, Client(), *arguments)
-        shutil.rmtree("data")
+for memory, check, *arguments in CASES:
+    with Server(memory) as server:
+        check(server, server.client, *arguments)
+    shutil.rmtree("data")

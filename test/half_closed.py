@@ -2,7 +2,7 @@
 """Checks that a client which closes its sending side is still answered. No scene can do that."""
 import socket
 
-from peers import Server
+from helpers.peers import Server
 
 with Server() as server:
     client = server.client

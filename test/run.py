@@ -3,7 +3,7 @@
 import string
 from concurrent.futures import ThreadPoolExecutor
 
-from peers import Client, Server, record
+from helpers.peers import Client, Server, record
 
 MAX_UPLOAD = 16 << 20
 MAX_PAYLOAD = 65507 - 19 - 32  # UDP's limit, less the header and the longest build id.

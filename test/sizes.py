@@ -9,7 +9,8 @@ import pathlib
 import shutil
 from concurrent.futures import ThreadPoolExecutor
 
-from peers import LARGE_RECORD, LARGE_TEXT, Client, Server, large_dictionary
+from helpers.large_builds import LARGE_RECORD, LARGE_TEXT, upload_large_builds
+from helpers.peers import Client, Server
 
 LARGE, RECORDS = 10_000, 6000
 
@@ -46,8 +47,7 @@ def play(size, memory, builds, boots, watches, words="", is_upload_late=False):
 
         def upload():
             start = processor_time(server)
-            for build in range(builds):
-                assert client.upload(large_dictionary(build, size)).startswith("OK stored")
+            upload_large_builds(client, builds, size)
             return processor_time(server) - start
 
         uploading = 0 if is_upload_late else upload()
@@ -73,8 +73,7 @@ def check_too_many_to_fit():
     """That's slow, but no watch may be cut off."""
     with Server("256M") as server:
         client, watches = server.client, [Client() for _ in range(5)]
-        for build in range(6):
-            assert client.upload(large_dictionary(build, 60_000)).startswith("OK stored")
+        upload_large_builds(client, 6, 60_000)
         for watch in watches:
             watch.watch("show=text")
         for n in range(18):

@@ -3,7 +3,7 @@
 import pathlib
 import shutil
 
-from peers import Client, Server, record
+from helpers.peers import Client, Server, record
 
 OLD_LINES = [
     "2027-01-07T14:32:16.412Z unit=7 boot=1 seq=2 message=1 ok: 30 km/h",

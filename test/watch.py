@@ -7,7 +7,7 @@ import subprocess
 import sys
 import time
 
-from peers import ADDRESS, Client, Server, record
+from helpers.peers import ADDRESS, Client, Server, record
 
 ASK = pathlib.Path(__file__).resolve().parent.parent / "demo" / "ask.py"
 

@@ -81,15 +81,6 @@ def record(message, arguments=b""):
     return struct.pack("<HB", message, len(arguments)) + arguments
 
 
-def large_dictionary(build, size):
-    texts = [f"module {n}: speed {{speed:u16}} state {{s{n % 50}:u8}} took {{ms:u32}} ms" for n in range(size)]
-    return {"build": f"{build:02x}", "messages": [{"number": n, "text": t} for n, t in enumerate(texts)]}
-
-
-LARGE_RECORD = record(1, bytes.fromhex("01000101000000"))
-LARGE_TEXT = "module 1: speed 1 state 1 took 1 ms"
-
-
 class Client:
     def __init__(self):
         self.tcp = socket.create_connection(ADDRESS, timeout=60)
