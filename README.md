@@ -246,12 +246,12 @@ Besides what's named above:
 - Selectors, conditions, limits and the counts in `BOOTS`, `WANTED` and `STATUS`.
 - Rules 7 and 8, which filters are refused and why, and a zero's sign.
 - Rules 9 and 10: that the index of times has every record once, and what timelines, spans and watches show. That includes watches that are far behind, a clock that's set back, and a folder that the last release wrote.
-- Rule 11, on the built server. test/scale.py times the listings. slow/pace.py holds twenty watches to the clock, and isn't part of the gate.
+- Rule 11, on the built server. test/two_million_records.py times the listings. slow/twenty_watches_delay.py holds twenty watches to the clock, and isn't part of the gate.
 - Rules 12 and 14: that `show=` changes only how a record's line is written, and what a full line has.
 - Rule 15, with flipped bits, garbled files and stalled reads. On the built server, test/damage.py flips a bit and test/failing_reads.py has strace fail its reads.
-- Rule 16, on the built server. test/sizes.py compares large dictionaries with small ones under several memory limits. slow/large.py holds them to the clock, and isn't part of the gate.
+- Rule 16, on the built server. test/large_dictionary_cost.py compares large dictionaries with small ones under several memory limits. slow/large_dictionary_delay.py holds them to the clock, and isn't part of the gate.
 - Rule 17, and the 30 minutes that a reply may go unread. slow/reader.py reads the built server slowly. The safe pace, and a client that takes over 30 minutes to read the end of a reply, were only tried by hand.
-- Rules 18 and 19, and the room for waiting records. On the built server, test/flood.py sends bursts, and test/waiting.py fills the room under limits from 32 MB, with dictionaries in use, a full disk or a shutdown. slow/crowded.py also fills it with 30,000,000 records stored, and isn't part of the gate.
+- Rules 18 and 19, and the room for waiting records. On the built server, test/burst_with_little_memory.py sends bursts, and test/full_inbox.py fills the room under limits from 32 MB, with dictionaries in use, a full disk or a shutdown. slow/full_inbox_in_large_store.py also fills it with 30,000,000 records stored, and isn't part of the gate.
 - Whole days on the benches, against a plain model in src/bench.tests. They have generated dictionaries of every type, late uploads, torn and repeated datagrams, disputes, filters, timelines, watches, `show=text` and restarts.
 - The largest inputs, many clients at once, collecting during long requests and builds that run side by side, on the built server.
 

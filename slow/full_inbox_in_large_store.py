@@ -1,5 +1,5 @@
 #!/usr/bin/env python3
-"""Draws more of test/waiting.py's days, and then fills the room with 30,000,000 records stored.
+"""Draws more of test/full_inbox.py's days, and then fills the room with 30,000,000 records stored.
 
 By then the store's own indexes and caches take all the memory that they're allowed.
 Run it in an empty folder, with the built server in PROGRAM and a port in PORT.

@@ -31,7 +31,7 @@ def check_listings(client):
 
 
 def check_watches(server, client):
-    """The server sets the pace here. slow/pace.py holds it to the clock."""
+    """The server sets the pace here. slow/twenty_watches_delay.py holds it to the clock."""
     watches = [Client() for _ in range(WATCHES)]
     for watch in watches:
         watch.watch("WHERE speed > 0")
