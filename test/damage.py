@@ -1,7 +1,5 @@
 #!/usr/bin/env python3
 """Flips one bit among 1,500,000 saved records, and checks that the built server goes on saving."""
-import pathlib
-
 from helpers.peers import Server
 from helpers.stores import BUILD, MANY_UNITS, THOUSAND_VALUES, save_many_units
 

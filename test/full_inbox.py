@@ -1,7 +1,6 @@
 #!/usr/bin/env python3
 """Fills the room for waiting records under drawn conditions, and checks that all are then saved."""
 import random
-import shutil
 
 from helpers.inbox import draw_day
 
