@@ -9,7 +9,11 @@ pub const records_per_page = 500
 
 // ## Boots
 
-pub type Boots { first_unread: Int, last: Int, page: Deque<(Int, Boot)> = Deque() }
+pub type Boots {
+  first_unread: Int,
+  last: Int,
+  page: List<(Int, Boot)> = [],  // The next boot is at its end.
+}
 
 pub fn boots(first: Int, last: Int) -> Boots { Boots { first_unread: first, last } }
 
@@ -20,11 +24,12 @@ pub fn all_boots() -> Boots { boots(1, database.state().boot_count) }
 pub fn Boots.next(edit self) -> (Int, Boot)? {
   if @page.is_empty() and @first_unread <= @last {
     through = min(@first_unread + boots_per_page - 1, @last)
-    for numbered in take read_boots(@first_unread, through) { @page.push_back(numbered) }
+    @page = read_boots(@first_unread, through)
+    @page.reverse()
     @first_unread = through + 1
   }
 
-  @page.pop_front()
+  @page.pop()
 }
 
 pub fn read_boot(number: Int) -> Boot { read_boots(number, number)[0].1 }

@@ -47,7 +47,7 @@ pub fn Shelf.consult<E>(
   loan = library.borrow(build)  // It lasts through the visit, so that others share this copy.
   own = loan.dictionary(read_stored) else return false
   visit(own.value)
-  if may_keep and not @is_full() { @keep(@take_off(build) else loan) }
+  if may_keep and not @is_full() { @keep(@take_loan(build)) }
   true
 }
 
@@ -57,20 +57,25 @@ fn read_stored(build: BuildId) -> Frozen<Dictionary>? {
 
 // ## Loans
 
-fn Shelf.fetch(edit self, build: BuildId, load: Load) -> Frozen<Dictionary>? {
-  loan = @take_off(build) else library.borrow(build)
+// Timelines and watches call this for every record.
+inline fn Shelf.fetch(edit self, build: BuildId, load: Load) -> Frozen<Dictionary>? {
+  if @loans.first() is some(latest) and latest.build == build { return latest.dictionary(load) }
+  loan = @take_loan(build)
   own = try loan.dictionary(load)
   @keep(loan)
   own
 }
 
-fn Shelf.take_off(edit self, build: BuildId) -> Loan? {
-  @loans.remove(try @loans.find_where(loan => loan.build == build))
+// Takes it off the shelf, or borrows it if it isn't there.
+fn Shelf.take_loan(edit self, build: BuildId) -> Loan {
+  if @loans.find_where(loan => loan.build == build) is some(at) { return @loans.remove(at) }
+
+  // Needing one again shows that more builds ran side by side than there's room for.
+  if @put_away.has(build) { @room += 1 }
+  library.borrow(build)
 }
 
 fn Shelf.keep(edit self, take loan: Loan) {
-  // Needing one again shows that more builds ran side by side than there's room for.
-  if @put_away.swap_remove(loan.build) { @room += 1 }
   @loans.insert(0, loan)
   if @loans.size > @room and @loans.pop() is some(oldest) { @put_away.add(oldest.build) }
 }
