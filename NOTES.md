@@ -14,28 +14,25 @@
 11. With 2,000,000 records stored, `TIMELINE last=20` or a span of 1,000 records takes under a tenth of a whole search's time, and twenty watches keep up with 10,000 records a second.
 12. With `show=text`, my request lists the same records in the same order as without it, and ends with the same counts.
 13. `READ show=text` gives the same lines for two undisputed boots that announced one build and logged the same records.
-14. Without `show=text`, every record's line has its time, `unit=`, `boot=`, `seq=`, `message=` and mark, whatever its message says.
-15. A bad read of the disk never ends a running server, and every record that it has taken in is saved, still waiting, or counted as dropped.
-16. A watch isn't slowed for every record or every boot by the size of its dictionaries, so long as one copy of each fits in memory.
-17. Once STATUS says `unsaved=0`, listings reflect every datagram that it has counted and not dropped.
-18. Once my record is waiting, lack of memory never drops it.
-19. Waiting records never keep themselves from being saved, so with a sound disk and no more traffic, `unsaved=` comes down to 0.
+14. A watch isn't slowed for every record or every boot by the size of its dictionaries, so long as one copy of each fits in memory.
+15. A bad read of the disk never ends a running server.
+16. Every record that the server has taken in is saved, still waiting, or counted as dropped. So once STATUS says `unsaved=0`, listings reflect every datagram that it has counted and not dropped.
+17. Lack of memory never drops my waiting record, and waiting records never keep themselves from being saved. So with a sound disk and no more traffic, `unsaved=` comes down to 0.
 
 ## Other rules
-- A dispute makes all of a boot's records raw again, even those that were shown as text.
 - Records that differ are all kept under their sequence number, up to 16. More count as dropped, except that the first whole record is kept however many torn ones came before it.
-- A record is listed once it's on disk. Until then it waits in memory, which outlasts a full disk and is saved at a shutdown, but is lost in a crash. If memory is short, a datagram's records may be saved and listed a part at a time.
-- Requests share a core with collecting, so they slow the saving. Datagrams that overflow the system's socket buffer count only in their boot's `lost`, and not in `STATUS`.
+- A record is listed once it's on disk. If memory is short, a datagram's records may be saved and listed a part at a time.
+- Datagrams that overflow the system's socket buffer count only in their boot's `lost`, and not in `STATUS`.
 - A listing or a watch keeps the dictionaries of builds that ran side by side in memory until it ends, and they all share one copy of each. Those fit so long as the server stays under 70% of its memory limit. Beyond that they make way for waiting records, uploads and each other, as they always do for a save that runs short. They're then loaded again as they're needed, which is much slower.
-- A watch also keeps a little for each boot among its records. `last=N` takes about 50 bytes for each line, and finds them all before it sends one.
+- A watch keeps a little for each boot among its records. `last=N` takes about 50 bytes for each line, and finds them all before it sends one.
 - `lost` counts the sequence numbers that never came, below the highest that the boot is known to have reached.
 - A value with no name still fits. An enumeration or a bool shows it as `unknown(7)`, and flags show their unnamed bits in hex. No flags at all is `0`.
 - A float's negative zero is shown as `-0`. In a condition the two zeros are equal, and neither is below the other.
 - In a text argument, a byte that isn't printable UTF-8 is shown as `\xNN`, and a backslash is doubled. Zeros at the end of a fixed `char` array are padding, and aren't shown.
-- With `show=text`, a record has the same line in every command. So a message that looks like one of a watch's lines keeps its number and mark in READ too. One that's all free text is shown bare, even if it spells out another message.
-- Rule 13 is about the records that arrived. A lost one has no line, and a torn copy has its own, before or after the whole one as they came.
-- A condition is false for a record that has no such argument, even with `!=`. Enumerations and flags can be compared by name or, as exactly as an integer, by number, but `<` and its like take only a number. An integer may be in hex, as in `0x1f` or `-0x10`.
-- A condition takes a value as a listing shows it, such as `unknown(7)`, `left|0x8` or `'ok\x0d\x0a'`. So in a text, `\\` is one backslash and `\xNN` is one byte. Any other backslash stands for itself. An array is compared item by item, and never as a whole.
+- With `show=text`, a record has the same line in every command. So a message that looks like one of a watch's lines keeps its number and mark in READ too.
+- Rule 13 is about the records that arrived. A torn copy is listed before or after the whole record, as they came.
+- A condition is false for a record that has no such argument, even with `!=`. Enumerations and flags can be compared by name or, as exactly as an integer, by number, but `<` and its like take only a number. An integer may be in hex, as in `0x1f` or `-0x10`. A number that's beyond an `f64`, such as `1e400`, or beyond 127 bits in hex, equals no number, and `<` and its like refuse it.
+- In a condition's text, `\\` is one backslash and `\xNN` is one byte. Any other backslash stands for itself. An array is compared item by item, and never as a whole.
 - A refusal's reason is about the candidate that came closest. Of those that fit the earlier conditions, a wrong value is told before a wrong operator, that before a wrong index, and that before a missing name.
 - A watch's first check comes before any record is read. A listing's refusal does if the chosen boots have at most three dictionaries, or with `limit=0`. Otherwise it may take as long as the search would have. A dictionary that arrives during a search may still get it refused, if nothing has been listed.
 - A boot that's unannounced or disputed has no dictionary to check a filter against, just like one whose dictionary hasn't arrived. A dictionary gives no candidates until a chosen boot runs its build.
@@ -44,8 +41,7 @@
 - A watch that's behind shows a record as READ lists it by then. So it may skip the raw line of a record whose dictionary has come, and it never decodes one whose boot has since been disputed.
 - A watch sends no `disputed` line for a boot that was already disputed when it first showed it. Its `undecoded=` counts all of its selected records in a disputed boot, even those that it showed as text.
 - A watch's filter is judged by the dictionaries that are there when it's checked, so rules 7 and 8 are about that moment. Its refusal counts the chosen boots with no dictionary, as READ's does.
-- The line that ends a watch may be of any length.
 - An upload counts as a repeat if it declares the same things, whatever its spacing or the order of its messages. A build's id may be in either case.
 - An upload may have 16 MiB and 250,000 arguments. A message's text may have 4,096 bytes and no control characters. A name is a C identifier of up to 128 characters, and a fixed array has 1 to 255 items.
-- A request's line may have 4,096 bytes. The connection is closed after a longer one, an unknown command, a bad upload size or 30 idle minutes outside a watch. Those count from when the client's system has taken all of the last reply. It's also closed if a request takes 2 minutes to arrive.
+- A request's line may have 4,096 bytes, though the line that ends a watch may be of any length. The connection is closed after a longer request, an unknown command, a bad upload size or 30 idle minutes outside a watch. Those count from when the client's system has taken all of the last reply. It's also closed if a request takes 2 minutes to arrive.
 - `ERR down` means that the store failed, or that a request waited a minute for its turn to load a dictionary. A listing is then incomplete, and an upload may or may not have been saved, so send it again.

@@ -169,15 +169,35 @@ The server can't tell a passing I/O error from lasting damage, so it doesn't try
 To make a backup, stop the server and copy its data folder.
 
 ## Limits
+**Units and builds**
 - A unit must pick a new random number at each boot. One that can't be trusted to must announce its build in every datagram, or its records may get an earlier boot's words.
-- A dispute is final, and a dictionary is never replaced. A wrong upload is mended by a new build with a new id.
 - There's no sign-in or encryption, so keep both ports on the benches' own network. Anyone who can reach them may upload, read and speak for any unit.
-- Nothing is ever removed.
+- A dispute is final. One datagram with a boot's unit and random number that announces another build makes all of that boot's records raw for good, even those that were shown as text.
+- A dictionary is never replaced. A wrong upload is mended by a new build with a new id.
 - A message that's too large for any record is still accepted, so that the build's other messages can be read.
-- A value that fits but that no record can equal isn't refused. `gear = unknown(0x7)` doesn't find `unknown(7)`, `gear = unknown(0)` doesn't find `park`, and `lamps has left|1.5` finds nothing. Each answers `OK 0`.
+
+**Keeping records**
+- Records that are still waiting are lost in a crash, and at a SIGHUP, which the server gets when its terminal is closed. `BOOTS` may then still say `lost=0`.
+- SIGTERM or Ctrl-C shuts the server down, which takes as long as it takes to save the records that are still waiting.
+- Requests share a core with collecting, so near the [top pace](#speed) a few long searches can fill the room for waiting records, and then more are dropped.
+- If the store's journal is cut short after a crash, the server starts without the records that were in the missing part, and only its log tells of that.
+- Nothing is ever removed.
 - The first start on a data folder from before TIMELINE goes through all of its records before it listens, which takes up to 2 s for each million and needs some room on the disk. If it's interrupted, the next start goes on from there. Earlier releases can't open the folder afterward.
+
+**Answers that can mislead**
+- `build=` leaves out a disputed boot without a hint, even from `UNDECODED` and `undecoded=`. Look in `BOOTS`, or ask by `unit=` or `boot=`.
+- `show=text` gives no sign of a lost record, and a torn copy adds a line, so check `BOOTS` before you blame the firmware for a difference between two boots.
+- With `show=text`, a unit's free text can read as another message, or as any line at all with an invisible character in front.
+- A value that fits but that no record can equal isn't refused. `gear = unknown(0x7)` doesn't find `unknown(7)`, `gear = unknown(0)` doesn't find `park`, and `lamps has left|1.5` finds nothing. Each answers `OK 0`.
+- `has` on a plain number is taken as `=`, so `status has 4` doesn't find 5.
+- Your shell takes a value's quotes off before demo/ask.py sees them, so put the whole request in double quotes, as in `demo/ask.py "READ WHERE note = 'ok\x0d\x0a'"`.
+- If the server's clock is set back to before a watch's `since=`, that watch skips new records without a word. Once the clock has been ahead, `TIMELINE last=` goes on giving the records from then.
+
+**Long requests**
 - A watch or a listing may be cut off, with no `ERR` line, when there's no memory for its next read. That can happen with a limit of 128 MB if it needs a large dictionary while long records fill the room for waiting ones, or with 32 MB in a burst of a million short records. Its records are still saved. To catch up, connect again once `STATUS` shows that `unsaved=` has come down, and repeat the request. Give a watch a `since=` from before the first one began, and it lists all that you missed, along with what you had seen.
-- A shutdown takes as long as it takes to save the records that are still waiting.
+- A plain `READ` may never end if one of its boots logs faster than you read. With `since=`, or as `TIMELINE`, it does end.
+- A search that finds nothing runs to its end, even after its client has left.
+- A request that goes by time looks through every boot's records in its span, even with `boot=`. With 40,000,000 records stored, `TIMELINE boot=1` took 12 s where `READ boot=1` took 0.02 s.
 
 ## What's proved
 The numbers are those of the rules in NOTES.md. The proofs cover reading a datagram, storing it, decoding a record and writing its line. The steps between those are only tested, which limits every rule below:
