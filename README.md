@@ -1,11 +1,15 @@
 # Compact Log Expander
-A collector that turns tiny binary log records back into readable messages. Dashboard units send a message number and packed arguments over UDP. Build machines upload each firmware build's dictionary over TCP, where engineers also read and filter the text. Records are stored raw and decoded when they're read, so those whose dictionary hasn't arrived just wait for it.
+This server collects tiny binary log records from the dashboard units on test benches, and turns them back into readable messages.
+
+A unit has little bandwidth for logging, so it sends only a message number and packed arguments, over UDP. A build machine uploads each firmware build's *dictionary*, which gives each number its wording and types. The server works out which build each *boot* of a unit was running. Engineers then read, filter and watch the text over TCP. Records are stored raw and decoded when they're read, so those whose dictionary hasn't arrived just wait for it.
 
 ## Try it
+Build the server and start it. It keeps what it collects in the folder data, and Ctrl-C stops it.
+
     stet build
     tmp/main --collect 127.0.0.1:5140 --listen 127.0.0.1:5141 --data data
 
-In another terminal, where each record's line also begins with the time that it arrived:
+In another terminal, have a made-up unit send five records. The server then wants its build's dictionary, so upload that and read the text. The last record is two bytes short, so it stays raw and is marked.
 
     $ demo/unit.py
     $ demo/ask.py WANTED
@@ -13,35 +17,44 @@ In another terminal, where each record's line also begins with the time that it 
     OK 1
     $ demo/ask.py UPLOAD demo/dictionary.json
     OK stored a1b2c3d4
-    $ demo/ask.py READ unit=7
-    unit=7 boot=1 seq=0 message=1 ok: Started in WVWZZZ1KZ6W000001
-    unit=7 boot=1 seq=1 message=2 ok: 4 km/h in reverse, lamps left|right
-    unit=7 boot=1 seq=2 message=2 ok: 112 km/h in drive, lamps fog
-    unit=7 boot=1 seq=3 message=3 ok: Cells at [3710, 3698, 4205] mV and 21.5 °C
-    unit=7 boot=1 seq=4 message=2 misfit: <5800>
-    OK 5
-    $ demo/ask.py 'READ WHERE speed > 100 AND lamps has fog'
-    unit=7 boot=1 seq=2 message=2 ok: 112 km/h in drive, lamps fog
-    OK 1 undecoded=1
-    $ demo/ask.py 'READ WHERE spede > 100'
-    ERR condition 1 the name spede is unknown
-    $ demo/ask.py TIMELINE last=1
-    unit=7 boot=1 seq=4 message=2 misfit: <5800>
-    OK 1
-
-`demo/ask.py WATCH unit=7` prints that unit's records as they come, until you press Ctrl-C.
-
-To compare two boots, show just their text. Here the demo runs again as boot 2, and `diff` finds no difference:
-
-    $ demo/unit.py
-    $ demo/ask.py READ boot=2 show=text
+    $ demo/ask.py READ unit=7 show=text
     Started in WVWZZZ1KZ6W000001
     4 km/h in reverse, lamps left|right
     112 km/h in drive, lamps fog
     Cells at [3710, 3698, 4205] mV and 21.5 °C
     message=2 misfit: <5800>
     OK 5
+
+You can filter by the arguments' values, and a mistyped name is refused.
+
+    $ demo/ask.py 'READ show=text WHERE speed > 100 AND lamps has fog'
+    112 km/h in drive, lamps fog
+    OK 1 undecoded=1
+    $ demo/ask.py 'READ WHERE spede > 100'
+    ERR condition 1 the name spede is unknown
+
+You can also compare two boots. Here the unit runs again as boot 2, and `diff` finds no difference.
+
+    $ demo/unit.py
     $ diff <(demo/ask.py READ boot=1 show=text) <(demo/ask.py READ boot=2 show=text)
+
+`demo/ask.py WATCH unit=7` prints that unit's records as they come, until you press Ctrl-C.
+
+## A record's line
+Without `show=text`, every record has a whole line like this one, whatever its message says:
+
+    2027-01-07T14:32:16.412Z unit=7 boot=1 seq=2 message=2 ok: 112 km/h in drive, lamps fog
+
+It begins with the record's *listed time*, which is when it arrived, by the server's clock and in UTC. Then come its unit, its boot, its sequence number, its message number and a mark. A decoded record has the mark `ok`, and then its message. A raw record shows its arguments in hex, after one of these marks:
+
+| Mark | |
+|-|-|
+| `no_dictionary` | Its build's dictionary hasn't arrived |
+| `unannounced` | Its boot hasn't said which build it runs |
+| `disputed` | Its boot announced two builds, or sent two different whole records under one sequence number |
+| `unknown_message` | The dictionary doesn't have its number |
+| `misfit` | It has too few or too many bytes for its arguments |
+| `torn` | The datagram ended partway through it. The hex is all that came, from the message number on |
 
 ## What a unit sends
 Numbers are little-endian. The server never answers a datagram.
@@ -85,12 +98,14 @@ A request is one line. A reply is any number of lines, and then one that begins 
 | `WANTED` | The builds that were announced but have no dictionary |
 | `STATUS` | Since the start: datagrams, those with an unreadable header, and records that are still unsaved or were [dropped](#when-the-disk-fails). A datagram with no records counts as one, so once it says `unsaved=0`, listings have every datagram that wasn't dropped |
 
+### Selectors
 The selectors are `unit=` (one, or a list such as `7,8`), `boot=`, `build=`, `message=`, `from=` (a sequence number), `since=`, `until=`, `limit=` and `show=`.
 
 `limit=N` keeps the first N lines. TIMELINE can take `last=N` in its place, which keeps the last N, still oldest first. If N is reached, `undecoded=` counts only the raw records that were passed on the way from that end.
 
 `since=` and `until=` go by a record's listed time. `since=` includes its moment, and `until=` doesn't. Each takes a time as it's listed, with or without milliseconds, or an age such as `90s`, `5m`, `2h` or `1d`. Like `from=`, they narrow `undecoded=` and play no part in refusing a filter.
 
+### Conditions
 A condition is three words, such as `gear = reverse`, and `AND` joins several. Write a value as a listing shows it, and quote it as in a shell. The operators are `=`, `!=`, `<`, `<=`, `>`, `>=`, and `has` for flags or part of a text. An integer is compared with the number exactly as it's written, even with a fraction or an exponent. An array passes if any item does, or for `!=` if none is equal, and `cells[0]` picks one item. `undecoded=` on the last line counts the raw records that the conditions couldn't look into.
 
 A filter that fits no message is refused. Its candidates are the messages in the dictionaries of the boots that `unit=`, `boot=` and `build=` choose, logged or not, and with `message=` just those of that number. A condition fits a message that has an argument of its name, if the index and the value suit that argument. An index needs an array other than text, and has to be below its size if that's fixed.
@@ -104,17 +119,6 @@ A filter that fits no message is refused. Its candidates are the messages in the
 | Flags | Numbers and its own names, joined by `\|` |
 
 If there are candidates and none fits all the conditions, the whole reply is `ERR condition N` and a reason, and the connection stays open. N counts from 1, and is the first condition that no candidate fits along with those before it. The reason names the argument and says what's wrong. If some of the chosen boots have no dictionary, it says how many, since the filter may be right for them.
-
-A raw record shows its arguments in hex, after one of these marks:
-
-| Mark | |
-|-|-|
-| `no_dictionary` | Its build's dictionary hasn't arrived |
-| `unannounced` | Its boot hasn't said which build it runs |
-| `disputed` | Its boot announced two builds, or sent two different whole records under one sequence number |
-| `unknown_message` | The dictionary doesn't have its number |
-| `misfit` | It has too few or too many bytes for its arguments |
-| `torn` | The datagram ended partway through it. The hex is all that came, from the message number on |
 
 ## Showing just the text
 `show=full` is the default. With `show=text`, a decoded record's line is just its message, and an empty message is an empty line. A raw record keeps its number and mark, as in `message=2 misfit: <5800>`. `show=` changes nothing else: the records, their order, the counts, refusals and a watch's own lines stay the same.
@@ -199,60 +203,68 @@ To make a backup, stop the server and copy its data folder.
 - A search that finds nothing runs to its end, even after its client has left.
 - A request that goes by time looks through every boot's records in its span, even with `boot=`. With 40,000,000 records stored, `TIMELINE boot=1` took 12 s where `READ boot=1` took 0.02 s.
 
+## Speed
+These were measured on one core.
+
+- **Collecting.** The server took in 20,000 datagrams a second, of ten records each, for 20 s without loss. It was falling behind, and in three runs 350,000 to 610,000 records were still waiting at the end. The room holds about 700,000 such records, so that pace is for bursts. A slower machine filled the room and dropped records within the 20 s.
+- **Searching.** With 2,000,000 records stored, a whole search took 0.8 s, and `TIMELINE last=20` or a span of 1,000 records took 1 to 16 ms. Going through all of them in time order took 5 to 12 s, so READ is the quicker way to search everything.
+- **Watching.** Twenty watches kept up with 20,000 records a second, but not with 30,000. A late upload's records go out at about that pace too, so a great many take over a second.
+- **Dictionaries.** The largest take up to a second and 330 MB to upload, and add up to a fifth of a second each time that a listing loads one. One of 10,000 messages with three arguments each takes about 6 MB of memory, and 28 of those fit side by side in a limit of 256 MB.
+
 ## What's proved
-The numbers are those of the rules in NOTES.md. The proofs cover reading a datagram, storing it, decoding a record and writing its line. The steps between those are only tested, which limits every rule below:
+A proof covers every input, where a test tries only some. The proofs here cover reading a datagram, storing it, decoding a record and writing its line. The steps between those are only tested, which limits every promise below:
 - **Getting a datagram to the store.** One that's lost or dropped on the way counts for nothing, not even toward a dispute.
 - **Reading an upload.** The proofs take a dictionary's arguments, and each type's width and sign, as the server understood them.
 - **Putting a reply together.** That's finding each stored record once, loading its stored dictionary, and labeling its line with the right time, unit, boot and sequence number.
-- **The disk.** That `OK stored` waits for it, and that what was confirmed or shown survives a crash, a power failure or a full disk.
+- **The disk.** Only tests show that `OK stored` waits for it, and that what was confirmed or shown survives a crash, a power failure or a full disk.
 
 The proofs also trust the storage library, and assume that only this server has written the data folder. They don't cover one that's been damaged or edited.
 
-**1. A record is never decoded with another build's dictionary**
+**A record is never decoded with another build's dictionary.**
 - A datagram is accepted exactly when its header is good. It's read with the unit, boot, sequence number and build that were written in it, and reading it can't crash.
 - Whatever order datagrams come in, a boot is disputed exactly when it announced two builds or sent two different whole records under one sequence number. Otherwise it has the build that it announced, if any.
 - A boot never moves to another build, and a dispute is final. A datagram changes only its own boot.
 - READ, UNDECODED and TIMELINE decode a record only with a dictionary of its boot's build.
 - A watch decodes a record only with a dictionary of the build that it remembers for that boot.
-- Only tested: that a watch remembers the right build and hears of a dispute in time, and how `last=` picks its records.
+- It's only tested that a watch remembers the right build and hears of a dispute in time, and that `last=` picks the right records.
 
-**2. A late upload gives the same text**
+**A late upload gives the same text.**
 - Storing a dictionary changes no boot or record, and storing a datagram changes no dictionary. So a boot's build depends on the datagrams alone, and so do its whole records unless it's disputed.
-- Only tested: that the text which you read is then the same.
+- It's only tested that the text which you read is then the same.
 
-**3. A record is decoded only if it fits exactly**
+**A record is decoded only if it fits exactly.**
 - Every byte after a good header ends up in a record. Only a datagram's last record can be torn, and only by being too short.
 - Given its build's dictionary, a whole record of a known message is decoded if its bytes exactly fit the arguments, and is a misfit if they don't.
 - Each argument is read from its own bytes, with none skipped or shared. A plain integer that isn't in an array gets the number that its bytes stand for.
-- Only tested: the values of arrays and of the other types, and how values and wording are joined into a message.
+- The values of arrays and of the other types are only tested, and so is how values and wording are joined into a message.
 
-**4. Records are kept, once each**
+**Records are kept, once each.**
 - Each record is stored under its own boot and sequence number, unless 16 others are there. Even then a whole record is left out only if its boot is disputed.
 - No record is stored that wasn't sent, or stored twice under its number. The same datagram again changes no boot or record.
 - A stored record is never changed or removed.
 
-**5. Dictionaries are kept**
+**Dictionaries are kept.**
 - A build's first dictionary is stored, and is never changed or removed. A later one is a repeat if it's the same, and a conflict if it isn't.
 
-**6. A unit can't forge a line**
+**A unit can't forge a line.**
 - Only dictionaries with printable wording are accepted. With those, a record that's shown makes exactly one line, whatever its bytes.
 - That line can't begin with `OK` or `ERR`. It has no control character, line or paragraph separator, or mark that overrides or isolates the direction of text. The same goes for a watch's `disputed` line, and for the lines that `BOOTS` and `WANTED` list.
 - With `show=text`, a record's line is never `watching` or a watch's `disputed` line. It begins with `message=` and a raw record's mark exactly when the record is raw.
-- These are about a line's bytes, and not how it looks. With `show=text`, a unit's free text can still read as another message, or as any line at all with an invisible character in front.
-- Only tested: that a watch sends its lines unchanged, that escaping loses nothing and covers the other direction marks, a reply's last line, and that a bare message can't pass for a line with `ok:` or for a full line.
+- These are about a line's bytes, and not how it looks. [Limits](#limits) says how free text can still fool a reader.
+- It's only tested that a watch sends its lines unchanged, that escaping loses nothing and covers the other direction marks, that a reply's last line is right, and that a bare message can't pass for a line with `ok:` or for a full line.
 
-**13. Two boots with one log have the same text**
+**Two boots with one log have the same text.**
 - With `show=text`, a record's line depends only on its bytes and what they were decoded to, and not on its time, unit, boot or sequence number. A decoded record's line ends with its whole message.
-- Only tested: that two such boots' whole listings are the same, and which messages keep their number and mark.
+- It's only tested that two such boots' whole listings are the same, and that the right messages keep their number and mark.
 
-**15. A bad read doesn't end the server**
-- Every change to the store is made through one function, which gives it a task of its own.
-- Only tested: that this keeps the server up, and that each record is then saved or counted.
+**A bad read doesn't end the server.**
+- Every change to the store is made in a task of its own.
+- It's only tested that this keeps the server up, and that each record is then saved or counted.
 
-**18. Lack of memory drops no waiting record**
-- The function that decides whether a failed save is tried again always says yes to lack of memory, even at a shutdown.
-- A part that's cut from a datagram keeps its boot, announcement and time, and its records keep their sequence numbers.
-- Only tested: that a shortage is recognized as one, that the save is then tried again, and that the parts have every record once.
+**Lack of memory drops no waiting record.**
+- The function that decides what to do about a failed save never chooses to drop records for lack of memory, even at a shutdown.
+- A datagram may then be saved in parts. Each part keeps its boot, announcement and time, and its records keep their sequence numbers.
+- It's only tested that a shortage is recognized as one, that the save is then tried again, and that the parts have every record once.
 
 ## What's checked as it runs
 These aren't proved, but the server tests them each time that it relies on them.
@@ -262,19 +274,25 @@ These aren't proved, but the server tests them each time that it relies on them.
 - A float is written in printable ASCII.
 
 ## What's only tested
-Besides what's named above:
-- Selectors, conditions, limits and the counts in `BOOTS`, `WANTED` and `STATUS`.
-- Rules 7 and 8, which filters are refused and why, and a zero's sign.
-- Rules 9 and 10: that the index of times has every record once, and what timelines, spans and watches show. That includes watches that are far behind, a clock that's set back, and a folder that the last release wrote.
-- Rule 11, on the built server. test/two_million_records.py times the listings. slow/twenty_watches_delay.py holds twenty watches to the clock, and isn't part of the gate.
-- Rules 12 and 14: that `show=` changes only how a record's line is written, and what a full line has.
-- Rule 15, with flipped bits, garbled files and stalled reads. On the built server, test/damage.py flips a bit and test/failing_reads.py has strace fail its reads.
-- Rule 16, on the built server. test/large_dictionary_cost.py compares large dictionaries with small ones under several memory limits. slow/large_dictionary_delay.py holds them to the clock, and isn't part of the gate.
-- Rule 17, and the 30 minutes that a reply may go unread. slow/reader.py reads the built server slowly. The safe pace, and a client that takes over 30 minutes to read the end of a reply, were only tried by hand.
-- Rules 18 and 19, and the room for waiting records. On the built server, test/burst_with_little_memory.py sends bursts, and test/full_inbox.py fills the room under limits from 32 MB, with dictionaries in use, a full disk or a shutdown. slow/full_inbox_in_large_store.py also fills it with 30,000,000 records stored, and isn't part of the gate.
-- Whole days on the benches, against a plain model in src/bench.tests. They have generated dictionaries of every type, late uploads, torn and repeated datagrams, disputes, filters, timelines, watches, `show=text` and restarts.
-- The largest inputs, many clients at once, collecting during long requests and builds that run side by side, on the built server.
+Everything else is only tested. The tests in src/ cover what follows, most of them by running the whole server on a simulated network, disk and clock.
+- Selectors, conditions and limits choose the right records, and `BOOTS`, `WANTED` and `STATUS` count rightly. Once nothing is unsaved, listings have every datagram that wasn't dropped.
+- A filter that fits no message is refused with the right reason, in whatever order dictionaries and records came. One with no `!=` that would find a record is never refused.
+- A whole timeline has exactly READ's lines, even if the clock is set back. A watch misses no record and shows none twice as text, even when it's far behind.
+- `show=` changes only how a record's line is written, and a whole line has all of its parts.
+- After a flipped bit, a garbled file or a stalled read, the server stays up and each record is saved or counted.
+- A reply may go unread for 30 minutes.
+- Whole days on the benches agree with a plain model of the server. They have generated dictionaries of every type, late uploads, torn and repeated datagrams, disputes, filters, timelines, watches and restarts.
 
-On one core it saved 20,000 datagrams a second of ten records each without loss, and searched over a million records a second. It can't keep up both at once for long. The largest dictionaries take up to a second and 330 MB to upload, and add up to a fifth of a second each time that a listing loads one. One of 10,000 messages with three arguments each takes about 6 MB of memory, and 28 of those fit side by side in a limit of 256 MB.
+The scripts in test/ run the built server on real sockets.
+- It takes the largest inputs and many clients at once, goes on collecting during long requests, and opens a data folder from before TIMELINE.
+- With 2,000,000 records stored, a timeline's end or a short span takes under a tenth of a whole search's time.
+- Large dictionaries and builds that run side by side cost a few loads each, under several memory limits.
+- Every waiting record is saved after a burst, under memory limits from 32 MB, with dictionaries in use, a full disk or a shutdown.
+- It goes on saving after a flipped bit, or after reads that strace makes fail.
 
-With 2,000,000 records stored, a whole search took 0.8 s, and `TIMELINE last=20` or a span of 1,000 records took 1 to 16 ms. Going through all of them in time order took 5 to 12 s, so READ is the quicker way to search everything. Twenty watches kept up with 20,000 records a second, but not with 30,000. A late upload's records go out at about that pace too, so a great many take over a second.
+The scripts in slow/ take minutes or need a quiet machine, so they're run by hand. They check that watches stay within a second of the traffic, that a slow reader gets its whole reply, and that waiting records are saved with 30,000,000 already stored. The slowest safe pace of reading, and a client that takes over 30 minutes to read the end of a reply, were only tried by hand.
+
+To run the proofs and all the tests but those in slow/:
+
+    stet prove --thorough
+    stet test --thorough --scripts
